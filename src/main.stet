@@ -5,6 +5,7 @@ import system
 import tzdata
 import zone { Zone }
 import ./events { Event, Problem }
+import ./history
 
 // Explains why each table waited, from CSV logs of kitchen screen events.
 data Options {
@@ -50,6 +51,8 @@ fn main() -> u8 {
     }
   }
 
-  Console.print(log.size.with_noun("event"))
-  0
+  (past, problems) = history.rebuild(log)
+  Console.print(past.courses.size.with_noun("course"))
+  for problem in problems { _ = complain(1, problem.text()) }
+  if problems.is_empty() { 0 } else { 1 }
 }

@@ -1,0 +1,231 @@
+// Joins events into what happened to each check, course, dish and plate.
+import ./events { Event, Order, Problem, Source, Station }
+import ./spans { Span }
+
+pub type CheckId = index of History.checks
+pub type CourseId = index of History.courses
+pub type DishId = index of History.dishes
+pub type PlateId = index of History.plates
+
+// The end of something that the log never ends.
+pub const forever: Int = Int.max_value()
+
+// One party's bill, which follows them from table to table.
+pub data Check { branch: Text, name: Text, seats: List<Seat> = [] }
+pub data Seat { since: Int, table: Text }
+
+pub data Course {
+  check: CheckId,
+  name: Text,
+  first_seen: Source,
+  plates: List<PlateId> = [],  // in the order that they were ordered
+  holds: List<Span> = [],
+}
+
+// What a guest ordered: one sale, however many plates it took.
+pub data Dish { name: Text, station: Station, course: CourseId, latest: PlateId, voided: Int? }
+
+// One attempt at a dish.
+pub data Plate {
+  dish: DishId,
+  is_remake: Bool,
+  ordered: Int,
+  marked: Int? = none,  // when its station marked it done
+  left: Leaving? = none,
+}
+
+// When and how a plate stopped being the kitchen's concern.
+pub data Leaving { at: Int, way: Way }
+pub type Way = picked_up | replaced | voided
+
+table Refusal       | message: Str {
+  unknown_check     | "this check has no orders yet"
+  unknown_course    | "this course has no orders yet"
+  unknown_item      | "the item hasn't been ordered yet"
+  item_taken        | "this check already has that item"
+  already_done      | "the item was already marked done"
+  already_held      | "the course was already on hold"
+  not_held          | "the course wasn't on hold"
+  already_voided    | "the dish was already voided"
+  nothing_to_pickup | "there was nothing left to pick up"
+}
+
+pub type History {
+  pub readonly checks: List<Check> = [],
+  pub readonly courses: List<Course> = [],
+  pub readonly dishes: List<Dish> = [],
+  pub readonly plates: List<Plate> = [],
+  check_ids: Map<(Text, Text), CheckId> = Map(),
+  course_ids: Map<(CheckId, Text), CourseId> = Map(),
+  plate_ids: Map<(CheckId, Text), PlateId> = Map(),
+}
+
+// Replays the events by time, and those of the same second in the order given. Also returns a
+// problem for each event that didn't fit.
+pub fn rebuild(take log: List<Event>) -> (History, List<Problem>) {
+  log.sort_by_int(event => event.at)
+  var history = History {}, problems = List<Problem>()
+  for event in log {
+    history.apply(event) catch refusal {
+      problems.push(Problem { source: event.source, message: "skipped: {refusal.message}" })
+    }
+  }
+
+  // A misspelled course would otherwise turn its hold into kitchen time, unnoticed.
+  for course in history.courses {
+    if course.plates.is_empty() {
+      message = "skipped: this holds a course that has no orders"
+      problems.push(Problem { source: course.first_seen, message })
+    }
+  }
+
+  (history, problems)
+}
+
+fn History.apply(edit self, event: Event) {
+  // Only an order makes a sale, and it makes one.
+  claim @dishes.size == (old @dishes).size + Int(succeeds and event.action is :order(_))
+
+  at = event.at
+  match event.action {
+    :order(order) => @order(@open_check(event), order, at, event.source)
+    :hold(name) => @hold(@open_course(@open_check(event), name, event.source), at)
+    :fire(name) => if not @release(@find_course(event, name), at) { fail Refusal.not_held }
+    :done(item) => @mark_done(@find_plate(event, item), at)
+    :remake(item, replaces) => @remake(@find_check(event), item, replaces, at)
+    :void(item) => @void(@find_dish(event, item), at)
+    :move(table) => @seat(@find_check(event), table, at)
+    :pickup_item(item) => {
+      dish = @dishes[@find_dish(event, item)]
+      @pick_up(dish.course, [dish.latest], at)
+    }
+    :pickup_course(name) => {
+      course = @find_course(event, name)
+      @pick_up(course, @courses[course].plates, at)
+    }
+  }
+}
+
+fn History.find_check(self, event: Event) -> CheckId {
+  @check_ids.get((event.branch, event.check)) else fail Refusal.unknown_check
+}
+
+fn History.find_course(self, event: Event, name: Text) -> CourseId {
+  @course_ids.get((@find_check(event), name)) else fail Refusal.unknown_course
+}
+
+fn History.find_plate(self, event: Event, item: Text) -> PlateId {
+  @plate_ids.get((@find_check(event), item)) else fail Refusal.unknown_item
+}
+
+fn History.find_dish(self, event: Event, item: Text) -> DishId {
+  @plates[@find_plate(event, item)].dish
+}
+
+fn History.open_check(edit self, event: Event) -> CheckId {
+  key = (event.branch, event.check)
+  if @check_ids.get(key) is some(known) { return known }
+
+  @checks.push(Check { branch: event.branch, name: event.check })
+  id = CheckId.at(@checks, @checks.size - 1)
+  @check_ids[key] = id
+  id
+}
+
+fn History.open_course(edit self, check: CheckId, name: Text, source: Source) -> CourseId {
+  if @course_ids.get((check, name)) is some(known) { return known }
+
+  @courses.push(Course { check, name, first_seen: source })
+  id = CourseId.at(@courses, @courses.size - 1)
+  @course_ids[(check, name)] = id
+  id
+}
+
+fn History.seat(edit self, check: CheckId, table: Str, at: Int) {
+  edit seats = @checks[check].seats
+  if seats.last() is some(seat) and seat.table == table { return }
+  seats.push(Seat { since: at, table })
+}
+
+fn History.order(edit self, check: CheckId, order: Order, at: Int, source: Source) {
+  if @plate_ids.has((check, order.item)) { fail Refusal.item_taken }
+
+  @seat(check, order.table, at)
+  course = @open_course(check, order.course, source)
+  plate = PlateId(@plates.size)
+  @plates.push(Plate { dish: DishId(@dishes.size), is_remake: false, ordered: at })
+  @dishes.push(Dish {
+    name: order.dish,
+    station: order.station,
+    course,
+    latest: plate,
+    voided: none,
+  })
+
+  @courses[course].plates.push(plate)
+  @plate_ids[(check, order.item)] = plate
+}
+
+fn History.remake(edit self, check: CheckId, item: Text, replaces: Text, at: Int) {
+  // The new item is a plate of the same dish as the one that it replaces.
+  claim if succeeds {
+    @plate_ids.get((check, item)) is some(new)
+      and (old @plate_ids).get((check, replaces)) is some(earlier)
+      and @plates[new].dish == (old self).plates[earlier].dish
+      and @plates[new].is_remake
+  }
+
+  original = @plate_ids.get((check, replaces)) else fail Refusal.unknown_item
+  dish = @plates[original].dish
+  if @plate_ids.has((check, item)) { fail Refusal.item_taken }
+  if @dishes[dish].voided is not none { fail Refusal.already_voided }
+
+  @leave(@dishes[dish].latest, :replaced, at)
+  plate = PlateId(@plates.size)
+  @plates.push(Plate { dish, is_remake: true, ordered: at })
+  @dishes[dish].latest = plate
+  @courses[@dishes[dish].course].plates.push(plate)
+  @plate_ids[(check, item)] = plate
+}
+
+fn History.mark_done(edit self, plate: PlateId, at: Int) {
+  if @plates[plate].marked is not none { fail Refusal.already_done }
+  @plates[plate].marked = at
+}
+
+fn History.void(edit self, dish: DishId, at: Int) {
+  if @dishes[dish].voided is not none { fail Refusal.already_voided }
+  @dishes[dish].voided = at
+  @leave(@dishes[dish].latest, :voided, at)
+}
+
+// A plate that's sent back or voided at the table still left the kitchen by its pickup.
+fn History.leave(edit self, plate: PlateId, way: Way, at: Int) {
+  if not @has_left(plate) { @plates[plate].left = Leaving { at, way } }
+}
+
+fn History.has_left(self, plate: PlateId) -> Bool { @plates[plate].left is not none }
+
+fn History.pick_up(edit self, course: CourseId, plates: [PlateId], at: Int) {
+  if plates.all(plate => @has_left(plate)) { fail Refusal.nothing_to_pickup }
+  for plate in plates { @leave(plate, :picked_up, at) }
+
+  // A course that has all gone out isn't on hold, even if nobody fired it.
+  if @courses[course].plates.all(plate => @has_left(plate)) { _ = @release(course, at) }
+}
+
+fn Course.is_held(self) -> Bool { @holds.last() is some(hold) and hold.to == forever }
+
+fn History.hold(edit self, id: CourseId, at: Int) {
+  edit course = @courses[id]
+  if course.is_held() { fail Refusal.already_held }
+  course.holds.push(Span { from: at, to: forever })
+}
+
+// Ends the course's hold, and returns whether it had one.
+fn History.release(edit self, id: CourseId, at: Int) -> Bool {
+  edit course = @courses[id]
+  if not course.is_held() { return false }
+  course.holds[course.holds.size - 1].to = at
+  true
+}

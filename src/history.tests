@@ -1,0 +1,69 @@
+import ./samples { event, order, script }
+
+fn clean(take log: List<Event>) -> History {
+  (history, problems) = rebuild(log)
+  expect problems.is_empty()
+  history
+}
+
+fn complaints(steps: Str) -> Text { rebuild(script(steps)).1.map(each => each.text()).join("\n") }
+
+test "a remake of a remake is still the first dish" {
+  history = clean(
+    script("0 order a grill; 5 done a; 6 pickup; 8 remake b of a; 9 remake c of b; 12 pickup a")
+  )
+  expect history.dishes.size == 1
+  expect history.plates.map(plate => plate.left) == [
+    some(Leaving { at: 6, way: :picked_up }),
+    some(Leaving { at: 9, way: :replaced }),
+    some(Leaving { at: 12, way: :picked_up }),
+  ]
+}
+
+test "a course follows its check to another table" {
+  history = clean(script("0 order a grill; 2 move 7; 5 done a; 6 pickup"))
+  expect history.courses.size == 1
+  expect history.checks[0].seats == [Seat { since: 0, table: "12" }, Seat { since: 2, table: "7" }]
+}
+
+test "branches and checks may use the same names" {
+  history = clean([
+    event(0, order("a", :grill)),
+    event(0, order("a", :grill), check: "2"),
+    event(0, order("a", :grill), branch: "Fatih"),
+    event(5, :done("a"), branch: "Fatih"),
+  ])
+  expect history.plates.map(plate => plate.marked) == [none, none, some(5)]
+}
+
+test "events are replayed by time" {
+  expect clean(script("5 done a; 0 order a grill")).plates[0].marked == 5
+}
+
+test "a hold ends when the course is fired or has all gone out" {
+  history = clean(
+    script(
+      "0 hold; 1 order a grill; 1 order b cold; 2 fire; 3 hold; 4 pickup a; 5 pickup b; 6 hold"
+    )
+  )
+  expect history.courses[0].holds
+    == [Span { from: 0, to: 2 }, Span { from: 3, to: 5 }, Span { from: 6, to: forever }]
+}
+
+test "an event that doesn't fit is reported" {
+  expect complaints("0 done a") == "log:1: skipped: this check has no orders yet"
+  expect complaints("0 hold") == "log:1: skipped: this holds a course that has no orders"
+
+  (steps, message) = each(
+    ("1 done b", "2: skipped: the item hasn't been ordered yet"),
+    ("1 remake c of b", "2: skipped: the item hasn't been ordered yet"),
+    ("1 order a oven", "2: skipped: this check already has that item"),
+    ("1 remake b of a; 1 remake b of a", "3: skipped: this check already has that item"),
+    ("1 done a; 2 done a", "3: skipped: the item was already marked done"),
+    ("1 hold; 2 hold", "3: skipped: the course was already on hold"),
+    ("1 fire", "2: skipped: the course wasn't on hold"),
+    ("1 void a; 2 remake b of a", "3: skipped: the dish was already voided"),
+    ("1 pickup; 2 pickup a", "3: skipped: there was nothing left to pick up"),
+  )
+  expect complaints("0 order a grill; {steps}") == "log:{message}"
+}
