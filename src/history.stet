@@ -1,6 +1,6 @@
 // Joins events into what happened to each check, course, dish and plate.
 import ./events { Event, Order, Problem, Source, Station }
-import ./spans { Span }
+import ./spans { Span, Spans }
 
 pub type CheckId = index of History.checks
 pub type CourseId = index of History.courses
@@ -21,6 +21,8 @@ pub data Course {
   plates: List<PlateId> = [],  // in the order that they were ordered
   holds: List<Span> = [],
 }
+
+pub fn Course.held(self) -> Spans { Spans.of(@holds) }
 
 // What a guest ordered: one sale, however many plates it took.
 pub data Dish { name: Text, station: Station, course: CourseId, latest: PlateId, voided: Int? }

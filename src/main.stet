@@ -4,6 +4,7 @@ import io
 import system
 import tzdata
 import zone { Zone }
+import ./clears
 import ./events { Event, Problem }
 import ./history
 
@@ -11,9 +12,23 @@ import ./history
 data Options {
   files: List<cli.File>,           // the logs, or none for standard input
   zone: Text = "Europe/Istanbul",  // the restaurants' time zone
+  clear_tickets: Screenful = 4,    // a bulk clear is at least this many old tickets
+  clear_within: Seconds = 10s,     // that one station marks done within this time
+  clear_age: Seconds = 10m,        // a ticket is old after this time
 }
 
+type Screenful = Int where it >= 2
+type Seconds = Duration where it >= 0s and it == it.round_down(1s), "must be whole seconds, from 0s"
+
 Options is cli.Cli { files as "LOG", zone as "--zone NAME" }
+
+fn Options.clear_rule(self) -> clears.Rule {
+  clears.Rule {
+    tickets: @clear_tickets,
+    window: @clear_within.seconds(),
+    age: @clear_age.seconds(),
+  }
+}
 
 fn read_logs(files: [cli.File], local: Zone) -> List<Event> {
   if files.is_empty() { return parse_log("standard input", io.read_stdin(), local) }
@@ -52,7 +67,8 @@ fn main() -> u8 {
   }
 
   (past, problems) = history.rebuild(log)
-  Console.print(past.courses.size.with_noun("course"))
+  found = clears.find(past, options.clear_rule())
+  Console.print("{past.courses.size.with_noun("course")}, {found.size.with_noun("bulk clear")}")
   for problem in problems { _ = complain(1, problem.text()) }
   if problems.is_empty() { 0 } else { 1 }
 }

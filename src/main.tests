@@ -24,7 +24,7 @@ fn refusal(message: Str) -> CommandResult {
 
 test "logs come from files or standard input" with scenarios {
   with_tool(() => {
-    expect run_command("screens till") == CommandResult { stdout: "1 course\n" }
+    expect run_command("screens till") == CommandResult { stdout: "1 course, 0 bulk clears\n" }
     expect run_command("", input: till) == run_command("till")
   })
 }

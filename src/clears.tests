@@ -1,0 +1,80 @@
+import ./events { Event }
+import ./samples { event, order }
+
+const rule = Rule { tickets: 3, window: 10, age: 600 }
+
+// Each pair is a grill ticket on a check of its own, with when it was ordered and marked done.
+fn tickets(times: [(Int, Int)]) -> List<Event> {
+  var log = List<Event>()
+  for check, (ordered, marked) in times {
+    log.push(event(ordered, order("a", :grill), check: "{check}"))
+    log.push(event(marked, :done("a"), check: "{check}"))
+  }
+
+  log
+}
+
+fn sizes(take log: List<Event>) -> List<Int> {
+  find(history.rebuild(log).0, rule).map(clear => clear.plates.size)
+}
+
+test "a clear needs enough tickets, that are old enough, close enough together" {
+  expect sizes(tickets([(0, 600), (0, 605), (10, 610)])) == [3]
+  expect sizes(tickets([(0, 600), (0, 605)])) == []
+  expect sizes(tickets([(0, 600), (0, 605), (11, 610)])) == []
+  expect sizes(tickets([(0, 600), (0, 605), (10, 611)])) == []
+}
+
+test "a fresh ticket is swept up with the old ones" {
+  expect sizes(tickets([(0, 700), (0, 701), (0, 702), (650, 710), (650, 711)])) == [4]
+}
+
+test "a long burst is one clear, and a later burst is another" {
+  marked = [700, 705, 710, 715, 720, 900, 900, 900]
+  expect sizes(tickets(marked.map(at => (0, at)))) == [5, 3]
+}
+
+test "a large table's plates are one ticket" {
+  var log = List<Event>()
+  for item in ["a", "b", "c", "d"] {
+    log.append([event(0, order(item, :grill)), event(900, :done(item))])
+  }
+
+  expect sizes(log) == []
+}
+
+test "a ticket on another screen, or one that was held, doesn't count" {
+  var log = tickets([(0, 700), (0, 700)])
+  third: List<Event> = each(
+    [event(0, order("a", :oven), "9"), event(700, :done("a"), "9")],
+    [event(0, order("a", :grill), "9", "Fatih"), event(700, :done("a"), "9", "Fatih")],
+    [event(0, order("a", :grill), "9"), event(5, :hold("mains"), "9"), event(700, :done("a"), "9")],
+  )
+  log.append(third)
+  expect sizes(log) == []
+}
+
+type Offset = Int where 0 <= it <= 40
+type Party = Int where 0 <= it <= 4
+
+test "the sliding window agrees with trying every window" (marks: List<(Offset, Party, Bool)>) {
+  var log = List<Event>()
+  for item, (offset, party, is_old) in marks {
+    log.push(event(if is_old { 0 } else { 900 }, order("{item}", :grill), check: "{party}"))
+    log.push(event(1000 + offset, :done("{item}"), check: "{party}"))
+  }
+
+  var expected = Set<Text>()
+  for start in -10..=40 {
+    old = marks.filter(((offset, _, is_old)) => is_old and start <= offset <= start + 10)
+    if Set.of(old.map(mark => mark.1)).size < 3 { continue }
+    for item, (offset, _, _) in marks {
+      if start <= offset <= start + 10 { expected.add("{item}") }
+    }
+  }
+
+  (past, _) = history.rebuild(log)
+  cleared = find(past, rule).flat_map(clear => clear.plates)
+  expect cleared.map(plate => past.dishes[past.plates[plate].dish].name).sorted()
+    == expected.keys().sorted()
+}
