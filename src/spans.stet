@@ -49,7 +49,7 @@ pub fn Spans.of(spans: [Span]) -> Spans {
 }
 
 // Returns the parts of `window` that are outside this set.
-pub fn Spans.gaps_in(self, window: Span) -> Spans {
+fn Spans.gaps_in(self, window: Span) -> Spans {
   claim every second: Int {
     result.has(second) == (window.from <= second < window.to and not @has(second))
   }
@@ -67,6 +67,24 @@ pub fn Spans.gaps_in(self, window: Span) -> Spans {
 
   gaps.push(Span { from, to: window.to })
   Spans.of(gaps)
+}
+
+// Returns the seconds that are in this set and not in `other`.
+pub fn Spans.without(self, other: Spans) -> Spans {
+  claim every second: Int {
+    result.has(second) == (@has(second) and not other.has(second))
+  }
+
+  var kept = List<Span>()
+  for done, run in @runs {
+    invariant every second: Int {
+      covers(kept, second) == (covers(@runs[..done], second) and not other.has(second))
+    }
+
+    kept.extend(other.gaps_in(run).runs)
+  }
+
+  Spans.of(kept)
 }
 
 // Counts the seconds from `from` to `to` that are in this set, one at a time.

@@ -1,0 +1,63 @@
+// How far each plate's times can be trusted, and the cooking times that follow from them.
+import ./events { Station }
+import ./history { Plate, forever }
+import ./spans { Span, Spans }
+
+// A plate, with what's needed to judge it.
+pub data Attempt { plate: Plate, station: Station, is_bulk_cleared: Bool }
+
+pub table Outcome | is_trusted: Bool {
+  ready           | true
+  abandoned       | true  // replaced or voided before it was done
+  bulk_cleared    | false
+  unmarked        | false  // picked up before it was marked done
+  unfinished      | false
+}
+
+pub fn Attempt.outcome(self) -> Outcome {
+  if @is_bulk_cleared { return :bulk_cleared }
+  if @plate.marked is some(at) and at <= @left_at() { return :ready }
+  left = @plate.left else return :unfinished
+  if left.way is :picked_up { :unmarked } else { :abandoned }
+}
+
+pub fn Attempt.left_at(self) -> Int { @plate.left?.at else forever }
+
+// When the station stopped work on it. Unless its outcome is trusted, the work may have ended
+// sooner.
+pub fn Attempt.end(self) -> Int { min(@plate.marked else forever, @left_at()) }
+
+pub fn Attempt.on_screen(self) -> Span { Span { from: @plate.ordered, to: @end() } }
+
+// An average cooking time.
+pub type Average { pub readonly plates: Int = 0, pub readonly total_seconds: Int = 0 }
+
+pub fn Average.new() -> Average { Average {} }
+
+// Counts the plate if its cooking time is known. One that was finished during a hold is left out,
+// since it was cooked in time that isn't charged, and would seem to have taken almost none.
+pub fn Average.add(edit self, attempt: Attempt, held: Spans) {
+  claim if attempt.is_bulk_cleared { self == old self }
+  claim if attempt.plate.marked is some(done)
+      and not attempt.is_bulk_cleared
+      and not (attempt.plate.left is some(left) and left.at < done)
+      and not held.has(done - 1) {
+    @plates == old @plates + 1
+      and @total_seconds
+        == old @total_seconds
+          + max(done - attempt.plate.ordered, 0)
+          - held.count(attempt.plate.ordered, done)
+  } else {
+    self == old self
+  }
+
+  if attempt.outcome() is not :ready { return }
+  on_screen = attempt.on_screen()
+  if held.runs.any(hold => hold.from < on_screen.to <= hold.to) { return }
+
+  @plates += 1
+  @total_seconds += on_screen.seconds() - held.seconds_in(on_screen)
+}
+
+// Returns none if no plate was counted.
+pub fn Average.seconds(self) -> Int? { @total_seconds.mul_div(1, @plates, :half_up) }

@@ -1,0 +1,40 @@
+import ./samples { script }
+
+// Returns the first plate and the holds of a script that begins with a grill order at 0.
+fn first_plate(steps: Str, is_bulk_cleared: Bool = false) -> (Attempt, Spans) {
+  (past, _) = history.rebuild(script("0 order a grill; {steps}"))
+  (Attempt { plate: past.plates[0], station: :grill, is_bulk_cleared }, past.courses[0].held())
+}
+
+fn ending(steps: Str, is_bulk_cleared: Bool = false) -> Text {
+  (attempt, _) = first_plate(steps, is_bulk_cleared)
+  "{attempt.outcome().name} {attempt.end()}"
+}
+
+test "work on a plate ends when it's marked or leaves, whichever is first" {
+  expect ending("5 done a; 9 pickup") == "ready 5"
+  expect ending("5 pickup; 5 done a") == "ready 5"
+  expect ending("5 pickup; 9 done a") == "unmarked 5"
+  expect ending("5 pickup; 9 done a", is_bulk_cleared: true) == "bulk_cleared 5"
+  expect ending("4 remake b of a; 9 done b") == "abandoned 4"
+  expect ending("4 void a") == "abandoned 4"
+  expect ending("4 move 7") == "unfinished {forever}"
+}
+
+test "an average leaves out holds, and the plates whose time isn't known" {
+  var average = Average()
+  expect average.seconds() is none
+  for (attempt, held) in [
+    first_plate("100 done a"),
+    first_plate("10 hold; 310 fire; 501 done a"),
+    first_plate("9000 done a", is_bulk_cleared: true),
+    first_plate("50 pickup; 9000 done a"),
+    first_plate("1 hold; 60 done a; 300 fire"),
+    first_plate("3 void a"),
+  ] {
+    average.add(attempt, held)
+  }
+
+  expect average.plates == 2
+  expect average.seconds() == 151
+}
