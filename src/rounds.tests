@@ -1,0 +1,84 @@
+import ./samples { script }
+
+// `cleared` lists the bulk-cleared plates, by the order in which they were ordered.
+fn rounds_of(steps: Str, cleared: [Int] = []) -> List<Round> {
+  (past, problems) = history.rebuild(script(steps))
+  expect problems.is_empty()
+  plates = cleared.map(at => PlateId.at(past.plates, at))
+  analyze(past, [Clear { branch: "Moda", station: :grill, first: 0, last: 0, plates }])
+}
+
+// Plate 0 is a, on the grill, and plate 1 is b, in the oven.
+fn pair(steps: Str, cleared: [Int] = []) -> Round {
+  rounds = rounds_of("0 order a grill; 0 order b oven; {steps}", cleared)
+  expect rounds.size == 1
+  rounds[0]
+}
+
+fn Round.blames(self, at: Size, delay: Int) -> Bool { @verdict == :last(at) and @delay == delay }
+
+fn wait(kitchen: Int, held: Int, pickup: Int) -> Wait { Wait { kitchen, held, pickup } }
+
+test "the last dish holds up the table while the others cool" {
+  round = pair("6 done b; 15 done a; 17 pickup")
+  expect round.blames(0, delay: 9)
+  expect round.wait == wait(15, 0, 2)
+  expect round.cooling.map(plate => plate.wait) == [wait(0, 0, 2), wait(9, 0, 2)]
+}
+
+test "a hold is left out of the wait, the delay and the cooling that the kitchen is charged" {
+  round = pair("6 done b; 8 hold; 28 fire; 30 done a; 31 pickup")
+  expect round.blames(0, delay: 4)
+  expect round.wait == wait(10, 20, 1)
+  expect round.cooling[1].wait == wait(4, 20, 1)
+}
+
+test "nobody holds up a course that's on hold until it goes out" {
+  round = pair("0 hold; 6 done b; 30 done a; 40 pickup")
+  expect round.culprit() is none
+  expect round.wait == wait(0, 40, 0)
+}
+
+test "nobody is blamed for a tie, or for a dish on its own" {
+  expect pair("9 done b; 9 done a; 10 pickup").culprit() is none
+  expect pair("1 void b; 9 done a; 10 pickup").culprit() is none
+}
+
+test "a station's delay isn't hidden by its own second dish" {
+  expect pair("0 order c grill; 5 done b; 19 done c; 20 done a; 20 pickup").blames(0, delay: 15)
+}
+
+test "within one station, the delay runs from the first dish that's ready" {
+  expect rounds_of("0 order a grill; 0 order b grill; 5 done b; 20 done a")[0].blames(0, delay: 15)
+}
+
+test "a remake can hold up the table, and the plate that was thrown away doesn't cool" {
+  round = pair("5 done a; 6 done b; 7 remake c of a; 16 done c; 16 pickup")
+  expect round.blames(2, delay: 9)
+  expect round.cooling.map(plate => plate.wait) == [wait(9, 0, 1), wait(0, 0, 0)]
+}
+
+test "a dish that's sent back doesn't take the blame for the first wait" {
+  rounds = rounds_of(
+    "0 order a grill; 0 order b cold; 2 done b; 20 done a; 21 pickup;"
+      + "30 remake c of b; 33 done c; 34 pickup"
+  )
+  expect rounds[0].blames(0, delay: 18) and rounds[0].wait == wait(20, 0, 1)
+  expect rounds[1].blames(0, delay: 3) and rounds[1].wait == wait(3, 0, 1)
+}
+
+test "a dish that the guests gave up on held the table up until then" {
+  expect pair("5 done b; 25 void a; 26 pickup").blames(0, delay: 20)
+}
+
+test "a bulk-cleared plate leaves the answer open only if it could have been last" {
+  expect pair("6 done b; 10 pickup; 40 done a", cleared: [0]).verdict == :unknown(0)
+  round = pair("12 done a; 20 done b; 21 pickup", cleared: [0])
+  expect round.blames(1, delay: 8) and round.cooling.size == 1
+}
+
+test "a log may end before the course does" {
+  expect pair("6 done b").wait is none
+  expect pair("6 done b").verdict == :unknown(0)
+  expect pair("6 done b; 9 done a").wait == wait(9, 0, 0)
+}
