@@ -23,7 +23,7 @@ pub fn find(past: History, rule: Rule) -> List<Clear> {
       at = plate.marked else continue
       on_screen = Span { from: plate.ordered, to: at }
       is_old = on_screen.seconds() - held.seconds_in(on_screen) >= rule.age
-      screen = (past.checks[course.check].branch, past.dishes[plate.dish].station)
+      screen = (past.check_of(id).branch, past.dishes[plate.dish].station)
       screens.get_or_insert(screen, []).push(Mark { at, plate: plate_id, course: id, is_old })
     }
   }

@@ -62,6 +62,8 @@ pub type History {
   plate_ids: Map<(CheckId, Text), PlateId> = Map(),
 }
 
+pub fn History.check_of(self, course: CourseId) -> read Check { @checks[@courses[course].check] }
+
 // Replays the events by time, and those of the same second in the order given. Also returns a
 // problem for each event that didn't fit.
 pub fn rebuild(take log: List<Event>) -> (History, List<Problem>) {
