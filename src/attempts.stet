@@ -6,12 +6,12 @@ import ./spans { Span, Spans }
 // A plate, with what's needed to judge it.
 pub data Attempt { plate: Plate, station: Station, is_bulk_cleared: Bool }
 
-pub table Outcome | is_trusted: Bool {
-  ready           | true
-  abandoned       | true  // replaced or voided before it was done
-  bulk_cleared    | false
-  unmarked        | false  // picked up before it was marked done
-  unfinished      | false
+pub table Outcome | is_trusted: Bool | words: Str {
+  ready           | true             | "was marked done"
+  abandoned       | true             | "was replaced or voided before it was done"
+  bulk_cleared    | false            | "was bulk-cleared"
+  unmarked        | false            | "went out before it was marked done"
+  unfinished      | false            | "was never finished"
 }
 
 pub fn Attempt.outcome(self) -> Outcome {

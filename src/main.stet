@@ -7,6 +7,9 @@ import zone { Zone }
 import ./clears
 import ./events { Event, Problem }
 import ./history
+import ./load
+import ./rounds
+import ./story
 
 // Explains why each table waited, from CSV logs of kitchen screen events.
 data Options {
@@ -68,7 +71,14 @@ fn main() -> u8 {
 
   (past, problems) = history.rebuild(log)
   found = clears.find(past, options.clear_rule())
-  Console.print("{past.courses.size.with_noun("course")}, {found.size.with_noun("bulk clear")}")
+  all = rounds.analyze(past, found)
+  loads = load.Loads(past, all)
+  io.with_stdout(add => {
+    for round in all { add(story.tell(past, loads, round, local) + "\n") }
+  }) catch e {
+    return complain(3, "the report is incomplete: {e}")
+  }
+
   for problem in problems { _ = complain(1, problem.text()) }
   if problems.is_empty() { 0 } else { 1 }
 }

@@ -24,7 +24,9 @@ fn refusal(message: Str) -> CommandResult {
 
 test "logs come from files or standard input" with scenarios {
   with_tool(() => {
-    expect run_command("screens till") == CommandResult { stdout: "1 course, 0 bulk clears\n" }
+    joined = run_command("screens till")
+    expect joined.exit_code == 0 and joined.stderr == ""
+    expect joined.stdout.contains("Held up by Adana kebap: the grill cost the table 9m.")
     expect run_command("", input: till) == run_command("till")
   })
 }
@@ -36,5 +38,18 @@ test "input that can't be read stops the report" with scenarios {
     expect run_command("", input: ['a', '\n', 0xfd])
       == refusal("standard input:2: this isn't UTF-8")
     expect run_command("till --zone Mars").exit_code == 2
+  })
+}
+
+test "events that don't fit are reported, and the rest are still told" with scenarios {
+  with_tool(() => {
+    twice = run_command("till screens screens")
+    expect twice.exit_code == 1
+    expect twice.stdout.contains("the grill cost the table 9m.")
+    expect twice.stderr == """
+      waited: screens:3: skipped: the item was already marked done
+      waited: screens:2: skipped: the item was already marked done
+
+      """
   })
 }

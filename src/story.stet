@@ -1,0 +1,156 @@
+// Tells the story of one round of a course: what happened, and why the table waited.
+import zone { Zone }
+import ./attempts { Attempt }
+import ./charges { Wait }
+import ./history { History, forever }
+import ./load { Loads }
+import ./rounds { Round }
+import ./wording { duration }
+
+pub fn tell(past: History, loads: Loads, round: Round, local: Zone) -> Text {
+  var lines: List<Text> = [heading(past, round, local)]
+  entries = timeline(past, round)
+  for group in entries.chunks_by(entry => (entry.at, entry.verb)) {
+    time = local.format("%T", Moment.from_seconds(group[0].at))
+    subjects = group.map(entry => entry.subject).join(", ")
+    lines.push("  {time}  {group[0].verb.words.pad_end(12)}  {subjects}")
+  }
+
+  for finding in findings(past, loads, round) { lines.push("  {finding}") }
+
+  wording.lines(lines)
+}
+
+fn heading(past: History, round: Round, local: Zone) -> Text {
+  check = past.check_of(round.course)
+  seat = check.seats.last_where(seat => seat.since <= round.span.to)
+    else panic("an order seats its check")
+  course = past.courses[round.course].name
+  number = if round.number > 1 { ", round {round.number}" } else { "" }
+  date = local.format("%F", Moment.from_seconds(round.span.from))
+  "{check.branch}, table {seat.table}, {course}{number} (check {check.name}, {date})"
+}
+
+fn label(past: History, attempt: Attempt) -> Text {
+  name = past.dishes[attempt.plate.dish].name
+  if attempt.plate.is_remake { "{name} remake" } else { name }
+}
+
+// What happens in the same second is told in this order.
+table Verb     | words: Str {
+  ordered      | "ordered"
+  held         | "held"
+  released     | "released"
+  moved        | "moved"
+  done         | "done"
+  bulk_cleared | "bulk-cleared"
+  voided       | "voided"
+  picked_up    | "picked up"
+}
+
+data Entry { at: Int, verb: Verb, subject: Text }
+
+fn timeline(past: History, round: Round) -> List<Entry> {
+  var entries = round.attempts.flat_map(attempt => plate_entries(past, attempt))
+  for hold in past.courses[round.course].held().runs {
+    if hold.to <= round.span.from or hold.from >= round.span.to { continue }
+    entries.push(Entry { at: hold.from, verb: :held, subject: "by the server" })
+    if hold.to != forever {
+      subject = "after {duration(hold.seconds())}"
+      entries.push(Entry { at: hold.to, verb: :released, subject })
+    }
+  }
+
+  seats = past.check_of(round.course).seats
+  for index, seat in seats {
+    if index > 0 and round.span.from <= seat.since <= round.span.to {
+      subject = "from table {seats[index - 1].table} to {seat.table}"
+      entries.push(Entry { at: seat.since, verb: :moved, subject })
+    }
+  }
+
+  entries.sort_by(entry => (entry.at, Int(entry.verb)))
+  entries
+}
+
+fn plate_entries(past: History, attempt: Attempt) -> List<Entry> {
+  plate = attempt.plate
+  subject = label(past, attempt)
+  var entries: List<Entry> = [
+    Entry { at: plate.ordered, verb: :ordered, subject: "{subject} ({attempt.station.name})" },
+  ]
+  if plate.marked is some(at) {
+    verb = if attempt.is_bulk_cleared { Verb.bulk_cleared } else { Verb.done }
+    entries.push(Entry { at, verb, subject })
+  }
+
+  if plate.left is some(left) and left.way is :picked_up {
+    entries.push(Entry { at: left.at, verb: :picked_up, subject })
+  }
+
+  dish = past.dishes[plate.dish]
+  if dish.voided is some(at) and past.plates[dish.latest] == plate {
+    entries.push(Entry { at, verb: :voided, subject })
+  }
+
+  entries
+}
+
+fn findings(past: History, loads: Loads, round: Round) -> List<Text> {
+  var lines = List<Text>()
+  if round.wait is some(wait) {
+    // A plate whose time is in doubt may have been ready sooner than it seems.
+    is_exact = round.attempts.all(attempt => attempt.outcome().is_trusted)
+    parts = breakdown(wait, if is_exact { "in the kitchen" } else { "at most in the kitchen" })
+    lines.push("The table waited {duration(wait.total())}{parts}.")
+    if round.span.to == forever {
+      lines.push("A pickup is missing, so it may have been longer.")
+    }
+  }
+
+  lines.append(explain_verdict(past, loads, round))
+  for plate in round.cooling.sorted_by(plate => -plate.wait.total()) {
+    if plate.wait.total() == 0 { continue }
+    parts = breakdown(plate.wait, "for other dishes")
+    lines.push("{label(past, plate.attempt)} sat {duration(plate.wait.total())}{parts}.")
+  }
+
+  lines
+}
+
+fn breakdown(wait: Wait, kitchen_words: Str) -> Text {
+  var parts = List<Text>()
+  if wait.kitchen > 0 { parts.push("{duration(wait.kitchen)} {kitchen_words}") }
+  if wait.held > 0 { parts.push("{duration(wait.held)} on hold") }
+  if wait.pickup > 0 { parts.push("{duration(wait.pickup)} for pickup") }
+  if parts.is_empty() { "" } else { ": {parts.join(", ")}" }
+}
+
+fn explain_verdict(past: History, loads: Loads, round: Round) -> List<Text> {
+  match round.verdict {
+    :unknown(at) => {
+      attempt = round.attempts[at]
+      ["Can't tell which dish was last: {label(past, attempt)} {attempt.outcome().words}."]
+    }
+    :last(at) => explain_last(past, loads, round, round.attempts[at])
+  }
+}
+
+fn explain_last(past: History, loads: Loads, round: Round, last: Attempt) -> List<Text> {
+  station = last.station.name
+  var lines: List<Text> = if round.delay > 0 {
+    ["Held up by {label(past, last)}: the {station} cost the table {duration(round.delay)}."]
+  } else {
+    ["No dish held up the others."]
+  }
+
+  usual = loads.usual(past.check_of(round.course).branch, last.station)
+  if loads.during(past, round.course, last).average_plates() is some(plates) {
+    normal = usual.average_plates() else panic("the usual load takes in this plate's")
+    lines.push(
+      "The {station} had {plates.to_fixed(1)} plates on at once, and usually has {normal.to_fixed(1)}."
+    )
+  }
+
+  lines
+}
