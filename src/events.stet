@@ -3,7 +3,11 @@ import csv
 import unicode
 import zone { Zone }
 
-pub type Station = grill | oven | cold
+pub table Station | title: Str {
+  grill           | "grill"
+  oven            | "oven"
+  cold            | "cold station"
+}
 
 // An item is the id of one plate on a screen. It's unique within its check.
 pub data Order { item: Text, dish: Text, station: Station, course: Text, table: Text }

@@ -7,9 +7,7 @@ import zone { Zone }
 import ./clears
 import ./events { Event, Problem }
 import ./history
-import ./load
-import ./rounds
-import ./story
+import ./report
 
 // Explains why each table waited, from CSV logs of kitchen screen events.
 data Options {
@@ -70,14 +68,8 @@ fn main() -> u8 {
   }
 
   (past, problems) = history.rebuild(log)
-  found = clears.find(past, options.clear_rule())
-  all = rounds.analyze(past, found)
-  loads = load.Loads(past, all)
-  io.with_stdout(add => {
-    for round in all { add(story.tell(past, loads, round, local) + "\n") }
-  }) catch e {
-    return complain(3, "the report is incomplete: {e}")
-  }
+  text = report.write(past, options.clear_rule(), local)
+  io.with_stdout(add => add(text)) catch e { return complain(3, "the report is incomplete: {e}") }
 
   for problem in problems { _ = complain(1, problem.text()) }
   if problems.is_empty() { 0 } else { 1 }

@@ -137,7 +137,7 @@ fn explain_verdict(past: History, loads: Loads, round: Round) -> List<Text> {
 }
 
 fn explain_last(past: History, loads: Loads, round: Round, last: Attempt) -> List<Text> {
-  station = last.station.name
+  station = last.station.title
   var lines: List<Text> = if round.delay > 0 {
     ["Held up by {label(past, last)}: the {station} cost the table {duration(round.delay)}."]
   } else {

@@ -1,0 +1,68 @@
+import tzdata
+import ./events
+import ./samples { script }
+
+const evening: [u8] = embed "../examples/evening.csv"
+const rule = Rule { tickets: 4, window: 10, age: 600 }
+
+fn report_evening() -> Text {
+  local = tzdata.load("Europe/Istanbul") else panic("that's a zone")
+  (past, problems) = history.rebuild(events.parse("evening", evening.utf8_lossy(), local))
+  expect problems.is_empty()
+  write(past, rule, local)
+}
+
+fn report_script(steps: Str) -> Text {
+  write(history.rebuild(script(steps)).0, rule, Zone.new_utc())
+}
+
+const evening_totals = """
+  == Beşiktaş: 5 courses, 4 with no known last dish
+
+  Station  Held up  Delay  Others sat  Load then  Usual load
+  cold           0     0s          0s          -         2.4
+
+  Dish       Sold  Remakes  Bulk-cleared  Timed  Average  Held up
+  cold          5        0             4      1       3m        0
+    Ezme        3        0             2      1       3m        0
+    Haydari     2        0             2      0        -        0
+
+  Bulk clear at 2027-01-06 20:30:00: the cold station marked 4 plates in 4s.
+
+  == Kadıköy: 2 courses
+
+  Station  Held up  Delay  Others sat  Load then  Usual load
+  grill          2    22m         32m        1.8         2.3
+  oven           1  3m30s          9m        1.2         1.2
+  cold           0     0s          0s          -         1.0
+
+  Dish            Sold  Remakes  Bulk-cleared  Timed  Average  Held up
+  grill              3        2             0      4   11m15s        2
+    Adana kebap      2        1             0      2   11m30s        1
+    Tavuk şiş        1        1             0      2      11m        1
+  oven               2        0             0      2   13m15s        1
+    Lahmacun         1        0             0      1   16m30s        1
+    Kıymalı pide     1        0             0      1      10m        0
+  cold               1        0             0      1       4m        0
+    Çoban salata     1        0             0      1       4m        0
+
+  """
+
+test "the report ends with each branch's totals" {
+  expect report_evening().ends_with(evening_totals)
+}
+
+test "a voided dish isn't a sale, even if it was remade" {
+  expect report_script("0 order a oven; 1 remake b of a; 2 void b")
+    .contains("\noven     0        1 ")
+}
+
+test "a course that a station holds up twice counts once" {
+  expect report_script(
+    "0 order a oven; 0 order b cold; 1 done b; 5 done a; 5 pickup; 9 remake c of a; 12 done c"
+  ).contains("\noven           1     7s ")
+}
+
+test "a log may have no orders" {
+  expect report_script("0 hold") == "There are no orders to report on.\n"
+}
