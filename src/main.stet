@@ -3,6 +3,7 @@ import cli
 import io
 import system
 import tzdata
+import unicode
 import zone { Zone }
 import ./clears
 import ./events { Event, Problem }
@@ -12,22 +13,37 @@ import ./report
 // Explains why each table waited, from CSV logs of kitchen screen events.
 data Options {
   files: List<cli.File>,           // the logs, or none for standard input
+  branch: Text?,                   // show only this branch
+  table: Text?,                    // show only the stories of guests who sat at this table
+  worst: Size?,                    // tell only the N stories with the most kitchen time
+  totals: Bool,                    // show only the totals
   zone: Text = "Europe/Istanbul",  // the restaurants' time zone
   clear_tickets: Screenful = 4,    // a bulk clear is at least this many old tickets
   clear_within: Seconds = 10s,     // that one station marks done within this time
   clear_age: Seconds = 10m,        // a ticket is old after this time
-}
+} where not totals or (table is none and worst is none), "--totals can't go with --table or --worst"
 
 type Screenful = Int where it >= 2
 type Seconds = Duration where it >= 0s and it == it.round_down(1s), "must be whole seconds, from 0s"
 
-Options is cli.Cli { files as "LOG", zone as "--zone NAME" }
+Options is cli.Cli {
+  files as "LOG", branch as "--branch NAME", table as "--table NAME", zone as "--zone NAME"
+}
 
 fn Options.clear_rule(self) -> clears.Rule {
   clears.Rule {
     tickets: @clear_tickets,
     window: @clear_within.seconds(),
     age: @clear_age.seconds(),
+  }
+}
+
+fn Options.view(self) -> report.View {
+  report.View {
+    branch: @branch.map(name => unicode.nfc(name)),
+    table: @table.map(name => unicode.nfc(name)),
+    worst: @worst,
+    is_totals_only: @totals,
   }
 }
 
@@ -68,7 +84,7 @@ fn main() -> u8 {
   }
 
   (past, problems) = history.rebuild(log)
-  text = report.write(past, options.clear_rule(), local)
+  text = report.write(past, options.clear_rule(), options.view(), local)
   io.with_stdout(add => add(text)) catch e { return complain(3, "the report is incomplete: {e}") }
 
   for problem in problems { _ = complain(1, problem.text()) }

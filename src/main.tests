@@ -53,3 +53,17 @@ test "events that don't fit are reported, and the rest are still told" with scen
       """
   })
 }
+
+test "options reach the report" with scenarios {
+  with_tool(() => {
+    expect run_command("till screens --totals").stdout.starts_with("== Moda: 1 course\n")
+    expect run_command("till screens --worst 0") == run_command("till screens --totals")
+    expect run_command("till screens --table 9").stdout == "No course matches.\n"
+    expect run_command("till screens --branch Fatih").stdout == "No course matches.\n"
+  })
+}
+
+test "options that make no sense are refused" with scenarios {
+  options = each("--totals --worst 3", "--clear-tickets 1", "--clear-within 1.5s", "--worst -1")
+  with_tool(() => { expect run_command("till {options}").exit_code == 2 })
+}

@@ -1,23 +1,57 @@
 // Puts the whole report together: each course's story, and then each branch's totals.
 import zone { Zone }
 import ./clears { Rule }
-import ./history { History }
+import ./history { Check, History }
 import ./load { Loads }
-import ./rounds
+import ./rounds { Round }
 import ./story
 import ./summary
 import ./totals
 
-pub fn write(past: History, rule: Rule, local: Zone) -> Text {
+// What to print. It never changes a number, since the whole log is analyzed first.
+pub data View {
+  branch: Text? = none,
+  table: Text? = none,
+  worst: Size? = none,
+  is_totals_only: Bool = false,
+}
+
+pub fn write(past: History, rule: Rule, view: View, local: Zone) -> Text {
   found = clears.find(past, rule)
   all = rounds.analyze(past, found)
   if all.is_empty() { return "There are no orders to report on.\n" }
 
   loads = Loads(past, all)
-  var sections = all.map(round => story.tell(past, loads, round, local))
-  for branch in totals.by_branch(past, loads, all).entry_list().sorted_by(each => each.key[..]) {
-    sections.push(summary.write(branch.key, branch.value, loads, found, local))
+  var sections = view.select(past, all).map(round => story.tell(past, loads, round, local))
+  if view.table is none {
+    for branch in totals.by_branch(past, loads, all).entry_list().sorted_by(each => each.key[..]) {
+      if not view.shows_branch(branch.key) { continue }
+      sections.push(summary.write(branch.key, branch.value, loads, found, local))
+    }
   }
 
-  sections.join("\n")
+  if sections.is_empty() { "No course matches.\n" } else { sections.join("\n") }
+}
+
+fn View.shows_branch(self, name: Str) -> Bool {
+  if @branch is some(wanted) { name == wanted } else { true }
+}
+
+// Guests who moved are found by any table that they sat at.
+fn View.shows_check(self, check: Check) -> Bool {
+  if not @shows_branch(check.branch) { return false }
+  if @table is some(wanted) { check.seats.any(seat => seat.table == wanted) } else { true }
+}
+
+fn View.select(self, past: History, all: [Round]) -> List<Round> {
+  if @is_totals_only { return [] }
+
+  var shown = all.filter(round => @shows_check(past.check_of(round.course)))
+  if @worst is some(count) {
+    // An unfinished round has no kitchen time to rank, so it goes last.
+    shown.sort_by(round => (round.wait is none, -(round.wait?.kitchen else 0)))
+    shown.truncate(count)
+  }
+
+  shown
 }

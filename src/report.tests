@@ -5,15 +5,15 @@ import ./samples { script }
 const evening: [u8] = embed "../examples/evening.csv"
 const rule = Rule { tickets: 4, window: 10, age: 600 }
 
-fn report_evening() -> Text {
+fn report_evening(view: View = View {}) -> Text {
   local = tzdata.load("Europe/Istanbul") else panic("that's a zone")
   (past, problems) = history.rebuild(events.parse("evening", evening.utf8_lossy(), local))
   expect problems.is_empty()
-  write(past, rule, local)
+  write(past, rule, view, local)
 }
 
 fn report_script(steps: Str) -> Text {
-  write(history.rebuild(script(steps)).0, rule, Zone.new_utc())
+  write(history.rebuild(script(steps)).0, rule, View {}, Zone.new_utc())
 }
 
 const evening_totals = """
@@ -65,4 +65,20 @@ test "a course that a station holds up twice counts once" {
 
 test "a log may have no orders" {
   expect report_script("0 hold") == "There are no orders to report on.\n"
+}
+
+fn headings(view: View) -> Text {
+  report_evening(view)
+    .lines()
+    .filter(line => line.contains("(check") or line.starts_with("=="))
+    .map(line => line.cut('(').0.trim())
+    .join("; ")
+}
+
+test "a view chooses what's printed" {
+  expect report_evening(View { is_totals_only: true }) == evening_totals
+  expect headings(View { table: each("12", "7") }) == "Kadıköy, table 7, mains"
+  expect headings(View { branch: "Beşiktaş", worst: 1 })
+    == "Beşiktaş, table 5, meze; == Beşiktaş: 5 courses, 4 with no known last dish"
+  expect report_evening(View { branch: "Beşiktaş", table: "12" }) == "No course matches.\n"
 }
