@@ -82,3 +82,21 @@ test "a view chooses what's printed" {
     == "Beşiktaş, table 5, meze; == Beşiktaş: 5 courses, 4 with no known last dish"
   expect report_evening(View { branch: "Beşiktaş", table: "12" }) == "No course matches.\n"
 }
+
+test "a damaged file is refused or reported on" (position: u16, new_byte: u8?) {
+  var bytes = copy evening
+  at = Int(position) % bytes.size
+  if new_byte is some(byte) { bytes[at] = byte } else { bytes.truncate(at) }
+  log = events.parse("evening", bytes.utf8_lossy(), Zone.new_utc()) catch _ { return }
+  expect not write(history.rebuild(log).0, rule, View {}, Zone.new_utc()).is_empty()
+}
+
+test "the earliest and latest times can be reported on" {
+  log = """
+    time,branch,check,event,course,table,item,dish,station
+    0000-01-01 00:00:00+03:00,Moda,1,order,mains,1,a,Pide,oven
+    9999-12-31 23:59:59-03:00,Moda,1,done,,,a,,
+    """
+  (past, _) = history.rebuild(events.parse("log", log, Zone.new_utc()))
+  expect write(past, rule, View {}, Zone.new_utc()).contains("waited 5259492359m59s")
+}
