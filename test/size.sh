@@ -1,0 +1,29 @@
+#!/bin/sh
+# Runs four weeks of a chain of 20 branches through the built program: about 470,000 events.
+set -eu
+
+awk -v branches="${BRANCHES:-20}" '
+  function row(minute, cells) {
+    printf "2027-02-%02d %02d:%02d:00,B%d,%d-%d,%s\n",
+      day, minute / 60, minute % 60, branch, day, party, cells
+  }
+  BEGIN {
+    print "time,branch,check,event,course,table,item,dish,station"
+    for (branch = 1; branch <= branches; branch++)
+      for (day = 1; day <= 28; day++)
+        for (party = 0; party < 120; party++) {
+          start = 720 + party * 5
+          row(start, "order,mains," party % 30 ",a,Adana kebap,grill")
+          row(start, "order,mains," party % 30 ",b,Lahmacun,oven")
+          row(start + 1, "hold,mains,,,,")
+          row(start + 3, "fire,mains,,,,")
+          row(start + 9, "done,,,b,,")
+          row(start + 14, "done,,,a,,")
+          row(start + 15, "pickup,mains,,,,")
+        }
+  }' > log.csv
+
+"$PROGRAM" log.csv > out
+
+# Each branch's grill sells 3,360 dishes, takes 12 minutes over each and holds up every course.
+test "$(grep -cE '^grill +3360 +0 +0 +3360 +12m +3360$' out)" = "${BRANCHES:-20}"
