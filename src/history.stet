@@ -10,8 +10,12 @@ pub type PlateId = index of History.plates
 // The end of something that the log never ends.
 pub const forever: Int = Int.max_value()
 
+// Tills often number their checks from 1 each day. After this many seconds with no order or hold,
+// a check's number is taken to belong to a new party.
+const check_lifetime = 8 * 60 * 60
+
 // One party's bill, which follows them from table to table.
-pub data Check { branch: Text, name: Text, seats: List<Seat> = [] }
+pub data Check { branch: Text, name: Text, last_used: Int, seats: List<Seat> = [] }
 pub data Seat { since: Int, table: Text }
 
 pub data Course {
@@ -128,9 +132,12 @@ fn History.find_dish(self, event: Event, item: Text) -> DishId {
 
 fn History.open_check(edit self, event: Event) -> CheckId {
   key = (event.branch, event.check)
-  if @check_ids.get(key) is some(known) { return known }
+  if @check_ids.get(key) is some(known) and event.at - @checks[known].last_used < check_lifetime {
+    @checks[known].last_used = event.at
+    return known
+  }
 
-  @checks.push(Check { branch: event.branch, name: event.check })
+  @checks.push(Check { branch: event.branch, name: event.check, last_used: event.at })
   id = CheckId.at(@checks, @checks.size - 1)
   @check_ids[key] = id
   id

@@ -36,6 +36,12 @@ test "branches and checks may use the same names" {
   expect history.plates.map(plate => plate.marked) == [none, none, some(5)]
 }
 
+test "a check's number may be used again the next day" {
+  history = clean(script("0 order a grill; 28799 order b oven; 86400 order a cold; 86405 done a"))
+  expect history.courses.map(course => course.plates.size) == [2, 1]
+  expect history.plates.map(plate => plate.marked) == [none, none, some(86405)]
+}
+
 test "events are replayed by time" {
   expect clean(script("5 done a; 0 order a grill")).plates[0].marked == 5
 }
