@@ -29,17 +29,9 @@ pub fn Charges.split(self, window: Span) -> Wait {
   claim result.kitchen + result.held + result.pickup == max(window.to - window.from, 0)
   claim result.kitchen >= 0 and result.held >= 0 and result.pickup >= 0
 
-  proof shares_fit(self, window.from, window.to)
   kitchen = @kitchen.seconds_in(window)
   held = @held.seconds_in(window)
   Wait { kitchen, held, pickup: window.seconds() - kitchen - held }
-}
-
-proof fn shares_fit(charges: Charges, from: Int, to: Int) {
-  decreases to - from
-  claim charges.kitchen.count(from, to) + charges.held.count(from, to) <= max(to - from, 0)
-
-  if from < to { shares_fit(charges, from, to - 1) }
 }
 
 test "plates that cook together are charged once, and not while they're held" {

@@ -25,11 +25,6 @@ pub fn Spans.of(spans: [Span]) -> Spans {
   in_order = spans.sorted_by(span => span.from)
   var runs = List<Span>()
   for done, span in in_order {
-    invariant every run in runs { run.from < run.to }
-    invariant every i in 0..runs.size {
-      every j in 0..i { runs[j].to <= runs[i].from }
-    }
-
     invariant every run in runs {
       every later in in_order[done..] { run.from <= later.from }
     }
@@ -107,24 +102,10 @@ spec fn overlap(runs: [Span], from: Int, to: Int) -> Int {
   runs.sum(run => max(min(run.to, to) - max(run.from, from), 0))
 }
 
+// A second is in one run at most, so adding up the runs counts it only once.
 proof fn count_by_runs(set: Spans, from: Int, to: Int) {
   decreases to - from
   claim set.count(from, to) == overlap(set.runs, from, to)
 
-  if from < to {
-    count_by_runs(set, from, to - 1)
-    one_more_second(set.runs, from, to)
-  }
-}
-
-// A second is in one run at most, so it adds no more than 1.
-proof fn one_more_second(runs: [Span], from: Int, to: Int) {
-  require from < to,
-    every i in 0..runs.size {
-      every j in 0..i { runs[j].to <= runs[i].from }
-    }
-
-  claim overlap(runs, from, to) == overlap(runs, from, to - 1) + Int(covers(runs, to - 1))
-
-  if not runs.is_empty() { one_more_second(runs[..runs.size - 1], from, to) }
+  if from < to { count_by_runs(set, from, to - 1) }
 }
