@@ -25,7 +25,14 @@ pub fn Attempt.left_at(self) -> Int { @plate.left?.at else forever }
 
 // When the station stopped work on it. Unless its outcome is trusted, the work may have ended
 // sooner.
-pub fn Attempt.end(self) -> Int { min(@plate.marked else forever, @left_at()) }
+pub fn Attempt.end(self) -> Int {
+  // It's a time from the log, and no station is charged for a plate that's done or gone.
+  claim result == forever or @plate.marked == result or @plate.left?.at == result
+  claim if @plate.marked is some(done) { result <= done }
+  claim if @plate.left is some(left) { result <= left.at }
+
+  min(@plate.marked else forever, @left_at())
+}
 
 pub fn Attempt.on_screen(self) -> Span { Span { from: @plate.ordered, to: @end() } }
 
