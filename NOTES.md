@@ -1,8 +1,11 @@
 # Notes
 
 ## Open questions
-- SPEC.md names no kitchen screen or export format. The command reads a CSV log of its own, so a real export will need converting.
-- SPEC.md doesn't say how many tickets make a screenful, how old is old, or how fast is "at once". All three will be options.
+- SPEC.md names no kitchen screen or export format. The command reads a CSV log of its own, so a real export will need converting. The log also has voids, or a canceled dish would never end.
+- SPEC.md doesn't say how many tickets make a screenful, how old is old, or how fast is "at once". The defaults are guesses, to be tuned on real logs. An oven that really finishes four slow tables' pides together looks the same as a bulk clear.
+- Should a fresh ticket that's marked during a bulk clear be trusted? For now it isn't.
+- Should a plate that's finished during a hold count in the averages? For now it doesn't, since without its held time it would seem to have taken almost none.
+- Is there a target time for a course? For now there's none, so a slow dish that's ordered alone holds nothing up. It shows in `--worst` and in the averages.
 
 ## Rules that must always hold
 1. A remake stays attached to its original dish, and never counts as another sale.
@@ -12,3 +15,19 @@
 5. Every second that a table or a plate waited is counted once: kitchen, hold or pickup.
 6. A course stays one story when its guests move to another table.
 7. No event is dropped in silence.
+
+## Other rules
+- Times are whole seconds. Events of the same second are taken in the order of the files and their rows.
+- A check's number belongs to a new party after 8 hours with no order or hold on it.
+- An order that names another table moves the party there. `--table` finds a party by any table that it sat at, and prints no totals. No filter changes a number.
+- A hold may come before its course's first order. It ends when the course is fired, or when a pickup leaves none of it in the kitchen.
+- A remake, a void or a pickup may name any of a dish's items, and acts on its latest plate.
+- A dish that's added or sent back after the rest of its course has left starts a new round, which has its own story.
+- A station's delay begins when every other station has finished, and either another dish is ready or a remake has been ordered. Stations that finish in the same second aren't blamed.
+- A dish that's voided late can still be the one that held the table up.
+- A plate that's bulk-cleared or picked up before it's marked has no cooking or cooling time. If it could have been last, nobody is blamed. If not, it's taken to have finished as late as it could have, so another station's delay is never overstated.
+- A remake has its own cooking time in the averages. A plate that's replaced or voided before it's done has none.
+- Only plates that were picked up count as cooling.
+- For bulk clears, a ticket is one course's plates at one station, and time on hold doesn't age it.
+- A station's load includes the plate in question, and leaves out plates that are on hold or that the log never finishes. A plate whose time is in doubt counts until it's marked or gone.
+- `--worst` ranks unfinished rounds last.
