@@ -42,6 +42,34 @@ test "a check's number may be used again the next day" {
   expect history.plates.map(plate => plate.marked) == [none, none, some(86405)]
 }
 
+fn parties(steps: Str) -> Int { clean(script(steps)).checks.size }
+
+test "a check's number lasts 8 hours from its latest order or hold" {
+  expect parties("0 order a grill; 28799 order b grill") == 1
+  expect parties("0 order a grill; 28800 order b grill") == 2
+
+  again = each("100 order b grill", "100 hold")
+  expect parties("0 order a grill; {again}; 28899 order c grill") == 1
+  expect parties("0 order a grill; {again}; 28900 order c grill") == 2
+}
+
+test "no other event keeps a check's number alive" {
+  other = each("done a", "remake b of a", "void a", "move 7", "pickup")
+  expect parties("0 order a grill; 100 {other}; 28800 order c grill") == 2
+}
+
+test "a ticket that's cleared the next morning is still its own party's" {
+  expect clean(script("0 order a grill; 50000 done a")).plates[0].marked == 50000
+}
+
+test "an order that names another table moves the party" {
+  // A script's orders all name table 12.
+  history = clean(script("0 order a grill; 2 move 7; 5 order b oven; 6 order c cold"))
+  expect history.courses.size == 1
+  expect history.checks[0].seats.map(seat => "{seat.since} {seat.table}").join(", ")
+    == "0 12, 2 7, 5 12"
+}
+
 test "events are replayed by time" {
   expect clean(script("5 done a; 0 order a grill")).plates[0].marked == 5
 }
@@ -68,6 +96,7 @@ test "an event that doesn't fit is reported" {
     ("1 done a; 2 done a", "3: skipped: the item was already marked done"),
     ("1 hold; 2 hold", "3: skipped: the course was already on hold"),
     ("1 fire", "2: skipped: the course wasn't on hold"),
+    ("1 void a; 2 void a", "3: skipped: the dish was already voided"),
     ("1 void a; 2 remake b of a", "3: skipped: the dish was already voided"),
     ("1 pickup; 2 pickup a", "3: skipped: there was nothing left to pick up"),
   )

@@ -63,6 +63,12 @@ test "a course that a station holds up twice counts once" {
   ).contains("\noven           1     7s ")
 }
 
+test "neither a delay nor the time that others sat takes in a hold or a pickup" {
+  expect report_script(
+    "0 order a oven; 0 order b cold; 1 done b; 3 hold; 23 fire; 28 done a; 58 pickup"
+  ).contains("\noven           1     7s          7s ")
+}
+
 test "a log may have no orders" {
   expect report_script("0 hold") == "There are no orders to report on.\n"
 }

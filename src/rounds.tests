@@ -82,3 +82,21 @@ test "a log may end before the course does" {
   expect pair("6 done b").verdict == :unknown(0)
   expect pair("6 done b; 9 done a").wait == wait(9, 0, 0)
 }
+
+test "another station's doubtful plate is taken to have finished as late as it could have" {
+  start = "0 order c cold; 2 done c"
+  expect pair("{start}; 12 done b; 20 done a; 21 pickup", cleared: [1]).blames(0, delay: 8)
+  expect pair("{start}; 12 pickup b; 20 done a; 21 pickup").blames(0, delay: 8)
+}
+
+test "a station's own doubtful plate isn't counted as cooking" {
+  // The grill has only a, whose time is in doubt, from 2 until c is ordered at 10.
+  expect pair("2 done b; 10 order c grill; 12 done a; 20 done c", cleared: [0]).blames(2, delay: 10)
+  expect pair("2 done b; 10 order c grill; 12 pickup a; 20 done c").blames(2, delay: 10)
+}
+
+test "a dish that's ordered in the second that the rest leave is in their round" {
+  start = "0 order a grill; 5 done a; 6 pickup"
+  expect rounds_of("{start}; 6 order b oven").map(round => round.attempts.size) == [2]
+  expect rounds_of("{start}; 7 order b oven").map(round => round.attempts.size) == [1, 1]
+}
