@@ -18,7 +18,9 @@
 
 ## Other rules
 - Times are whole seconds. Events of the same second are taken in the order of the files and their rows.
-- A check's number belongs to a new party after 8 hours with no order or hold on it.
+- An order or a hold begins a new party if its check's number has had neither for 8 hours. Other events always go to the number's latest party.
+- An event that's skipped changes nothing. But a hold on a course that's never ordered still counts as a use of its check's number.
+- A move to the table that the party is already at is reported as skipped. So is each hold and fire of a course that's never ordered.
 - An order that names another table moves the party there. `--table` finds a party by any table that it sat at, and prints no totals. No filter changes a number.
 - A hold may come before its course's first order. It ends when the course is fired, or when a pickup leaves none of it in the kitchen.
 - A remake, a void or a pickup may name any of a dish's items, and acts on its latest plate.

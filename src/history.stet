@@ -21,9 +21,12 @@ pub data Seat { since: Int, table: Text }
 pub data Course {
   check: CheckId,
   name: Text,
-  first_seen: Source,
   plates: List<PlateId> = [],  // in the order that they were ordered
   holds: List<Span> = [],
+
+  // What to say of its holds and fires if it never gets an order. A misspelled course would
+  // otherwise turn its hold into kitchen time, unnoticed.
+  if_unordered: List<Problem> = [],
 }
 
 pub fn Course.held(self) -> Spans { Spans.of(@holds) }
@@ -53,6 +56,7 @@ table Refusal       | message: Str {
   already_held      | "the course was already on hold"
   not_held          | "the course wasn't on hold"
   already_voided    | "the dish was already voided"
+  already_seated    | "the party was already at that table"
   nothing_to_pickup | "there was nothing left to pick up"
 }
 
@@ -79,12 +83,8 @@ pub fn rebuild(take log: List<Event>) -> (History, List<Problem>) {
     }
   }
 
-  // A misspelled course would otherwise turn its hold into kitchen time, unnoticed.
   for course in history.courses {
-    if course.plates.is_empty() {
-      message = "skipped: this holds a course that has no orders"
-      problems.push(Problem { source: course.first_seen, message })
-    }
+    if course.plates.is_empty() { problems.extend(course.if_unordered) }
   }
 
   (history, problems)
@@ -96,13 +96,13 @@ fn History.apply(edit self, event: Event) {
 
   at = event.at
   match event.action {
-    :order(order) => @order(@open_check(event), order, at, event.source)
-    :hold(name) => @hold(@open_course(@open_check(event), name, event.source), at)
-    :fire(name) => if not @release(@find_course(event, name), at) { fail Refusal.not_held }
+    :order(order) => @order(@open_check(event), order, at)
+    :hold(name) => @hold(@open_course(@open_check(event), name), at, event.source)
+    :fire(name) => @fire(@find_course(event, name), at, event.source)
     :done(item) => @mark_done(@find_plate(event, item), at)
     :remake(item, replaces) => @remake(@find_check(event), item, replaces, at)
     :void(item) => @void(@find_dish(event, item), at)
-    :move(table) => @seat(@find_check(event), table, at)
+    :move(table) => if not @seat(@find_check(event), table, at) { fail Refusal.already_seated }
     :pickup_item(item) => {
       dish = @dishes[@find_dish(event, item)]
       @pick_up(dish.course, [dish.latest], at)
@@ -133,7 +133,6 @@ fn History.find_dish(self, event: Event, item: Text) -> DishId {
 fn History.open_check(edit self, event: Event) -> CheckId {
   key = (event.branch, event.check)
   if @check_ids.get(key) is some(known) and event.at - @checks[known].last_used < check_lifetime {
-    @checks[known].last_used = event.at
     return known
   }
 
@@ -143,26 +142,29 @@ fn History.open_check(edit self, event: Event) -> CheckId {
   id
 }
 
-fn History.open_course(edit self, check: CheckId, name: Text, source: Source) -> CourseId {
+fn History.open_course(edit self, check: CheckId, name: Text) -> CourseId {
   if @course_ids.get((check, name)) is some(known) { return known }
 
-  @courses.push(Course { check, name, first_seen: source })
+  @courses.push(Course { check, name })
   id = CourseId.at(@courses, @courses.size - 1)
   @course_ids[(check, name)] = id
   id
 }
 
-fn History.seat(edit self, check: CheckId, table: Str, at: Int) {
+// Returns false if the party is already at that table.
+fn History.seat(edit self, check: CheckId, table: Str, at: Int) -> Bool {
   edit seats = @checks[check].seats
-  if seats.last() is some(seat) and seat.table == table { return }
+  if seats.last() is some(seat) and seat.table == table { return false }
   seats.push(Seat { since: at, table })
+  true
 }
 
-fn History.order(edit self, check: CheckId, order: Order, at: Int, source: Source) {
+fn History.order(edit self, check: CheckId, order: Order, at: Int) {
   if @plate_ids.has((check, order.item)) { fail Refusal.item_taken }
 
-  @seat(check, order.table, at)
-  course = @open_course(check, order.course, source)
+  @checks[check].last_used = at
+  _ = @seat(check, order.table, at)
+  course = @open_course(check, order.course)
   plate = PlateId(@plates.size)
   @plates.push(Plate { dish: DishId(@dishes.size), is_remake: false, ordered: at })
   @dishes.push(Dish {
@@ -227,10 +229,23 @@ fn History.pick_up(edit self, course: CourseId, plates: [PlateId], at: Int) {
 
 fn Course.is_held(self) -> Bool { @holds.last() is some(hold) and hold.to == forever }
 
-fn History.hold(edit self, id: CourseId, at: Int) {
+fn Course.note_if_unordered(edit self, verb: Str, source: Source) {
+  if not @plates.is_empty() { return }
+  message = "skipped: this {verb} a course that has no orders"
+  @if_unordered.push(Problem { source, message })
+}
+
+fn History.hold(edit self, id: CourseId, at: Int, source: Source) {
   edit course = @courses[id]
   if course.is_held() { fail Refusal.already_held }
   course.holds.push(Span { from: at, to: forever })
+  course.note_if_unordered("holds", source)
+  @checks[course.check].last_used = at
+}
+
+fn History.fire(edit self, id: CourseId, at: Int, source: Source) {
+  if not @release(id, at) { fail Refusal.not_held }
+  @courses[id].note_if_unordered("fires", source)
 }
 
 // Ends the course's hold, and returns whether it had one.

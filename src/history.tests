@@ -1,4 +1,5 @@
-import ./samples { event, order, script }
+import ./ledger { Ledger }
+import ./samples { event, order, random_log, script }
 
 fn clean(take log: List<Event>) -> History {
   (history, problems) = rebuild(log)
@@ -101,4 +102,63 @@ test "an event that doesn't fit is reported" {
     ("1 pickup; 2 pickup a", "3: skipped: there was nothing left to pick up"),
   )
   expect complaints("0 order a grill; {steps}") == "log:{message}"
+}
+
+test "a move to the party's own table is reported" {
+  expect complaints("0 order a grill; 1 move 12")
+    == "log:2: skipped: the party was already at that table"
+}
+
+test "each hold and fire of a course that's never ordered is reported" {
+  expect complaints("0 hold; 1 fire; 2 hold") == """
+    log:1: skipped: this holds a course that has no orders
+    log:2: skipped: this fires a course that has no orders
+    log:3: skipped: this holds a course that has no orders
+    """
+}
+
+test "an event that's skipped doesn't keep a check's number alive" {
+  repeat = each("order a grill", "hold")
+  (history, problems) = rebuild(script("0 order a grill; 0 hold; 9 {repeat}; 28800 order a cold"))
+  expect history.checks.size == 2
+  expect problems.map(problem => problem.source.line) == [3]
+}
+
+// The long pauses add up to 8 hours, give or take a second.
+const pauses = [0, 0, 0, 0, 0, 0, 0, 0, 0, 0, 0, 0, 1, 1, 1, 14_399, 14_400]
+
+test "each event is either reported or has the effect that it has in the model" (
+  seed: u32,
+  size: u8,
+) {
+  log = random_log(seed, size, pauses)
+  (history, problems) = rebuild(log)
+  model = Ledger(log)
+  expect problems.map(problem => Int(problem.source.line)).sorted() == model.skipped.sorted()
+
+  expect history.checks.size == model.parties.size
+  for at, check in history.checks {
+    party = model.parties[at]
+    expect check.branch == party.branch and check.name == party.check
+    expect check.seats.map(seat => (seat.since, copy seat.table)) == party.seats
+  }
+
+  expect history.plates.size == model.items.size
+  for at, plate in history.plates {
+    item = model.items[at]
+    dish = history.dishes[plate.dish]
+    expect plate.dish == history.plates[item.first].dish and plate.is_remake == (item.first != at)
+    expect dish.name == item.dish and dish.station == item.station and dish.voided == item.voided
+    expect plate.ordered == item.ordered and plate.marked == item.marked
+    expect plate.left?.at == item.left and (plate.left?.way == :picked_up) == item.is_served
+    expect history.courses[dish.course].plates.has(PlateId(at))
+  }
+
+  expect history.courses.sum(course => course.holds.size) == model.holds.size
+  for course in history.courses {
+    meal = ledger.Meal { party: Int(course.check), course: course.name }
+    expect course.plates.size == model.items.count(item => item.meal == meal)
+    holds = model.holds.filter(hold => hold.meal == meal)
+    expect course.holds == holds.map(hold => Span { from: hold.from, to: hold.to else forever })
+  }
 }

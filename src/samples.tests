@@ -1,4 +1,5 @@
 // A short way to write events in tests. Times are seconds.
+import random
 import ./events { Action, Event, Order, Source, Station }
 
 pub fn event(at: Int, take action: Action, check: Str = "1", branch: Str = "Moda") -> Event {
@@ -34,4 +35,50 @@ pub fn script(steps: Str) -> List<Event> {
   }
 
   log
+}
+
+// Makes a crowded log, in which names repeat, many events share a second and some don't fit. The
+// time from one event to the next is one of `pauses`. A few rows are out of order.
+pub fn random_log(seed: u32, size: Int, pauses: [Int]) -> List<Event> {
+  var rng = random.new(seed), log = List<Event>(), orders = List<Event>(), now = 0
+  checks = 1 + rng.below(5)
+  for line in 1..=size {
+    now += pauses[rng.below(pauses.size)]
+    branch = if rng.below(5) == 0 { "Fatih" } else { "Moda" }
+    var next = event(now, :move("1"), check: "{rng.below(checks)}", branch)
+
+    // Most events are about a recent plate, and are on its check.
+    var item = "none"
+    if rng.choice(orders.last_items(7)) is some(recent) {
+      item = "{recent.source.line}"
+      if rng.below(4) > 0 { next = Event { ..recent, at: now } }
+    }
+
+    next.action = random_action(edit rng, "{line}", item)
+    next.source.line = line
+    if next.action is :order(_) | :remake(_, _) { orders.push(next) }
+    log.insert(if rng.below(10) == 0 { rng.below(line) } else { log.size }, next)
+  }
+
+  log
+}
+
+fn random_action(edit rng: random.Rng, fresh_item: Str, item: Str) -> Action {
+  new_item = if rng.below(12) == 0 { item } else { fresh_item }
+  course = if rng.below(5) == 0 { "meze" } else { "mains" }
+  table = "{rng.below(3)}"
+  match rng.below(28) {
+    0..=7 => {
+      dish = if rng.below(2) == 0 { "Kebap" } else { "Pide" }
+      :order(Order { item: new_item, dish, station: Station.all[rng.below(3)], course, table })
+    }
+    8..=17 => :done(item)
+    18 => :hold(course)
+    19 | 20 => :fire(course)
+    21 | 22 => :remake(new_item, item)
+    23 => :void(item)
+    24 => :move(table)
+    25 => :pickup_item(item)
+    else => :pickup_course(course)
+  }
 }

@@ -1,0 +1,148 @@
+// A slow model of how events join up, written from README.md and NOTES.md. It keeps plain lists,
+// searches them for everything, and calls none of the program's code.
+import ./events { Event, Station }
+
+pub data Party { branch: Text, check: Text, last_used: Int, seats: List<(Int, Text)> = [] }
+
+// A party's position, and the course's name.
+pub data Meal { party: Int, course: Text }
+
+pub data Item {
+  name: Text,
+  meal: Meal,
+  dish: Text,
+  station: Station,
+  first: Int,  // the position of its dish's first item
+  ordered: Int,
+  marked: Int? = none,
+  left: Int? = none,
+  is_served: Bool = false,
+  voided: Int? = none,  // the same for all of a dish's items
+}
+
+pub data Hold { meal: Meal, from: Int, to: Int? = none, lines: List<Int> }
+
+pub data Ledger {
+  parties: List<Party> = [],
+  items: List<Item> = [],
+  holds: List<Hold> = [],
+  skipped: List<Int> = [],  // lines of the log
+}
+
+pub fn Ledger.new(log: [Event]) -> Ledger {
+  var ledger = Ledger {}
+  for event in log.sorted_by(event => event.at) {
+    // Only a copy is changed, so that an event that doesn't fit leaves nothing behind.
+    var next = copy ledger
+    if next.enter(event) { ledger = next } else { ledger.skipped.push(event.source.line) }
+  }
+
+  unordered = ledger.holds.filter(hold => ledger.items.all(item => item.meal != hold.meal))
+  for hold in unordered { ledger.skipped.extend(hold.lines) }
+
+  ledger
+}
+
+// Returns whether the event fits.
+fn Ledger.enter(edit self, event: Event) -> Bool {
+  at = event.at
+  if event.action is :order(_) | :hold(_) { @begin_or_renew(event) }
+  party = @party_of(event) else return false
+  match event.action {
+    :order(order) => {
+      if @find(party, order.item) is not none { return false }
+      _ = @sit(party, order.table, at)
+      @items.push(Item {
+        name: order.item,
+        meal: Meal { party, course: order.course },
+        dish: order.dish,
+        station: order.station,
+        first: @items.size,
+        ordered: at,
+      })
+    }
+    :hold(course) => {
+      meal = Meal { party, course }
+      if @open_hold(meal) is not none { return false }
+      @holds.push(Hold { meal, from: at, lines: [event.source.line] })
+    }
+    :fire(course) => {
+      hold = @open_hold(Meal { party, course }) else return false
+      @holds[hold].to = at
+      @holds[hold].lines.push(event.source.line)
+    }
+    :done(name) => {
+      item = @find(party, name) else return false
+      if @items[item].marked is not none { return false }
+      @items[item].marked = at
+    }
+    :remake(name, replaces) => {
+      earlier = @items[@find(party, replaces) else return false]
+      if @find(party, name) is not none or earlier.voided is not none { return false }
+      @discard(earlier.first, at)
+      @items.push(Item { ..earlier, name, ordered: at, marked: none, left: none, is_served: false })
+    }
+    :void(name) => {
+      Item { first, voided, .. } = @items[@find(party, name) else return false]
+      if voided is not none { return false }
+      @discard(first, at)
+      for edit item in @items {
+        if item.first == first { item.voided = at }
+      }
+    }
+    :move(table) => return @sit(party, table, at)
+    :pickup_item(name) => {
+      Item { first, meal, .. } = @items[@find(party, name) else return false]
+      return @serve(meal, at, item => item.first == first)
+    }
+    :pickup_course(course) => return @serve(Meal { party, course }, at, _ => true)
+  }
+
+  true
+}
+
+fn Ledger.party_of(self, event: Event) -> Int? {
+  @parties.find_last_where(party => party.branch == event.branch and party.check == event.check)
+}
+
+fn Ledger.begin_or_renew(edit self, event: Event) {
+  if @party_of(event) is some(party) and event.at < @parties[party].last_used + 28_800 {
+    @parties[party].last_used = event.at
+  } else {
+    @parties.push(Party { branch: event.branch, check: event.check, last_used: event.at })
+  }
+}
+
+fn Ledger.find(self, party: Int, name: Str) -> Int? {
+  @items.find_where(item => item.meal.party == party and item.name == name)
+}
+
+fn Ledger.open_hold(self, meal: Meal) -> Int? {
+  @holds.find_where(hold => hold.meal == meal and hold.to is none)
+}
+
+fn Ledger.sit(edit self, party: Int, table: Str, at: Int) -> Bool {
+  if @parties[party].seats.last() is some((_, present)) and present == table { return false }
+  @parties[party].seats.push((at, table))
+  true
+}
+
+fn Ledger.discard(edit self, first: Int, at: Int) {
+  for edit item in @items {
+    if item.first == first and item.left is none { item.left = at }
+  }
+}
+
+fn Ledger.serve(edit self, meal: Meal, at: Int, is_named: fn(Item) -> Bool) -> Bool {
+  var served = 0
+  for edit item in @items {
+    if item.meal != meal or item.left is not none or not is_named(item) { continue }
+    item.left = at
+    item.is_served = true
+    served += 1
+  }
+
+  is_all_out = @items.all(item => item.meal != meal or item.left is not none)
+  if is_all_out and @open_hold(meal) is some(hold) { @holds[hold].to = at }
+  served > 0
+}
