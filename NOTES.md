@@ -26,7 +26,9 @@
 - A remake, a void or a pickup may name any of a dish's items, and acts on its latest plate.
 - A dish that's added or sent back after the rest of its course has left starts a new round, which has its own story.
 - A station's delay begins when every other station has finished, and either another dish is ready or a remake has been ordered. Stations that finish in the same second aren't blamed.
+- If a station's plates tie for last, the one that was ordered first is named, unless its time is in doubt.
 - A dish that's voided late can still be the one that held the table up.
+- A plate that's replaced or voided before it's marked never counts as ready, even if its ticket is bulk-cleared later.
 - A plate that's bulk-cleared or picked up before it's marked has no cooking or cooling time. If it could have been last, nobody is blamed. If not, it's taken to have finished as late as it could have, so another station's delay is never overstated.
 - A remake has its own cooking time in the averages. A plate that's replaced or voided before it's done has none.
 - Only plates that were picked up count as cooling.

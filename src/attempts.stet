@@ -16,9 +16,16 @@ pub table Outcome | is_trusted: Bool | words: Str {
 
 pub fn Attempt.outcome(self) -> Outcome {
   if @is_bulk_cleared { return :bulk_cleared }
-  if @plate.marked is some(at) and at <= @left_at() { return :ready }
-  left = @plate.left else return :unfinished
-  if left.way is :picked_up { :unmarked } else { :abandoned }
+  if @was_marked_in_time() { return :ready }
+  if @was_abandoned() { return :abandoned }
+  if @plate.left is none { :unfinished } else { :unmarked }
+}
+
+fn Attempt.was_marked_in_time(self) -> Bool { @plate.marked is some(at) and at <= @left_at() }
+
+// Whether it was replaced or voided before it was done. Its ticket may still be bulk-cleared later.
+pub fn Attempt.was_abandoned(self) -> Bool {
+  @plate.left is some(left) and left.way is not :picked_up and not @was_marked_in_time()
 }
 
 pub fn Attempt.left_at(self) -> Int { @plate.left?.at else forever }

@@ -41,7 +41,7 @@ pub fn judge(attempts: [Attempt]) -> Verdict {
 pub fn delay(attempts: [Attempt], last: Attempt, held: Spans) -> Int {
   var from = last.end()
   for other in attempts {
-    is_companion = other.plate.dish != last.plate.dish and other.outcome() is not :abandoned
+    is_companion = other.plate.dish != last.plate.dish and not other.was_abandoned()
     if is_companion { from = min(from, other.end()) }
     if other.plate.is_remake { from = min(from, other.plate.ordered) }
   }

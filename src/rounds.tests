@@ -100,3 +100,7 @@ test "a dish that's ordered in the second that the rest leave is in their round"
   expect rounds_of("{start}; 6 order b oven").map(round => round.attempts.size) == [2]
   expect rounds_of("{start}; 7 order b oven").map(round => round.attempts.size) == [1, 1]
 }
+
+test "a dish that was voided unfinished doesn't become ready by being bulk-cleared" {
+  expect pair("1 void b; 15 done b; 20 done a; 21 pickup", cleared: [1]).culprit() is none
+}

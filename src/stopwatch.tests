@@ -1,0 +1,171 @@
+// A slow model of the report's figures, written from README.md and NOTES.md. It asks of each second
+// what was going on, and calls none of the program's code.
+import ./clears { Rule }
+import ./events { Station }
+import ./ledger { Item, Ledger, Meal }
+
+// This is later than anything in a test's log.
+pub const end_of_time = 1_000_000
+
+pub data Timing {
+  item: Item,
+  branch: Text,
+  is_remake: Bool,
+  is_swept: Bool,
+  end: Int,
+  cooking: List<Int>,  // its seconds on the screen and not on hold, or none if it never ends
+}
+
+pub fn Timing.gone(self) -> Int { @item.left else end_of_time }
+fn Timing.is_on_screen(self, second: Int) -> Bool { @item.ordered <= second < @end }
+fn Timing.was_marked_in_time(self) -> Bool { @item.marked is some(at) and at <= @gone() }
+pub fn Timing.is_ready(self) -> Bool { @was_marked_in_time() and not @is_swept }
+
+fn Timing.was_scrapped(self) -> Bool {
+  @item.left is not none and not @item.is_served and not @was_marked_in_time()
+}
+
+pub fn Timing.is_trusted(self) -> Bool { @is_ready() or (@was_scrapped() and not @is_swept) }
+
+pub data Stopwatch { ledger: Ledger, plates: List<Timing>, load: Map<(Text, Station, Int), Int> }
+
+pub fn Stopwatch.new(take ledger: Ledger, rule: Rule) -> Stopwatch {
+  var watch = Stopwatch { ledger, plates: [], load: Map() }
+  old_items = watch.ledger.items.filter(item => {
+    marked = item.marked else return false
+    watch.unheld(item.meal, item.ordered, marked).size >= rule.age
+  })
+
+  for at, item in copy watch.ledger.items {
+    branch = watch.branch_of(item)
+    end = min(item.marked else end_of_time, item.left else end_of_time)
+    cooking = if end == end_of_time {
+      List<Int>()
+    } else {
+      watch.unheld(item.meal, item.ordered, end)
+    }
+
+    for second in cooking { watch.load.increment((branch, item.station, second)) }
+
+    beside = old_items.filter(old => old.station == item.station and watch.branch_of(old) == branch)
+    is_swept = item.marked is some(marked) and is_in_clear(marked, beside, rule)
+    watch.plates.push(Timing { item, branch, is_remake: item.first != at, is_swept, end, cooking })
+  }
+
+  watch
+}
+
+fn is_in_clear(marked: Int, old_items: [Item], rule: Rule) -> Bool {
+  for start in marked - rule.window..=marked {
+    inside = old_items.filter(old => old.marked is some(at) and start <= at <= start + rule.window)
+    if Set.of(inside.map(old => old.meal)).size >= rule.tickets { return true }
+  }
+
+  false
+}
+
+fn Stopwatch.branch_of(self, item: Item) -> Text { @ledger.parties[item.meal.party].branch }
+
+fn Stopwatch.is_held(self, meal: Meal, second: Int) -> Bool {
+  @ledger.holds.any(hold => hold.from <= second < (hold.to else end_of_time) and hold.meal == meal)
+}
+
+fn Stopwatch.unheld(self, meal: Meal, from: Int, to: Int) -> List<Int> {
+  var seconds = List<Int>()
+  for second in from..to {
+    if not @is_held(meal, second) { seconds.push(second) }
+  }
+
+  seconds
+}
+
+pub fn Stopwatch.is_timed(self, plate: Timing) -> Bool {
+  plate.is_ready() and not @is_held(plate.item.meal, plate.end - 1)
+}
+
+// The plates that were cooking at once beside these, on average.
+pub fn Stopwatch.load_beside(self, plates: [Timing]) -> F64? {
+  counts = plates.flat_map(plate => {
+    plate.cooking.map(second => @load.get((plate.branch, plate.item.station, second)) else 0)
+  })
+
+  if counts.is_empty() { none } else { F64(counts.sum()) / F64(counts.size) }
+}
+
+pub fn Stopwatch.usual_load(self, branch: Str, station: Station) -> F64? {
+  @load_beside(@plates.filter(plate => plate.branch == branch and plate.item.station == station))
+}
+
+pub data Split { kitchen: Int = 0, held: Int = 0, pickup: Int = 0 }
+
+pub data Serving {
+  number: Int,
+  plates: List<Timing>,
+  wait: Split?,
+  last: Timing,
+  delay: Int,
+  sat: List<(Timing, Split)>,
+}
+
+// Returns the rounds of all the courses.
+pub fn Stopwatch.servings(self) -> List<Serving> {
+  var all = List<Serving>()
+  for _, course in @plates.group_by(plate => plate.item.meal) {
+    var groups = List<List<Timing>>()
+    for at, plate in course {
+      if course[..at].all(earlier => earlier.gone() < plate.item.ordered) { groups.push([]) }
+      groups[groups.size - 1].push(plate)
+    }
+
+    for at, plates in groups { all.push(@serving(at + 1, plates)) }
+  }
+
+  all
+}
+
+fn Stopwatch.serving(self, number: Int, plates: [Timing]) -> Serving {
+  latest = plates.filter(plate => plates.all(other => other.end <= plate.end))
+  last = latest.first_where(plate => plate.is_trusted()) else latest[0]
+  start = plates[0].item.ordered
+  end = plates.map(plate => plate.item.left else plate.end).max() else panic("it has plates")
+  served = plates.filter(plate => plate.is_ready() and plate.item.is_served)
+  Serving {
+    number,
+    plates,
+    wait: if end == end_of_time { none } else { @split(plates, start, end) },
+    last,
+    delay: if last.is_trusted() {
+      @unheld(last.item.meal, start, last.end).count(second => is_late(plates, last, second))
+    } else {
+      0
+    },
+    sat: served.map(plate => (plate, @split(plates, plate.end, plate.gone()))),
+  }
+}
+
+fn Stopwatch.split(self, plates: [Timing], from: Int, to: Int) -> Split {
+  var split = Split {}
+  for second in from..to {
+    if @is_held(plates[0].item.meal, second) {
+      split.held += 1
+    } else if plates.any(plate => plate.is_on_screen(second)) {
+      split.kitchen += 1
+    } else {
+      split.pickup += 1
+    }
+  }
+
+  split
+}
+
+fn is_late(plates: [Timing], last: Timing, second: Int) -> Bool {
+  own = plates.filter(plate => plate.item.station == last.item.station)
+  others = plates.filter(plate => plate.item.station != last.item.station)
+  is_another_ready = plates.any(plate => {
+    plate.item.first != last.item.first and plate.end <= second and not plate.was_scrapped()
+  })
+
+  own.any(plate => plate.is_trusted() and plate.is_on_screen(second))
+    and others.all(plate => plate.end <= second)
+    and (is_another_ready or plates.any(plate => plate.is_remake and plate.item.ordered <= second))
+}
