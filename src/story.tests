@@ -1,4 +1,8 @@
-import ./samples { script }
+import ./clears { Rule }
+import ./ledger { Ledger }
+import ./report { View }
+import ./samples { random_log, script }
+import ./stopwatch { Serving, Split, Stopwatch, Timing, end_of_time }
 
 fn stories(steps: Str) -> List<Text> {
   (past, _) = history.rebuild(script(steps))
@@ -47,4 +51,149 @@ test "a story says what the log doesn't show" {
     ("5 done Pide", "A pickup is missing, so it may have been longer."),
   )
   expect stories("0 order Pide oven; {steps}")[0].contains(words)
+}
+
+// The rest compares whole stories with the stopwatch model. A story is taken as its sorted lines,
+// with one subject on each line of its timeline, since the tests above fix the layout.
+fn facts(story: Str) -> List<Text> {
+  var found = List<Text>()
+  for line in story.lines() {
+    if line.starts_with("  00:") {
+      for subject in line[26..].split_text(", ") {
+        found.push("{line[2..10]} {line[12..24].trim()} {subject}")
+      }
+    } else {
+      found.push(line.trim())
+    }
+  }
+
+  found.sorted()
+}
+
+fn clock(at: Int) -> Text { "00:{(at / 60).zero_pad(2)}:{(at % 60).zero_pad(2)}" }
+
+fn Timing.label(self) -> Text {
+  if @is_remake { "{@item.dish} remake" } else { @item.dish }
+}
+
+fn Split.total(self) -> Int { @kitchen + @held + @pickup }
+
+fn Split.words(self, kitchen: Str) -> Text {
+  parts = [(@kitchen, kitchen), (@held, "on hold"), (@pickup, "for pickup")]
+    .filter(((seconds, _)) => seconds > 0)
+    .map(((seconds, cause)) => "{duration(seconds)} {cause}")
+  if parts.is_empty() { "0s" } else { "{duration(@total())}: {parts.join(", ")}" }
+}
+
+fn Serving.end(self) -> Int {
+  @plates.map(plate => plate.gone()).max() else panic("it has plates")
+}
+
+fn expected_timeline(model: Ledger, serving: Serving) -> List<Text> {
+  var lines = List<Text>()
+  for plate in serving.plates {
+    item = plate.item
+    lines.push("{clock(item.ordered)} ordered {plate.label()} ({item.station.name})")
+    verb = if plate.is_swept { "bulk-cleared" } else { "done" }
+    if item.marked is some(at) { lines.push("{clock(at)} {verb} {plate.label()}") }
+    if item.is_served {
+      lines.push("{clock(plate.gone())} picked up {plate.label()}")
+    }
+
+    is_latest = model.items.last_where(other => other.first == item.first)?.name == item.name
+    if is_latest and item.voided is some(at) { lines.push("{clock(at)} voided {plate.label()}") }
+  }
+
+  first = serving.plates[0].item
+  for (from, to) in unbroken_holds(model, first.meal) {
+    if to <= first.ordered or from >= serving.end() { continue }
+    lines.push("{clock(from)} held by the server")
+    if to != end_of_time {
+      lines.push("{clock(to)} released after {duration(to - from)}")
+    }
+  }
+
+  seats = model.parties[first.meal.party].seats
+  for at, (since, table) in seats {
+    if at == 0 or since < first.ordered or since > serving.end() { continue }
+    lines.push("{clock(since)} moved from table {seats[at - 1].1} to {table}")
+  }
+
+  lines
+}
+
+fn unbroken_holds(model: Ledger, meal: ledger.Meal) -> List<(Int, Int)> {
+  var runs = List<(Int, Int)>()
+  for hold in model.holds.filter(hold => hold.meal == meal and hold.to != hold.from) {
+    if runs.last()?.1 != hold.from { runs.push((hold.from, 0)) }
+    runs[runs.size - 1].1 = hold.to else end_of_time
+  }
+
+  runs
+}
+
+fn expected_verdict(watch: Stopwatch, serving: Serving) -> List<Text> {
+  last = serving.last
+  if not last.is_trusted() {
+    why = if last.is_swept {
+      "was bulk-cleared"
+    } else if last.item.is_served {
+      "went out before it was marked done"
+    } else {
+      "was never finished"
+    }
+
+    return ["Can't tell which dish was last: {last.label()} {why}."]
+  }
+
+  station = ["grill", "oven", "cold station"][Int(last.item.station)]
+  var lines: List<Text> = if serving.delay == 0 {
+    ["No dish held up the others."]
+  } else {
+    ["Held up by {last.label()}: the {station} cost the table {duration(serving.delay)}."]
+  }
+
+  if watch.load_beside([last])?.to_fixed(1) is some(then) {
+    usual = watch.usual_load(last.branch, last.item.station)?.to_fixed(1) else "-"
+    lines.push("The {station} had {then} plates on at once, and usually has {usual}.")
+  }
+
+  lines
+}
+
+fn expected_facts(watch: Stopwatch, serving: Serving) -> List<Text> {
+  meal = serving.last.item.meal
+  party = watch.ledger.parties[meal.party]
+  (_, table) = party.seats.last_where(((since, _)) => since <= serving.end()) else panic("it sat")
+  round = if serving.number == 1 { "" } else { ", round {serving.number}" }
+
+  var lines = expected_timeline(watch.ledger, serving) + expected_verdict(watch, serving)
+  lines.push(
+    "{party.branch}, table {table}, {meal.course}{round} (check {party.check}, 1970-01-01)"
+  )
+  if serving.wait is some(wait) {
+    doubt = if serving.plates.all(plate => plate.is_trusted()) { "" } else { "at most " }
+    lines.push("The table waited {wait.words("{doubt}in the kitchen")}.")
+    if serving.end() == end_of_time {
+      lines.push("A pickup is missing, so it may have been longer.")
+    }
+  }
+
+  for (plate, wait) in serving.sat {
+    if wait.total() > 0 {
+      lines.push("{plate.label()} sat {wait.words("for other dishes")}.")
+    }
+  }
+
+  lines.sorted()
+}
+
+test "every story matches the stopwatch" (seed: u32, size: u8) {
+  rule = Rule { tickets: 2, window: 4, age: 3 }
+  log = random_log(seed, size, pauses: [0, 0, 1, 1, 2, 3])
+  watch = Stopwatch(Ledger(log), rule)
+  text = report.write(history.rebuild(log).0, rule, View {}, Zone.new_utc())
+  told = text.split_text("\n\n").filter(section => section.contains("(check "))
+  expect told.map(facts).sorted()
+    == watch.servings().map(serving => expected_facts(watch, serving)).sorted()
 }
