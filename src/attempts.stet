@@ -14,7 +14,35 @@ pub table Outcome | is_trusted: Bool | words: Str {
   unfinished      | false            | "was never finished"
 }
 
+// These say in the log's own terms what the claims mean by each word.
+pub spec fn Attempt.was_done_by(self, second: Int) -> Bool {
+  @plate.marked is some(done) and done <= second
+}
+
+pub spec fn Attempt.is_over(self, second: Int) -> Bool {
+  @was_done_by(second) or (@plate.left is some(left) and left.at <= second)
+}
+
+pub spec fn Attempt.is_on_screen(self, second: Int) -> Bool {
+  @plate.ordered <= second < forever and not @is_over(second)
+}
+
+pub spec fn Attempt.is_scrapped(self) -> Bool {
+  @plate.left is some(left) and left.way is :replaced | :voided and not @was_done_by(left.at)
+}
+
+pub spec fn Attempt.has_known_time(self) -> Bool {
+  not @is_bulk_cleared and @was_done_by(@plate.left?.at else forever)
+}
+
+pub spec fn Attempt.is_trusted(self) -> Bool {
+  @has_known_time() or (@is_scrapped() and not @is_bulk_cleared)
+}
+
 pub fn Attempt.outcome(self) -> Outcome {
+  claim result.is_trusted == @is_trusted()
+  claim (result is :ready) == @has_known_time()
+
   if @is_bulk_cleared { return :bulk_cleared }
   if @was_marked_in_time() { return :ready }
   if @was_abandoned() { return :abandoned }

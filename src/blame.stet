@@ -1,7 +1,8 @@
 // Finds the dish that held a table up, and by how long.
 import ./attempts { Attempt }
 import ./charges { Charges }
-import ./spans { Span, Spans }
+import ./history { Plate, forever }
+import ./spans { Span, Spans, count_within }
 
 // Each case holds the position of the attempt that it's about.
 pub type Verdict =
@@ -17,6 +18,7 @@ pub fn judge(attempts: [Attempt]) -> Verdict {
   }
 
   // Nobody is blamed for a plate that was bulk-cleared, or that went out before it was marked.
+  claim if result is :last(at) { attempts[at].is_trusted() }
   claim if result is :last(at) { not attempts[at].is_bulk_cleared }
   claim if result is :last(at)
       and attempts[at].plate.left is some(left)
@@ -36,11 +38,69 @@ pub fn judge(attempts: [Attempt]) -> Verdict {
   if attempts[at].outcome().is_trusted { :last(at) } else { :unknown(at) }
 }
 
-// Returns the kitchen time in which `last`'s station alone kept the table waiting. That begins once
-// every other station has finished, and either another dish is ready or a remake is ordered.
+// Whether `last`'s station alone kept the table waiting in this second.
+pub spec fn is_late(attempts: [Attempt], last: Attempt, held: Spans, second: Int) -> Bool {
+  is_cooking = any own in attempts {
+    own.station == last.station and own.is_trusted() and own.is_on_screen(second)
+  }
+
+  is_cooking
+    and is_alone(attempts, last, second)
+    and is_awaited(attempts, last, second)
+    and not last.is_over(second)
+    and not held.has(second)
+}
+
+// Every other station has finished, even if its doubtful plates took as long as they could have.
+spec fn is_alone(attempts: [Attempt], last: Attempt, second: Int) -> Bool {
+  every other in attempts { other.station == last.station or other.is_over(second) }
+}
+
+// Either another dish is ready, or a remake has been ordered.
+spec fn is_awaited(attempts: [Attempt], last: Attempt, second: Int) -> Bool {
+  any other in attempts {
+    (other.plate.dish != last.plate.dish and other.is_over(second) and not other.is_scrapped())
+      or (other.plate.is_remake and other.plate.ordered <= second)
+  }
+}
+
+pub spec fn late_seconds(attempts: [Attempt], last: Attempt, held: Spans) -> Int {
+  range_list(Int.min_value(), forever).count(second => is_late(attempts, last, held, second))
+}
+
+// Returns the kitchen time in which `last`'s station alone kept the table waiting.
 pub fn delay(attempts: [Attempt], last: Attempt, held: Spans) -> Int {
+  claim result == late_seconds(attempts, last, held)
+
+  window = Span { from: start_of_delay(attempts, last), to: last.end() }
+  own = attempts.filter(other => other.station == last.station and other.outcome().is_trusted)
+  charges = Charges(own.map(other => other.on_screen()), held)
+  prove every second in Int.min_value()..forever {
+    is_late(attempts, last, held, second)
+      == (window.from <= second < window.to and charges.kitchen.has(second))
+  }
+
+  proof count_within(
+    charges.kitchen,
+    window,
+    Int.min_value(),
+    forever,
+    second => is_late(attempts, last, held, second),
+  )
+  charges.split(window).kitchen
+}
+
+fn start_of_delay(attempts: [Attempt], last: Attempt) -> Int {
+  claim every second in Int.min_value()..last.end() {
+    (result <= second) == (is_alone(attempts, last, second) and is_awaited(attempts, last, second))
+  }
+
   var from = last.end()
-  for other in attempts {
+  for done, other in attempts {
+    invariant every second in Int.min_value()..last.end() {
+      (from <= second) == is_awaited(attempts[..done], last, second)
+    }
+
     is_companion = other.plate.dish != last.plate.dish and not other.was_abandoned()
     if is_companion { from = min(from, other.end()) }
     if other.plate.is_remake { from = min(from, other.plate.ordered) }
@@ -50,6 +110,20 @@ pub fn delay(attempts: [Attempt], last: Attempt, held: Spans) -> Int {
     if other.station != last.station { from = max(from, other.end()) }
   }
 
-  own = attempts.filter(other => other.station == last.station and other.outcome().is_trusted)
-  Charges(own.map(other => other.on_screen()), held).split(Span { from, to: last.end() }).kitchen
+  from
+}
+
+// Whether `real` could be what happened to a plate that the log shows as `logged`. A plate whose
+// time is in doubt may have been done at any time until it was marked.
+pub spec fn could_be(logged: Attempt, real: Attempt) -> Bool {
+  if logged.is_trusted() { return real == logged }
+  real.station == logged.station
+    and real.plate == Plate { ..logged.plate, marked: real.plate.marked }
+    and (if logged.plate.marked is some(at) { real.was_done_by(at) })
+}
+
+// Whenever the doubtful plates were really done, a station is never charged more than it cost.
+pub proof fn never_overstated(logged: [Attempt], real: [Attempt], last: Attempt, held: Spans) {
+  require logged.size == real.size, every i in 0..logged.size { could_be(logged[i], real[i]) }
+  claim late_seconds(logged, last, held) <= late_seconds(real, last, held)
 }

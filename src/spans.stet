@@ -85,6 +85,7 @@ pub fn Spans.without(self, other: Spans) -> Spans {
 // Counts the seconds from `from` to `to` that are in this set, one at a time.
 pub spec fn Spans.count(self, from: Int, to: Int) -> Int {
   decreases to - from
+  claim result == range_list(from, to).count(second => @has(second))
   claim 0 <= result <= max(to - from, 0)
 
   if to <= from { 0 } else { @count(from, to - 1) + Int(@has(to - 1)) }
@@ -108,4 +109,17 @@ proof fn count_by_runs(set: Spans, from: Int, to: Int) {
   claim set.count(from, to) == overlap(set.runs, from, to)
 
   if from < to { count_by_runs(set, from, to - 1) }
+}
+
+// A test that only passes on the set's seconds in a window has the same count over any longer time.
+pub proof fn count_within(set: Spans, window: Span, from: Int, to: Int, test: fn(Int) -> Bool) {
+  require from <= window.from
+  require every second in from..to {
+    test(second) == (window.from <= second < window.to and set.has(second))
+  }
+
+  decreases to - from
+  claim range_list(from, to).count(test) == set.count(window.from, min(window.to, to))
+
+  if from < to { count_within(set, window, from, to - 1, test) }
 }
