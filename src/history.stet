@@ -29,7 +29,13 @@ pub data Course {
   if_unordered: List<Problem> = [],
 }
 
-pub fn Course.held(self) -> Spans { Spans.of(@holds) }
+pub fn Course.held(self) -> Spans {
+  claim every second: Int {
+    result.has(second) == any hold in @holds { hold.from <= second < hold.to }
+  }
+
+  Spans.of(@holds)
+}
 
 // What a guest ordered: one sale, however many plates it took.
 pub data Dish { name: Text, station: Station, course: CourseId, latest: PlateId, voided: Int? }

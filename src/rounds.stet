@@ -21,8 +21,74 @@ pub data Round {
 // A finished plate's time on the pass.
 pub data Cooling { attempt: Attempt, wait: Wait }
 
+// The seconds in which at least one of the plates was on a screen, and the course wasn't on hold.
+spec fn kitchen_seconds(attempts: [Attempt], held: Spans, from: Int, to: Int) -> Int {
+  range_list(from, to).count(second => is_kitchens(attempts, held, second))
+}
+
+spec fn is_kitchens(attempts: [Attempt], held: Spans, second: Int) -> Bool {
+  not held.has(second) and any attempt in attempts { attempt.is_on_screen(second) }
+}
+
+// Whether `wait` gives each second to the kitchen, the hold or the pickup, and to just one.
+spec fn divides(wait: Wait, attempts: [Attempt], held: Spans, from: Int, to: Int) -> Bool {
+  wait.kitchen == kitchen_seconds(attempts, held, from, to)
+    and wait.held == held.count(from, to)
+    and wait.pickup == max(to - from, 0) - wait.kitchen - wait.held
+    and wait.pickup >= 0
+}
+
+// The time that a plate sat on the pass, if it reached the table and it's known when it was ready.
+spec fn time_on_pass(attempt: Attempt) -> Span? {
+  left = try attempt.plate.left
+  done = try attempt.plate.marked
+  if attempt.has_known_time() and left.way is :picked_up {
+    Span { from: done, to: left.at }
+  } else {
+    none
+  }
+}
+
+spec fn Cooling.is_measured(self, attempts: [Attempt], held: Spans) -> Bool {
+  time_on_pass(@attempt) is some(sat) and divides(@wait, attempts, held, sat.from, sat.to)
+}
+
+// The time that the round's finished plates waited on the kitchen, added up.
+pub spec fn Round.others_sat(self, held: Spans) -> Int {
+  @attempts.sum(attempt => sat_for_kitchen(attempt, @attempts, held))
+}
+
+spec fn sat_for_kitchen(attempt: Attempt, attempts: [Attempt], held: Spans) -> Int {
+  sat = time_on_pass(attempt) else return 0
+  kitchen_seconds(attempts, held, sat.from, sat.to)
+}
+
+// Whether each of the round's figures follows from its plates and the course's holds.
+pub spec fn Round.is_measured(self, held: Spans) -> Bool {
+  opaque
+  is_wait_right = if @wait is some(wait) {
+    divides(wait, @attempts, held, @span.from, @span.from + wait.kitchen + wait.held + wait.pickup)
+  }
+
+  is_delay_right = match @verdict {
+    :last(at) => @attempts.get(at) is some(last)
+      and last.is_trusted()
+      and @delay == blame.late_seconds(@attempts, last, held)
+    :unknown(_) => @delay == 0
+  }
+
+  is_wait_right
+    and is_delay_right
+    and (every plate in @cooling { plate.is_measured(@attempts, held) })
+    and @cooling.sum(plate => plate.wait.kitchen) == @others_sat(held)
+}
+
 // Returns every course's rounds, in the order that they began.
 pub fn analyze(past: History, clears: [Clear]) -> List<Round> {
+  claim every round in result {
+    past.courses.get(Int(round.course)) is some(course) and round.is_measured(course.held())
+  }
+
   var cleared = Set<PlateId>()
   for clear in clears { cleared.extend(clear.plates) }
 
@@ -60,7 +126,10 @@ fn split_into_rounds(attempts: [Attempt]) -> List<(Span, List<Attempt>)> {
 }
 
 fn measure(course: CourseId, number: Int, span: Span, attempts: [Attempt], held: Spans) -> Round {
-  charges = Charges(attempts.map(attempt => attempt.on_screen()), held)
+  claim result.course == course and result.attempts == attempts
+  claim result.is_measured(held)
+
+  charges = charges_for(attempts, held)
   verdict = blame.judge(attempts)
   Round {
     course,
@@ -70,8 +139,22 @@ fn measure(course: CourseId, number: Int, span: Span, attempts: [Attempt], held:
     wait: end_of_wait(attempts).map(to => charges.split(Span { from: span.from, to })),
     verdict,
     delay: if verdict is :last(at) { blame.delay(attempts, attempts[at], held) } else { 0 },
-    cooling: attempts.filter_map(attempt => cooling(attempt, charges)),
+    cooling: cooling(attempts, charges),
   }
+}
+
+spec fn is_charged_for(charges: Charges, attempts: [Attempt]) -> Bool {
+  every from: Int {
+    every to: Int {
+      charges.kitchen.count(from, to) == kitchen_seconds(attempts, charges.held, from, to)
+    }
+  }
+}
+
+fn charges_for(attempts: [Attempt], held: Spans) -> Charges {
+  claim result.held == held and is_charged_for(result, attempts)
+
+  Charges(attempts.map(attempt => attempt.on_screen()), held)
 }
 
 // A plate with no pickup can only be followed until it was done.
@@ -81,10 +164,20 @@ fn end_of_wait(attempts: [Attempt]) -> Int? {
 }
 
 // Only a plate that reached the table counts, and only if it's known when it was ready.
-fn cooling(attempt: Attempt, charges: Charges) -> Cooling? {
-  left = try attempt.plate.left
-  if attempt.outcome() is not :ready or left.way is not :picked_up { return none }
-  Cooling { attempt, wait: charges.split(Span { from: attempt.end(), to: left.at }) }
+fn cooling(attempts: [Attempt], charges: Charges) -> List<Cooling> {
+  proved require is_charged_for(charges, attempts)
+  claim every plate in result { plate.is_measured(attempts, charges.held) }
+  claim result.sum(plate => plate.wait.kitchen)
+    == attempts.sum(attempt => sat_for_kitchen(attempt, attempts, charges.held))
+
+  var plates = List<Cooling>()
+  for attempt in attempts {
+    left = attempt.plate.left else continue
+    if attempt.outcome() is not :ready or left.way is not :picked_up { continue }
+    plates.push(Cooling { attempt, wait: charges.split(Span { from: attempt.end(), to: left.at }) })
+  }
+
+  plates
 }
 
 // Returns the plate that held the table up, if one is known to have.
