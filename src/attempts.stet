@@ -74,6 +74,13 @@ pub fn Attempt.on_screen(self) -> Span { Span { from: @plate.ordered, to: @end()
 // An average cooking time.
 pub type Average { pub readonly plates: Int = 0, pub readonly total_seconds: Int = 0 }
 
+// The seconds from order to done that weren't on hold, or none if the plate isn't to be averaged.
+pub spec fn Attempt.cooking_seconds(self, held: Spans) -> Int? {
+  done = try @plate.marked
+  if not @has_known_time() or held.has(done - 1) { return none }
+  max(done - @plate.ordered, 0) - held.count(@plate.ordered, done)
+}
+
 pub fn Average.new() -> Average { Average {} }
 
 // Counts the plate if its cooking time is known. One that was finished during a hold is left out,

@@ -78,6 +78,10 @@ pub type History {
 
 pub fn History.check_of(self, course: CourseId) -> read Check { @checks[@courses[course].check] }
 
+pub spec fn History.is_in(self, course: CourseId, branch: Text) -> Bool {
+  @courses.get(Int(course)) is some(found) and @checks.get(Int(found.check))?.branch == branch
+}
+
 // Replays the events by time, and those of the same second in the order given. Also returns a
 // problem for each event that didn't fit.
 pub fn rebuild(take log: List<Event>) -> (History, List<Problem>) {

@@ -83,11 +83,13 @@ pub spec fn Round.is_measured(self, held: Spans) -> Bool {
     and @cooling.sum(plate => plate.wait.kitchen) == @others_sat(held)
 }
 
+pub spec fn Round.is_measured_in(self, past: History) -> Bool {
+  past.courses.get(Int(@course)) is some(course) and @is_measured(course.held())
+}
+
 // Returns every course's rounds, in the order that they began.
 pub fn analyze(past: History, clears: [Clear]) -> List<Round> {
-  claim every round in result {
-    past.courses.get(Int(round.course)) is some(course) and round.is_measured(course.held())
-  }
+  claim every round in result { round.is_measured_in(past) }
 
   var cleared = Set<PlateId>()
   for clear in clears { cleared.extend(clear.plates) }

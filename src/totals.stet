@@ -1,9 +1,11 @@
 // Adds up each branch's sales, cooking times and delays, by station and by dish.
-import ./attempts { Average }
+import ./attempts { Attempt, Average }
 import ./events { Station }
 import ./history { CourseId, Dish, History }
 import ./load { Loads, Workload }
 import ./rounds { Round }
+import ./spans { Spans }
+import ./blame
 
 pub data Tally {
   sold: Int = 0,
@@ -25,6 +27,91 @@ pub data Branch {
   dishes: Map<(Text, Station), Tally> = Map(),
 }
 
+// The claims below are about each cell of a branch's tables. Its row is a station's, or a dish's.
+pub data Cell { station: Station, dish: Text?, column: Column }
+pub type Column = sold | remakes | bulk_cleared | timed | cooking_seconds | delay | others_sat
+
+spec fn Cell.covers(self, dish: Dish) -> Bool {
+  dish.station == @station and (@dish is none or @dish == dish.name)
+}
+
+spec fn Tally.figure(self, column: Column) -> Int {
+  match column {
+    :sold => @sold
+    :remakes => @remakes
+    :bulk_cleared => @bulk_cleared
+    :timed => @cooking.plates
+    :cooking_seconds => @cooking.total_seconds
+    :delay => @delay
+    :others_sat => @others_sat
+  }
+}
+
+pub spec fn Branch.figure(self, cell: Cell) -> Int {
+  tally = if cell.dish is some(name) {
+    @dishes.get((name, cell.station))
+  } else {
+    @stations.get(cell.station)
+  }
+
+  if tally is some(found) { found.figure(cell.column) } else { 0 }
+}
+
+spec fn figure(branches: Map<Text, Branch>, name: Text, cell: Cell) -> Int {
+  if branches.get(name) is some(branch) { branch.figure(cell) } else { 0 }
+}
+
+// Sales come from dishes and not from plates, so a remake can't add one.
+pub spec fn sales(past: History, dishes: [Dish], name: Text, cell: Cell) -> Int {
+  if cell.column is not :sold { return 0 }
+  dishes.count(dish => dish.voided is none and past.is_in(dish.course, name) and cell.covers(dish))
+}
+
+spec fn is_in_row(past: History, attempt: Attempt, cell: Cell) -> Bool {
+  past.dishes.get(Int(attempt.plate.dish)) is some(dish) and cell.covers(dish)
+}
+
+// What one plate adds to a cell.
+pub spec fn plate_share(past: History, attempt: Attempt, held: Spans, cell: Cell) -> Int {
+  if not is_in_row(past, attempt, cell) { return 0 }
+  match cell.column {
+    :remakes => Int(attempt.plate.is_remake)
+    :bulk_cleared => Int(attempt.is_bulk_cleared)
+    :timed => Int(attempt.cooking_seconds(held) is not none)
+    :cooking_seconds => attempt.cooking_seconds(held) else 0
+    :sold | :delay | :others_sat => 0
+  }
+}
+
+// What a round adds to a cell by being held up.
+spec fn blame_share(past: History, round: Round, held: Spans, cell: Cell) -> Int {
+  :last(at) = round.verdict else return 0
+  last = round.attempts.get(at) else return 0
+  delay = blame.late_seconds(round.attempts, last, held)
+  if delay == 0 or not is_in_row(past, last, cell) { return 0 }
+  if cell.column is :delay {
+    delay
+  } else if cell.column is :others_sat {
+    round.others_sat(held)
+  } else {
+    0
+  }
+}
+
+pub spec fn round_share(past: History, round: Round, cell: Cell) -> Int {
+  course = past.courses.get(Int(round.course)) else return 0
+  round.attempts.sum(attempt => plate_share(past, attempt, course.held(), cell))
+    + blame_share(past, round, course.held(), cell)
+}
+
+pub spec fn shares(past: History, rounds: [Round], name: Text, cell: Cell) -> Int {
+  rounds.sum(round => if past.is_in(round.course, name) {
+    round_share(past, round, cell)
+  } else {
+    0
+  })
+}
+
 // Makes the same change to a dish's tally and to its station's.
 fn Branch.count(edit self, dish: Dish, change: fn(edit Tally)) {
   change(edit @stations.get_or_insert(dish.station, Tally {}))
@@ -32,15 +119,34 @@ fn Branch.count(edit self, dish: Dish, change: fn(edit Tally)) {
 }
 
 pub fn by_branch(past: History, loads: Loads, rounds: [Round]) -> Map<Text, Branch> {
-  var branches = Map<Text, Branch>()
-
-  // Sales come from dishes and not from plates, so a remake can't add one.
-  for dish in past.dishes {
-    edit branch = branches.get_or_insert(past.check_of(dish.course).branch, Branch {})
-    if dish.voided is none { branch.count(dish, tally => tally.sold += 1) }
+  proved require every round in rounds { round.is_measured_in(past) }
+  claim every name: Text {
+    every cell: Cell {
+      figure(result, name, cell)
+        == sales(past, past.dishes, name, cell) + shares(past, rounds, name, cell)
+    }
   }
 
-  for round in rounds {
+  var branches = Map<Text, Branch>()
+  for done, dish in past.dishes {
+    invariant every name: Text {
+      every cell: Cell {
+        figure(branches, name, cell) == sales(past, past.dishes[..done], name, cell)
+      }
+    }
+
+    edit branch = branches.get_or_insert(past.check_of(dish.course).branch, Branch {})
+    if dish.voided is none { branch.add_sale(dish) }
+  }
+
+  for done, round in rounds {
+    invariant every name: Text {
+      every cell: Cell {
+        figure(branches, name, cell)
+          == sales(past, past.dishes, name, cell) + shares(past, rounds[..done], name, cell)
+      }
+    }
+
     edit branch = branches.get_or_insert(past.check_of(round.course).branch, Branch {})
     branch.add_round(past, loads, round)
   }
@@ -48,17 +154,53 @@ pub fn by_branch(past: History, loads: Loads, rounds: [Round]) -> Map<Text, Bran
   branches
 }
 
+fn Branch.add_sale(edit self, dish: Dish) {
+  claim every cell: Cell {
+    @figure(cell) == (old self).figure(cell) + Int(cell.column is :sold and cell.covers(dish))
+  }
+
+  @count(dish, tally => tally.sold += 1)
+}
+
 fn Branch.add_round(edit self, past: History, loads: Loads, round: Round) {
+  proved require round.is_measured_in(past)
+  claim every cell: Cell {
+    @figure(cell) == (old self).figure(cell) + round_share(past, round, cell)
+  }
+
   @courses.add(round.course)
   if round.verdict is :unknown(_) { @unjudged.add(round.course) }
 
   held = past.courses[round.course].held()
-  for attempt in round.attempts {
-    @count(past.dishes[attempt.plate.dish], tally => {
-      if attempt.plate.is_remake { tally.remakes += 1 }
-      if attempt.is_bulk_cleared { tally.bulk_cleared += 1 }
-      tally.cooking.add(attempt, held)
-    })
+  for done, attempt in round.attempts {
+    invariant every cell: Cell {
+      @figure(cell)
+        == (old self).figure(cell)
+          + round.attempts[..done].sum(attempt => plate_share(past, attempt, held, cell))
+    }
+
+    @add_plate(past, attempt, held)
+  }
+
+  @add_blame(past, loads, round, proof_only(held))
+}
+
+fn Branch.add_plate(edit self, past: History, attempt: Attempt, held: Spans) {
+  claim every cell: Cell {
+    @figure(cell) == (old self).figure(cell) + plate_share(past, attempt, held, cell)
+  }
+
+  @count(past.dishes[attempt.plate.dish], tally => {
+    if attempt.plate.is_remake { tally.remakes += 1 }
+    if attempt.is_bulk_cleared { tally.bulk_cleared += 1 }
+    tally.cooking.add(attempt, held)
+  })
+}
+
+fn Branch.add_blame(edit self, past: History, loads: Loads, round: Round, held: ProofOnly<Spans>) {
+  proved require round.is_measured(held)
+  claim every cell: Cell {
+    @figure(cell) == (old self).figure(cell) + blame_share(past, round, held, cell)
   }
 
   culprit = round.culprit() else return
