@@ -75,6 +75,39 @@ pub type History {
   course_ids: Map<(CheckId, Text), CourseId> = Map(),
   plate_ids: Map<(CheckId, Text), PlateId> = Map(),
 }
+  // Every id leads somewhere, and a name only leads to what's on its own check.
+  claim every course in @courses { Int(course.check) < @checks.size }
+  claim every plate in @plates { Int(plate.dish) < @dishes.size }
+  claim every at, dish in @dishes {
+    Int(dish.course) < @courses.size
+      and Int(dish.latest) < @plates.size
+      and Int(@plates[dish.latest].dish) == at
+  }
+
+  claim every key, id in @check_ids {
+    Int(id) < @checks.size and @checks[id].branch == key.0 and @checks[id].name == key.1
+  }
+
+  claim every key, id in @course_ids {
+    Int(id) < @courses.size and @courses[id].check == key.0 and @courses[id].name == key.1
+  }
+
+  claim every key, id in @plate_ids {
+    Int(id) < @plates.size and @courses[@dishes[@plates[id].dish].course].check == key.0
+  }
+
+  // A dish is one original plate, and any number of remakes.
+  claim every at in 0..@dishes.size {
+    @plates.count(plate => Int(plate.dish) == at and not plate.is_remake) == 1
+  }
+
+  // A course lists each plate of its own dishes once, and no other.
+  claim every at, course in @courses {
+    every id: PlateId {
+      course.plates.count_of(id)
+        == Int(Int(id) < @plates.size and Int(@dishes[@plates[id].dish].course) == at)
+    }
+  }
 
 pub fn History.check_of(self, course: CourseId) -> read Check { @checks[@courses[course].check] }
 
@@ -103,6 +136,18 @@ pub fn rebuild(take log: List<Event>) -> (History, List<Problem>) {
 fn History.apply(edit self, event: Event) {
   // Only an order makes a sale, and it makes one.
   claim @dishes.size == (old @dishes).size + Int(succeeds and event.action is :order(_))
+
+  // Only a void takes a sale away, and nothing moves one to another row.
+  claim every at, dish in old @dishes {
+    @dishes[at] == Dish { ..dish, latest: @dishes[at].latest, voided: @dishes[at].voided }
+      and (@dishes[at].voided == dish.voided or event.action is :void(_))
+  }
+
+  // An event that's skipped changes nothing.
+  claim if fails { identical(self, old self) }
+
+  // A move can't split or change a course.
+  claim if event.action is :move(_) { identical(self, History { ..old self, checks: @checks }) }
 
   at = event.at
   match event.action {
@@ -153,6 +198,8 @@ fn History.open_check(edit self, event: Event) -> CheckId {
 }
 
 fn History.open_course(edit self, check: CheckId, name: Text) -> CourseId {
+  proved require Int(check) < @checks.size
+
   if @course_ids.get((check, name)) is some(known) { return known }
 
   @courses.push(Course { check, name })
