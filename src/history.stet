@@ -1,4 +1,6 @@
 // Joins events into what happened to each check, course, dish and plate.
+part record
+
 import ./events { Event, Order, Problem, Source, Station }
 import ./spans { Span, Spans }
 
@@ -118,12 +120,33 @@ pub spec fn History.is_in(self, course: CourseId, branch: Text) -> Bool {
 // Replays the events by time, and those of the same second in the order given. Also returns a
 // problem for each event that didn't fit.
 pub fn rebuild(take log: List<Event>) -> (History, List<Problem>) {
+  // No event is dropped in silence.
+  claim every event in old log {
+    result.0.records(event) or any problem in result.1 { problem.source == event.source }
+  }
+
+  // However many remakes there are, only orders are sold, and in a clean log they all are.
+  claim result.0.dishes.size
+    <= (old log).count(event => event.action is :order(_))
+    <= result.0.dishes.size + result.1.size
+
   log.sort_by_int(event => event.at)
   var history = History {}, problems = List<Problem>()
-  for event in log {
+  for done, event in log {
+    invariant every seen in log[..done] {
+      history.records(seen) or any problem in problems { problem.source == seen.source }
+    }
+
+    invariant history.dishes.size
+      <= log[..done].count(seen => seen.action is :order(_))
+      <= history.dishes.size + problems.size
+
+    spec earlier = history
     history.apply(event) catch refusal {
       problems.push(Problem { source: event.source, message: "skipped: {refusal.message}" })
     }
+
+    proof stays_recorded(earlier, history)
   }
 
   for course in history.courses {
@@ -143,8 +166,21 @@ fn History.apply(edit self, event: Event) {
       and (@dishes[at].voided == dish.voided or event.action is :void(_))
   }
 
-  // An event that's skipped changes nothing.
+  // An event is recorded, or else it's refused and changes nothing. None undoes an earlier one.
+  claim if succeeds { @records(event) }
+  claim if succeeds and event.at < forever { self != old self }
   claim if fails { identical(self, old self) }
+  claim @extends(old self)
+
+  // A hold lasts until its own course is fired, or a pickup leaves none of it in the kitchen.
+  claim if succeeds and event.action is :hold(name) {
+    @find_course(event, name) returns id
+      and @courses[id].holds.last() == Span { from: event.at, to: forever }
+  }
+
+  claim every at, course in old @courses {
+    if course.is_held() and @courses[at].holds != course.holds { @ends_hold(event, at) }
+  }
 
   // A move can't split or change a course.
   claim if event.action is :move(_) { identical(self, History { ..old self, checks: @checks }) }
@@ -237,6 +273,8 @@ fn History.order(edit self, check: CheckId, order: Order, at: Int) {
 }
 
 fn History.remake(edit self, check: CheckId, item: Text, replaces: Text, at: Int) {
+  claim @extends(old self)
+
   // The new item is a plate of the same dish as the one that it replaces.
   claim if succeeds {
     @plate_ids.get((check, item)) is some(new)
@@ -277,8 +315,37 @@ fn History.leave(edit self, plate: PlateId, way: Way, at: Int) {
 fn History.has_left(self, plate: PlateId) -> Bool { @plates[plate].left is not none }
 
 fn History.pick_up(edit self, course: CourseId, plates: [PlateId], at: Int) {
+  claim if fails { identical(self, old self) }
+  claim @extends(old self)
+  claim if succeeds {
+    any plate in plates {
+      Int(plate) < (old @plates).size
+        and (old self).plates[plate].left is none
+        and @plates[plate].left == Leaving { at, way: :picked_up }
+    }
+  }
+
+  claim every other, earlier in old @courses {
+    if @courses[other].holds != earlier.holds {
+      other == Int(course)
+        and @courses[other].holds.last()?.to == at
+        and @is_all_out(@courses[other])
+    }
+  }
+
   if plates.all(plate => @has_left(plate)) { fail Refusal.nothing_to_pickup }
-  for plate in plates { @leave(plate, :picked_up, at) }
+  for done, plate in plates {
+    invariant every other, earlier in old @plates {
+      @plates[other].left
+        == if earlier.left is none and plates[..done].any(id => Int(id) == other) {
+          Leaving { at, way: :picked_up }
+        } else {
+          earlier.left
+        }
+    }
+
+    @leave(plate, :picked_up, at)
+  }
 
   // A course that has all gone out isn't on hold, even if nobody fired it.
   if @courses[course].plates.all(plate => @has_left(plate)) { _ = @release(course, at) }
