@@ -1,10 +1,10 @@
 // How far each plate's times can be trusted, and the cooking times that follow from them.
 import ./events { Station }
-import ./history { Plate, forever }
+import ./history { Plate, PlateId, forever }
 import ./spans { Span, Spans }
 
 // A plate, with what's needed to judge it.
-pub data Attempt { plate: Plate, station: Station, is_bulk_cleared: Bool }
+pub data Attempt { id: PlateId, plate: Plate, station: Station, is_bulk_cleared: Bool }
 
 pub table Outcome | is_trusted: Bool | words: Str {
   ready           | true             | "was marked done"

@@ -3,7 +3,10 @@ import ./samples { script }
 // Returns the first plate and the holds of a script that begins with a grill order at 0.
 fn first_plate(steps: Str, is_bulk_cleared: Bool = false) -> (Attempt, Spans) {
   (past, _) = history.rebuild(script("0 order a grill; {steps}"))
-  (Attempt { plate: past.plates[0], station: :grill, is_bulk_cleared }, past.courses[0].held())
+  (
+    Attempt { id: PlateId(0), plate: past.plates[0], station: :grill, is_bulk_cleared },
+    past.courses[0].held(),
+  )
 }
 
 fn ending(steps: Str, is_bulk_cleared: Bool = false) -> Text {

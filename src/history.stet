@@ -117,6 +117,19 @@ pub spec fn History.is_in(self, course: CourseId, branch: Text) -> Bool {
   @courses.get(Int(course)) is some(found) and @checks.get(Int(found.check))?.branch == branch
 }
 
+// Every plate, once each.
+pub spec fn History.all_plates(self) -> List<PlateId> {
+  claim every id: PlateId { result.count_of(id) == Int(Int(id) < @plates.size) }
+
+  prove every id: PlateId {
+    @courses.flat_map(course => course.plates).count_of(id) == Int(Int(id) < @plates.size)
+  } by {
+    listed_once(self, id, @courses.size)
+  }
+
+  @courses.flat_map(course => course.plates)
+}
+
 // Replays the events by time, and those of the same second in the order given. Also returns a
 // problem for each event that didn't fit.
 pub fn rebuild(take log: List<Event>) -> (History, List<Problem>) {

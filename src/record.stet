@@ -123,3 +123,12 @@ proof fn stays_recorded(earlier: History, later: History) {
     }
   }
 }
+
+proof fn listed_once(past: History, id: PlateId, courses: Int) {
+  require 0 <= courses <= past.courses.size
+  decreases courses
+  claim past.courses[..courses].flat_map(course => course.plates).count_of(id)
+    == Int(Int(id) < past.plates.size and Int(past.dishes[past.plates[id].dish].course) < courses)
+
+  if courses > 0 { listed_once(past, id, courses - 1) }
+}

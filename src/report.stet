@@ -17,9 +17,48 @@ pub data View {
 }
 
 pub fn write(past: History, rule: Rule, view: View, local: Zone) -> Text {
+  // Every story that's told has figures that leave holds out, and the right plates in doubt.
+  claim before story.tell(_, _, round, _) {
+    round.is_measured_in(past) and every attempt in round.attempts {
+      rounds.is_from(past, round.course, attempt)
+        and attempt.is_bulk_cleared == clears.is_swept(past, rule, attempt.id)
+    }
+  }
+
+  // Whatever the view, each table that's printed has the history's own sales and cooking times.
+  claim before summary.write(name, branch, _, _, _) {
+    every cell: totals.Cell {
+      if cell.column is not :delay | :others_sat {
+        branch.figure(cell)
+          == totals.sales(past, past.dishes, name, cell)
+            + totals.plate_total(past, rule, name, cell)
+      }
+    }
+  }
+
+  // Its delays, and the time that others sat, are added up over all of the rounds.
+  claim before summary.write(name, branch, _, _, _) {
+    every cell: totals.Cell {
+      if cell.column is :delay | :others_sat {
+        branch.figure(cell)
+          == totals.shares(past, rounds.analyze(past, clears.find(past, rule)), name, cell)
+      }
+    }
+  }
+
   found = clears.find(past, rule)
   all = rounds.analyze(past, found)
   if all.is_empty() { return "There are no orders to report on.\n" }
+
+  prove every name: Text {
+    every cell: totals.Cell {
+      if cell.column is not :delay | :others_sat {
+        totals.shares(past, all, name, cell) == totals.plate_total(past, rule, name, cell)
+      }
+    }
+  } by {
+    totals.shares_are_the_plates(past, rule, found, all, name, cell)
+  }
 
   loads = Loads(past, all)
   var sections = view.select(past, all).map(round => story.tell(past, loads, round, local))

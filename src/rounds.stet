@@ -1,5 +1,7 @@
 // Works out how long each course waited, and why. A course usually goes out in one round. A dish
 // that's added or sent back after all the others have left the kitchen starts another.
+part proofs/rounds
+
 import ./attempts { Attempt }
 import ./blame { Verdict }
 import ./charges { Charges, Wait }
@@ -87,34 +89,94 @@ pub spec fn Round.is_measured_in(self, past: History) -> Bool {
   past.courses.get(Int(@course)) is some(course) and @is_measured(course.held())
 }
 
+// Whether the attempt is one of this course's plates, just as the history has it.
+pub spec fn is_from(past: History, course: CourseId, attempt: Attempt) -> Bool {
+  past.plates.get(Int(attempt.id)) is some(plate)
+    and attempt.plate == plate
+    and past.dishes[plate.dish].course == course
+    and past.dishes[plate.dish].station == attempt.station
+}
+
+pub spec fn plates_in(rounds: [Round]) -> List<PlateId> {
+  rounds.flat_map(round => round.attempts.map(attempt => attempt.id))
+}
+
+pub spec fn Round.is_drawn_from(self, past: History, found: [Clear]) -> Bool {
+  every attempt in @attempts {
+    is_from(past, @course, attempt)
+      and attempt.is_bulk_cleared == clears.includes(found, attempt.id)
+  }
+}
+
 // Returns every course's rounds, in the order that they began.
-pub fn analyze(past: History, clears: [Clear]) -> List<Round> {
-  claim every round in result { round.is_measured_in(past) }
+pub fn analyze(past: History, found: [Clear]) -> List<Round> {
+  claim every round in result {
+    round.is_measured_in(past) and round.is_drawn_from(past, found)
+  }
+
+  // Each plate is in just one round.
+  claim is_permutation(plates_in(result), past.all_plates())
 
   var cleared = Set<PlateId>()
-  for clear in clears { cleared.extend(clear.plates) }
+  for done, clear in found {
+    invariant every id: PlateId { cleared.has(id) == clears.includes(found[..done], id) }
+
+    cleared.extend(clear.plates)
+  }
 
   var rounds = List<Round>()
   for id: CourseId, course in past.courses {
+    invariant every round in rounds {
+      round.is_measured_in(past) and round.is_drawn_from(past, found)
+    }
+
+    invariant plates_in(rounds) == past.courses[..Int(id)].flat_map(done => done.plates)
+
     attempts = course.plates.map(plate_id => {
       plate = past.plates[plate_id]
       station = past.dishes[plate.dish].station
-      Attempt { plate, station, is_bulk_cleared: cleared.has(plate_id) }
+      Attempt { id: plate_id, plate, station, is_bulk_cleared: cleared.has(plate_id) }
     })
 
-    held = course.held()
-    for index, (span, group) in split_into_rounds(attempts) {
-      rounds.push(measure(id, index + 1, span, group, held))
-    }
+    prove attempts.map(attempt => attempt.id) == course.plates
+    prove every attempt in attempts { is_from(past, id, attempt) }
+    rounds.append(measure_course(id, attempts, course.held()))
   }
 
+  spec unsorted = rounds
   rounds.sort_by_int(round => round.span.from)
+  proof same_plates(rounds, unsorted)
+  rounds
+}
+
+fn measure_course(course: CourseId, attempts: [Attempt], held: Spans) -> List<Round> {
+  claim every round in result {
+    round.course == course
+      and round.is_measured(held)
+      and every attempt in round.attempts { attempts.has(attempt) }
+  }
+
+  claim plates_in(result) == attempts.map(attempt => attempt.id)
+
+  groups = split_into_rounds(attempts)
+  var rounds = List<Round>()
+  for index, (span, group) in groups {
+    invariant plates_in(rounds)
+      == groups[..index].flat_map(done => done.1).map(attempt => attempt.id)
+
+    rounds.push(measure(course, index + 1, span, group, held))
+  }
+
   rounds
 }
 
 fn split_into_rounds(attempts: [Attempt]) -> List<(Span, List<Attempt>)> {
+  claim result.flat_map(group => group.1) == attempts
+
   var groups = List<(Span, List<Attempt>)>()
-  for attempt in attempts {
+  for done, attempt in attempts {
+    invariant groups.flat_map(group => group.1) == attempts[..done]
+
     if groups.last() is some((span, _)) and attempt.plate.ordered <= span.to {
       edit open = groups[groups.size - 1]
       open.0.to = max(open.0.to, attempt.left_at())

@@ -89,7 +89,7 @@ fn plate_entries(past: History, attempt: Attempt) -> List<Entry> {
   }
 
   dish = past.dishes[plate.dish]
-  if dish.voided is some(at) and past.plates[dish.latest] == plate {
+  if dish.voided is some(at) and dish.latest == attempt.id {
     entries.push(Entry { at, verb: :voided, subject })
   }
 

@@ -43,6 +43,12 @@ test "a dish that's sent back is told as another round" {
   expect told[1].contains("voided        Pide remake\n")
 }
 
+test "a void is told once, even if the dish's plates have the same times" {
+  told =
+    stories("0 order Pide oven; 1 remake b of Pide; 1 pickup; 1 remake c of b; 1 pickup; 2 void c")
+  expect told[0].contains("voided        Pide remake\n")
+}
+
 test "a story says what the log doesn't show" {
   (steps, words) = each(
     ("5 hold", "Can't tell which dish was last: Pide was never finished."),

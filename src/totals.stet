@@ -1,11 +1,12 @@
 // Adds up each branch's sales, cooking times and delays, by station and by dish.
 import ./attempts { Attempt, Average }
 import ./events { Station }
-import ./history { CourseId, Dish, History }
+import ./history { CourseId, Dish, History, PlateId }
 import ./load { Loads, Workload }
 import ./rounds { Round }
 import ./spans { Spans }
 import ./blame
+import ./clears
 
 pub data Tally {
   sold: Int = 0,
@@ -110,6 +111,59 @@ pub spec fn shares(past: History, rounds: [Round], name: Text, cell: Cell) -> In
   } else {
     0
   })
+}
+
+// The sum of a plate column, straight from the history. It owes nothing to rounds or to flags.
+pub spec fn plate_total(past: History, rule: clears.Rule, name: Text, cell: Cell) -> Int {
+  past.all_plates().sum(id => logged_share(past, rule, id, name, cell))
+}
+
+spec fn logged_share(past: History, rule: clears.Rule, id: PlateId, name: Text, cell: Cell) -> Int {
+  // A plate that was bulk-cleared adds nothing to an average, and no plate adds a sale.
+  claim if clears.is_swept(past, rule, id) and cell.column is :timed | :cooking_seconds {
+    result == 0
+  }
+
+  claim if cell.column is :sold { result == 0 }
+
+  plate = past.plates.get(Int(id)) else return 0
+  dish = past.dishes[plate.dish]
+  if not past.is_in(dish.course, name) { return 0 }
+  attempt = Attempt {
+    id,
+    plate,
+    station: dish.station,
+    is_bulk_cleared: clears.is_swept(past, rule, id),
+  }
+
+  plate_share(past, attempt, past.courses[dish.course].held(), cell)
+}
+
+pub proof fn shares_are_the_plates(
+  past: History,
+  rule: clears.Rule,
+  found: [clears.Clear],
+  all: [Round],
+  name: Text,
+  cell: Cell,
+) {
+  require cell.column is not :delay | :others_sat
+  require every id: PlateId {
+    clears.includes(found, id) == clears.is_swept(past, rule, id)
+  }
+
+  require every round in all { round.is_drawn_from(past, found) }
+  decreases all.size
+  claim shares(past, all, name, cell)
+    == rounds.plates_in(all).sum(id => logged_share(past, rule, id, name, cell))
+
+  if all.last() is some(round) {
+    shares_are_the_plates(past, rule, found, all[..all.size - 1], name, cell)
+    prove round.attempts
+        .map(attempt => attempt.id)
+        .sum(id => logged_share(past, rule, id, name, cell))
+      == if past.is_in(round.course, name) { round_share(past, round, cell) } else { 0 }
+  }
 }
 
 // Makes the same change to a dish's tally and to its station's.
