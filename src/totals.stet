@@ -1,4 +1,6 @@
 // Adds up each branch's sales, cooking times and delays, by station and by dish.
+part cells
+
 import ./attempts { Attempt, Average }
 import ./events { Station }
 import ./history { CourseId, Dish, History, PlateId }
@@ -26,144 +28,6 @@ pub data Branch {
   unjudged: Set<CourseId> = Set(),  // courses with a round whose last dish isn't known
   stations: Map<Station, Tally> = Map(),
   dishes: Map<(Text, Station), Tally> = Map(),
-}
-
-// The claims below are about each cell of a branch's tables. Its row is a station's, or a dish's.
-pub data Cell { station: Station, dish: Text?, column: Column }
-pub type Column = sold | remakes | bulk_cleared | timed | cooking_seconds | delay | others_sat
-
-spec fn Cell.covers(self, dish: Dish) -> Bool {
-  dish.station == @station and (@dish is none or @dish == dish.name)
-}
-
-spec fn Tally.figure(self, column: Column) -> Int {
-  match column {
-    :sold => @sold
-    :remakes => @remakes
-    :bulk_cleared => @bulk_cleared
-    :timed => @cooking.plates
-    :cooking_seconds => @cooking.total_seconds
-    :delay => @delay
-    :others_sat => @others_sat
-  }
-}
-
-pub spec fn Branch.figure(self, cell: Cell) -> Int {
-  tally = if cell.dish is some(name) {
-    @dishes.get((name, cell.station))
-  } else {
-    @stations.get(cell.station)
-  }
-
-  if tally is some(found) { found.figure(cell.column) } else { 0 }
-}
-
-spec fn figure(branches: Map<Text, Branch>, name: Text, cell: Cell) -> Int {
-  if branches.get(name) is some(branch) { branch.figure(cell) } else { 0 }
-}
-
-// Sales come from dishes and not from plates, so a remake can't add one.
-pub spec fn sales(past: History, dishes: [Dish], name: Text, cell: Cell) -> Int {
-  if cell.column is not :sold { return 0 }
-  dishes.count(dish => dish.voided is none and past.is_in(dish.course, name) and cell.covers(dish))
-}
-
-spec fn is_in_row(past: History, attempt: Attempt, cell: Cell) -> Bool {
-  past.dishes.get(Int(attempt.plate.dish)) is some(dish) and cell.covers(dish)
-}
-
-// What one plate adds to a cell.
-pub spec fn plate_share(past: History, attempt: Attempt, held: Spans, cell: Cell) -> Int {
-  if not is_in_row(past, attempt, cell) { return 0 }
-  match cell.column {
-    :remakes => Int(attempt.plate.is_remake)
-    :bulk_cleared => Int(attempt.is_bulk_cleared)
-    :timed => Int(attempt.cooking_seconds(held) is not none)
-    :cooking_seconds => attempt.cooking_seconds(held) else 0
-    :sold | :delay | :others_sat => 0
-  }
-}
-
-// What a round adds to a cell by being held up.
-spec fn blame_share(past: History, round: Round, held: Spans, cell: Cell) -> Int {
-  :last(at) = round.verdict else return 0
-  last = round.attempts.get(at) else return 0
-  delay = blame.late_seconds(round.attempts, last, held)
-  if delay == 0 or not is_in_row(past, last, cell) { return 0 }
-  if cell.column is :delay {
-    delay
-  } else if cell.column is :others_sat {
-    round.others_sat(held)
-  } else {
-    0
-  }
-}
-
-pub spec fn round_share(past: History, round: Round, cell: Cell) -> Int {
-  course = past.courses.get(Int(round.course)) else return 0
-  round.attempts.sum(attempt => plate_share(past, attempt, course.held(), cell))
-    + blame_share(past, round, course.held(), cell)
-}
-
-pub spec fn shares(past: History, rounds: [Round], name: Text, cell: Cell) -> Int {
-  rounds.sum(round => if past.is_in(round.course, name) {
-    round_share(past, round, cell)
-  } else {
-    0
-  })
-}
-
-// The sum of a plate column, straight from the history. It owes nothing to rounds or to flags.
-pub spec fn plate_total(past: History, rule: clears.Rule, name: Text, cell: Cell) -> Int {
-  past.all_plates().sum(id => logged_share(past, rule, id, name, cell))
-}
-
-spec fn logged_share(past: History, rule: clears.Rule, id: PlateId, name: Text, cell: Cell) -> Int {
-  // A plate that was bulk-cleared adds nothing to an average, and no plate adds a sale.
-  claim if clears.is_swept(past, rule, id) and cell.column is :timed | :cooking_seconds {
-    result == 0
-  }
-
-  claim if cell.column is :sold { result == 0 }
-
-  plate = past.plates.get(Int(id)) else return 0
-  dish = past.dishes[plate.dish]
-  if not past.is_in(dish.course, name) { return 0 }
-  attempt = Attempt {
-    id,
-    plate,
-    station: dish.station,
-    is_bulk_cleared: clears.is_swept(past, rule, id),
-  }
-
-  plate_share(past, attempt, past.courses[dish.course].held(), cell)
-}
-
-pub proof fn shares_are_the_plates(
-  past: History,
-  rule: clears.Rule,
-  found: [clears.Clear],
-  all: [Round],
-  name: Text,
-  cell: Cell,
-) {
-  require cell.column is not :delay | :others_sat
-  require every id: PlateId {
-    clears.includes(found, id) == clears.is_swept(past, rule, id)
-  }
-
-  require every round in all { round.is_drawn_from(past, found) }
-  decreases all.size
-  claim shares(past, all, name, cell)
-    == rounds.plates_in(all).sum(id => logged_share(past, rule, id, name, cell))
-
-  if all.last() is some(round) {
-    shares_are_the_plates(past, rule, found, all[..all.size - 1], name, cell)
-    prove round.attempts
-        .map(attempt => attempt.id)
-        .sum(id => logged_share(past, rule, id, name, cell))
-      == if past.is_in(round.course, name) { round_share(past, round, cell) } else { 0 }
-  }
 }
 
 // Makes the same change to a dish's tally and to its station's.
