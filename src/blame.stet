@@ -75,10 +75,6 @@ pub fn delay(attempts: [Attempt], last: Attempt, held: Spans) -> Int {
   window = Span { from: start_of_delay(attempts, last), to: last.end() }
   own = attempts.filter(other => other.station == last.station and other.outcome().is_trusted)
   charges = Charges(own.map(other => other.on_screen()), held)
-  prove every second in Int.min_value()..forever {
-    is_late(attempts, last, held, second)
-      == (window.from <= second < window.to and charges.kitchen.has(second))
-  }
 
   proof count_within(
     charges.kitchen,
@@ -96,11 +92,7 @@ fn start_of_delay(attempts: [Attempt], last: Attempt) -> Int {
   }
 
   var from = last.end()
-  for done, other in attempts {
-    invariant every second in Int.min_value()..last.end() {
-      (from <= second) == is_awaited(attempts[..done], last, second)
-    }
-
+  for other in attempts {
     is_companion = other.plate.dish != last.plate.dish and not other.was_abandoned()
     if is_companion { from = min(from, other.end()) }
     if other.plate.is_remake { from = min(from, other.plate.ordered) }

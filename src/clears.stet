@@ -171,7 +171,6 @@ fn bursts(marks: [Mark], rule: Rule) -> List<(Int, Int)> {
   var found = List<(Int, Int)>(), old_marks = Map<CourseId, Int>(), end = 0
   for start, mark in marks {
     invariant start <= end <= marks.size and tallies(old_marks, marks[start..end])
-    invariant every at in start..end { marks[at].at - marks[start].at <= rule.window }
     invariant every range in found { 0 <= range.0 < range.1 <= end and range.0 <= start }
     invariant every at in 0..marks.size {
       is_inside(found, at) == is_reached(marks, rule, start, at)

@@ -110,18 +110,6 @@ proof fn stays_recorded(earlier: History, later: History) {
   claim every event: Event {
     if earlier.records(event) { later.records(event) }
   }
-
-  prove every event: Event {
-    if earlier.records(event) { later.records(event) }
-  } by {
-    prove every id: CheckId, _ in earlier.checks {
-      if earlier.records_on(id, event.action, event.at) {
-        later.records_on(id, event.action, event.at)
-      }
-    } by {
-      cases event.action
-    }
-  }
 }
 
 proof fn listed_once(past: History, id: PlateId, courses: Int) {

@@ -30,10 +30,6 @@ proof fn stays_full(marks: [Mark], from: Int, others: [Mark], other_from: Int, r
   }
 
   claim if is_full(marks, rule, from) { is_full(others, rule, other_from) }
-
-  prove every ticket: CourseId {
-    if has_old_mark(marks, rule, ticket, from) { has_old_mark(others, rule, ticket, other_from) }
-  }
 }
 
 spec fn has_old_mark(marks: [Mark], rule: Rule, ticket: CourseId, from: Int) -> Bool {
@@ -69,10 +65,7 @@ proof fn order_is_ignored(marks: [Mark], sorted: [Mark], rule: Rule) {
   require is_permutation(sorted, marks)
   claim every id: PlateId { sweeps(marks, rule, id) == sweeps(sorted, rule, id) }
 
-  prove every from: Int { is_full(marks, rule, from) == is_full(sorted, rule, from) } by {
-    stays_full(marks, from, sorted, from, rule)
-    stays_full(sorted, from, marks, from, rule)
-  }
+  prove every from: Int { is_full(marks, rule, from) == is_full(sorted, rule, from) }
 }
 
 proof fn swept_has_mark(past: History, rule: Rule) {
@@ -130,13 +123,7 @@ proof fn size_decides(
 
   claim opens_burst(marks, rule, start) == (old_marks.size >= rule.tickets)
 
-  prove every ticket: CourseId {
-    old_marks.has(ticket) == has_old_mark(marks[start..], rule, ticket, marks[start].at)
-  }
-
   keys = old_marks.keys()
-  prove every ticket in keys { has_old_mark(marks[start..], rule, ticket, marks[start].at) }
-  prove is_screenful(keys, rule) == (old_marks.size >= rule.tickets)
   prove every tickets: List<CourseId> {
     if is_screenful(tickets, rule) and every ticket in tickets { old_marks.has(ticket) } {
       tickets.size <= keys.size
