@@ -67,3 +67,40 @@ test "options that make no sense are refused" with scenarios {
   options = each("--totals --worst 3", "--clear-tickets 1", "--clear-within 1.5s", "--worst -1")
   with_tool(() => { expect run_command("till {options}").exit_code == 2 })
 }
+
+// Each ticket is on a check of its own. The grill marks the first at 19:10:00, and the rest later.
+fn screenful(tickets: Int, ordered: Str, rest_marked: Str) -> Text {
+  var log = "time,branch,check,event,course,table,item,dish,station\n"
+  for check in 0..tickets {
+    marked = if check == 0 { "19:10:00" } else { rest_marked }
+    log.add("2027-01-06 {ordered},Moda,{check},order,mains,1,a,Kebap,grill\n")
+    log.add("2027-01-06 {marked},Moda,{check},done,,,a,,\n")
+  }
+
+  log
+}
+
+test "a bulk clear is 4 tickets in 10s that are 10m old, unless options say otherwise"
+    with scenarios {
+  (options, log, pace) = each(
+    ("", screenful(4, "19:00:00", "19:10:10"), "4 plates in 10s"),
+    ("", screenful(4, "19:00:00", "19:10:00"), "4 plates at once"),
+    ("", screenful(3, "19:00:00", "19:10:10"), ""),
+    ("", screenful(4, "19:00:01", "19:10:10"), ""),
+    ("", screenful(4, "19:00:00", "19:10:11"), ""),
+    ("--clear-tickets 2", screenful(2, "19:00:00", "19:10:10"), "2 plates in 10s"),
+    ("--clear-age 0s", screenful(4, "19:10:00", "19:10:10"), "4 plates in 10s"),
+    ("--clear-within 11s", screenful(4, "19:00:00", "19:10:11"), "4 plates in 11s"),
+  )
+  with_tool(() => {
+    result = run_command("--totals {options}", input: log)
+    expect result.exit_code == 0
+    told = result.stdout.lines().filter(line => line.starts_with("Bulk clear")).join("\n")
+    expect told
+      == if pace == "" {
+        ""
+      } else {
+        "Bulk clear at 2027-01-06 19:10:00: the grill marked {pace}."
+      }
+  })
+}

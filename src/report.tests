@@ -1,6 +1,6 @@
 import tzdata
 import ./events
-import ./samples { script }
+import ./samples { random_log, script }
 
 const evening: [u8] = embed "../examples/evening.csv"
 const rule = Rule { tickets: 4, window: 10, age: 600 }
@@ -87,6 +87,36 @@ test "a view chooses what's printed" {
   expect headings(View { branch: "Beşiktaş", worst: 1 })
     == "Beşiktaş, table 5, meze; == Beşiktaş: 5 courses, 4 with no known last dish"
   expect report_evening(View { branch: "Beşiktaş", table: "12" }) == "No course matches.\n"
+}
+
+test "stories come in order of time, or with the most kitchen time first" {
+  // Check 1 never finishes, and check 2 waits longest but mostly on hold.
+  var log = List<events.Event>()
+  for check, steps in [
+    "0 order a grill",
+    "1 order a grill; 2 hold; 90 fire; 92 done a",
+    "0 hold; 3 order a grill; 3 fire; 23 done a",
+    "2 order a grill; 12 done a",
+    "4 order a grill; 4 done a",
+  ] {
+    log.extend(script(steps).map(event => events.Event { ..event, check: "{check + 1}" }))
+  }
+
+  (worst, checks) = each((none, "12435"), (some(9), "34251"), (some(2), "34"))
+  text = write(history.rebuild(log).0, rule, View { worst }, Zone.new_utc())
+  expect text.lines().filter_map(line => line.cut_text("(check ").1?.first_bytes(1)).join("")
+    == checks
+}
+
+test "a filter changes no story and no total" (seed: u32, size: u8) {
+  (past, _) = history.rebuild(random_log(seed, size, pauses: [0, 1, 2]))
+  quick = Rule { tickets: 2, window: 4, age: 3 }
+  whole = write(past, quick, View {}, Zone.new_utc())
+  for view in [View { branch: "Fatih" }, View { table: "1" }, View { worst: 2 }] {
+    text = write(past, quick, view, Zone.new_utc())
+    if text == "No course matches.\n" { continue }
+    for section in text.split_text("\n\n") { expect whole.contains(section) }
+  }
 }
 
 test "a damaged file is refused or reported on" (position: u16, new_byte: u8?) {

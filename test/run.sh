@@ -36,5 +36,13 @@ expect_text err 'log.csv:2: skipped: this check already has that item'
 expect_exit 2 missing
 expect_text err 'no such file or folder'
 
+# A report that can't be written mustn't look like a clean one.
+if [ -w /dev/full ]; then
+  code=0
+  "$PROGRAM" log.csv > /dev/full 2> err || code=$?
+  test "$code" = 3
+  expect_text err 'the report is incomplete'
+fi
+
 expect_exit 0 --help
 expect_text out usage
