@@ -34,6 +34,17 @@ test "a long burst is one clear, and a later burst is another" {
   expect sizes(tickets(marked.map(at => (0, at)))) == [5, 3]
 }
 
+test "clears come in order of time, whatever their screens" {
+  var log = tickets([(0, 900), (0, 900), (0, 900)])
+  for check in ["7", "8", "9"] {
+    log.append([event(1, order("a", :oven), check), event(700, :done("a"), check)])
+  }
+
+  found = find(history.rebuild(log).0, rule)
+  expect found.map(clear => (clear.first, clear.station))
+    == [(700, Station.oven), (900, Station.grill)]
+}
+
 test "a large table's plates are one ticket" {
   var log = List<Event>()
   for item in ["a", "b", "c", "d"] {

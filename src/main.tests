@@ -63,6 +63,14 @@ test "options reach the report" with scenarios {
   })
 }
 
+test "a name in an option matches whether its ö is one character or two" with scenarios {
+  log = till.replace("Moda", "Kadıköy").replace(",12,", ",köşe,")
+  option = each("--branch Kadıko\u{308}y", "--table ko\u{308}şe")
+  with_tool(() => {
+    expect run_command(option, input: log).stdout.starts_with("Kadıköy, table köşe, mains")
+  })
+}
+
 test "options that make no sense are refused" with scenarios {
   options = each("--totals --worst 3", "--clear-tickets 1", "--clear-within 1.5s", "--worst -1")
   with_tool(() => { expect run_command("till {options}").exit_code == 2 })

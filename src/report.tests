@@ -86,6 +86,7 @@ test "a view chooses what's printed" {
   expect headings(View { table: each("12", "7") }) == "Kadıköy, table 7, mains"
   expect headings(View { branch: "Beşiktaş", worst: 1 })
     == "Beşiktaş, table 5, meze; == Beşiktaş: 5 courses, 4 with no known last dish"
+  expect headings(View { branch: "Kadıköy", is_totals_only: true }) == "== Kadıköy: 2 courses"
   expect report_evening(View { branch: "Beşiktaş", table: "12" }) == "No course matches.\n"
 }
 
