@@ -187,12 +187,14 @@ fn History.apply(edit self, event: Event) {
 
   // A hold lasts until its own course is fired, or a pickup leaves none of it in the kitchen.
   claim if succeeds and event.action is :hold(name) {
-    @find_course(event, name) returns id
-      and @courses[id].holds.last() == Span { from: event.at, to: forever }
+    @check_ids.get((event.branch, event.check)) is some(check)
+      and @course_named(check, name)?.holds.last() == Span { from: event.at, to: forever }
   }
 
   claim every at, course in old @courses {
-    if course.is_held() and @courses[at].holds != course.holds { @ends_hold(event, at) }
+    if course.holds.last()?.to == forever and @courses[at].holds != course.holds {
+      @ends_hold(event, at)
+    }
   }
 
   // A move can't split or change a course.

@@ -75,8 +75,11 @@ pub spec fn Round.is_measured(self, held: Spans) -> Bool {
   is_delay_right = match @verdict {
     :last(at) => @attempts.get(at) is some(last)
       and last.is_trusted()
+      and (every other in @attempts { other.end() <= last.end() })
       and @delay == blame.late_seconds(@attempts, last, held)
-    :unknown(_) => @delay == 0
+    :unknown(at) => @attempts.get(at) is some(doubtful)
+      and (every other in @attempts { not other.is_trusted() or other.end() < doubtful.end() })
+      and @delay == 0
   }
 
   is_wait_right
