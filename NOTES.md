@@ -6,6 +6,8 @@
 - Should a fresh ticket that's marked during a bulk clear be trusted? For now it isn't.
 - Should a plate that's finished during a hold count in the averages? For now it doesn't, since without its held time it would seem to have taken almost none.
 - Is there a target time for a course? For now there's none, so a slow dish that's ordered alone holds nothing up. It shows in `--worst` and in the averages.
+- Should Others sat, and a plate's wait "for other dishes", leave out time when only a doubtful plate was on a screen? For now they take it in, so unlike a delay they can be too high. Others sat also goes wholly to the station that was last.
+- Does a till send a move after an order has already named the new table? For now that move is reported as skipped, which makes the exit code 1.
 
 ## Rules that must always hold
 1. A remake stays attached to its original dish, and never counts as another sale.

@@ -61,10 +61,18 @@ The exit code is 0 for a clean report, and 1 if events that didn't fit were skip
 
 ## What's proved, and what's tested
 
-Proved, for any input that the code gives an answer for:
-- Only an order adds a dish to those sold, and it adds one. A remake's plate is attached to the same dish as the plate that it replaces.
-- When a wait is divided between kitchen, hold and pickup, each second is counted once, and none that's on hold goes to the kitchen.
-- A plate that was found to be bulk-cleared never changes an average. A plate that counts adds exactly its time from order to done, less its holds.
-- The plate that's named as last wasn't found to be bulk-cleared, didn't go out before it was marked, and no other plate that it was compared with was finished later.
+The proofs cover any input that the code gives an answer for. They begin at the events that were read, and end at the numbers that are handed over to be printed. Reading the log and the options, choosing what to show, and all wording and layout are only tested.
 
-Only tested: reading the log, working out when holds began and ended, following table moves, finding bulk clears, the size of each delay, station loads, and adding up and printing the report. Sales, bulk clears, kitchen time, cooling and averages are also compared with a second-by-second model on random services. Indexes and overflow are checked at run time.
+| Rule | Proved | Only tested |
+|-|-|-|
+| Remakes | Only an order adds a dish, and only a void takes its sale away. A remake's plate joins the dish of the plate that it replaces. Sold counts the row's dishes that weren't voided, and Remakes counts its remade plates. | That a void cancels no dish but the one that it names |
+| Holds | No second on hold is in a table's kitchen time, a plate's wait for other dishes, a delay, Others sat or a cooking time. A hold that's accepted begins at its event, and only its course's fire, or a pickup that leaves none of the course behind, can end it. | That such a pickup does end it, and that loads leave holds out |
+| Bulk clears | A plate is flagged exactly when it was marked in a window in which its station, in its branch, marked enough old tickets. Bulk-cleared counts those plates, and they add nothing to Timed or to the seconds behind Average. Any other plate that was marked before it left, and not during a hold, adds its time once. | Dividing for the average, and the list of clears under the totals |
+| Blame | The plate that's named as last has a time that can be trusted, and none in its round ended later. The answer is only withheld if a doubtful plate could have outlasted all the trusted ones. The delay is exactly the seconds in which that station alone kept the table waiting, by the rule in NOTES.md. It's never more than that plate's delay would be if the doubtful plates' real times were known. Delay and Others sat add up the rounds that the row held up. | Ties, the Held up column, the counts of courses, and loads |
+| Waits | Each second of a table's or a plate's wait goes to just one of kitchen, hold and pickup. Each plate is in just one round. | Where one round ends and the next begins, and when a table's wait begins and ends |
+| Moves | A move changes no course, dish or plate. | That an order moves its party, and how long a check's number lasts |
+| No silent drops | Each event is either recorded for a party with its branch and check number, or put in the list of problems. One that's refused changes nothing, and none overwrites an earlier one. | Which events are refused, that a story tells what was recorded, and that the holds and fires of a course that's never ordered are listed |
+
+Random logs, with repeated names, rows that don't fit and many events in one second, are also run through two slow models that share no logic with the program. src/ledger.tests says what each event should do. src/stopwatch.tests works out each figure a second at a time, and is compared with every line of the printed stories and every cell of the tables.
+
+Indexes, overflow and a few internal lookups are checked at run time.
