@@ -39,6 +39,14 @@ test "nobody holds up a course that's on hold until it goes out" {
   expect round.wait == wait(0, 40, 0)
 }
 
+test "a hold lasts until it's fired, even if the plates that were ready go out first" {
+  (past, problems) = history.rebuild(
+    script("0 order a oven; 8 done a; 9 hold; 10 pickup; 11 order b grill; 40 fire; 50 done b")
+  )
+  expect analyze(past, [])[1].wait == wait(10, 29, 0)
+  expect problems.is_empty()
+}
+
 test "nobody is blamed for a tie, or for a dish on its own" {
   expect pair("9 done b; 9 done a; 10 pickup").culprit() is none
   expect pair("1 void b; 9 done a; 10 pickup").culprit() is none
