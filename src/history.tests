@@ -162,3 +162,22 @@ test "each event is either reported or has the effect that it has in the model" 
     expect course.holds == holds.map(hold => Span { from: hold.from, to: hold.to else forever })
   }
 }
+
+// This reads the rule straight from the log's rows, so it shares nothing with the model's idea of
+// a hold. The proofs then keep whatever is in `held` off the kitchen.
+test "all the time from a server's hold until its fire is on hold" (seed: u32, size: u8) {
+  log = random_log(seed, size, pauses: [0, 1, 2])
+  (history, _) = rebuild(log)
+  for course in history.courses {
+    check = history.checks[course.check]
+    var held_since: Int? = none
+    for row in log.sorted_by(row => row.at) {
+      if row.branch != check.branch or row.check != check.name { continue }
+      if row.action == :hold(course.name) { held_since = row.at }
+      if row.action == :fire(course.name) and held_since.take() is some(from) {
+        asked = Span { from, to: row.at }
+        expect course.held().seconds_in(asked) == asked.seconds()
+      }
+    }
+  }
+}
