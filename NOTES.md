@@ -24,7 +24,7 @@
 - An event that's skipped changes nothing. But a hold on a course that's never ordered still counts as a use of its check's number.
 - A move to the table that the party is already at is reported as skipped. So is each hold and fire of a course that's never ordered.
 - An order that names another table moves the party there. `--table` finds a party by any table that it sat at, and prints no totals. No filter changes a number.
-- A hold may come before its course's first order. It ends when the course is fired, or when a pickup leaves none of it in the kitchen.
+- A hold may come before its course's first order. It lasts until the course is fired. If the course is never fired, or is held again first, it ends when a pickup leaves none of the course in the kitchen.
 - A remake, a void or a pickup may name any of a dish's items, and acts on its latest plate.
 - A dish that's added or sent back after the rest of its course has left starts a new round, which has its own story.
 - A station's delay begins when every other station has finished, and either another dish is ready or a remake has been ordered. Stations that finish in the same second aren't blamed.

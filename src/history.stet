@@ -24,19 +24,25 @@ pub data Course {
   check: CheckId,
   name: Text,
   plates: List<PlateId> = [],  // in the order that they were ordered
-  holds: List<Span> = [],
+  holds: List<Hold> = [],
 
   // What to say of its holds and fires if it never gets an order. A misspelled course would
   // otherwise turn its hold into kitchen time, unnoticed.
   if_unordered: List<Problem> = [],
 }
 
+// A hold lasts until it's fired. Servers forget to, so one that never is ends at `all_out`, when a
+// pickup left none of its course in the kitchen.
+pub data Hold { from: Int, fired: Int? = none, all_out: Int? = none }
+
+fn Hold.span(self) -> Span { Span { from: @from, to: @fired else @all_out else forever } }
+
 pub fn Course.held(self) -> Spans {
   claim every second: Int {
-    result.has(second) == any hold in @holds { hold.from <= second < hold.to }
+    result.has(second) == any hold in @holds { hold.covers(second) }
   }
 
-  Spans.of(@holds)
+  Spans.of(@holds.map(hold => hold.span()))
 }
 
 // What a guest ordered: one sale, however many plates it took.
@@ -181,20 +187,29 @@ fn History.apply(edit self, event: Event) {
 
   // An event is recorded, or else it's refused and changes nothing. None undoes an earlier one.
   claim if succeeds { @records(event) }
-  claim if succeeds and event.at < forever { self != old self }
+  claim if succeeds { self != old self }
   claim if fails { identical(self, old self) }
   claim @extends(old self)
 
-  // A hold lasts until its own course is fired, or a pickup leaves none of it in the kitchen.
+  // Only its own course's fire, or a pickup that leaves none of it in the kitchen, ends a hold.
   claim if succeeds and event.action is :hold(name) {
     @check_ids.get((event.branch, event.check)) is some(check)
-      and @course_named(check, name)?.holds.last() == Span { from: event.at, to: forever }
+      and @course_named(check, name)?.holds.last() == Hold { from: event.at }
   }
 
   claim every at, course in old @courses {
-    if course.holds.last()?.to == forever and @courses[at].holds != course.holds {
+    if course.holds.last() is some(Hold { fired: none, all_out: none, .. })
+        and @courses[at].holds != course.holds {
       @ends_hold(event, at)
     }
+  }
+
+  // Whatever has gone out meanwhile, a fire ends the hold that the server last asked for.
+  claim if event.action is :fire(name)
+      and (old @check_ids).get((event.branch, event.check)) is some(check)
+      and (old self).course_named(check, name)?.holds.last() is some(hold)
+      and hold.fired is none {
+    succeeds and @course_named(check, name)?.holds.last() == Hold { ..hold, fired: event.at }
   }
 
   // A move can't split or change a course.
@@ -343,7 +358,7 @@ fn History.pick_up(edit self, course: CourseId, plates: [PlateId], at: Int) {
   claim every other, earlier in old @courses {
     if @courses[other].holds != earlier.holds {
       other == Int(course)
-        and @courses[other].holds.last()?.to == at
+        and @courses[other].holds.last()?.all_out == at
         and @is_all_out(@courses[other])
     }
   }
@@ -362,11 +377,15 @@ fn History.pick_up(edit self, course: CourseId, plates: [PlateId], at: Int) {
     @leave(plate, :picked_up, at)
   }
 
-  // A course that has all gone out isn't on hold, even if nobody fired it.
-  if @courses[course].plates.all(plate => @has_left(plate)) { _ = @release(course, at) }
+  if @courses[course].is_held() and @courses[course].plates.all(plate => @has_left(plate)) {
+    edit holds = @courses[course].holds
+    holds[holds.size - 1].all_out = at
+  }
 }
 
-fn Course.is_held(self) -> Bool { @holds.last() is some(hold) and hold.to == forever }
+fn Course.is_held(self) -> Bool {
+  @holds.last() is some(hold) and hold.fired is none and hold.all_out is none
+}
 
 fn Course.note_if_unordered(edit self, verb: Str, source: Source) {
   if not @plates.is_empty() { return }
@@ -377,20 +396,14 @@ fn Course.note_if_unordered(edit self, verb: Str, source: Source) {
 fn History.hold(edit self, id: CourseId, at: Int, source: Source) {
   edit course = @courses[id]
   if course.is_held() { fail Refusal.already_held }
-  course.holds.push(Span { from: at, to: forever })
+  course.holds.push(Hold { from: at })
   course.note_if_unordered("holds", source)
   @checks[course.check].last_used = at
 }
 
 fn History.fire(edit self, id: CourseId, at: Int, source: Source) {
-  if not @release(id, at) { fail Refusal.not_held }
-  @courses[id].note_if_unordered("fires", source)
-}
-
-// Ends the course's hold, and returns whether it had one.
-fn History.release(edit self, id: CourseId, at: Int) -> Bool {
   edit course = @courses[id]
-  if not course.is_held() { return false }
-  course.holds[course.holds.size - 1].to = at
-  true
+  if course.holds.last() is not some(Hold { fired: none, .. }) { fail Refusal.not_held }
+  course.holds[course.holds.size - 1].fired = at
+  course.note_if_unordered("fires", source)
 }

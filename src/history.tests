@@ -81,7 +81,7 @@ test "a hold ends when the course is fired or has all gone out" {
       "0 hold; 1 order a grill; 1 order b cold; 2 fire; 3 hold; 4 pickup a; 5 pickup b; 6 hold"
     )
   )
-  expect history.courses[0].holds
+  expect history.courses[0].held().runs
     == [Span { from: 0, to: 2 }, Span { from: 3, to: 5 }, Span { from: 6, to: forever }]
 }
 
@@ -97,6 +97,7 @@ test "an event that doesn't fit is reported" {
     ("1 done a; 2 done a", "3: skipped: the item was already marked done"),
     ("1 hold; 2 hold", "3: skipped: the course was already on hold"),
     ("1 fire", "2: skipped: the course wasn't on hold"),
+    ("1 hold; 2 pickup; 3 fire; 4 fire", "5: skipped: the course wasn't on hold"),
     ("1 void a; 2 void a", "3: skipped: the dish was already voided"),
     ("1 void a; 2 remake b of a", "3: skipped: the dish was already voided"),
     ("1 pickup; 2 pickup a", "3: skipped: there was nothing left to pick up"),
@@ -159,7 +160,8 @@ test "each event is either reported or has the effect that it has in the model" 
     meal = ledger.Meal { party: Int(course.check), course: course.name }
     expect course.plates.size == model.items.count(item => item.meal == meal)
     holds = model.holds.filter(hold => hold.meal == meal)
-    expect course.holds == holds.map(hold => Span { from: hold.from, to: hold.to else forever })
+    expect course.holds.map(hold => hold.span())
+      == holds.map(hold => Span { from: hold.from, to: hold.to else forever })
   }
 }
 

@@ -20,7 +20,7 @@ pub data Item {
   voided: Int? = none,  // the same for all of a dish's items
 }
 
-pub data Hold { meal: Meal, from: Int, to: Int? = none, lines: List<Int> }
+pub data Hold { meal: Meal, from: Int, to: Int? = none, is_fired: Bool = false, lines: List<Int> }
 
 pub data Ledger {
   parties: List<Party> = [],
@@ -67,7 +67,9 @@ fn Ledger.enter(edit self, event: Event) -> Bool {
       @holds.push(Hold { meal, from: at, lines: [event.source.line] })
     }
     :fire(course) => {
-      hold = @open_hold(Meal { party, course }) else return false
+      hold = @holds.find_last_where(hold => hold.meal == Meal { party, course }) else return false
+      if @holds[hold].is_fired { return false }
+      @holds[hold].is_fired = true
       @holds[hold].to = at
       @holds[hold].lines.push(event.source.line)
     }

@@ -20,8 +20,8 @@ spec fn History.records_on(self, check: CheckId, action: events.Action, at: Int)
       and @courses[@dishes[plate.dish].course].name == order.course
     :hold(name) =>
       @course_named(check, name) is some(course) and course.holds.any(hold => hold.from == at)
-    :fire(name) => @course_named(check, name) is some(course)
-      and (at == forever or course.holds.any(hold => hold.to == at))
+    :fire(name) =>
+      @course_named(check, name) is some(course) and course.holds.any(hold => hold.fired == at)
     :done(item) => @plate_named(check, item) is some(plate) and plate.marked == at
     :remake(item, replaces) => @plate_named(check, item) is some(plate)
       and plate.ordered == at
@@ -52,15 +52,19 @@ spec fn History.course_named(self, check: CheckId, name: Text) -> Course? {
   @courses[try @course_ids.get((check, name))]
 }
 
+pub spec fn Hold.covers(self, second: Int) -> Bool {
+  if @fired is some(at) { return @from <= second < at }
+  @from <= second < (@all_out else forever)
+}
+
 spec fn History.ends_hold(self, event: Event, at: Int) -> Bool {
   course = @courses.get(at) else return false
-  @check_ids.get((event.branch, event.check)) == course.check
-    and course.holds.last()?.to == event.at
-    and match event.action {
-      :fire(name) => name == course.name
-      :pickup_item(_) | :pickup_course(_) => @is_all_out(course)
-      else => false
-    }
+  hold = course.holds.last() else return false
+  @check_ids.get((event.branch, event.check)) == course.check and match event.action {
+    :fire(name) => name == course.name and hold.fired == event.at
+    :pickup_item(_) | :pickup_course(_) => @is_all_out(course) and hold.all_out == event.at
+    else => false
+  }
 }
 
 spec fn History.is_all_out(self, course: Course) -> Bool {
@@ -89,9 +93,13 @@ spec fn Course.extends(self, earlier: Course) -> Bool {
   @check == earlier.check
     and @name == earlier.name
     and earlier.holds.size <= @holds.size
-    and every at, hold in earlier.holds {
-      @holds[at].from == hold.from and (hold.to == forever or @holds[at].to == hold.to)
-    }
+    and every at, hold in earlier.holds { @holds[at].extends(hold) }
+}
+
+spec fn Hold.extends(self, earlier: Hold) -> Bool {
+  @from == earlier.from
+    and (earlier.fired is none or self == earlier)
+    and (earlier.all_out is none or @all_out == earlier.all_out)
 }
 
 spec fn Dish.extends(self, earlier: Dish) -> Bool {
