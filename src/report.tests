@@ -1,6 +1,6 @@
 import tzdata
 import ./events
-import ./samples { random_log, script }
+import ./samples { event, order, random_log, script }
 
 const evening: [u8] = embed "../examples/evening.csv"
 const rule = Rule { tickets: 4, window: 10, age: 600 }
@@ -107,6 +107,25 @@ test "stories come in order of time, or with the most kitchen time first" {
   text = write(history.rebuild(log).0, rule, View { worst }, Zone.new_utc())
   expect text.lines().filter_map(line => line.cut_text("(check ").1?.first_bytes(1)).join("")
     == checks
+}
+
+// Four grill tickets, ordered at 0, whose pickups weren't logged.
+fn stale_tickets(cleared: Int) -> List<events.Event> {
+  var log = List<events.Event>()
+  for check in ["s1", "s2", "s3", "s4"] {
+    log.push(event(0, order("a", :grill), check))
+    log.push(event(cleared, :done("a"), check))
+  }
+
+  log
+}
+
+test "tickets that are cleared hours late don't pass for long waits or a busy grill" {
+  log = script("0 order a grill; 2700 done a; 2760 pickup") + stale_tickets(cleared: 10_800)
+  text = write(history.rebuild(log).0, rule, View { worst: 5 }, Zone.new_utc())
+  expect text.starts_with("Moda, table 12, mains (check 1, ")
+  expect text.count("The table waited") == 1
+  expect text.contains("The grill had 1.0 plates on at once, and usually has 1.0.")
 }
 
 test "a filter changes no story and no total" (seed: u32, size: u8) {
