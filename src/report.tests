@@ -128,6 +128,41 @@ test "tickets that are cleared hours late don't pass for long waits or a busy gr
   expect text.contains("The grill had 1.0 plates on at once, and usually has 1.0.")
 }
 
+// Clears every screen at once. Each also gets enough old tickets of its own to make that a bulk
+// clear.
+fn with_closing_clear(take log: List<events.Event>, at: Int) -> List<events.Event> {
+  for branch in ["Moda", "Fatih"] {
+    for station in events.Station.all {
+      for check in 0..rule.tickets {
+        log.push(event(0, order(station.name, station), "s{check}", branch))
+      }
+    }
+  }
+
+  for row in copy log {
+    item = match row.action {
+      :order(order) => order.item
+      :remake(item, _) => item
+      else => continue
+    }
+
+    log.push(events.Event { ..row, at, action: :done(item) })
+  }
+
+  log
+}
+
+test "how long the cooks leave it before clearing their screens changes no figure" (
+  seed: u32,
+  size: u8,
+) {
+  log = random_log(seed, size, pauses: [0, 1, 2])
+  view = View { worst: 999 }
+  early = write(history.rebuild(with_closing_clear(log, 3600)).0, rule, view, Zone.new_utc())
+  late = write(history.rebuild(with_closing_clear(log, 7200)).0, rule, view, Zone.new_utc())
+  expect late.replace("02:00:00", "01:00:00") == early
+}
+
 test "a filter changes no story and no total" (seed: u32, size: u8) {
   (past, _) = history.rebuild(random_log(seed, size, pauses: [0, 1, 2]))
   quick = Rule { tickets: 2, window: 4, age: 3 }
