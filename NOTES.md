@@ -35,5 +35,6 @@
 - A remake has its own cooking time in the averages. A plate that's replaced or voided before it's done has none.
 - Only plates that were picked up count as cooling.
 - For bulk clears, a ticket is one course's plates at one station, and time on hold doesn't age it.
-- A station's load includes the plate in question, and leaves out plates that are on hold or that the log never finishes. A plate whose time is in doubt counts until it's marked or gone.
-- `--worst` ranks unfinished rounds last.
+- A plate is lost if the log never has it leave, and it's either bulk-cleared or never marked. If it may have been cooking after everything else in its round, the table's wait isn't given.
+- A station's load includes the plate in question, and leaves out plates that are on hold or lost. Any other plate whose time is in doubt counts until it's marked or gone.
+- `--worst` ranks rounds whose wait isn't given last.

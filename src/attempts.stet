@@ -69,6 +69,13 @@ pub fn Attempt.end(self) -> Int {
   min(@plate.marked else forever, @left_at())
 }
 
+// When it left the kitchen, or failing that, when it was done. It's none if the log shows neither,
+// since a ticket can stay on a screen for hours before it's bulk-cleared.
+pub fn Attempt.last_seen(self) -> Int? {
+  if @plate.left is some(left) { return left.at }
+  if @is_bulk_cleared { none } else { @plate.marked }
+}
+
 pub fn Attempt.on_screen(self) -> Span { Span { from: @plate.ordered, to: @end() } }
 
 // An average cooking time.

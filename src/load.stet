@@ -2,7 +2,7 @@
 import ./attempts { Attempt }
 import ./charges { Charges }
 import ./events { Station }
-import ./history { CourseId, History, forever }
+import ./history { CourseId, History }
 import ./rounds { Round }
 import ./spans { Span }
 
@@ -60,9 +60,10 @@ fn Screen.during(self, times: [Span]) -> Workload {
   }
 }
 
-// A plate that's never finished isn't counted, or one lost event would raise the load for good.
+// A plate that the log loses track of isn't counted, or one lost event would raise the load for
+// hours.
 fn cooking_times(past: History, course: CourseId, attempt: Attempt) -> List<Span> {
-  if attempt.end() == forever { return [] }
+  if attempt.last_seen() is none { return [] }
   Charges([attempt.on_screen()], past.courses[course].held()).kitchen.runs
 }
 

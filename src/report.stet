@@ -87,7 +87,7 @@ fn View.select(self, past: History, all: [Round]) -> List<Round> {
 
   var shown = all.filter(round => @shows_check(past.check_of(round.course)))
   if @worst is some(count) {
-    // An unfinished round has no kitchen time to rank, so it goes last.
+    // A round with no known end has no kitchen time to rank, so it goes last.
     shown.sort_by(round => (round.wait is none, -(round.wait?.kitchen else 0)))
     shown.truncate(count)
   }

@@ -6,7 +6,7 @@ import ./attempts { Attempt }
 import ./blame { Verdict }
 import ./charges { Charges, Wait }
 import ./clears { Clear }
-import ./history { CourseId, History, PlateId, forever }
+import ./history { CourseId, History, PlateId }
 import ./spans { Span, Spans }
 
 pub data Round {
@@ -14,7 +14,7 @@ pub data Round {
   number: Int,
   span: Span,  // from the first order until the last plate left, which may be forever
   attempts: List<Attempt>,
-  wait: Wait?,  // none if a plate was never finished
+  wait: Wait?,  // none if the log doesn't show when it ended
   verdict: Verdict,
   delay: Int,  // what the last plate's station cost the table, or 0 if the last isn't known
   cooling: List<Cooling>,
@@ -224,10 +224,10 @@ fn charges_for(attempts: [Attempt], held: Spans) -> Charges {
   Charges(attempts.map(attempt => attempt.on_screen()), held)
 }
 
-// A plate with no pickup can only be followed until it was done.
+// Returns none if a plate that the log loses track of may have been cooking after all the rest.
 fn end_of_wait(attempts: [Attempt]) -> Int? {
-  end = try attempts.map(attempt => attempt.plate.left?.at else attempt.end()).max()
-  if end == forever { none } else { end }
+  end = try attempts.filter_map(attempt => attempt.last_seen()).max()
+  if attempts.all(attempt => attempt.end() <= end) { end } else { none }
 }
 
 // Only a plate that reached the table counts, and only if it's known when it was ready.

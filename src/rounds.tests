@@ -85,6 +85,12 @@ test "a bulk-cleared plate leaves the answer open only if it could have been las
   expect round.blames(1, delay: 8) and round.cooling.size == 1
 }
 
+test "a wait never ends at a bulk clear" {
+  expect pair("6 done b; 7 pickup b; 40 done a", cleared: [0]).wait is none
+  expect pair("6 done b; 10 pickup; 40 done a", cleared: [0]).wait == wait(10, 0, 0)
+  expect pair("12 done a; 20 done b", cleared: [0]).wait == wait(20, 0, 0)
+}
+
 test "a log may end before the course does" {
   expect pair("6 done b").wait is none
   expect pair("6 done b").verdict == :unknown(0)

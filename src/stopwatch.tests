@@ -12,8 +12,9 @@ pub data Timing {
   branch: Text,
   is_remake: Bool,
   is_swept: Bool,
+  is_lost: Bool,  // it never left, and has no time for being done that can be trusted
   end: Int,
-  cooking: List<Int>,  // its seconds on the screen and not on hold, or none if it never ends
+  cooking: List<Int>,  // its seconds on the screen and not on hold, or none if it's lost
 }
 
 pub fn Timing.gone(self) -> Int { @item.left else end_of_time }
@@ -39,17 +40,14 @@ pub fn Stopwatch.new(take ledger: Ledger, rule: Rule) -> Stopwatch {
   for at, item in copy watch.ledger.items {
     branch = watch.branch_of(item)
     end = min(item.marked else end_of_time, item.left else end_of_time)
-    cooking = if end == end_of_time {
-      List<Int>()
-    } else {
-      watch.unheld(item.meal, item.ordered, end)
-    }
-
-    for second in cooking { watch.load.increment((branch, item.station, second)) }
-
     beside = old_items.filter(old => old.station == item.station and watch.branch_of(old) == branch)
     is_swept = item.marked is some(marked) and is_in_clear(marked, beside, rule)
-    watch.plates.push(Timing { item, branch, is_remake: item.first != at, is_swept, end, cooking })
+    is_lost = item.left is none and (is_swept or item.marked is none)
+    cooking = if is_lost { List<Int>() } else { watch.unheld(item.meal, item.ordered, end) }
+    for second in cooking { watch.load.increment((branch, item.station, second)) }
+
+    is_remake = item.first != at
+    watch.plates.push(Timing { item, branch, is_remake, is_swept, is_lost, end, cooking })
   }
 
   watch
@@ -128,11 +126,12 @@ fn Stopwatch.serving(self, number: Int, plates: [Timing]) -> Serving {
   last = latest.first_where(plate => plate.is_trusted()) else latest[0]
   start = plates[0].item.ordered
   end = plates.map(plate => plate.item.left else plate.end).max() else panic("it has plates")
+  is_end_known = plates.any(plate => not plate.is_lost and (plate.item.left else plate.end) == end)
   served = plates.filter(plate => plate.is_ready() and plate.item.is_served)
   Serving {
     number,
     plates,
-    wait: if end == end_of_time { none } else { @split(plates, start, end) },
+    wait: if is_end_known { @split(plates, start, end) } else { none },
     last,
     delay: if last.is_trusted() {
       @unheld(last.item.meal, start, last.end).count(second => is_late(plates, last, second))
