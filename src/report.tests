@@ -128,6 +128,16 @@ test "tickets that are cleared hours late don't pass for long waits or a busy gr
   expect text.contains("The grill had 1.0 plates on at once, and usually has 1.0.")
 }
 
+test "a station isn't charged for the time that others sat beside a bulk-cleared ticket" {
+  log = stale_tickets(cleared: 1200) + script(
+    "0 order Salata cold; 0 order Kebap grill; 120 done Salata; 1200 done Kebap;"
+      + "1200 order Pide oven; 1260 done Pide; 1320 pickup"
+  )
+  text = write(history.rebuild(log).0, rule, View {}, Zone.new_utc())
+  expect text.contains("\noven           1     1m          1m ")
+  expect text.contains("Salata sat 20m: 19m at most for other dishes, 1m for pickup.")
+}
+
 // Clears every screen at once. Each also gets enough old tickets of its own to make that a bulk
 // clear.
 fn with_closing_clear(take log: List<events.Event>, at: Int) -> List<events.Event> {
