@@ -65,6 +65,13 @@ spec fn sat_for_kitchen(attempt: Attempt, attempts: [Attempt], held: Spans) -> I
   kitchen_seconds(attempts, held, sat.from, sat.to)
 }
 
+// Whenever the doubtful plates were really done, the others sat at least as long as is charged.
+pub proof fn others_sat_is_never_overstated(logged: Round, real: Round, held: Spans) {
+  require logged.attempts.size == real.attempts.size
+  require every i, attempt in logged.attempts { blame.could_be(attempt, real.attempts[i]) }
+  claim logged.others_sat(held) <= real.others_sat(held)
+}
+
 // Whether each of the round's figures follows from its plates and the course's holds.
 pub spec fn Round.is_measured(self, held: Spans) -> Bool {
   opaque

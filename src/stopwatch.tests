@@ -94,7 +94,8 @@ pub fn Stopwatch.usual_load(self, branch: Str, station: Station) -> F64? {
   @load_beside(@plates.filter(plate => plate.branch == branch and plate.item.station == station))
 }
 
-pub data Split { kitchen: Int = 0, held: Int = 0, pickup: Int = 0 }
+// `doubtful` is the part of `kitchen` in which no plate on a screen had a time that can be trusted.
+pub data Split { kitchen: Int = 0, doubtful: Int = 0, held: Int = 0, pickup: Int = 0 }
 
 pub data Serving {
   number: Int,
@@ -149,6 +150,9 @@ fn Stopwatch.split(self, plates: [Timing], from: Int, to: Int) -> Split {
       split.held += 1
     } else if plates.any(plate => plate.is_on_screen(second)) {
       split.kitchen += 1
+      if not plates.any(plate => plate.is_on_screen(second) and plate.is_trusted()) {
+        split.doubtful += 1
+      }
     } else {
       split.pickup += 1
     }

@@ -187,7 +187,8 @@ fn expected_facts(watch: Stopwatch, serving: Serving) -> List<Text> {
 
   for (plate, wait) in serving.sat {
     if wait.total() > 0 {
-      lines.push("{plate.label()} sat {wait.words("for other dishes")}.")
+      doubt = if wait.doubtful == 0 { "" } else { "at most " }
+      lines.push("{plate.label()} sat {wait.words("{doubt}for other dishes")}.")
     }
   }
 
