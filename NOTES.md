@@ -6,7 +6,7 @@
 - Should a fresh ticket that's marked during a bulk clear be trusted? For now it isn't.
 - Should a plate that's finished during a hold count in the averages? For now it doesn't, since without its held time it would seem to have taken almost none.
 - Is there a target time for a course? For now there's none, so a slow dish that's ordered alone holds nothing up. It shows in `--worst` and in the averages.
-- Should Others sat, and a plate's wait "for other dishes", leave out time when only a doubtful plate was on a screen? For now they take it in, so unlike a delay they can be too high. Others sat also goes wholly to the station that was last.
+- Should Others sat be shared among the stations that were cooking? For now it all goes to the one that was last, even if that was only by a second.
 - Does a till send a move after an order has already named the new table? For now that move is reported as skipped, which makes the exit code 1.
 
 ## Rules that must always hold
@@ -33,7 +33,7 @@
 - A plate that's replaced or voided before it's marked never counts as ready, even if its ticket is bulk-cleared later.
 - A plate that's bulk-cleared or picked up before it's marked has no cooking or cooling time. If it could have been last, nobody is blamed. If not, it's taken to have finished as late as it could have, so another station's delay is never overstated.
 - A remake has its own cooking time in the averages. A plate that's replaced or voided before it's done has none.
-- Only plates that were picked up count as cooling.
+- Only plates that were picked up count as cooling. Time when only doubtful plates were on a screen is left out of Others sat, and a story that takes it in says "at most".
 - For bulk clears, a ticket is one course's plates at one station, and time on hold doesn't age it.
 - A plate is lost if the log never has it leave, and it's either bulk-cleared or never marked. If it may have been cooking after everything else in its round, the table's wait isn't given.
 - A station's load includes the plate in question, and leaves out plates that are on hold or lost. Any other plate whose time is in doubt counts until it's marked or gone.

@@ -20,8 +20,9 @@ pub data Round {
   cooling: List<Cooling>,
 }
 
-// A finished plate's time on the pass.
-pub data Cooling { attempt: Attempt, wait: Wait }
+// A finished plate's time on the pass. `surely_kitchen` leaves out of `wait.kitchen` the seconds
+// when only doubtful plates were on a screen, since those may have been done already.
+pub data Cooling { attempt: Attempt, wait: Wait, surely_kitchen: Int }
 
 // The seconds in which at least one of the plates was on a screen, and the course wasn't on hold.
 spec fn kitchen_seconds(attempts: [Attempt], held: Spans, from: Int, to: Int) -> Int {
@@ -30,6 +31,14 @@ spec fn kitchen_seconds(attempts: [Attempt], held: Spans, from: Int, to: Int) ->
 
 spec fn is_kitchens(attempts: [Attempt], held: Spans, second: Int) -> Bool {
   not held.has(second) and any attempt in attempts { attempt.is_on_screen(second) }
+}
+
+// The same, counting only the plates whose time can be trusted.
+spec fn sure_seconds(attempts: [Attempt], held: Spans, from: Int, to: Int) -> Int {
+  range_list(from, to).count(second => {
+    not held.has(second)
+      and any attempt in attempts { attempt.is_trusted() and attempt.is_on_screen(second) }
+  })
 }
 
 // Whether `wait` gives each second to the kitchen, the hold or the pickup, and to just one.
@@ -52,17 +61,19 @@ spec fn time_on_pass(attempt: Attempt) -> Span? {
 }
 
 spec fn Cooling.is_measured(self, attempts: [Attempt], held: Spans) -> Bool {
-  time_on_pass(@attempt) is some(sat) and divides(@wait, attempts, held, sat.from, sat.to)
+  time_on_pass(@attempt) is some(sat)
+    and divides(@wait, attempts, held, sat.from, sat.to)
+    and @surely_kitchen == sure_seconds(attempts, held, sat.from, sat.to)
 }
 
-// The time that the round's finished plates waited on the kitchen, added up.
+// The time that the round's finished plates are known to have waited on the kitchen, added up.
 pub spec fn Round.others_sat(self, held: Spans) -> Int {
   @attempts.sum(attempt => sat_for_kitchen(attempt, @attempts, held))
 }
 
 spec fn sat_for_kitchen(attempt: Attempt, attempts: [Attempt], held: Spans) -> Int {
   sat = time_on_pass(attempt) else return 0
-  kitchen_seconds(attempts, held, sat.from, sat.to)
+  sure_seconds(attempts, held, sat.from, sat.to)
 }
 
 // Whenever the doubtful plates were really done, the others sat at least as long as is charged.
@@ -92,7 +103,7 @@ pub spec fn Round.is_measured(self, held: Spans) -> Bool {
   is_wait_right
     and is_delay_right
     and (every plate in @cooling { plate.is_measured(@attempts, held) })
-    and @cooling.sum(plate => plate.wait.kitchen) == @others_sat(held)
+    and @cooling.sum(plate => plate.surely_kitchen) == @others_sat(held)
 }
 
 pub spec fn Round.is_measured_in(self, past: History) -> Bool {
@@ -231,6 +242,18 @@ fn charges_for(attempts: [Attempt], held: Spans) -> Charges {
   Charges(attempts.map(attempt => attempt.on_screen()), held)
 }
 
+// The seconds in which the kitchen is known to have had a plate to cook.
+fn surely_cooking(attempts: [Attempt], held: Spans) -> Spans {
+  claim every from: Int {
+    every to: Int {
+      result.count(from, to) == sure_seconds(attempts, held, from, to)
+    }
+  }
+
+  trusted = attempts.filter(attempt => attempt.outcome().is_trusted)
+  Charges(trusted.map(attempt => attempt.on_screen()), held).kitchen
+}
+
 // Returns none if a plate that the log loses track of may have been cooking after all the rest.
 fn end_of_wait(attempts: [Attempt]) -> Int? {
   end = try attempts.filter_map(attempt => attempt.last_seen()).max()
@@ -241,14 +264,16 @@ fn end_of_wait(attempts: [Attempt]) -> Int? {
 fn cooling(attempts: [Attempt], charges: Charges) -> List<Cooling> {
   proved require is_charged_for(charges, attempts)
   claim every plate in result { plate.is_measured(attempts, charges.held) }
-  claim result.sum(plate => plate.wait.kitchen)
+  claim result.sum(plate => plate.surely_kitchen)
     == attempts.sum(attempt => sat_for_kitchen(attempt, attempts, charges.held))
 
+  sure = surely_cooking(attempts, charges.held)
   var plates = List<Cooling>()
   for attempt in attempts {
     left = attempt.plate.left else continue
     if attempt.outcome() is not :ready or left.way is not :picked_up { continue }
-    plates.push(Cooling { attempt, wait: charges.split(Span { from: attempt.end(), to: left.at }) })
+    sat = Span { from: attempt.end(), to: left.at }
+    plates.push(Cooling { attempt, wait: charges.split(sat), surely_kitchen: sure.seconds_in(sat) })
   }
 
   plates

@@ -111,7 +111,9 @@ fn findings(past: History, loads: Loads, round: Round) -> List<Text> {
   lines.append(explain_verdict(past, loads, round))
   for plate in round.cooling.sorted_by(plate => -plate.wait.total()) {
     if plate.wait.total() == 0 { continue }
-    parts = breakdown(plate.wait, "for other dishes")
+    is_exact = plate.surely_kitchen == plate.wait.kitchen
+    parts =
+      breakdown(plate.wait, if is_exact { "for other dishes" } else { "at most for other dishes" })
     lines.push("{label(past, plate.attempt)} sat {duration(plate.wait.total())}{parts}.")
   }
 
