@@ -59,6 +59,16 @@ test "a story says what the log doesn't show" {
   expect stories("0 order Pide oven; {steps}")[0].contains(words)
 }
 
+test "a tie or a doubtful time doesn't clear every dish of holding up the others" {
+  steps = each(
+    "0 order Salata cold; 120 done Salata; 1200 done Pide; 1200 done Adana; 1260 pickup",
+    "1200 done Adana; 1200 pickup",
+  )
+  told = stories("0 order Pide oven; 0 order Adana grill; {steps}")[0]
+  expect not told.contains("No dish held up the others.")
+  expect told.contains("No one station is known to have held the table up.")
+}
+
 // The rest compares whole stories with the stopwatch model. A story is taken as its sorted lines,
 // with one subject on each line of its timeline, since the tests above fix the layout.
 fn facts(story: Str) -> List<Text> {
