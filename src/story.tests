@@ -214,3 +214,16 @@ test "every story matches the stopwatch" (seed: u32, size: u8) {
   expect told.map(facts).sorted()
     == watch.servings().map(serving => expected_facts(watch, serving)).sorted()
 }
+
+test "a story only says that no dish held up the others if none sat for another, or may have" (
+  seed: u32,
+  size: u8,
+) {
+  (past, _) = history.rebuild(random_log(seed, size, pauses: [0, 0, 0, 0, 1, 2]))
+  text = report.write(past, Rule { tickets: 2, window: 4, age: 3 }, View {}, Zone.new_utc())
+  for story in text.split_text("\n\n") {
+    if not story.contains("No dish held up the others.") { continue }
+    expect not story.contains("for other dishes")
+    expect not story.contains("at most") and not story.contains("bulk-cleared")
+  }
+}
