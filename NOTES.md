@@ -27,7 +27,7 @@
 - A hold may come before its course's first order. It lasts until the course is fired. If the course is never fired, or is held again first, it ends when a pickup leaves none of the course in the kitchen.
 - A remake, a void or a pickup may name any of a dish's items, and acts on its latest plate.
 - A dish that's added or sent back after the rest of its course has left starts a new round, which has its own story.
-- A station's delay begins when every other station has finished, and either another dish is ready or a remake has been ordered. Stations that finish in the same second aren't blamed.
+- A station's delay begins when every other station has finished, and either another dish is ready or a remake has been ordered. Stations that finish in the same second aren't blamed. But a story only says that no dish held up the others if none sat for another, and no time is in doubt.
 - If a station's plates tie for last, the one that was ordered first is named, unless its time is in doubt.
 - A dish that's voided late can still be the one that held the table up.
 - A plate that's replaced or voided before it's marked never counts as ready, even if its ticket is bulk-cleared later.

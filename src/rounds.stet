@@ -283,3 +283,6 @@ fn cooling(attempts: [Attempt], charges: Charges) -> List<Cooling> {
 pub fn Round.culprit(self) -> Attempt? {
   if @verdict is :last(at) and @delay > 0 { @attempts[at] } else { none }
 }
+
+// Whether every plate's time can be trusted.
+pub fn Round.is_exact(self) -> Bool { @attempts.all(attempt => attempt.outcome().is_trusted) }

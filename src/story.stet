@@ -100,8 +100,8 @@ fn findings(past: History, loads: Loads, round: Round) -> List<Text> {
   var lines = List<Text>()
   if round.wait is some(wait) {
     // A plate whose time is in doubt may have been ready sooner than it seems.
-    is_exact = round.attempts.all(attempt => attempt.outcome().is_trusted)
-    parts = breakdown(wait, if is_exact { "in the kitchen" } else { "at most in the kitchen" })
+    parts =
+      breakdown(wait, if round.is_exact() { "in the kitchen" } else { "at most in the kitchen" })
     lines.push("The table waited {duration(wait.total())}{parts}.")
     if round.span.to == forever {
       lines.push("A pickup is missing, so it may have been longer.")
@@ -142,8 +142,10 @@ fn explain_last(past: History, loads: Loads, round: Round, last: Attempt) -> Lis
   station = last.station.title
   var lines: List<Text> = if round.delay > 0 {
     ["Held up by {label(past, last)}: the {station} cost the table {duration(round.delay)}."]
-  } else {
+  } else if round.is_exact() and round.cooling.all(plate => plate.wait.kitchen == 0) {
     ["No dish held up the others."]
+  } else {
+    ["No one station is known to have held the table up."]
   }
 
   usual = loads.usual(past.check_of(round.course).branch, last.station)

@@ -163,7 +163,11 @@ fn expected_verdict(watch: Stopwatch, serving: Serving) -> List<Text> {
   }
 
   station = ["grill", "oven", "cold station"][Int(last.item.station)]
-  var lines: List<Text> = if serving.delay == 0 {
+  is_open = serving.plates.any(plate => not plate.is_trusted())
+    or serving.sat.any(((_, split)) => split.kitchen > 0)
+  var lines: List<Text> = if serving.delay == 0 and is_open {
+    ["No one station is known to have held the table up."]
+  } else if serving.delay == 0 {
     ["No dish held up the others."]
   } else {
     ["Held up by {last.label()}: the {station} cost the table {duration(serving.delay)}."]
