@@ -69,6 +69,14 @@ test "a tie or a doubtful time doesn't clear every dish of holding up the others
   expect told.contains("No one station is known to have held the table up.")
 }
 
+test "a story gives the date of what happened on another day" {
+  expect stories("0 order Pide oven; 600 pickup; 86700 done Pide")[0].contains("""
+      00:10:00  picked up     Pide
+      1970-01-02
+      00:05:00  done          Pide
+    """)
+}
+
 // The rest compares whole stories with the stopwatch model. A story is taken as its sorted lines,
 // with one subject on each line of its timeline, since the tests above fix the layout.
 fn facts(story: Str) -> List<Text> {
