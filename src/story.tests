@@ -1,3 +1,4 @@
+import tzdata
 import ./clears { Rule }
 import ./ledger { Ledger }
 import ./report { View }
@@ -237,5 +238,21 @@ test "a story only says that no dish held up the others if none sat for another,
     if not story.contains("No dish held up the others.") { continue }
     expect not story.contains("for other dishes")
     expect not story.contains("at most") and not story.contains("bulk-cleared")
+  }
+}
+
+test "each time in a story, read with the date above it, is when something happened" (
+  seed: u32,
+  size: u8,
+) {
+  log = random_log(seed, size, pauses: [0, 1, 1, 1, 1, 1, 1, 7000, 90_000])
+  local = tzdata.load("Europe/Istanbul") else panic("that's a zone")
+  moments = Set.of(log.map(row => local.format("%F %T", Moment.from_seconds(row.at))))
+  rule = Rule { tickets: 2, window: 4, age: 3 }
+  var date = ""
+  for line in report.write(history.rebuild(log).0, rule, View {}, local).lines() {
+    if line.contains("(check ") { date = line.last_bytes(11).first_bytes(10) }
+    if line.starts_with("  1970-") { date = line.trim() }
+    if line.get(4) == ':' { expect moments.has("{date} {line[2..10]}") }
   }
 }
