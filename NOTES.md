@@ -20,6 +20,7 @@
 
 ## Other rules
 - Times are whole seconds. Events of the same second are taken in the order of the files and their rows.
+- A story's heading has the date of its first order. Where its timeline reaches another day, a line gives that date.
 - An order or a hold begins a new party if its check's number has had neither for 8 hours. Other events always go to the number's latest party.
 - An event that's skipped changes nothing. But a hold on a course that's never ordered still counts as a use of its check's number.
 - A move to the table that the party is already at is reported as skipped. So is each hold and fire of a course that's never ordered.

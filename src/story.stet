@@ -8,10 +8,18 @@ import ./rounds { Round }
 import ./wording { duration }
 
 pub fn tell(past: History, loads: Loads, round: Round, local: Zone) -> Text {
-  var lines: List<Text> = [heading(past, round, local)]
+  var date = local.format("%F", Moment.from_seconds(round.span.from))
+  var lines: List<Text> = [heading(past, round, date)]
   entries = timeline(past, round)
   for group in entries.chunks_by(entry => (entry.at, entry.verb)) {
-    time = local.format("%T", Moment.from_seconds(group[0].at))
+    moment = Moment.from_seconds(group[0].at)
+    day = local.format("%F", moment)
+    if day != date {
+      lines.push("  {day}")
+      date = day
+    }
+
+    time = local.format("%T", moment)
     subjects = group.map(entry => entry.subject).join(", ")
     lines.push("  {time}  {group[0].verb.words.pad_end(12)}  {subjects}")
   }
@@ -21,13 +29,12 @@ pub fn tell(past: History, loads: Loads, round: Round, local: Zone) -> Text {
   wording.lines(lines)
 }
 
-fn heading(past: History, round: Round, local: Zone) -> Text {
+fn heading(past: History, round: Round, date: Str) -> Text {
   check = past.check_of(round.course)
   seat = check.seats.last_where(seat => seat.since <= round.span.to)
     else panic("an order seats its check")
   course = past.courses[round.course].name
   number = if round.number > 1 { ", round {round.number}" } else { "" }
-  date = local.format("%F", Moment.from_seconds(round.span.from))
   "{check.branch}, table {seat.table}, {course}{number} (check {check.name}, {date})"
 }
 
