@@ -49,7 +49,14 @@ test "a row that can't be read is named" {
 }
 
 test "a time that's impossible or too coarse is refused" {
-  time = each("2027-02-30 19:00:00", "2027-01-06", "2027-01-06 19:00", "2027-01-06T19:00+03:00")
+  time = each(
+    "2027-02-30 19:00:00",
+    "2027-01-06",
+    "2027-01-06 19:00",
+    "2027-01-06T19:00+03:00",
+    "20270106T1900+03:00",
+    "2027-01-06T19+03:00",
+  )
   expect complaint("{header}{time},Moda,1,done,,,a,,,")
     == "log:2: '{time}' isn't a time like 2027-01-06 19:02:00"
 }
