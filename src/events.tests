@@ -61,6 +61,14 @@ test "a time that's impossible or too coarse is refused" {
     == "log:2: '{time}' isn't a time like 2027-01-06 19:02:00"
 }
 
+test "in any form that ISO 8601 allows, a time is read to the second or else refused" {
+  date = each("2027-01-06", "20270106", "2027-W01-3", "2027W013", "2027-006", "2027006")
+  clock = each("", "T19", "T19:02", "T1902", " 19", " 19:02", "T19:02:07", "T190207", " 19:02:07.5")
+  offset = each("", "+03", "+0300", "+03:00", " +03:00", "+03:00:00", "+03:00[Europe/Istanbul]")
+  log = read("{header}{date}{clock}{offset},Moda,1,done,,,a,,,") catch _ { return }
+  expect log[0].at == 1_799_251_327
+}
+
 test "a local time that happens twice is refused" {
   expect complaint("{header}2026-10-25 02:30:00,Mitte,1,done,,,a,,,", "Europe/Berlin")
     == "log:2: the clocks change around 2026-10-25 02:30:00, so it needs a UTC offset"
