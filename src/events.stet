@@ -83,7 +83,8 @@ fn cell(row: csv.Reader, column: Str) -> Text {
 
 fn read_time(text: Str, local: Zone) -> Int {
   // ISO 8601 lets the seconds be left out, but then a minute's work would look like a bulk clear.
-  parsed = if text.get(16) == ':' { zone.parse_iso8601(text) } else { none }
+  has_seconds = text.get(13) == ':' and text.get(16) == ':'
+  parsed = if has_seconds { zone.parse_iso8601(text) } else { none }
   time = parsed else fail BadCell { message: "'{text}' isn't a time like 2027-01-06 19:02:00" }
   :unique(moment) = time.moment_in(local)
     else fail BadCell { message: "the clocks change around {text}, so it needs a UTC offset" }
