@@ -2,11 +2,17 @@
 
 ## Open questions
 - SPEC.md names no kitchen screen or export format. The command reads a CSV log of its own, so a real export will need converting. The log also has voids, or a canceled dish would never end.
-- SPEC.md doesn't say how many tickets make a screenful, how old is old, or how fast is "at once". The defaults are guesses, to be tuned on real logs. An oven that really finishes four slow tables' pides together looks the same as a bulk clear.
+- SPEC.md doesn't say how many tickets make a screenful, how old is old, or how fast is "at once". The defaults are guesses, to be tuned on real logs. An oven that really finishes four slow tables' pides together looks the same as a bulk clear. And three tickets, or any number that are cleared 4 seconds apart, go into the averages even if they're hours old.
+- Do tills reuse check numbers, and how soon? For now a number lasts 8 hours from its last order or hold, which can go wrong in three ways. A number that's reused sooner joins two parties, with no warning unless their items' ids clash. A pre-order that's held for longer is cut off from the party's next order, so its fire is skipped and the rest of the hold is charged to the kitchen. And if yesterday's ticket is cleared after its number is reused, the mark goes to today's party, which can hide the bulk clear. An id for each party in the export would settle all three.
 - Should a fresh ticket that's marked during a bulk clear be trusted? For now it isn't.
-- Should a plate that's finished during a hold count in the averages? For now it doesn't, since without its held time it would seem to have taken almost none.
+- Should a plate that's finished during a hold count in the averages? For now it doesn't, since without its held time it would seem to have taken almost none. One that's cooked during a hold and marked just after the fire does count, which lowers the average.
 - Is there a target time for a course? For now there's none, so a slow dish that's ordered alone holds nothing up. It shows in `--worst` and in the averages.
 - Should Others sat be shared among the stations that were cooking? For now it all goes to the one that was last, even if that was only by a second.
+- Should a dish that's done and then voided still count as ready? For now it does, so the one dish that's left is blamed for all the time since. The alternative is to stop its delay at the void.
+- Should a plate that sat until it had to be remade count as cooling? For now it doesn't, since the log doesn't say why it was remade. The remake's station then takes the blame, and not the one that kept the plate waiting.
+- Do servers log every pickup? For now a plate with none stays on the pass, so a dish that's added to its course an hour later joins its round, and is blamed for holding it up.
+- Should `--worst` rank by kitchen time that's only known "at most"? For now it does if the wait's end is known, since the table did wait that long.
+- Should fractions of a second put events in order? For now they're dropped, so an export that lists the newest row first swaps, say, a pickup and a remake in the same second.
 - Does a till send a move after an order has already named the new table? For now that move is reported as skipped, which makes the exit code 1.
 
 ## Rules that must always hold

@@ -45,7 +45,7 @@ A bulk clear is one station marking 4 tickets done within 10 seconds, each at le
 
 ## The log
 
-Give it one or more UTF-8 CSV files, or standard input. Columns are found by name, and rows may be in any order. Every row has a `time`, `branch`, `check` (the party's bill) and `event`. A time looks like `2027-01-06 19:00:00`, and is in Istanbul unless it has a UTC offset or you give `--zone`.
+Give it one or more UTF-8 CSV files, or standard input. Columns are found by name, and rows may be in any order, except that those of the same second have to be in the order that they happened. Every row has a `time`, `branch`, `check` (the party's bill) and `event`. A time looks like `2027-01-06 19:00:00`, and is in Istanbul unless it has a UTC offset or you give `--zone`.
 
 | Event | Its other columns | Meaning |
 |-|-|-|
@@ -61,15 +61,15 @@ The exit code is 0 for a clean report, and 1 if events that didn't fit were skip
 
 ## What's proved, and what's tested
 
-The proofs cover any input that the code gives an answer for. They begin at the events that were read, and end at the numbers that are handed over to be printed. Reading the log and the options, choosing what to show, and all wording and layout are only tested.
+The proofs cover any input that the code gives an answer for. They begin at the events that were read, and end at the numbers that are handed over to be printed. Reading the log and the options, putting the events in order of time, choosing what to show, and all wording and layout are only tested.
 
 | Rule | Proved | Only tested |
 |-|-|-|
 | Remakes | Only an order adds a dish, and only a void takes its sale away. A remake's plate joins the dish of the plate that it replaces. Sold counts the row's dishes that weren't voided, and Remakes counts its remade plates. | That a void cancels no dish but the one that it names |
-| Holds | No second on hold is in a table's kitchen time, a plate's wait for other dishes, a delay, Others sat or a cooking time. A hold that's accepted begins at its event, and only its course's fire, or a pickup that leaves none of the course behind, can end it. If a fire comes before the next hold, the hold lasts until that fire, whatever went out meanwhile. | That such a pickup does end it, and that loads leave holds out |
+| Holds | No second on hold is in a table's kitchen time, a plate's wait for other dishes, a delay, Others sat or a cooking time. A hold that's accepted begins at its event, and only its course's fire, or a pickup that leaves none of the course behind, can end it. A fire always ends its course's latest hold, if that has had no fire yet, and the hold lasts until then even if the course went out meanwhile. | That such a pickup does end it, and that loads leave holds out |
 | Bulk clears | A plate is flagged exactly when it was marked in a window in which its station, in its branch, marked enough old tickets. Bulk-cleared counts those plates, and they add nothing to Timed or to the seconds behind Average. Any other plate that was marked before it left, and not during a hold, adds its time once. | Dividing for the average, and the list of clears under the totals |
 | Blame | The plate that's named as last has a time that can be trusted, and none in its round ended later. The answer is only withheld if a doubtful plate could have outlasted all the trusted ones. The delay is exactly the seconds in which that station alone kept the table waiting, by the rule in NOTES.md. Neither that plate's delay nor the time that others sat in its round is more than it would be if the doubtful plates' real times were known. Delay and Others sat add up the rounds that the row held up. | Ties, the Held up column, the counts of courses, and loads |
-| Waits | Each second of a table's or a plate's wait goes to just one of kitchen, hold and pickup. Each plate is in just one round. | Where one round ends and the next begins, and when a table's wait begins and ends |
+| Waits | Each second of a table's or a plate's wait goes to just one of kitchen, hold and pickup. Each plate is in just one round. | Where one round ends and the next begins, when a table's wait begins and ends, and that every plate that sat is listed |
 | Moves | A move changes no course, dish or plate. | That an order moves its party, and how long a check's number lasts |
 | No silent drops | Each event is either recorded for a party with its branch and check number, or put in the list of problems. One that's refused changes nothing, and none overwrites an earlier one. | Which events are refused, that a story tells what was recorded, and that the holds and fires of a course that's never ordered are listed |
 
