@@ -204,6 +204,12 @@ fn History.apply(edit self, event: Event) {
     }
   }
 
+  claim every at, course in old @courses {
+    every index, hold in course.holds {
+      @courses[at].holds[index].fired == hold.fired or event.action is :fire(_)
+    }
+  }
+
   // Whatever has gone out meanwhile, a fire ends the hold that the server last asked for.
   claim if event.action is :fire(name)
       and (old @check_ids).get((event.branch, event.check)) is some(check)
@@ -353,6 +359,10 @@ fn History.pick_up(edit self, course: CourseId, plates: [PlateId], at: Int) {
         and (old self).plates[plate].left is none
         and @plates[plate].left == Leaving { at, way: :picked_up }
     }
+  }
+
+  claim every other, earlier in old @courses {
+    every index, hold in earlier.holds { @courses[other].holds[index].fired == hold.fired }
   }
 
   claim every other, earlier in old @courses {
