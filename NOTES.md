@@ -1,18 +1,10 @@
 # Notes
 
 ## Open questions
-- SPEC.md names no kitchen screen or export format. The command reads a CSV log of its own, so a real export will need converting. The log also has voids, or a canceled dish would never end.
 - SPEC.md doesn't say how many tickets make a screenful, how old is old, or how fast is "at once". The defaults are guesses, to be tuned on real logs. An oven that really finishes four slow tables' pides together looks the same as a bulk clear. And three tickets, or any number that are cleared 4 seconds apart, go into the averages even if they're hours old.
 - Do tills reuse check numbers, and how soon? For now a number lasts 8 hours from its last order or hold, which can go wrong in three ways. A number that's reused sooner joins two parties, with no warning unless their items' ids clash. A pre-order that's held for longer is cut off from the party's next order, so its fire is skipped and the rest of the hold is charged to the kitchen. And if yesterday's ticket is cleared after its number is reused, the mark goes to today's party, which can hide the bulk clear. An id for each party in the export would settle all three.
-- Should a fresh ticket that's marked during a bulk clear be trusted? For now it isn't.
-- Should a plate that's finished during a hold count in the averages? For now it doesn't, since without its held time it would seem to have taken almost none. One that's cooked during a hold and marked just after the fire does count, which lowers the average.
 - Is there a target time for a course? For now there's none, so a slow dish that's ordered alone holds nothing up. It shows in `--worst` and in the averages.
-- Should Others sat be shared among the stations that were cooking? For now it all goes to the one that was last, even if that was only by a second.
-- Should a dish that's done and then voided still count as ready? For now it does, so the one dish that's left is blamed for all the time since. The alternative is to stop its delay at the void.
 - Should a plate that sat until it had to be remade count as cooling? For now it doesn't, since the log doesn't say why it was remade. The remake's station then takes the blame, and not the one that kept the plate waiting.
-- Do servers log every pickup? For now a plate with none stays on the pass, so a dish that's added to its course an hour later joins its round, and is blamed for holding it up.
-- Should `--worst` rank by kitchen time that's only known "at most"? For now it does if the wait's end is known, since the table did wait that long.
-- Should fractions of a second put events in order? For now they're dropped, so an export that lists the newest row first swaps, say, a pickup and a remake in the same second.
 - Does a till send a move after an order has already named the new table? For now that move is reported as skipped, which makes the exit code 1.
 
 ## Rules that must always hold
@@ -25,7 +17,8 @@
 7. No event is dropped in silence.
 
 ## Other rules
-- Times are whole seconds. Events of the same second are taken in the order of the files and their rows.
+- The command reads only its own CSV log, so a kitchen screen's export has to be converted.
+- Times are whole seconds, and fractions are dropped. Events of the same second are taken in the order of the files and their rows.
 - A story's heading has the date of its first order. Where its timeline reaches another day, a line gives that date.
 - An order or a hold begins a new party if its check's number has had neither for 8 hours. Other events always go to the number's latest party.
 - An event that's skipped changes nothing. But a hold on a course that's never ordered still counts as a use of its check's number.
@@ -33,15 +26,17 @@
 - An order that names another table moves the party there. `--table` finds a party by any table that it sat at, and prints no totals. No filter changes a number.
 - A hold may come before its course's first order. It lasts until the course is fired. If the course is never fired, or is held again first, it ends when a pickup leaves none of the course in the kitchen.
 - A remake, a void or a pickup may name any of a dish's items, and acts on its latest plate.
-- A dish that's added or sent back after the rest of its course has left starts a new round, which has its own story.
+- A dish that's added or sent back after the rest of its course has left starts a new round, which has its own story. A plate with no pickup stays on the pass, so any later dish of its course joins its round.
 - A station's delay begins when every other station has finished, and either another dish is ready or a remake has been ordered. Stations that finish in the same second aren't blamed. But a story only says that no dish held up the others if none sat for another, and no time is in doubt.
 - If a station's plates tie for last, the one that was ordered first is named, unless its time is in doubt.
-- A dish that's voided late can still be the one that held the table up.
+- A round's Others sat all goes to the station that was last, even if that was only by a second.
+- A dish that's voided late can still be the one that held the table up. One that's done and then voided still counts as ready, so another's delay runs on past the void.
 - A plate that's replaced or voided before it's marked never counts as ready, even if its ticket is bulk-cleared later.
 - A plate that's bulk-cleared or picked up before it's marked has no cooking or cooling time. If it could have been last, nobody is blamed. If not, it's taken to have finished as late as it could have, so another station's delay is never overstated.
 - A remake has its own cooking time in the averages. A plate that's replaced or voided before it's done has none.
+- A plate that's finished during a hold isn't in the averages. One that's cooked during a hold and marked after the fire is, without its time on hold.
 - Only plates that were picked up count as cooling. Time when only doubtful plates were on a screen is left out of Others sat, and a story that takes it in says "at most".
-- For bulk clears, a ticket is one course's plates at one station, and time on hold doesn't age it.
+- For bulk clears, a ticket is one course's plates at one station, and time on hold doesn't age it. A fresh ticket that's marked during a clear is bulk-cleared too. So are slow tickets that really were finished together, which look the same.
 - A plate is lost if the log never has it leave, and it's either bulk-cleared or never marked. If it may have been cooking after everything else in its round, the table's wait isn't given.
 - A station's load includes the plate in question, and leaves out plates that are on hold or lost. Any other plate whose time is in doubt counts until it's marked or gone.
-- `--worst` ranks rounds whose wait isn't given last.
+- `--worst` ranks by kitchen time even if that's only known "at most". Rounds whose wait isn't given come last.
