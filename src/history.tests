@@ -183,3 +183,37 @@ test "all the time from a server's hold until its fire is on hold" (seed: u32, s
     }
   }
 }
+
+// Whether a row leaves the mains' hold alone, and couldn't be taken for a new party's first.
+fn can_interrupt_hold(row: Event) -> Bool {
+  match row.action {
+    :order(order) => order.item == "{row.source.line}"
+    :hold(_) => false
+    :fire(course) | :pickup_course(course) => course != "mains"
+    else => true
+  }
+}
+
+test "however long a pre-order is held, its whole course is on hold until the fire" (
+  seed: u32,
+  size: u8,
+) {
+  start = each(
+    "0 order Tandır oven; 0 hold",
+    "0 hold; 0 order Tandır oven",
+    "0 order Ezme cold; 0 hold; 0 pickup; 0 order Tandır oven",
+  )
+  meanwhile = random_log(seed, size, pauses: [0, 1, 28_799, 28_800, 200_000])
+    .filter(can_interrupt_hold)
+    .map(row => event(row.at, row.action))
+  fired = (meanwhile.map(row => row.at).max() else 0) + 28_800
+  end = "{fired} fire; {fired + 60} order Salata cold; {fired + 900} done Tandır"
+
+  (history, _) = rebuild(script(start) + meanwhile + script(end))
+  expect history.checks.size == 1
+  for dish in history.dishes {
+    course = history.courses[dish.course]
+    if course.name == "mains" { expect course.held().runs == [Span { from: 0, to: fired }] }
+    if dish.name == "Tandır" { expect history.plates[dish.latest].marked == fired + 900 }
+  }
+}

@@ -31,10 +31,15 @@ pub data Ledger {
 
 pub fn Ledger.new(log: [Event]) -> Ledger {
   var ledger = Ledger {}
-  for event in log.sorted_by(event => event.at) {
+  in_order = log.sorted_by(event => event.at)
+  for row, event in in_order {
     // Only a copy is changed, so that an event that doesn't fit leaves nothing behind.
     var next = copy ledger
-    if next.enter(event) { ledger = next } else { ledger.skipped.push(event.source.line) }
+    if next.enter(event, in_order[row..]) {
+      ledger = next
+    } else {
+      ledger.skipped.push(event.source.line)
+    }
   }
 
   unordered = ledger.holds.filter(hold => ledger.items.all(item => item.meal != hold.meal))
@@ -43,10 +48,10 @@ pub fn Ledger.new(log: [Event]) -> Ledger {
   ledger
 }
 
-// Returns whether the event fits.
-fn Ledger.enter(edit self, event: Event) -> Bool {
+// Returns whether the event fits. `rest` is the log from this event on.
+fn Ledger.enter(edit self, event: Event, rest: [Event]) -> Bool {
   at = event.at
-  if event.action is :order(_) | :hold(_) { @begin_or_renew(event) }
+  if event.action is :order(_) | :hold(_) { @begin_or_renew(event, rest) }
   party = @party_of(event) else return false
   match event.action {
     :order(order) => {
@@ -72,6 +77,7 @@ fn Ledger.enter(edit self, event: Event) -> Bool {
       @holds[hold].is_fired = true
       @holds[hold].to = at
       @holds[hold].lines.push(event.source.line)
+      if @has_food_to_cook(Meal { party, course }) { @parties[party].last_used = at }
     }
     :done(name) => {
       item = @find(party, name) else return false
@@ -107,12 +113,41 @@ fn Ledger.party_of(self, event: Event) -> Int? {
   @parties.find_last_where(party => party.branch == event.branch and party.check == event.check)
 }
 
-fn Ledger.begin_or_renew(edit self, event: Event) {
-  if @party_of(event) is some(party) and event.at < @parties[party].last_used + 28_800 {
+fn Ledger.begin_or_renew(edit self, event: Event, rest: [Event]) {
+  if @party_of(event) is some(party) and @is_still_there(party, event, rest) {
     @parties[party].last_used = event.at
   } else {
     @parties.push(Party { branch: event.branch, check: event.check, last_used: event.at })
   }
+}
+
+fn Ledger.is_still_there(self, party: Int, event: Event, rest: [Event]) -> Bool {
+  if event.at < @parties[party].last_used + 28_800 { return true }
+  if event.action is :order(order) and @find(party, order.item) is not none { return false }
+  if event.action is :hold(course) and @open_hold(Meal { party, course }) is not none {
+    return false
+  }
+
+  own_rows = rest.filter(row => row.branch == event.branch and row.check == event.check)
+  @items.any(item => {
+    item.meal.party == party and @has_food_to_cook(item.meal) and @is_on_hold(item.meal, own_rows)
+  })
+}
+
+fn Ledger.has_food_to_cook(self, meal: Meal) -> Bool {
+  @items.any(item => item.meal == meal and item.marked is none and item.left is none)
+}
+
+// A pickup only ended the hold if the course is never fired, or is held again first.
+fn Ledger.is_on_hold(self, meal: Meal, rows_to_come: [Event]) -> Bool {
+  hold = @holds.last_where(hold => hold.meal == meal) else return false
+  if hold.is_fired { return false }
+  for row in rows_to_come {
+    if row.action == :fire(meal.course) { return true }
+    if row.action == :hold(meal.course) { break }
+  }
+
+  hold.to is none
 }
 
 fn Ledger.find(self, party: Int, name: Str) -> Int? {
