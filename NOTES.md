@@ -2,14 +2,13 @@
 
 ## Open questions
 - SPEC.md doesn't say how many tickets make a screenful, how old is old, or how fast is "at once". The defaults are guesses, to be tuned on real logs. An oven that really finishes four slow tables' pides together looks the same as a bulk clear. And three tickets, or any number that are cleared 4 seconds apart, go into the averages even if they're hours old.
-- Do tills reuse check numbers, and how soon? For now a number lasts 8 hours from its last order or hold, which can go wrong in three ways. A number that's reused sooner joins two parties, with no warning unless their items' ids clash. A pre-order that's held for longer is cut off from the party's next order, so its fire is skipped and the rest of the hold is charged to the kitchen. And if yesterday's ticket is cleared after its number is reused, the mark goes to today's party, which can hide the bulk clear. An id for each party in the export would settle all three.
 - Is there a target time for a course? For now there's none, so a slow dish that's ordered alone holds nothing up. It shows in `--worst` and in the averages.
 - Should a plate that sat until it had to be remade count as cooling? For now it doesn't, since the log doesn't say why it was remade. The remake's station then takes the blame, and not the one that kept the plate waiting.
 - Does a till send a move after an order has already named the new table? For now that move is reported as skipped, which makes the exit code 1.
 
 ## Rules that must always hold
 1. A remake stays attached to its original dish, and never counts as another sale.
-2. Time when the server asked to hold a course is never charged to the kitchen.
+2. Time when the server asked to hold a course is never charged to the kitchen, however long the party's food has been on hold.
 3. Bulk-cleared tickets are left out of cooking time averages.
 4. No dish or station is blamed on the strength of a time that can't be trusted.
 5. Every second that a table or a plate waited is counted once: kitchen, hold or pickup.
@@ -20,7 +19,9 @@
 - The command reads only its own CSV log, so a kitchen screen's export has to be converted.
 - Times are whole seconds, and fractions are dropped. Events of the same second are taken in the order of the files and their rows.
 - A story's heading has the date of its first order. Where its timeline reaches another day, a line gives that date.
-- An order or a hold begins a new party if its check's number has had neither for 8 hours. Other events always go to the number's latest party.
+- A check's number is used by an order, a hold, or the fire of a course that has a plate that's neither marked nor gone.
+- After 8 hours without use, an order or a hold begins a new party, unless the number's latest party has such a plate on hold. It still begins one if that party would refuse it, for a repeated item id or a course that's already on hold. Other events always go to the number's latest party.
+- A plate that's added after a pickup emptied its held course is on hold only if that hold is later fired, so only then does it keep the number.
 - An event that's skipped changes nothing. But a hold on a course that's never ordered still counts as a use of its check's number.
 - A move to the table that the party is already at is reported as skipped. So is each hold and fire of a course that's never ordered.
 - An order that names another table moves the party there. `--table` finds a party by any table that it sat at, and prints no totals. No filter changes a number.

@@ -2,6 +2,7 @@
 part record
 
 import ./events { Event, Order, Problem, Source, Station }
+import ./fires { Fires }
 import ./spans { Span, Spans }
 
 pub type CheckId = index of History.checks
@@ -12,12 +13,19 @@ pub type PlateId = index of History.plates
 // The end of something that the log never ends.
 pub const forever: Int = Int.max_value()
 
-// Tills often number their checks from 1 each day. After this many seconds with no order or hold,
-// a check's number is taken to belong to a new party.
+// Tills often number their checks from 1 each day. After this many seconds without use, a check's
+// number is taken to belong to a new party, unless the last one still has food on hold.
 const check_lifetime = 8 * 60 * 60
 
 // One party's bill, which follows them from table to table.
-pub data Check { branch: Text, name: Text, last_used: Int, seats: List<Seat> = [] }
+pub data Check {
+  branch: Text,
+  name: Text,
+  last_used: Int,
+  seats: List<Seat> = [],
+  courses: List<CourseId> = [],
+}
+
 pub data Seat { since: Int, table: Text }
 
 pub data Course {
@@ -109,6 +117,13 @@ pub type History {
     @plates.count(plate => Int(plate.dish) == at and not plate.is_remake) == 1
   }
 
+  // A check lists all of its own courses, and no other.
+  claim every at, check in @checks {
+    every id: CourseId {
+      check.courses.has(id) == (Int(id) < @courses.size and Int(@courses[id].check) == at)
+    }
+  }
+
   // A course lists each plate of its own dishes once, and no other.
   claim every at, course in @courses {
     every id: PlateId {
@@ -150,7 +165,7 @@ pub fn rebuild(take log: List<Event>) -> (History, List<Problem>) {
     <= result.0.dishes.size + result.1.size
 
   log.sort_by_int(event => event.at)
-  var history = History {}, problems = List<Problem>()
+  var history = History {}, problems = List<Problem>(), ahead = Fires(log)
   for done, event in log {
     invariant every seen in log[..done] {
       history.records(seen) or any problem in problems { problem.source == seen.source }
@@ -161,10 +176,11 @@ pub fn rebuild(take log: List<Event>) -> (History, List<Problem>) {
       <= history.dishes.size + problems.size
 
     spec earlier = history
-    history.apply(event) catch refusal {
+    history.apply(event, ahead) catch refusal {
       problems.push(Problem { source: event.source, message: "skipped: {refusal.message}" })
     }
 
+    ahead.pass(event)
     proof stays_recorded(earlier, history)
   }
 
@@ -175,7 +191,7 @@ pub fn rebuild(take log: List<Event>) -> (History, List<Problem>) {
   (history, problems)
 }
 
-fn History.apply(edit self, event: Event) {
+fn History.apply(edit self, event: Event, ahead: Fires) {
   // Only an order makes a sale, and it makes one.
   claim @dishes.size == (old @dishes).size + Int(succeeds and event.action is :order(_))
 
@@ -223,8 +239,8 @@ fn History.apply(edit self, event: Event) {
 
   at = event.at
   match event.action {
-    :order(order) => @order(@open_check(event), order, at)
-    :hold(name) => @hold(@open_course(@open_check(event), name), at, event.source)
+    :order(order) => @order(@open_check(event, ahead), order, at)
+    :hold(name) => @hold(@open_course(@open_check(event, ahead), name), at, event.source)
     :fire(name) => @fire(@find_course(event, name), at, event.source)
     :done(item) => @mark_done(@find_plate(event, item), at)
     :remake(item, replaces) => @remake(@find_check(event), item, replaces, at)
@@ -257,16 +273,41 @@ fn History.find_dish(self, event: Event, item: Text) -> DishId {
   @plates[@find_plate(event, item)].dish
 }
 
-fn History.open_check(edit self, event: Event) -> CheckId {
+fn History.open_check(edit self, event: Event, ahead: Fires) -> CheckId {
   key = (event.branch, event.check)
-  if @check_ids.get(key) is some(known) and event.at - @checks[known].last_used < check_lifetime {
-    return known
-  }
+  if @check_ids.get(key) is some(known) and @is_same_party(known, event, ahead) { return known }
 
   @checks.push(Check { branch: event.branch, name: event.check, last_used: event.at })
   id = CheckId.at(@checks, @checks.size - 1)
   @check_ids[key] = id
   id
+}
+
+// Whether an order or a hold is for `latest`, the last party to have had its check's number.
+fn History.is_same_party(self, latest: CheckId, event: Event, ahead: Fires) -> Bool {
+  if event.at - @checks[latest].last_used < check_lifetime { return true }
+
+  has_food_on_hold = @checks[latest].courses.any(id => {
+    course = @courses[id]
+    is_on_hold =
+      course.is_held() or (course.has_unfired_hold() and ahead.is_due(event, course.name))
+    is_on_hold and @has_food_to_cook(id)
+  })
+
+  has_food_on_hold and not @is_repeat(latest, event.action)
+}
+
+// Whether the party would refuse this order or hold.
+fn History.is_repeat(self, check: CheckId, action: events.Action) -> Bool {
+  match action {
+    :order(order) => @plate_ids.has((check, order.item))
+    :hold(name) => @course_ids.get((check, name)) is some(id) and @courses[id].is_held()
+    else => false
+  }
+}
+
+fn History.has_food_to_cook(self, course: CourseId) -> Bool {
+  @courses[course].plates.any(plate => @plates[plate].marked is none and not @has_left(plate))
 }
 
 fn History.open_course(edit self, check: CheckId, name: Text) -> CourseId {
@@ -277,6 +318,7 @@ fn History.open_course(edit self, check: CheckId, name: Text) -> CourseId {
   @courses.push(Course { check, name })
   id = CourseId.at(@courses, @courses.size - 1)
   @course_ids[(check, name)] = id
+  @checks[check].courses.push(id)
   id
 }
 
@@ -397,6 +439,8 @@ fn Course.is_held(self) -> Bool {
   @holds.last() is some(hold) and hold.fired is none and hold.all_out is none
 }
 
+fn Course.has_unfired_hold(self) -> Bool { @holds.last() is some(Hold { fired: none, .. }) }
+
 fn Course.note_if_unordered(edit self, verb: Str, source: Source) {
   if not @plates.is_empty() { return }
   message = "skipped: this {verb} a course that has no orders"
@@ -413,7 +457,8 @@ fn History.hold(edit self, id: CourseId, at: Int, source: Source) {
 
 fn History.fire(edit self, id: CourseId, at: Int, source: Source) {
   edit course = @courses[id]
-  if course.holds.last() is not some(Hold { fired: none, .. }) { fail Refusal.not_held }
+  if not course.has_unfired_hold() { fail Refusal.not_held }
   course.holds[course.holds.size - 1].fired = at
   course.note_if_unordered("fires", source)
+  if @has_food_to_cook(id) { @checks[@courses[id].check].last_used = at }
 }

@@ -45,11 +45,11 @@ test "a check's number may be used again the next day" {
 
 fn parties(steps: Str) -> Int { clean(script(steps)).checks.size }
 
-test "a check's number lasts 8 hours from its latest order or hold" {
+test "a check's number lasts 8 hours from its latest order, hold or fire" {
   expect parties("0 order a grill; 28799 order b grill") == 1
   expect parties("0 order a grill; 28800 order b grill") == 2
 
-  again = each("100 order b grill", "100 hold")
+  again = each("100 order b grill", "50 done a; 100 hold", "50 hold; 100 fire")
   expect parties("0 order a grill; {again}; 28899 order c grill") == 1
   expect parties("0 order a grill; {again}; 28900 order c grill") == 2
 }
@@ -57,6 +57,29 @@ test "a check's number lasts 8 hours from its latest order or hold" {
 test "no other event keeps a check's number alive" {
   other = each("done a", "remake b of a", "void a", "move 7", "pickup")
   expect parties("0 order a grill; 100 {other}; 28800 order c grill") == 2
+}
+
+test "neither a hold nor its fire keeps a number for a plate that's marked or gone" {
+  start = "0 order a grill; 0 hold; 50 {each("done a", "void a", "pickup")}"
+  expect parties("{start}; 28800 order c grill") == 2
+  expect parties("{start}; 100 fire; 28800 order c grill") == 2
+}
+
+test "food on hold keeps a number, unless its party would refuse the order or hold" {
+  start = "0 order a grill; 0 hold"
+  expect parties("{start}; 90000 order b grill") == 1
+  expect parties("{start}; 90000 order a grill") == 2
+  expect parties("{start}; 90000 hold; 90000 order b grill") == 2
+
+  sweets = [event(90_000, :hold("sweets")), event(90_000, order("b", :cold, "sweets"))]
+  expect clean(script(start) + sweets).checks.size == 1
+}
+
+test "a hold whose course went out keeps a number only if it lasts until a fire" {
+  start = "0 order a grill; 1 hold; 2 pickup; 3 order b oven; 90000 order c cold"
+  expect parties("{start}; 90009 fire") == 1
+  expect parties(start) == 2
+  expect parties("{start}; 90005 hold; 90009 fire") == 2
 }
 
 test "a ticket that's cleared the next morning is still its own party's" {
