@@ -99,6 +99,11 @@ spec fn logged_share(past: History, rule: clears.Rule, id: PlateId, name: Text, 
 
   claim if cell.column is :sold { result == 0 }
 
+  // Nor does a stale plate add to an average, whatever the rest of the rule says.
+  claim if clears.is_stale(past, rule, id) and cell.column is :timed | :cooking_seconds {
+    result == 0
+  }
+
   plate = past.plates.get(Int(id)) else return 0
   dish = past.dishes[plate.dish]
   if not past.is_in(dish.course, name) { return 0 }

@@ -7,8 +7,9 @@ import ./history { CourseId, History, PlateId }
 import ./spans { Span }
 
 // A station clears in bulk when it marks `tickets` different tickets within `window` seconds, each
-// of them at least `age` seconds old. Time on hold doesn't age a ticket.
-pub data Rule { tickets: Int, window: Size, age: Size }
+// of them at least `age` seconds old. It also does when it marks one plate that's at least `stale`
+// seconds old, and that clear reaches `window` seconds each way. Time on hold doesn't age a plate.
+pub data Rule { tickets: Int, window: Size, age: Size, stale: Size }
 
 // `plates` has all that were marked in the burst, since a fresh ticket is swept away with the rest.
 pub data Clear { branch: Text, station: Station, first: Int, last: Int, plates: List<PlateId> }
@@ -17,8 +18,31 @@ pub data Clear { branch: Text, station: Station, first: Int, last: Int, plates: 
 data Screen { branch: Text, station: Station }
 data Mark { at: Int, plate: PlateId, course: CourseId, is_old: Bool }
 
-// Whether the plate was marked in some window in which its screen marked enough old tickets.
 pub spec fn is_swept(past: History, rule: Rule, id: PlateId) -> Bool {
+  opaque
+  is_in_screenful(past, rule, id) or is_beside_stale(past, rule, id)
+}
+
+pub spec fn is_stale(past: History, rule: Rule, id: PlateId) -> Bool {
+  plate = past.plates.get(Int(id)) else return false
+  at = plate.marked else return false
+  held = past.courses[past.dishes[plate.dish].course].held()
+  max(at - plate.ordered, 0) - held.count(plate.ordered, at) >= rule.stale
+}
+
+// Whether the plate's screen marked a stale plate within the window, before or after it.
+spec fn is_beside_stale(past: History, rule: Rule, id: PlateId) -> Bool {
+  at = past.plates.get(Int(id))?.marked else return false
+  any other: PlateId {
+    is_stale(past, rule, other)
+      and screen_of(past, other) == screen_of(past, id)
+      and past.plates.get(Int(other))?.marked is some(cleared)
+      and cleared - rule.window <= at <= cleared + rule.window
+  }
+}
+
+// Whether the plate was marked in some window in which its screen marked enough old tickets.
+spec fn is_in_screenful(past: History, rule: Rule, id: PlateId) -> Bool {
   opaque
   screen = screen_of(past, id) else return false
   at = past.plates[id].marked else return false

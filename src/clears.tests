@@ -1,7 +1,7 @@
 import ./events { Event }
 import ./samples { event, order }
 
-const rule = Rule { tickets: 3, window: 10, age: 600 }
+const rule = Rule { tickets: 3, window: 10, age: 600, stale: 7200 }
 
 // Each pair is a grill ticket on a check of its own, with when it was ordered and marked done.
 fn tickets(times: [(Int, Int)]) -> List<Event> {
@@ -88,4 +88,51 @@ test "the sliding window agrees with trying every window" (marks: List<(Offset, 
   cleared = find(past, rule).flat_map(clear => clear.plates)
   expect cleared.map(plate => past.dishes[past.plates[plate].dish].name).sorted()
     == expected.keys().sorted()
+}
+
+type Age = fresh | aging | stale
+
+test "the clears are all the windows that count, joined where they share a plate" (
+  marks: List<(Offset, Party, Age)>,
+) {
+  window = each(0, 3, 10)
+  var log = List<Event>()
+  for item, (offset, party, age) in marks {
+    ordered = match age {
+      :fresh => 7900
+      :aging => 7000
+      :stale => 0
+    }
+
+    log.push(event(ordered, order("{item}", :grill), check: "{party}"))
+    log.push(event(8000 + offset, :done("{item}"), check: "{party}"))
+  }
+
+  var windows = List<(Int, Int)>()
+  for start in -10..=40 {
+    old = marks.filter(((offset, _, age)) => age != :fresh and start <= offset <= start + window)
+    if Set.of(old.map(mark => mark.1)).size >= 3 { windows.push((start, start + window)) }
+  }
+
+  for (offset, _, age) in marks {
+    if age == :stale { windows.push((offset - window, offset + window)) }
+  }
+
+  // Each group is the seconds in which a clear's plates were marked.
+  seconds = marks.map(mark => 8000 + mark.0).sorted()
+  var groups = List<Set<Int>>()
+  for (from, to) in windows {
+    var joined = Set.of(seconds.filter(at => from <= at - 8000 <= to))
+    for group in groups {
+      if group.has_any(joined) { joined.add_all(group) }
+    }
+
+    groups.retain(group => not group.has_any(joined))
+    groups.push(joined)
+  }
+
+  expected = groups.map(group => seconds.filter(at => group.has(at))).sorted()
+  found = find(history.rebuild(log).0, Rule { ..rule, window })
+  expect found.map(clear => (clear.first, clear.last, clear.plates.size))
+    == expected.map(times => (times[0], times[times.size - 1], times.size))
 }

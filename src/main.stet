@@ -21,6 +21,7 @@ data Options {
   clear_tickets: Screenful = 4,    // a bulk clear is at least this many old tickets
   clear_within: Seconds = 10s,     // that one station marks done within this time
   clear_age: Seconds = 10m,        // a ticket is old after this time
+  clear_stale: Seconds = 2h,       // one plate that's marked after this time is a bulk clear too
 } where not totals or (table is none and worst is none), "--totals can't go with --table or --worst"
 
 type Screenful = Int where it >= 2
@@ -35,6 +36,7 @@ fn Options.clear_rule(self) -> clears.Rule {
     tickets: @clear_tickets,
     window: @clear_within.seconds(),
     age: @clear_age.seconds(),
+    stale: @clear_stale.seconds(),
   }
 }
 

@@ -3,7 +3,7 @@ import ./events
 import ./samples { event, order, random_log, script }
 
 const evening: [u8] = embed "../examples/evening.csv"
-const rule = Rule { tickets: 4, window: 10, age: 600 }
+const rule = Rule { tickets: 4, window: 10, age: 600, stale: 7200 }
 
 fn report_evening(view: View = View {}) -> Text {
   local = tzdata.load("Europe/Istanbul") else panic("that's a zone")
@@ -175,7 +175,7 @@ test "how long the cooks leave it before clearing their screens changes no figur
 
 test "a filter changes no story and no total" (seed: u32, size: u8) {
   (past, _) = history.rebuild(random_log(seed, size, pauses: [0, 1, 2]))
-  quick = Rule { tickets: 2, window: 4, age: 3 }
+  quick = Rule { tickets: 2, window: 4, age: 3, stale: 30 }
   whole = write(past, quick, View {}, Zone.new_utc())
   for view in [View { branch: "Fatih" }, View { table: "1" }, View { worst: 2 }] {
     text = write(past, quick, view, Zone.new_utc())

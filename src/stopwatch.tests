@@ -32,16 +32,14 @@ pub data Stopwatch { ledger: Ledger, plates: List<Timing>, load: Map<(Text, Stat
 
 pub fn Stopwatch.new(take ledger: Ledger, rule: Rule) -> Stopwatch {
   var watch = Stopwatch { ledger, plates: [], load: Map() }
-  old_items = watch.ledger.items.filter(item => {
-    marked = item.marked else return false
-    watch.unheld(item.meal, item.ordered, marked).size >= rule.age
-  })
+  old_items = watch.marked_after(rule.age)
+  stale_items = watch.marked_after(rule.stale)
 
   for at, item in copy watch.ledger.items {
     branch = watch.branch_of(item)
     end = min(item.marked else end_of_time, item.left else end_of_time)
-    beside = old_items.filter(old => old.station == item.station and watch.branch_of(old) == branch)
-    is_swept = item.marked is some(marked) and is_in_clear(marked, beside, rule)
+    is_swept = item.marked is some(marked)
+      and is_in_clear(marked, watch.beside(item, old_items), watch.beside(item, stale_items), rule)
     is_lost = item.left is none and (is_swept or item.marked is none)
     cooking = if is_lost { List<Int>() } else { watch.unheld(item.meal, item.ordered, end) }
     for second in cooking { watch.load.increment((branch, item.station, second)) }
@@ -53,7 +51,23 @@ pub fn Stopwatch.new(take ledger: Ledger, rule: Rule) -> Stopwatch {
   watch
 }
 
-fn is_in_clear(marked: Int, old_items: [Item], rule: Rule) -> Bool {
+fn Stopwatch.marked_after(self, age: Int) -> List<Item> {
+  @ledger.items.filter(item => {
+    marked = item.marked else return false
+    @unheld(item.meal, item.ordered, marked).size >= age
+  })
+}
+
+// Returns those of `others` that are on the item's screen.
+fn Stopwatch.beside(self, item: Item, others: [Item]) -> List<Item> {
+  others.filter(other => other.station == item.station and @branch_of(other) == @branch_of(item))
+}
+
+fn is_in_clear(marked: Int, old_items: [Item], stale_items: [Item], rule: Rule) -> Bool {
+  if stale_items.any(stale => stale.marked is some(at) and (at - marked).abs() <= rule.window) {
+    return true
+  }
+
   for start in marked - rule.window..=marked {
     inside = old_items.filter(old => old.marked is some(at) and start <= at <= start + rule.window)
     if Set.of(inside.map(old => old.meal)).size >= rule.tickets { return true }

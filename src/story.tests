@@ -219,7 +219,7 @@ fn expected_facts(watch: Stopwatch, serving: Serving) -> List<Text> {
 }
 
 test "every story matches the stopwatch" (seed: u32, size: u8) {
-  rule = Rule { tickets: 2, window: 4, age: 3 }
+  rule = Rule { tickets: 2, window: 4, age: 3, stale: 30 }
   log = random_log(seed, size, pauses: [0, 0, 1, 1, 2, 3])
   watch = Stopwatch(Ledger(log), rule)
   text = report.write(history.rebuild(log).0, rule, View {}, Zone.new_utc())
@@ -233,7 +233,8 @@ test "a story only says that no dish held up the others if none sat for another,
   size: u8,
 ) {
   (past, _) = history.rebuild(random_log(seed, size, pauses: [0, 0, 0, 0, 1, 2]))
-  text = report.write(past, Rule { tickets: 2, window: 4, age: 3 }, View {}, Zone.new_utc())
+  text =
+    report.write(past, Rule { tickets: 2, window: 4, age: 3, stale: 30 }, View {}, Zone.new_utc())
   for story in text.split_text("\n\n") {
     if not story.contains("No dish held up the others.") { continue }
     expect not story.contains("for other dishes")
@@ -248,7 +249,7 @@ test "each time in a story, read with the date above it, is when something happe
   log = random_log(seed, size, pauses: [0, 1, 1, 1, 1, 1, 1, 7000, 90_000])
   local = tzdata.load("Europe/Istanbul") else panic("that's a zone")
   moments = Set.of(log.map(row => local.format("%F %T", Moment.from_seconds(row.at))))
-  rule = Rule { tickets: 2, window: 4, age: 3 }
+  rule = Rule { tickets: 2, window: 4, age: 3, stale: 30 }
   var date = ""
   for line in report.write(history.rebuild(log).0, rule, View {}, local).lines() {
     if line.contains("(check ") { date = line.last_bytes(11).first_bytes(10) }

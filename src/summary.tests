@@ -6,7 +6,7 @@ import ./samples { random_log }
 import ./stopwatch { Serving, Stopwatch, Timing }
 import ./history
 
-const rule = Rule { tickets: 2, window: 4, age: 3 }
+const rule = Rule { tickets: 2, window: 4, age: 3, stale: 30 }
 
 fn culprits(servings: [Serving], is_in_row: fn(Timing) -> Bool) -> List<Serving> {
   servings.filter(serving => serving.delay > 0 and is_in_row(serving.last))

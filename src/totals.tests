@@ -7,7 +7,7 @@ import ./events { Action, Event }
 import ./report
 import ./samples { event, order }
 
-const rule = Rule { tickets: 2, window: 5, age: 6 }
+const rule = Rule { tickets: 2, window: 5, age: 6, stale: 30 }
 
 data Watched {
   party: Int,
@@ -127,6 +127,10 @@ fn Model.is_bulk_cleared(self, plate: Watched) -> Bool {
     var tickets = Set<Int>()
     for other in @plates {
       if not other.is_marked or other.station != plate.station { continue }
+      if other.age >= rule.stale and (other.marked_at - plate.marked_at).abs() <= rule.window {
+        return true
+      }
+
       if other.age >= rule.age and start <= other.marked_at <= start + rule.window {
         tickets.add(other.party)
       }
