@@ -1,7 +1,6 @@
 # Notes
 
 ## Open questions
-- SPEC.md doesn't say how many tickets make a screenful, how old is old, or how fast is "at once". The defaults are guesses, to be tuned on real logs. An oven that really finishes four slow tables' pides together looks the same as a bulk clear. And three tickets, or any number that are cleared 4 seconds apart, go into the averages even if they're hours old.
 - Is there a target time for a course? For now there's none, so a slow dish that's ordered alone holds nothing up. It shows in `--worst` and in the averages.
 - Should a plate that sat until it had to be remade count as cooling? For now it doesn't, since the log doesn't say why it was remade. The remake's station then takes the blame, and not the one that kept the plate waiting.
 - Does a till send a move after an order has already named the new table? For now that move is reported as skipped, which makes the exit code 1.
@@ -9,7 +8,7 @@
 ## Rules that must always hold
 1. A remake stays attached to its original dish, and never counts as another sale.
 2. Time when the server asked to hold a course is never charged to the kitchen, however long the party's food has been on hold.
-3. Bulk-cleared tickets are left out of cooking time averages.
+3. Bulk-cleared tickets are left out of cooking time averages. No stale plate is in one.
 4. No dish or station is blamed on the strength of a time that can't be trusted.
 5. Every second that a table or a plate waited is counted once: kitchen, hold or pickup.
 6. A course stays one story when its guests move to another table.
@@ -38,6 +37,7 @@
 - A plate that's finished during a hold isn't in the averages. One that's cooked during a hold and marked after the fire is, without its time on hold.
 - Only plates that were picked up count as cooling. Time when only doubtful plates were on a screen is left out of Others sat, and a story that takes it in says "at most".
 - For bulk clears, a ticket is one course's plates at one station, and time on hold doesn't age it. A fresh ticket that's marked during a clear is bulk-cleared too. So are slow tickets that really were finished together, which look the same.
+- A plate is stale by when it's marked, even if it had already been picked up, replaced or voided.
 - A plate is lost if the log never has it leave, and it's either bulk-cleared or never marked. If it may have been cooking after everything else in its round, the table's wait isn't given.
 - A station's load includes the plate in question, and leaves out plates that are on hold or lost. Any other plate whose time is in doubt counts until it's marked or gone.
 - `--worst` ranks by kitchen time even if that's only known "at most". Rounds whose wait isn't given come last.

@@ -43,6 +43,8 @@ Each branch's totals are by station and by dish:
 
 A bulk clear is one station marking 4 tickets done within 10 seconds, each at least 10 minutes old. Change that with `--clear-tickets`, `--clear-within` and `--clear-age`.
 
+One stale plate also makes a bulk clear, which takes in all that its station marked within `--clear-within` before or after it. A plate is stale if it's marked 2 hours or more after it was ordered, not counting time on hold. Change that with `--clear-stale`. Clears that share a plate are joined.
+
 ## The log
 
 Give it one or more UTF-8 CSV files, or standard input. Columns are found by name, and rows may be in any order, except that those of the same second have to be in the order that they happened. Every row has a `time`, `branch`, `check` (the party's bill) and `event`. A time looks like `2027-01-06 19:00:00`, and is in Istanbul unless it has a UTC offset or you give `--zone`.
@@ -66,6 +68,7 @@ The log can't always tell two parties apart, and it only shows what was marked:
 - A number that's reused within 8 hours, or while an abandoned order is still on hold, can join two parties.
 - A late mark goes to its number's latest party.
 - A missed pickup can join two rounds.
+- A clear that's smaller or slower than the options say, and has no stale plate, isn't detected.
 
 ## What's proved, and what's tested
 
@@ -75,7 +78,7 @@ The proofs cover any input that the code gives an answer for. They begin at the 
 |-|-|-|
 | Remakes | Only an order adds a dish, and only a void takes its sale away. A remake's plate joins the dish of the plate that it replaces. Sold counts the row's dishes that weren't voided, and Remakes counts its remade plates. | That a void cancels no dish but the one that it names |
 | Holds | No second on hold is in a table's kitchen time, a plate's wait for other dishes, a delay, Others sat or a cooking time. A hold that's accepted begins at its event, and only its course's fire, or a pickup that leaves none of the course behind, can end it. A fire always ends its course's latest hold, if that has had no fire yet, and the hold lasts until then even if the course went out meanwhile. | That such a pickup does end it, that a party with food on hold keeps its check's number, and that loads leave holds out |
-| Bulk clears | A plate is flagged exactly when it was marked in a window in which its station, in its branch, marked enough old tickets. Bulk-cleared counts those plates, and they add nothing to Timed or to the seconds behind Average. Any other plate that was marked before it left, and not during a hold, adds its time once. | Dividing for the average, and the list of clears under the totals |
+| Bulk clears | A plate is flagged exactly when it was marked in a window in which its station, in its branch, marked enough old tickets, or within `--clear-within` of a stale plate there. So every stale plate is flagged. Bulk-cleared counts the flagged plates, and they add nothing to Timed or to the seconds behind Average. Any other plate that was marked before it left, and not during a hold, adds its time once. | Dividing for the average, which clears join, and the list of clears under the totals |
 | Blame | The plate that's named as last has a time that can be trusted, and none in its round ended later. The answer is only withheld if a doubtful plate could have outlasted all the trusted ones. The delay is exactly the seconds in which that station alone kept the table waiting, by the rule in NOTES.md. Neither that plate's delay nor the time that others sat in its round is more than it would be if the doubtful plates' real times were known. Delay and Others sat add up the rounds that the row held up. | Ties, the Held up column, the counts of courses, and loads |
 | Waits | Each second of a table's or a plate's wait goes to just one of kitchen, hold and pickup. Each plate is in just one round. | Where one round ends and the next begins, when a table's wait begins and ends, and that every plate that sat is listed |
 | Moves | A move changes no course, dish or plate. | That an order moves its party, and how long a check's number lasts |

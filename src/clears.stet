@@ -1,5 +1,5 @@
-// Finds the moments when a cook cleared a screenful of old tickets at once. A ticket is one
-// course's plates on one station's screen, so a large table's plates count as one.
+// Finds the moments when a cook cleared a screenful of old tickets at once, or a stale plate.
+// A ticket is one course's plates on one station's screen, so a large table's plates count as one.
 part proofs/clears
 
 import ./events { Station }
@@ -16,7 +16,7 @@ pub data Clear { branch: Text, station: Station, first: Int, last: Int, plates: 
 
 // One station of one branch.
 data Screen { branch: Text, station: Station }
-data Mark { at: Int, plate: PlateId, course: CourseId, is_old: Bool }
+data Mark { at: Int, plate: PlateId, course: CourseId, is_old: Bool, is_stale: Bool }
 
 pub spec fn is_swept(past: History, rule: Rule, id: PlateId) -> Bool {
   opaque
@@ -86,7 +86,7 @@ spec fn mark_of(past: History, rule: Rule, id: PlateId) -> Mark? {
   at = try plate.marked
   course = past.dishes[plate.dish].course
   age = max(at - plate.ordered, 0) - past.courses[course].held().count(plate.ordered, at)
-  Mark { at, plate: id, course, is_old: age >= rule.age }
+  Mark { at, plate: id, course, is_old: age >= rule.age, is_stale: is_stale(past, rule, id) }
 }
 
 // Whether the log has this mark on this screen.
@@ -151,9 +151,15 @@ fn marks_by_screen(past: History, rule: Rule) -> Map<Screen, List<Mark>> {
       plate = past.plates[plate_id]
       at = plate.marked else continue
       on_screen = Span { from: plate.ordered, to: at }
-      is_old = on_screen.seconds() - held.seconds_in(on_screen) >= rule.age
+      age = on_screen.seconds() - held.seconds_in(on_screen)
       screen = Screen { branch: past.check_of(id).branch, station: past.dishes[plate.dish].station }
-      screens.get_or_insert(screen, []).push(Mark { at, plate: plate_id, course: id, is_old })
+      screens.get_or_insert(screen, []).push(Mark {
+        at,
+        plate: plate_id,
+        course: id,
+        is_old: age >= rule.age,
+        is_stale: age >= rule.stale,
+      })
     }
   }
 
@@ -165,7 +171,7 @@ fn find_on(screen: Screen, marks: [Mark], rule: Rule) -> List<Clear> {
 
   in_order = marks.sorted_by(mark => mark.at)
   proof order_is_ignored(marks, in_order, rule)
-  ranges = bursts(in_order, rule)
+  ranges = join(bursts(in_order, rule) + around_stale(in_order, rule))
   var clears = List<Clear>()
   for done, (start, end) in ranges {
     invariant every id: PlateId {
@@ -186,7 +192,7 @@ fn find_on(screen: Screen, marks: [Mark], rule: Rule) -> List<Clear> {
 }
 
 // Slides the window along one screen's marks. Returns the ranges of marks where it holds enough old
-// tickets, and joins the ranges that share a mark.
+// tickets.
 fn bursts(marks: [Mark], rule: Rule) -> List<(Int, Int)> {
   proved require is_by_time(marks)
   claim every range in result { 0 <= range.0 < range.1 <= marks.size }
@@ -210,13 +216,7 @@ fn bursts(marks: [Mark], rule: Rule) -> List<(Int, Int)> {
     }
 
     proof size_decides(marks, rule, start, end, old_marks)
-    if old_marks.size >= rule.tickets {
-      if found.last() is some(previous) and start < previous.1 {
-        found[found.size - 1].1 = end
-      } else {
-        found.push((start, end))
-      }
-    }
+    if old_marks.size >= rule.tickets { found.push((start, end)) }
 
     if mark.is_old {
       edit count = old_marks.get(mark.course) else panic("a window holds its own first mark")
@@ -232,4 +232,60 @@ fn bursts(marks: [Mark], rule: Rule) -> List<(Int, Int)> {
   }
 
   found
+}
+
+// Returns the range of marks that each stale plate takes with it.
+fn around_stale(marks: [Mark], rule: Rule) -> List<(Int, Int)> {
+  proved require is_by_time(marks)
+  claim every range in result { 0 <= range.0 < range.1 <= marks.size }
+  claim every at, mark in marks { is_inside(result, at) == is_near_stale(marks, rule, mark.at) }
+
+  var found = List<(Int, Int)>()
+  for done, mark in marks {
+    invariant every range in found { 0 <= range.0 < range.1 <= marks.size }
+    invariant every at, other in marks {
+      is_inside(found, at) == is_near_stale(marks[..done], rule, other.at)
+    }
+
+    if mark.is_stale {
+      found.push(between(marks, mark.at - rule.window, mark.at + rule.window))
+    }
+  }
+
+  found
+}
+
+// Returns the range of marks from `first` to `last`, with both of those seconds included.
+fn between(marks: [Mark], first: Int, last: Int) -> (Int, Int) {
+  proved require is_by_time(marks)
+  claim 0 <= result.0 and result.1 <= marks.size
+  claim every at, mark in marks { (result.0 <= at < result.1) == (first <= mark.at <= last) }
+
+  (marks.partition_point(mark => mark.at < first), marks.partition_point(mark => mark.at <= last))
+}
+
+// Joins the ranges that share a mark. Those that only touch stay apart.
+fn join(ranges: [(Int, Int)]) -> List<(Int, Int)> {
+  proved require every range in ranges { range.0 < range.1 }
+  claim every range in result { range.0 < range.1 }
+  claim every at: Int { is_inside(result, at) == is_inside(ranges, at) }
+  claim every i in 1..result.size { result[i - 1].1 <= result[i].0 }
+
+  in_order = ranges.sorted_by(range => range.0)
+  var joined = List<(Int, Int)>()
+  for done, (start, end) in in_order {
+    invariant every range in joined {
+      every later in in_order[done..] { range.0 <= later.0 }
+    }
+
+    invariant every at: Int { is_inside(joined, at) == is_inside(in_order[..done], at) }
+
+    if joined.last() is some(previous) and start < previous.1 {
+      joined[joined.size - 1].1 = max(previous.1, end)
+    } else {
+      joined.push((start, end))
+    }
+  }
+
+  joined
 }

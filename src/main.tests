@@ -99,6 +99,8 @@ test "a bulk clear is 4 tickets in 10s that are 10m old, unless options say othe
     ("--clear-tickets 2", screenful(2, "19:00:00", "19:10:10"), "2 plates in 10s"),
     ("--clear-age 0s", screenful(4, "19:10:00", "19:10:10"), "4 plates in 10s"),
     ("--clear-within 11s", screenful(4, "19:00:00", "19:10:11"), "4 plates in 11s"),
+    ("--clear-stale 10m --clear-age 1h", screenful(1, "19:00:00", ""), "1 plate at once"),
+    ("--clear-stale 10m", screenful(1, "19:00:01", ""), ""),
   )
   with_tool(() => {
     result = run_command("--totals {options}", input: log)
@@ -302,5 +304,34 @@ test "a plate that's 2 hours old makes a bulk clear, unless it was on hold" with
     """
   with_tool(() => {
     expect run_command("--totals", input: one_stale_plate) == CommandResult { stdout }
+  })
+}
+
+test "--clear-stale changes the 2 hours" with scenarios {
+  stdout = """
+    == Moda: 4 courses
+
+    Station  Held up  Delay  Others sat  Load then  Usual load
+    grill          0     0s          0s          -         1.4
+    oven           0     0s          0s          -         1.0
+
+    Dish     Sold  Remakes  Bulk-cleared  Timed  Average  Held up
+    grill       3        0             0      3   46m47s        0
+      Adana     3        0             0      3   46m47s        0
+    oven        1        0             0      1       9m        0
+      Pide      1        0             0      1       9m        0
+
+    """
+  with_tool(() => {
+    expect run_command("--totals --clear-stale 7201s", input: one_stale_plate)
+      == CommandResult { stdout }
+  })
+}
+
+test "--clear-stale accepts and refuses what --clear-age does" with scenarios {
+  option = each("--clear-age", "--clear-stale")
+  (value, exit_code) = each(("0s", 0), ("1.5h", 0), ("1.5s", 2), ("-1s", 2), ("soon", 2))
+  with_tool(() => {
+    expect run_command("till {option} {value}").exit_code == exit_code
   })
 }

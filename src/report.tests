@@ -199,5 +199,7 @@ test "the earliest and latest times can be reported on" {
     9999-12-31 23:59:59-03:00,Moda,1,done,,,a,,
     """
   (past, _) = history.rebuild(events.parse("log", log, Zone.new_utc()))
-  expect write(past, rule, View {}, Zone.new_utc()).contains("waited 5259492359m59s")
+  patient = Rule { ..rule, stale: 1 << 40 }
+  expect write(past, patient, View {}, Zone.new_utc()).contains("waited 5259492359m59s")
+  expect write(past, rule, View {}, Zone.new_utc()).contains("marked 1 plate at once")
 }

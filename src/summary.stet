@@ -83,5 +83,6 @@ fn describe_clear(clear: Clear, local: Zone) -> Text {
     "in {duration(clear.last - clear.first)}"
   }
 
-  "Bulk clear at {time}: the {clear.station.title} marked {clear.plates.size} plates {pace}."
+  noun = if clear.plates.size == 1 { "plate" } else { "plates" }
+  "Bulk clear at {time}: the {clear.station.title} marked {clear.plates.size} {noun} {pace}."
 }

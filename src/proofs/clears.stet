@@ -5,7 +5,14 @@ spec fn is_filed(screens: Map<Screen, List<Mark>>, screen: Screen, mark: Mark) -
   screens.get(screen) is some(marks) and marks.has(mark)
 }
 
-// This is `is_swept` for one screen's marks.
+// This is `is_beside_stale` for one screen's marks.
+spec fn is_near_stale(marks: [Mark], rule: Rule, at: Int) -> Bool {
+  any mark in marks {
+    mark.is_stale and mark.at - rule.window <= at <= mark.at + rule.window
+  }
+}
+
+// This is `is_in_screenful` for one screen's marks.
 spec fn is_in_burst(marks: [Mark], rule: Rule, at: Int) -> Bool {
   any from: Int {
     from <= at <= from + rule.window and is_full(marks, rule, from)
@@ -39,7 +46,9 @@ spec fn has_old_mark(marks: [Mark], rule: Rule, ticket: CourseId, from: Int) -> 
 }
 
 spec fn sweeps(marks: [Mark], rule: Rule, id: PlateId) -> Bool {
-  any mark in marks { mark.plate == id and is_in_burst(marks, rule, mark.at) }
+  any mark in marks {
+    mark.plate == id and (is_in_burst(marks, rule, mark.at) or is_near_stale(marks, rule, mark.at))
+  }
 }
 
 // One screen's marks are all that's needed to judge its plates.
@@ -57,7 +66,11 @@ proof fn sweeps_agree(past: History, rule: Rule, screen: Screen, marks: [Mark]) 
   }
 
   prove every mark in marks {
-    is_in_burst(marks, rule, mark.at) == is_swept(past, rule, mark.plate)
+    is_in_burst(marks, rule, mark.at) == is_in_screenful(past, rule, mark.plate)
+  }
+
+  prove every mark in marks {
+    is_near_stale(marks, rule, mark.at) == is_beside_stale(past, rule, mark.plate)
   }
 }
 
