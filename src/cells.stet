@@ -66,7 +66,7 @@ spec fn blame_share(past: History, round: Round, held: Spans, cell: Cell) -> Int
   if cell.column is :delay {
     delay
   } else if cell.column is :others_sat {
-    round.others_sat(held)
+    round.others_sat(held, last.station)
   } else {
     0
   }

@@ -17,7 +17,8 @@ pub data Item {
   marked: Int? = none,
   left: Int? = none,
   is_served: Bool = false,
-  voided: Int? = none,  // the same for all of a dish's items
+  is_replaced: Bool = false,  // while it was still in the kitchen
+  voided: Int? = none,        // the same for all of a dish's items
 }
 
 pub data Hold { meal: Meal, from: Int, to: Int? = none, is_fired: Bool = false, lines: List<Int> }
@@ -87,13 +88,21 @@ fn Ledger.enter(edit self, event: Event, rest: [Event]) -> Bool {
     :remake(name, replaces) => {
       earlier = @items[@find(party, replaces) else return false]
       if @find(party, name) is not none or earlier.voided is not none { return false }
-      @discard(earlier.first, at)
-      @items.push(Item { ..earlier, name, ordered: at, marked: none, left: none, is_served: false })
+      @discard(earlier.first, at, is_replaced: true)
+      @items.push(Item {
+        ..earlier,
+        name,
+        ordered: at,
+        marked: none,
+        left: none,
+        is_served: false,
+        is_replaced: false,
+      })
     }
     :void(name) => {
       Item { first, voided, .. } = @items[@find(party, name) else return false]
       if voided is not none { return false }
-      @discard(first, at)
+      @discard(first, at, is_replaced: false)
       for edit item in @items {
         if item.first == first { item.voided = at }
       }
@@ -164,9 +173,9 @@ fn Ledger.sit(edit self, party: Int, table: Str, at: Int) -> Bool {
   true
 }
 
-fn Ledger.discard(edit self, first: Int, at: Int) {
+fn Ledger.discard(edit self, first: Int, at: Int, is_replaced: Bool) {
   for edit item in @items {
-    if item.first == first and item.left is none { item.left = at }
+    if item.first == first and item.left is none { item = Item { ..item, left: at, is_replaced } }
   }
 }
 

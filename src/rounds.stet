@@ -6,6 +6,7 @@ import ./attempts { Attempt }
 import ./blame { Verdict }
 import ./charges { Charges, Wait }
 import ./clears { Clear }
+import ./events { Station }
 import ./history { CourseId, History, PlateId }
 import ./spans { Span, Spans }
 
@@ -49,15 +50,21 @@ spec fn divides(wait: Wait, attempts: [Attempt], held: Spans, from: Int, to: Int
     and wait.pickup >= 0
 }
 
-// The time that a plate sat on the pass, if it reached the table and it's known when it was ready.
+// The time that a plate sat on the pass until its pickup or remake, if it's known when it was
+// ready.
 spec fn time_on_pass(attempt: Attempt) -> Span? {
   left = try attempt.plate.left
   done = try attempt.plate.marked
-  if attempt.has_known_time() and left.way is :picked_up {
+  if attempt.has_known_time() and left.way is :picked_up | :replaced {
     Span { from: done, to: left.at }
   } else {
     none
   }
+}
+
+spec fn lists_all_that_sat(plates: [Cooling], attempts: [Attempt]) -> Bool {
+  plates.map(plate => plate.attempt)
+    == attempts.filter(attempt => time_on_pass(attempt) is not none)
 }
 
 spec fn Cooling.is_measured(self, attempts: [Attempt], held: Spans) -> Bool {
@@ -66,21 +73,33 @@ spec fn Cooling.is_measured(self, attempts: [Attempt], held: Spans) -> Bool {
     and @surely_kitchen == sure_seconds(attempts, held, sat.from, sat.to)
 }
 
-// The time that the round's finished plates are known to have waited on the kitchen, added up.
-pub spec fn Round.others_sat(self, held: Spans) -> Int {
-  @attempts.sum(attempt => sat_for_kitchen(attempt, @attempts, held))
+// The time that the round's finished plates are known to have waited on the kitchen, added up. It
+// leaves out the blamed station's own plates that sat until they were remade.
+pub spec fn Round.others_sat(self, held: Spans, blamed: Station) -> Int {
+  @attempts.sum(attempt => sat_for_kitchen(attempt, @attempts, held, blamed))
 }
 
-spec fn sat_for_kitchen(attempt: Attempt, attempts: [Attempt], held: Spans) -> Int {
+spec fn sat_for_kitchen(
+  attempt: Attempt,
+  attempts: [Attempt],
+  held: Spans,
+  blamed: Station,
+) -> Int {
+  if attempt.station == blamed and attempt.plate.left?.way != :picked_up { return 0 }
   sat = time_on_pass(attempt) else return 0
   sure_seconds(attempts, held, sat.from, sat.to)
 }
 
 // Whenever the doubtful plates were really done, the others sat at least as long as is charged.
-pub proof fn others_sat_is_never_overstated(logged: Round, real: Round, held: Spans) {
+pub proof fn others_sat_is_never_overstated(
+  logged: Round,
+  real: Round,
+  held: Spans,
+  blamed: Station,
+) {
   require logged.attempts.size == real.attempts.size
   require every i, attempt in logged.attempts { blame.could_be(attempt, real.attempts[i]) }
-  claim logged.others_sat(held) <= real.others_sat(held)
+  claim logged.others_sat(held, blamed) <= real.others_sat(held, blamed)
 }
 
 // Whether each of the round's figures follows from its plates and the course's holds.
@@ -103,7 +122,10 @@ pub spec fn Round.is_measured(self, held: Spans) -> Bool {
   is_wait_right
     and is_delay_right
     and (every plate in @cooling { plate.is_measured(@attempts, held) })
-    and @cooling.sum(plate => plate.surely_kitchen) == @others_sat(held)
+    and lists_all_that_sat(@cooling, @attempts)
+    and every blamed: Station {
+      @cooling.sum(plate => plate.surely_kitchen) == @others_sat(held, blamed)
+    }
 }
 
 pub spec fn Round.is_measured_in(self, past: History) -> Bool {
@@ -264,8 +286,11 @@ fn end_of_wait(attempts: [Attempt]) -> Int? {
 fn cooling(attempts: [Attempt], charges: Charges) -> List<Cooling> {
   proved require is_charged_for(charges, attempts)
   claim every plate in result { plate.is_measured(attempts, charges.held) }
-  claim result.sum(plate => plate.surely_kitchen)
-    == attempts.sum(attempt => sat_for_kitchen(attempt, attempts, charges.held))
+  claim lists_all_that_sat(result, attempts)
+  claim every blamed: Station {
+    result.sum(plate => plate.surely_kitchen)
+      == attempts.sum(attempt => sat_for_kitchen(attempt, attempts, charges.held, blamed))
+  }
 
   sure = surely_cooking(attempts, charges.held)
   var plates = List<Cooling>()

@@ -60,10 +60,16 @@ test "within one station, the delay runs from the first dish that's ready" {
   expect rounds_of("0 order a grill; 0 order b grill; 5 done b; 20 done a")[0].blames(0, delay: 15)
 }
 
-test "a remake can hold up the table, and the plate that was thrown away doesn't cool" {
+test "a remake can hold up the table, and the plate that was thrown away cooled until then" {
   round = pair("5 done a; 6 done b; 7 remake c of a; 16 done c; 16 pickup")
   expect round.blames(2, delay: 9)
-  expect round.cooling.map(plate => plate.wait) == [wait(9, 0, 1), wait(0, 0, 0)]
+  expect round.cooling.map(plate => plate.wait) == [wait(1, 0, 1), wait(9, 0, 1), wait(0, 0, 0)]
+}
+
+test "a plate that's voided on the pass, or remade with no known time, doesn't cool" {
+  expect pair("5 done a; 7 void a").cooling.is_empty()
+  expect pair("5 done a; 7 remake c of a", cleared: [0]).cooling.is_empty()
+  expect pair("7 remake c of a; 9 done a").cooling.is_empty()
 }
 
 test "a dish that's sent back doesn't take the blame for the first wait" {

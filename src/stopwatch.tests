@@ -142,7 +142,8 @@ fn Stopwatch.serving(self, number: Int, plates: [Timing]) -> Serving {
   start = plates[0].item.ordered
   end = plates.map(plate => plate.item.left else plate.end).max() else panic("it has plates")
   is_end_known = plates.any(plate => not plate.is_lost and (plate.item.left else plate.end) == end)
-  served = plates.filter(plate => plate.is_ready() and plate.item.is_served)
+  cooled =
+    plates.filter(plate => plate.is_ready() and (plate.item.is_served or plate.item.is_replaced))
   Serving {
     number,
     plates,
@@ -153,7 +154,7 @@ fn Stopwatch.serving(self, number: Int, plates: [Timing]) -> Serving {
     } else {
       0
     },
-    sat: served.map(plate => (plate, @split(plates, plate.end, plate.gone()))),
+    sat: cooled.map(plate => (plate, @split(plates, plate.end, plate.gone()))),
   }
 }
 

@@ -103,11 +103,11 @@ fn Timing.label(self) -> Text {
 
 fn Split.total(self) -> Int { @kitchen + @held + @pickup }
 
-fn Split.words(self, kitchen: Str) -> Text {
+fn Split.words(self, kitchen: Str, until: Str = "") -> Text {
   parts = [(@kitchen, kitchen), (@held, "on hold"), (@pickup, "for pickup")]
     .filter(((seconds, _)) => seconds > 0)
     .map(((seconds, cause)) => "{duration(seconds)} {cause}")
-  if parts.is_empty() { "0s" } else { "{duration(@total())}: {parts.join(", ")}" }
+  if parts.is_empty() { "0s" } else { "{duration(@total())}{until}: {parts.join(", ")}" }
 }
 
 fn Serving.end(self) -> Int {
@@ -211,7 +211,8 @@ fn expected_facts(watch: Stopwatch, serving: Serving) -> List<Text> {
   for (plate, wait) in serving.sat {
     if wait.total() > 0 {
       doubt = if wait.doubtful == 0 { "" } else { "at most " }
-      lines.push("{plate.label()} sat {wait.words("{doubt}for other dishes")}.")
+      until = if plate.item.is_replaced { " until it was remade" } else { "" }
+      lines.push("{plate.label()} sat {wait.words("{doubt}for other dishes", until)}.")
     }
   }
 

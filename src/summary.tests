@@ -23,9 +23,10 @@ fn expected_heading(branch: Str, servings: [Serving]) -> Text {
 fn expected_delays(watch: Stopwatch, branch: Str, station: Station, servings: [Serving]) -> Text {
   late = culprits(servings, plate => plate.item.station == station)
   delay = duration(late.sum(serving => serving.delay))
-  sat = duration(
-    late.sum(serving => serving.sat.sum(((_, split)) => split.kitchen - split.doubtful))
-  )
+  others = late
+    .flat_map(serving => serving.sat)
+    .filter(((plate, _)) => not (plate.item.is_replaced and plate.item.station == station))
+  sat = duration(others.sum(((_, split)) => split.kitchen - split.doubtful))
   then = watch.load_beside(late.map(serving => serving.last))?.to_fixed(1) else "-"
   usual = watch.usual_load(branch, station)?.to_fixed(1) else "-"
   "{station.name} {courses(late)} {delay} {sat} {then} {usual}"

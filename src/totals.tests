@@ -19,6 +19,7 @@ data Watched {
   was_ready: Bool = false,  // marked before it left
   was_held: Bool = false,   // when it was marked
   was_served: Bool = false,
+  was_replaced: Bool = false,
   age: Int = 0,
   sat: Int = 0,
 }
@@ -109,6 +110,10 @@ fn Model.act(edit self, edit rng: random.Rng) {
     16 => @pick_up(party)
     17 if not @voided.has(dish) => {
       @record(party, :remake("{next}", "{item}"))
+      for edit plate in @plates {
+        if plate.dish == dish and not plate.has_left { plate.was_replaced = true }
+      }
+
       @discard(dish)
       @plates.push(Watched { party, dish, station })
     }
@@ -165,7 +170,7 @@ test "the totals match the stopwatch, in whatever order the rows come" (seed: u3
 
   trusted = model.plates.filter(plate => plate.was_ready and not model.is_bulk_cleared(plate))
   expect all.sum(round => round.cooling.sum(plate => plate.wait.total()))
-    == trusted.filter(plate => plate.was_served).sum(plate => plate.sat)
+    == trusted.filter(plate => plate.was_served or plate.was_replaced).sum(plate => plate.sat)
 
   branches = by_branch(past, Loads(past, all), all)
   branch = branches.get("Moda") else panic("a service begins with an order")
