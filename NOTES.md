@@ -2,7 +2,6 @@
 
 ## Open questions
 - Is there a target time for a course? For now there's none, so a slow dish that's ordered alone holds nothing up. It shows in `--worst` and in the averages.
-- Should a plate that sat until it had to be remade count as cooling? For now it doesn't, since the log doesn't say why it was remade. The remake's station then takes the blame, and not the one that kept the plate waiting.
 - Does a till send a move after an order has already named the new table? For now that move is reported as skipped, which makes the exit code 1.
 
 ## Rules that must always hold
@@ -13,6 +12,7 @@
 5. Every second that a table or a plate waited is counted once: kitchen, hold or pickup.
 6. A course stays one story when its guests move to another table.
 7. No event is dropped in silence.
+8. Others sat never includes time on hold or time that's in doubt, and never charges a station for its own plate that sat until it was remade.
 
 ## Other rules
 - The command reads only its own CSV log, so a kitchen screen's export has to be converted.
@@ -35,7 +35,7 @@
 - A plate that's bulk-cleared or picked up before it's marked has no cooking or cooling time. If it could have been last, nobody is blamed. If not, it's taken to have finished as late as it could have, so another station's delay is never overstated.
 - A remake has its own cooking time in the averages. A plate that's replaced or voided before it's done has none.
 - A plate that's finished during a hold isn't in the averages. One that's cooked during a hold and marked after the fire is, without its time on hold.
-- Only plates that were picked up count as cooling. Time when only doubtful plates were on a screen is left out of Others sat, and a story that takes it in says "at most".
+- A plate sits from its mark until it's picked up or remade. One that's voided on the pass isn't listed. Time when only doubtful plates were on a screen is left out of Others sat, and a story that takes it in says "at most".
 - For bulk clears, a ticket is one course's plates at one station, and time on hold doesn't age it. A fresh ticket that's marked during a clear is bulk-cleared too. So are slow tickets that really were finished together, which look the same.
 - A plate is stale by when it's marked, even if it had already been picked up, replaced or voided.
 - A plate is lost if the log never has it leave, and it's either bulk-cleared or never marked. If it may have been cooking after everything else in its round, the table's wait isn't given.

@@ -35,7 +35,7 @@ Each branch's totals are by station and by dish:
 |-|-|
 | Held up | Courses that it held up |
 | Delay | Time in those courses when it alone kept the table waiting |
-| Others sat | Time that finished plates are known to have waited on the kitchen in those courses, added up |
+| Others sat | Time that finished plates are known to have waited on the kitchen in those courses, until their pickup or remake, added up. A station isn't charged for its own plate that sat until it was remade |
 | Load then, Usual load | Plates cooking at once, on average, beside the late dishes and beside any dish |
 | Sold, Remakes | Dishes ordered and not voided, and the extra plates that were ordered as remakes |
 | Bulk-cleared | Plates marked done in a bulk clear |
@@ -79,8 +79,8 @@ The proofs cover any input that the code gives an answer for. They begin at the 
 | Remakes | Only an order adds a dish, and only a void takes its sale away. A remake's plate joins the dish of the plate that it replaces. Sold counts the row's dishes that weren't voided, and Remakes counts its remade plates. | That a void cancels no dish but the one that it names |
 | Holds | No second on hold is in a table's kitchen time, a plate's wait for other dishes, a delay, Others sat or a cooking time. A hold that's accepted begins at its event, and only its course's fire, or a pickup that leaves none of the course behind, can end it. A fire always ends its course's latest hold, if that has had no fire yet, and the hold lasts until then even if the course went out meanwhile. | That such a pickup does end it, that a party with food on hold keeps its check's number, and that loads leave holds out |
 | Bulk clears | A plate is flagged exactly when it was marked in a window in which its station, in its branch, marked enough old tickets, or within `--clear-within` of a stale plate there. So every stale plate is flagged. Bulk-cleared counts the flagged plates, and they add nothing to Timed or to the seconds behind Average. Any other plate that was marked before it left, and not during a hold, adds its time once. | Dividing for the average, which clears join, and the list of clears under the totals |
-| Blame | The plate that's named as last has a time that can be trusted, and none in its round ended later. The answer is only withheld if a doubtful plate could have outlasted all the trusted ones. The delay is exactly the seconds in which that station alone kept the table waiting, by the rule in NOTES.md. Neither that plate's delay nor the time that others sat in its round is more than it would be if the doubtful plates' real times were known. Delay and Others sat add up the rounds that the row held up. | Ties, the Held up column, the counts of courses, and loads |
-| Waits | Each second of a table's or a plate's wait goes to just one of kitchen, hold and pickup. Each plate is in just one round. | Where one round ends and the next begins, when a table's wait begins and ends, and that every plate that sat is listed |
+| Blame | The plate that's named as last has a time that can be trusted, and none in its round ended later. The answer is only withheld if a doubtful plate could have outlasted all the trusted ones. The delay is exactly the seconds in which that station alone kept the table waiting, by the rule in NOTES.md. Neither that plate's delay nor the time that others sat in its round is more than it would be if the doubtful plates' real times were known. Delay and Others sat add up the rounds that the row held up, and Others sat leaves out the blamed station's own plates that sat until they were remade. | Ties, the Held up column, the counts of courses, and loads |
+| Waits | Each second of a table's or a plate's wait goes to just one of kitchen, hold and pickup. Each plate is in just one round. A round's plates that sat are just those with a known finish that were then picked up or remade. | Where one round ends and the next begins, and when a table's wait begins and ends |
 | Moves | A move changes no course, dish or plate. | That an order moves its party, and how long a check's number lasts |
 | No silent drops | Each event is either recorded for a party with its branch and check number, or put in the list of problems. One that's refused changes nothing, and none overwrites an earlier one. | Which events are refused, that a story tells what was recorded, and that the holds and fires of a course that's never ordered are listed |
 

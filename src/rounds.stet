@@ -25,6 +25,13 @@ pub data Round {
 // when only doubtful plates were on a screen, since those may have been done already.
 pub data Cooling { attempt: Attempt, wait: Wait, surely_kitchen: Int }
 
+pub fn Cooling.was_remade(self) -> Bool { @attempt.plate.left?.way == :replaced }
+
+// What this adds to the blamed station's Others sat. Its own remade plate isn't one of the others.
+pub fn Cooling.charged_to(self, blamed: Station) -> Int {
+  if @was_remade() and @attempt.station == blamed { 0 } else { @surely_kitchen }
+}
+
 // The seconds in which at least one of the plates was on a screen, and the course wasn't on hold.
 spec fn kitchen_seconds(attempts: [Attempt], held: Spans, from: Int, to: Int) -> Int {
   range_list(from, to).count(second => is_kitchens(attempts, held, second))
@@ -124,7 +131,7 @@ pub spec fn Round.is_measured(self, held: Spans) -> Bool {
     and (every plate in @cooling { plate.is_measured(@attempts, held) })
     and lists_all_that_sat(@cooling, @attempts)
     and every blamed: Station {
-      @cooling.sum(plate => plate.surely_kitchen) == @others_sat(held, blamed)
+      @cooling.sum(plate => plate.charged_to(blamed)) == @others_sat(held, blamed)
     }
 }
 
@@ -282,13 +289,13 @@ fn end_of_wait(attempts: [Attempt]) -> Int? {
   if attempts.all(attempt => attempt.end() <= end) { end } else { none }
 }
 
-// Only a plate that reached the table counts, and only if it's known when it was ready.
+// A plate counts if it was picked up or remade, and only if it's known when it was ready.
 fn cooling(attempts: [Attempt], charges: Charges) -> List<Cooling> {
   proved require is_charged_for(charges, attempts)
   claim every plate in result { plate.is_measured(attempts, charges.held) }
   claim lists_all_that_sat(result, attempts)
   claim every blamed: Station {
-    result.sum(plate => plate.surely_kitchen)
+    result.sum(plate => plate.charged_to(blamed))
       == attempts.sum(attempt => sat_for_kitchen(attempt, attempts, charges.held, blamed))
   }
 
@@ -296,7 +303,7 @@ fn cooling(attempts: [Attempt], charges: Charges) -> List<Cooling> {
   var plates = List<Cooling>()
   for attempt in attempts {
     left = attempt.plate.left else continue
-    if attempt.outcome() is not :ready or left.way is not :picked_up { continue }
+    if attempt.outcome() is not :ready or left.way is :voided { continue }
     sat = Span { from: attempt.end(), to: left.at }
     plates.push(Cooling { attempt, wait: charges.split(sat), surely_kitchen: sure.seconds_in(sat) })
   }

@@ -121,7 +121,8 @@ fn findings(past: History, loads: Loads, round: Round) -> List<Text> {
     is_exact = plate.surely_kitchen == plate.wait.kitchen
     parts =
       breakdown(plate.wait, if is_exact { "for other dishes" } else { "at most for other dishes" })
-    lines.push("{label(past, plate.attempt)} sat {duration(plate.wait.total())}{parts}.")
+    until = if plate.was_remade() { " until it was remade" } else { "" }
+    lines.push("{label(past, plate.attempt)} sat {duration(plate.wait.total())}{until}{parts}.")
   }
 
   lines

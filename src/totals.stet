@@ -125,7 +125,7 @@ fn Branch.add_blame(edit self, past: History, loads: Loads, round: Round, held: 
   @count(past.dishes[culprit.plate.dish], tally => {
     tally.held_up.add(round.course)
     tally.delay += round.delay
-    tally.others_sat += round.cooling.sum(plate => plate.surely_kitchen)
+    tally.others_sat += round.cooling.sum(plate => plate.charged_to(culprit.station))
     tally.load.add(loads.during(past, round.course, culprit))
   })
 }
