@@ -427,3 +427,33 @@ test "a station isn't charged for its own plate that sat until it was remade" wi
     expect run_command("", input: log) == CommandResult { stdout }
   })
 }
+
+test "a till's move after an order has named the table is accepted in silence" with scenarios {
+  log = """
+    time,branch,check,event,course,table,item,dish,station,replaces
+    2027-01-06 19:00:00,Moda,1,order,mains,12,1,Adana,grill,
+    2027-01-06 19:03:00,Moda,1,order,mains,7,2,Pide,oven,
+    2027-01-06 19:03:01,Moda,1,move,,7,,,,
+    2027-01-06 19:11:00,Moda,1,done,,,2,,,
+    2027-01-06 19:12:00,Moda,1,done,,,1,,,
+    2027-01-06 19:13:00,Moda,1,pickup,mains,,,,,
+    """
+  stdout = """
+    Moda, table 7, mains (check 1, 2027-01-06)
+      19:00:00  ordered       Adana (grill)
+      19:03:00  ordered       Pide (oven)
+      19:03:00  moved         from table 12 to 7
+      19:11:00  done          Pide
+      19:12:00  done          Adana
+      19:13:00  picked up     Adana, Pide
+      The table waited 13m: 12m in the kitchen, 1m for pickup.
+      Held up by Adana: the grill cost the table 1m.
+      The grill had 1.0 plates on at once, and usually has 1.0.
+      Pide sat 2m: 1m for other dishes, 1m for pickup.
+      Adana sat 1m: 1m for pickup.
+
+    """
+  with_tool(() => {
+    expect run_command("--table 12", input: log) == CommandResult { stdout }
+  })
+}
