@@ -175,6 +175,8 @@ pub fn rebuild(take log: List<Event>) -> (History, List<Problem>) {
       <= log[..done].count(seen => seen.action is :order(_))
       <= history.dishes.size + problems.size
 
+    invariant every later in log[done..] { history.is_seated_by(later.at) }
+
     spec earlier = history
     history.apply(event, ahead) catch refusal {
       problems.push(Problem { source: event.source, message: "skipped: {refusal.message}" })
@@ -192,6 +194,9 @@ pub fn rebuild(take log: List<Event>) -> (History, List<Problem>) {
 }
 
 fn History.apply(edit self, event: Event, ahead: Fires) {
+  proved require @is_seated_by(event.at)
+  claim @is_seated_by(event.at)
+
   // Only an order makes a sale, and it makes one.
   claim @dishes.size == (old @dishes).size + Int(succeeds and event.action is :order(_))
 
@@ -203,7 +208,7 @@ fn History.apply(edit self, event: Event, ahead: Fires) {
 
   // An event is recorded, or else it's refused and changes nothing. None undoes an earlier one.
   claim if succeeds { @records(event) }
-  claim if succeeds { self != old self }
+  claim if succeeds and event.action is not :move(_) { self != old self }
   claim if fails { identical(self, old self) }
   claim @extends(old self)
 
@@ -236,6 +241,18 @@ fn History.apply(edit self, event: Event, ahead: Fires) {
 
   // A move can't split or change a course.
   claim if event.action is :move(_) { identical(self, History { ..old self, checks: @checks }) }
+
+  // A known party's move is always accepted. It adds a seat only if the table is another one.
+  claim if event.action is :move(table)
+      and (old @check_ids).get((event.branch, event.check)) is some(check) {
+    seats = (old self).checks[check].seats
+    succeeds
+      and if seats.last()?.table == table {
+        identical(self, old self)
+      } else {
+        @checks[check].seats == seats + [Seat { since: event.at, table }]
+      }
+  }
 
   at = event.at
   match event.action {

@@ -128,9 +128,8 @@ test "an event that doesn't fit is reported" {
   expect complaints("0 order a grill; {steps}") == "log:{message}"
 }
 
-test "a move to the party's own table is reported" {
-  expect complaints("0 order a grill; 1 move 12")
-    == "log:2: skipped: the party was already at that table"
+test "a move to the party's own table is accepted, and changes nothing" {
+  expect clean(script("0 order a grill; 1 move 12")) == clean(script("0 order a grill"))
 }
 
 test "each hold and fire of a course that's never ordered is reported" {

@@ -57,7 +57,7 @@ fn Ledger.enter(edit self, event: Event, rest: [Event]) -> Bool {
   match event.action {
     :order(order) => {
       if @find(party, order.item) is not none { return false }
-      _ = @sit(party, order.table, at)
+      @sit(party, order.table, at)
       @items.push(Item {
         name: order.item,
         meal: Meal { party, course: order.course },
@@ -107,7 +107,7 @@ fn Ledger.enter(edit self, event: Event, rest: [Event]) -> Bool {
         if item.first == first { item.voided = at }
       }
     }
-    :move(table) => return @sit(party, table, at)
+    :move(table) => @sit(party, table, at)
     :pickup_item(name) => {
       Item { first, meal, .. } = @items[@find(party, name) else return false]
       return @serve(meal, at, item => item.first == first)
@@ -167,10 +167,9 @@ fn Ledger.open_hold(self, meal: Meal) -> Int? {
   @holds.find_where(hold => hold.meal == meal and hold.to is none)
 }
 
-fn Ledger.sit(edit self, party: Int, table: Str, at: Int) -> Bool {
-  if @parties[party].seats.last() is some((_, present)) and present == table { return false }
+fn Ledger.sit(edit self, party: Int, table: Str, at: Int) {
+  if @parties[party].seats.last() is some((_, present)) and present == table { return }
   @parties[party].seats.push((at, table))
-  true
 }
 
 fn Ledger.discard(edit self, first: Int, at: Int, is_replaced: Bool) {

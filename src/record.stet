@@ -28,8 +28,8 @@ spec fn History.records_on(self, check: CheckId, action: events.Action, at: Int)
       and plate.is_remake
       and @plate_named(check, replaces)?.dish == plate.dish
     :void(item) => @plate_named(check, item) is some(plate) and @dishes[plate.dish].voided == at
-    :move(table) =>
-      @checks.get(Int(check)) is some(party) and party.seats.has(Seat { since: at, table })
+    :move(table) => @checks.get(Int(check)) is some(party)
+      and party.seats.any(seat => seat.table == table and seat.since <= at)
     :pickup_item(item) => @plate_named(check, item) is some(named)
       and @plates.any(
         plate => plate.dish == named.dish and plate.left == Leaving { at, way: :picked_up }
@@ -39,6 +39,13 @@ spec fn History.records_on(self, check: CheckId, action: events.Action, at: Int)
         plate => @dishes[plate.dish].course == course
           and plate.left == Leaving { at, way: :picked_up }
       )
+  }
+}
+
+// Whether every party had reached each of its tables by this time.
+spec fn History.is_seated_by(self, at: Int) -> Bool {
+  every check in @checks {
+    every seat in check.seats { seat.since <= at }
   }
 }
 

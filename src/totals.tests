@@ -31,8 +31,6 @@ data Model {
   held: Set<Int> = Set(),
   voided: Set<Int> = Set(),
   kitchen_seconds: Int = 0,
-  tables: Map<Int, Text> = Map(),
-  idle_moves: Int = 0,  // to the table that the party was at
 }
 
 fn Model.tick(edit self) {
@@ -49,12 +47,6 @@ fn Model.tick(edit self) {
 }
 
 fn Model.record(edit self, party: Int, take action: Action) {
-  if action is :order(order) { @tables[party] = order.table }
-  if action is :move(table) {
-    if @tables.get(party) == table { @idle_moves += 1 }
-    @tables[party] = table
-  }
-
   @log.push(event(@now, action, check: "{party}"))
 }
 
@@ -163,8 +155,7 @@ test "the totals match the stopwatch, in whatever order the rows come" (seed: u3
   rng.shuffle(edit model.log)
 
   (past, problems) = history.rebuild(model.log)
-  expect problems.size == model.idle_moves
-  expect problems.all(problem => problem.message.ends_with("already at that table"))
+  expect problems.is_empty()
   all = rounds.analyze(past, clears.find(past, rule))
   expect all.sum(round => round.wait?.kitchen else panic("all went out")) == model.kitchen_seconds
 
