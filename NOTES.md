@@ -2,7 +2,6 @@
 
 ## Open questions
 - Is there a target time for a course? For now there's none, so a slow dish that's ordered alone holds nothing up. It shows in `--worst` and in the averages.
-- Does a till send a move after an order has already named the new table? For now that move is reported as skipped, which makes the exit code 1.
 
 ## Rules that must always hold
 1. A remake stays attached to its original dish, and never counts as another sale.
@@ -22,7 +21,8 @@
 - After 8 hours without use, an order or a hold begins a new party, unless the number's latest party has such a plate on hold. It still begins one if that party would refuse it, for a repeated item id or a course that's already on hold. Other events always go to the number's latest party.
 - A plate that's added after a pickup emptied its held course is on hold only if that hold is later fired, so only then does it keep the number.
 - An event that's skipped changes nothing. But a hold on a course that's never ordered still counts as a use of its check's number.
-- A move to the table that the party is already at is reported as skipped. So is each hold and fire of a course that's never ordered.
+- A move to the party's present table is accepted, with no message and no line in the story.
+- Each hold and fire of a course that's never ordered is reported as skipped.
 - An order that names another table moves the party there. `--table` finds a party by any table that it sat at, and prints no totals. No filter changes a number.
 - A hold may come before its course's first order. It lasts until the course is fired. If the course is never fired, or is held again first, it ends when a pickup leaves none of the course in the kitchen.
 - A remake, a void or a pickup may name any of a dish's items, and acts on its latest plate.

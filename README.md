@@ -56,7 +56,7 @@ Give it one or more UTF-8 CSV files, or standard input. Columns are found by nam
 | `done` | `item` | The station marks the plate finished |
 | `remake` | `item`, `replaces` | A new plate, with a new id, in place of an earlier item |
 | `void` | `item` | The dish is canceled |
-| `move` | `table` | The party changes tables |
+| `move` | `table` | The party changes tables, unless it's there already |
 | `pickup` | `item`, or else `course` | That dish leaves the pass, or all that's left of the course does |
 
 The exit code is 0 for a clean report, and 1 if events that didn't fit were skipped, which are listed on standard error. It's 2, with no report, for a bad option or a file or row that can't be read, and 3 if the report couldn't be written. The log is held in memory: 4.7 million events took 7 seconds and 2 GB.
@@ -81,7 +81,7 @@ The proofs cover any input that the code gives an answer for. They begin at the 
 | Bulk clears | A plate is flagged exactly when it was marked in a window in which its station, in its branch, marked enough old tickets, or within `--clear-within` of a stale plate there. So every stale plate is flagged. Bulk-cleared counts the flagged plates, and they add nothing to Timed or to the seconds behind Average. Any other plate that was marked before it left, and not during a hold, adds its time once. | Dividing for the average, which clears join, and the list of clears under the totals |
 | Blame | The plate that's named as last has a time that can be trusted, and none in its round ended later. The answer is only withheld if a doubtful plate could have outlasted all the trusted ones. The delay is exactly the seconds in which that station alone kept the table waiting, by the rule in NOTES.md. Neither that plate's delay nor the time that others sat in its round is more than it would be if the doubtful plates' real times were known. Delay and Others sat add up the rounds that the row held up, and Others sat leaves out the blamed station's own plates that sat until they were remade. | Ties, the Held up column, the counts of courses, and loads |
 | Waits | Each second of a table's or a plate's wait goes to just one of kitchen, hold and pickup. Each plate is in just one round. A round's plates that sat are just those with a known finish that were then picked up or remade. | Where one round ends and the next begins, and when a table's wait begins and ends |
-| Moves | A move changes no course, dish or plate. | That an order moves its party, and how long a check's number lasts |
+| Moves | A move changes no course, dish or plate. A known party's move is always accepted and leaves it at that table, and one to its present table changes nothing. | That an order moves its party, and how long a check's number lasts |
 | No silent drops | Each event is either recorded for a party with its branch and check number, or put in the list of problems. One that's refused changes nothing, and none overwrites an earlier one. | Which events are refused, that a story tells what was recorded, and that the holds and fires of a course that's never ordered are listed |
 
 Random logs, with repeated names, rows that don't fit and many events in one second, are also run through two slow models that share no logic with the program. src/ledger.tests says what each event should do. src/stopwatch.tests works out each figure a second at a time, and is compared with every line of the printed stories and every cell of the tables.

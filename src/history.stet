@@ -78,7 +78,6 @@ table Refusal       | message: Str {
   already_held      | "the course was already on hold"
   not_held          | "the course wasn't on hold"
   already_voided    | "the dish was already voided"
-  already_seated    | "the party was already at that table"
   nothing_to_pickup | "there was nothing left to pick up"
 }
 
@@ -262,7 +261,7 @@ fn History.apply(edit self, event: Event, ahead: Fires) {
     :done(item) => @mark_done(@find_plate(event, item), at)
     :remake(item, replaces) => @remake(@find_check(event), item, replaces, at)
     :void(item) => @void(@find_dish(event, item), at)
-    :move(table) => if not @seat(@find_check(event), table, at) { fail Refusal.already_seated }
+    :move(table) => @seat(@find_check(event), table, at)
     :pickup_item(item) => {
       dish = @dishes[@find_dish(event, item)]
       @pick_up(dish.course, [dish.latest], at)
@@ -339,19 +338,17 @@ fn History.open_course(edit self, check: CheckId, name: Text) -> CourseId {
   id
 }
 
-// Returns false if the party is already at that table.
-fn History.seat(edit self, check: CheckId, table: Str, at: Int) -> Bool {
+fn History.seat(edit self, check: CheckId, table: Str, at: Int) {
   edit seats = @checks[check].seats
-  if seats.last() is some(seat) and seat.table == table { return false }
+  if seats.last() is some(seat) and seat.table == table { return }
   seats.push(Seat { since: at, table })
-  true
 }
 
 fn History.order(edit self, check: CheckId, order: Order, at: Int) {
   if @plate_ids.has((check, order.item)) { fail Refusal.item_taken }
 
   @checks[check].last_used = at
-  _ = @seat(check, order.table, at)
+  @seat(check, order.table, at)
   course = @open_course(check, order.course)
   plate = PlateId(@plates.size)
   @plates.push(Plate { dish: DishId(@dishes.size), is_remake: false, ordered: at })
