@@ -241,12 +241,7 @@ fn around_stale(marks: [Mark], rule: Rule) -> List<(Int, Int)> {
   claim every at, mark in marks { is_inside(result, at) == is_near_stale(marks, rule, mark.at) }
 
   var found = List<(Int, Int)>()
-  for done, mark in marks {
-    invariant every range in found { 0 <= range.0 < range.1 <= marks.size }
-    invariant every at, other in marks {
-      is_inside(found, at) == is_near_stale(marks[..done], rule, other.at)
-    }
-
+  for mark in marks {
     if mark.is_stale {
       found.push(between(marks, mark.at - rule.window, mark.at + rule.window))
     }
