@@ -1,7 +1,7 @@
 # Notes
 
 ## Open questions
-- Is there a target time for a course? For now there's none, so a slow dish that's ordered alone holds nothing up. It shows in `--worst` and in the averages.
+None.
 
 ## Rules that must always hold
 1. A remake stays attached to its original dish, and never counts as another sale.
@@ -12,6 +12,8 @@
 6. A course stays one story when its guests move to another table.
 7. No event is dropped in silence.
 8. Others sat never includes time on hold or time that's in doubt, and never charges a station for its own plate that sat until it was remade.
+9. With targets, a dish that's made once and within its target is never blamed.
+10. No lateness or delay is more than it would be if the doubtful plates' real times were known.
 
 ## Other rules
 - The command reads only its own CSV log, so a kitchen screen's export has to be converted.
@@ -27,12 +29,12 @@
 - A hold may come before its course's first order. It lasts until the course is fired. If the course is never fired, or is held again first, it ends when a pickup leaves none of the course in the kitchen.
 - A remake, a void or a pickup may name any of a dish's items, and acts on its latest plate.
 - A dish that's added or sent back after the rest of its course has left starts a new round, which has its own story. A plate with no pickup stays on the pass, so any later dish of its course joins its round.
-- A station's delay begins when every other station has finished, and either another dish is ready or a remake has been ordered. Stations that finish in the same second aren't blamed. But a story only says that no dish held up the others if none sat for another, and no time is in doubt.
-- If a station's plates tie for last, the one that was ordered first is named, unless its time is in doubt.
-- A round's Others sat all goes to the station that was last, even if that was only by a second.
-- A dish that's voided late can still be the one that held the table up. One that's done and then voided still counts as ready, so another's delay runs on past the void.
+- Without targets, a station's delay begins when every other station has finished, and either another dish is ready or a remake has been ordered. Stations that finish in the same second aren't blamed. But a story only says that no dish held up the others if none sat for another, and no time is in doubt.
+- Without targets, if a station's plates tie for last, the one that was ordered first is named, unless its time is in doubt.
+- Without targets, a round's Others sat all goes to the station that was last, even if that was only by a second.
+- A dish that's voided late can still be the one that held the table up. Without targets, one that's done and then voided still counts as ready, so another's delay runs on past the void.
 - A plate that's replaced or voided before it's marked never counts as ready, even if its ticket is bulk-cleared later.
-- A plate that's bulk-cleared or picked up before it's marked has no cooking or cooling time. If it could have been last, nobody is blamed. If not, it's taken to have finished as late as it could have, so another station's delay is never overstated.
+- A plate that's bulk-cleared or picked up before it's marked has no cooking or cooling time. Without targets, nobody is blamed if it could have been last. Otherwise it's taken to have finished as late as it could have, so another station's delay is never overstated.
 - A remake has its own cooking time in the averages. A plate that's replaced or voided before it's done has none.
 - A plate that's finished during a hold isn't in the averages. One that's cooked during a hold and marked after the fire is, without its time on hold.
 - A plate sits from its mark until it's picked up or remade. One that's voided on the pass isn't listed. Time when only doubtful plates were on a screen is left out of Others sat, and a story that takes it in says "at most".
@@ -40,4 +42,9 @@
 - A plate is stale by when it's marked, even if it had already been picked up, replaced or voided.
 - A plate is lost if the log never has it leave, and it's either bulk-cleared or never marked. If it may have been cooking after everything else in its round, the table's wait isn't given.
 - A station's load includes the plate in question, and leaves out plates that are on hold or lost. Any other plate whose time is in doubt counts until it's marked or gone.
-- `--worst` ranks by kitchen time even if that's only known "at most". Rounds whose wait isn't given come last.
+- `--worst` ranks by kitchen time even if that's only known "at most". Rounds whose wait isn't given come last. With targets, all of that only breaks ties in late seconds.
+- With targets, every accepted order needs one, even if it's voided or filtered out. Dishes that have none are named once each, in the order that they were first ordered. Skipped events aren't listed then, since there's no report.
+- A plate is overdue once its target has passed since its dish was first ordered. Only time on hold is left out, so time on the pass or at the table uses up a remake's target.
+- A round is late in each second in which it isn't on hold, has a trusted plate on a screen, and has only overdue plates on screens. A doubtful plate is on its screen until it's marked, picked up, replaced or voided, whichever is first.
+- With targets, a station's delay is the late seconds in which it has a trusted plate of the round on its screen. It names the one with the most late seconds. A tie goes to the plate that was ordered first, and a remake goes by its own order there.
+- With targets, Others sat is the time that finished plates sat during the station's delay. Load then is still taken over all of the named plate's cooking time.
