@@ -34,31 +34,35 @@ pub fn Problem.text(self) -> Text { "{@source.file}:{@source.line}: {@message}" 
 
 // Returns a log's events in the order of its rows, or fails at the first row that can't be read.
 pub fn parse(file: Str, log: Str, local: Zone) -> List<Event> {
-  read_rows(file, log, local) catch csv.ParseError(e) {
-    fail Problem { source: Source { file, line: e.line }, message: "{e.kind.message()}" }
-  }
-}
-
-fn read_rows(file: Str, log: Str, local: Zone) -> List<Event> {
-  var row = csv.named_reader(log, csv.guess_separator(log))
-  row.rename_columns(name => name.trim().lower_ascii())
-  for column in ["time", "branch", "check", "event"] {
-    if not row.names.has(column) {
-      fail Problem { source: Source { file, line: 1 }, message: "there's no {column} column" }
-    }
-  }
-
   var events = List<Event>()
-  while row.next() {
-    source = Source { file, line: row.line }
-    event = read_event(row, source, local) catch e { fail Problem { source, message: e.message } }
-    events.push(event)
-  }
+  each_row(file, log, ["time", "branch", "check", "event"], (row, source) => {
+    events.push(read_event(row, source, local))
+  })
 
   events
 }
 
-type BadCell { message: Text }
+pub data BadCell { message: Text }
+
+// Passes on each row of a CSV file that has to have `columns`. Any failure is given its line.
+pub fn each_row(file: Str, text: Str, columns: [Str], read: fn(csv.Reader, Source) fails BadCell) {
+  {
+    var row = csv.named_reader(text, csv.guess_separator(text))
+    row.rename_columns(name => name.trim().lower_ascii())
+    for column in columns {
+      if not row.names.has(column) {
+        fail Problem { source: Source { file, line: 1 }, message: "there's no {column} column" }
+      }
+    }
+
+    while row.next() {
+      source = Source { file, line: row.line }
+      read(row, source) catch e { fail Problem { source, message: e.message } }
+    }
+  } catch csv.ParseError(e) {
+    fail Problem { source: Source { file, line: e.line }, message: "{e.kind.message()}" }
+  }
+}
 
 fn read_event(row: csv.Reader, source: Source, local: Zone) -> Event {
   Event {
@@ -70,14 +74,14 @@ fn read_event(row: csv.Reader, source: Source, local: Zone) -> Event {
   }
 }
 
-fn optional_cell(row: csv.Reader, column: Str) -> Text? {
+pub fn optional_cell(row: csv.Reader, column: Str) -> Text? {
   text = unicode.trim(try row.get(column))
 
   // Screens may differ on whether ö is one character or two.
   if text.is_empty() { none } else { unicode.nfc(text) }
 }
 
-fn cell(row: csv.Reader, column: Str) -> Text {
+pub fn cell(row: csv.Reader, column: Str) -> Text {
   optional_cell(row, column) else fail BadCell { message: "this row needs a value for {column}" }
 }
 
@@ -111,10 +115,14 @@ fn read_action(row: csv.Reader) -> Action {
   }
 }
 
-fn read_order(row: csv.Reader) -> Order {
+pub fn read_station(row: csv.Reader) -> Station {
   name = cell(row, "station")
-  station = Station.from_name(name.lower_ascii())
+  Station.from_name(name.lower_ascii())
     else fail BadCell { message: "'{name}' isn't grill, oven or cold" }
+}
+
+fn read_order(row: csv.Reader) -> Order {
+  station = read_station(row)
   Order {
     item: cell(row, "item"),
     dish: cell(row, "dish"),

@@ -9,10 +9,12 @@ import ./clears
 import ./events { Event, Problem }
 import ./history
 import ./report
+import ./targets { Targets }
 
 // Explains why each table waited, from CSV logs of kitchen screen events.
 data Options {
   files: List<cli.File>,           // the logs, or none for standard input
+  targets: cli.File?,              // judge the kitchen by this CSV of each dish's target time
   branch: Text?,                   // show only this branch
   table: Text?,                    // show only the stories of guests who sat at this table
   worst: Size?,                    // tell only the N stories with the most kitchen time
@@ -61,13 +63,19 @@ fn read_logs(files: [cli.File], local: Zone) -> List<Event> {
 }
 
 fn parse_log(file: Str, bytes: [u8], local: Zone) -> List<Event> {
-  log = bytes.utf8() else {
+  events.parse(file, decode(file, bytes), local)
+}
+
+fn read_targets(file: cli.File) -> Targets {
+  targets.parse(file.text(), decode(file.text(), io.reader(file.path()).read_all()))
+}
+
+fn decode(file: Str, bytes: [u8]) -> Str {
+  bytes.utf8() else {
     index = bytes.split('\n').list().find_where(line => line.utf8() is none)
       else panic("lines that are all UTF-8 join to make UTF-8")
     fail Problem { source: events.Source { file, line: index + 1 }, message: "this isn't UTF-8" }
   }
-
-  events.parse(file, log, local)
 }
 
 fn complain(exit_code: u8, message: Str) -> u8 {
@@ -78,7 +86,7 @@ fn main() -> u8 {
   options = cli.read<Options>("waited") catch e { return cli.report(e) }
   local = tzdata.load(options.zone)
     else return cli.report(cli.invalid("waited", "--zone needs a name like Europe/Istanbul"))
-  log = read_logs(options.files, local) catch e {
+  (goals, log) = (options.targets.map(read_targets), read_logs(options.files, local)) catch e {
     return match e {
       Problem(problem) => complain(2, problem.text())
       io.Error(cause) => complain(2, "{cause}")
@@ -86,6 +94,14 @@ fn main() -> u8 {
   }
 
   (past, problems) = history.rebuild(log)
+  if goals?.missing(past.dishes) is some(missing) and not missing.is_empty() {
+    for (station, dish) in missing {
+      _ = complain(2, "there's no target for {dish} ({station.name})")
+    }
+
+    return 2
+  }
+
   text = report.write(past, options.clear_rule(), options.view(), local)
   io.with_stdout(add => add(text)) catch e { return complain(3, "the report is incomplete: {e}") }
 

@@ -1,5 +1,5 @@
 // These tests run the real main on a simulated machine.
-import server/scenarios { CommandResult, run_command }
+import server/scenarios { CommandResult, run_command, write_file }
 
 const till = """
   time,branch,check,event,course,table,item,dish,station
@@ -14,8 +14,22 @@ const screens = """
   2027-01-06 19:06:00,Moda,41,done,b
   """
 
+const menu = """
+  station,dish,target
+  grill,Adana,12m
+  grill,Pirzola,16m
+  oven,Pide,9m
+  cold,,3m
+  cold,Ezme,2m
+  """
+
 fn with_tool(scene: fn()) {
-  scenarios.run(main, autostart: false, files: [("till", till), ("screens", screens)], scene)
+  scenarios.run(
+    main,
+    autostart: false,
+    files: [("till", till), ("screens", screens), ("targets.csv", menu)],
+    scene,
+  )
 }
 
 fn refusal(message: Str) -> CommandResult {
@@ -455,5 +469,65 @@ test "a till's move after an order has named the table is accepted in silence" w
     """
   with_tool(() => {
     expect run_command("--table 12", input: log) == CommandResult { stdout }
+  })
+}
+
+test "an order with no target stops the report, even if it's filtered out" with scenarios {
+  log = """
+    time,branch,check,event,course,table,item,dish,station,replaces
+    2027-01-06 19:00:00,Moda,1,order,mains,1,1,Adana,grill,
+    2027-01-06 19:00:00,Moda,2,order,mains,2,1,Lahmacun,oven,
+    """
+  with_tool(() => {
+    expect run_command("--targets targets.csv --table 1", input: log)
+      == refusal("there's no target for Lahmacun (oven)")
+  })
+}
+
+test "each dish that has no target is named once" with scenarios {
+  with_tool(() => {
+    write_file("other", till.replace("Moda", "Fatih"))
+    expect run_command("till other --targets targets.csv") == refusal(
+      "there's no target for Adana kebap (grill)\nwaited: there's no target for Lahmacun (oven)"
+    )
+  })
+}
+
+test "targets that can't be read stop the report" with scenarios {
+  log = """
+    time,branch,check,event,course,table,item,dish,station,replaces
+    2027-01-06 19:00:00,Moda,1,order,mains,1,1,Adana,grill,
+    2027-01-06 19:12:00,Moda,1,done,,,1,,,
+    2027-01-06 19:13:00,Moda,1,pickup,mains,,,,,
+    """
+  with_tool(() => {
+    expect run_command("--targets x", input: log) == refusal("\"x\": no such file or folder")
+    write_file("targets.csv", "{menu}\nGrill, Adana ,12m\n")
+    expect run_command("--targets targets.csv", input: log)
+      == refusal("targets.csv:7: an earlier row has the same station and dish")
+    write_file("targets.csv", ['a', '\n', 0xfd])
+    expect run_command("--targets targets.csv", input: log)
+      == refusal("targets.csv:2: this isn't UTF-8")
+  })
+}
+
+test "a target that isn't 0s is accepted and refused as --clear-age is" with scenarios {
+  value = each(
+    "1s",
+    "1000ms",
+    "1.5m",
+    "1h30m",
+    "PT5M",
+    "9999y",
+    "1.5s",
+    "1.0000001s",
+    "-1s",
+    "720",
+    "12M",
+  )
+  with_tool(() => {
+    write_file("any", "station,dish,target\ngrill,,{value}\noven,,{value}\n")
+    expect run_command("till screens --targets any").exit_code
+      == run_command("till screens --clear-age {value}").exit_code
   })
 }

@@ -1,0 +1,52 @@
+// How long each dish should take, and the CSV file that says so.
+import csv
+import time
+import ./events { BadCell, Station }
+import ./history { Dish }
+
+// A key with no dish covers its station's other dishes.
+pub data Targets { seconds: Map<(Station, Text?), Int> = Map() }
+
+// Returns the dish's own target, or else its station's.
+pub fn Targets.seconds_for(self, station: Station, dish: Text) -> Int? {
+  @seconds.get((station, some(dish))) else @seconds.get((station, none))
+}
+
+// Returns each station and name that has no target, once.
+pub fn Targets.missing(self, dishes: [Dish]) -> Set<(Station, Text)> {
+  var missing = Set<(Station, Text)>()
+  for dish in dishes {
+    if @seconds_for(dish.station, dish.name) is none { missing.add((dish.station, dish.name)) }
+  }
+
+  missing
+}
+
+// Fails at the first row that can't be read, or that repeats an earlier row's station and dish.
+pub fn parse(file: Str, text: Str) -> Targets {
+  var targets = Targets {}
+  events.each_row(file, text, ["station", "dish", "target"], (row, _) => {
+    key = (events.read_station(row), events.optional_cell(row, "dish"))
+    if targets.seconds.has(key) {
+      fail BadCell { message: "an earlier row has the same station and dish" }
+    }
+
+    targets.seconds[key] = read_target(row)
+  })
+
+  targets
+}
+
+fn read_target(row: csv.Reader) -> Int {
+  text = events.cell(row, "target")
+  length = time.parse_duration(text)
+    else fail BadCell { message: "'{text}' isn't a length of time like 90s or 12m" }
+
+  // parse_duration drops what's under a microsecond, which the options refuse.
+  has_nanoseconds = time.NanoDuration.read(text) is some(exact) and exact.ns % 1000 != 0
+  if length < 1s or length != length.round_down(1s) or has_nanoseconds {
+    fail BadCell { message: "a target must be whole seconds, from 1s" }
+  }
+
+  length.seconds()
+}
