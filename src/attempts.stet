@@ -2,9 +2,16 @@
 import ./events { Station }
 import ./history { Plate, PlateId, forever }
 import ./spans { Span, Spans }
+import ./targets { Target }
 
 // A plate, with what's needed to judge it.
-pub data Attempt { id: PlateId, plate: Plate, station: Station, is_bulk_cleared: Bool }
+pub data Attempt {
+  id: PlateId,
+  plate: Plate,
+  station: Station,
+  is_bulk_cleared: Bool,
+  target: Target? = none,
+}
 
 pub table Outcome | is_trusted: Bool | words: Str {
   ready           | true             | "was marked done"
@@ -77,6 +84,18 @@ pub fn Attempt.last_seen(self) -> Int? {
 }
 
 pub fn Attempt.on_screen(self) -> Span { Span { from: @plate.ordered, to: @end() } }
+
+// Returns none unless it was picked up or remade, and it's known when it was ready.
+pub fn Attempt.on_pass(self) -> Span? {
+  left = try @plate.left
+  if @outcome() is not :ready or left.way is :voided { return none }
+  Span { from: @end(), to: left.at }
+}
+
+// Whether it's this station's own plate, and was replaced while it was still in the kitchen.
+pub fn Attempt.was_remade_by(self, station: Station) -> Bool {
+  @station == station and @plate.left?.way == :replaced
+}
 
 // An average cooking time.
 pub type Average { pub readonly plates: Int = 0, pub readonly total_seconds: Int = 0 }

@@ -54,7 +54,14 @@ pub fn Course.held(self) -> Spans {
 }
 
 // What a guest ordered: one sale, however many plates it took.
-pub data Dish { name: Text, station: Station, course: CourseId, latest: PlateId, voided: Int? }
+pub data Dish {
+  name: Text,
+  station: Station,
+  course: CourseId,
+  ordered: Int,
+  latest: PlateId,
+  voided: Int?,
+}
 
 // One attempt at a dish.
 pub data Plate {
@@ -356,6 +363,7 @@ fn History.order(edit self, check: CheckId, order: Order, at: Int) {
     name: order.dish,
     station: order.station,
     course,
+    ordered: at,
     latest: plate,
     voided: none,
   })

@@ -86,7 +86,7 @@ fn main() -> u8 {
   options = cli.read<Options>("waited") catch e { return cli.report(e) }
   local = tzdata.load(options.zone)
     else return cli.report(cli.invalid("waited", "--zone needs a name like Europe/Istanbul"))
-  (goals, log) = (options.targets.map(read_targets), read_logs(options.files, local)) catch e {
+  (menu, log) = (options.targets.map(read_targets), read_logs(options.files, local)) catch e {
     return match e {
       Problem(problem) => complain(2, problem.text())
       io.Error(cause) => complain(2, "{cause}")
@@ -94,7 +94,7 @@ fn main() -> u8 {
   }
 
   (past, problems) = history.rebuild(log)
-  if goals?.missing(past.dishes) is some(missing) and not missing.is_empty() {
+  if menu?.missing(past.dishes) is some(missing) and not missing.is_empty() {
     for (station, dish) in missing {
       _ = complain(2, "there's no target for {dish} ({station.name})")
     }

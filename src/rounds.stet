@@ -8,7 +8,9 @@ import ./charges { Charges, Wait }
 import ./clears { Clear }
 import ./events { Station }
 import ./history { CourseId, History, PlateId }
+import ./lateness { Lateness }
 import ./spans { Span, Spans }
+import ./targets { Targets }
 
 pub data Round {
   course: CourseId,
@@ -18,6 +20,7 @@ pub data Round {
   wait: Wait?,  // none if the log doesn't show when it ended
   verdict: Verdict,
   delay: Int,  // what the last plate's station cost the table, or 0 if the last isn't known
+  lateness: Lateness?,  // with targets, this is reported in place of `verdict` and `delay`
   cooling: List<Cooling>,
 }
 
@@ -29,7 +32,7 @@ pub fn Cooling.was_remade(self) -> Bool { @attempt.plate.left?.way == :replaced 
 
 // What this adds to the blamed station's Others sat. Its own remade plate isn't one of the others.
 pub fn Cooling.charged_to(self, blamed: Station) -> Int {
-  if @was_remade() and @attempt.station == blamed { 0 } else { @surely_kitchen }
+  if @attempt.was_remade_by(blamed) { 0 } else { @surely_kitchen }
 }
 
 // The seconds in which at least one of the plates was on a screen, and the course wasn't on hold.
@@ -159,7 +162,7 @@ pub spec fn Round.is_drawn_from(self, past: History, found: [Clear]) -> Bool {
 }
 
 // Returns every course's rounds, in the order that they began.
-pub fn analyze(past: History, found: [Clear]) -> List<Round> {
+pub fn analyze(past: History, found: [Clear], menu: Targets? = none) -> List<Round> {
   claim every round in result {
     round.is_measured_in(past) and round.is_drawn_from(past, found)
   }
@@ -184,8 +187,14 @@ pub fn analyze(past: History, found: [Clear]) -> List<Round> {
 
     attempts = course.plates.map(plate_id => {
       plate = past.plates[plate_id]
-      station = past.dishes[plate.dish].station
-      Attempt { id: plate_id, plate, station, is_bulk_cleared: cleared.has(plate_id) }
+      dish = past.dishes[plate.dish]
+      Attempt {
+        id: plate_id,
+        plate,
+        station: dish.station,
+        is_bulk_cleared: cleared.has(plate_id),
+        target: menu?.for_dish(dish),
+      }
     })
 
     prove attempts.map(attempt => attempt.id) == course.plates
@@ -253,6 +262,7 @@ fn measure(course: CourseId, number: Int, span: Span, attempts: [Attempt], held:
     wait: end_of_wait(attempts).map(to => charges.split(Span { from: span.from, to })),
     verdict,
     delay: if verdict is :last(at) { blame.delay(attempts, attempts[at], held) } else { 0 },
+    lateness: lateness.judge(attempts, held),
     cooling: cooling(attempts, charges),
   }
 }
@@ -302,9 +312,7 @@ fn cooling(attempts: [Attempt], charges: Charges) -> List<Cooling> {
   sure = surely_cooking(attempts, charges.held)
   var plates = List<Cooling>()
   for attempt in attempts {
-    left = attempt.plate.left else continue
-    if attempt.outcome() is not :ready or left.way is :voided { continue }
-    sat = Span { from: attempt.end(), to: left.at }
+    sat = attempt.on_pass() else continue
     plates.push(Cooling { attempt, wait: charges.split(sat), surely_kitchen: sure.seconds_in(sat) })
   }
 

@@ -99,6 +99,10 @@ pub fn Spans.seconds_in(self, window: Span) -> Int {
   @runs.sum(run => max(min(run.to, window.to) - max(run.from, window.from), 0))
 }
 
+pub fn Spans.seconds(self) -> Int {
+  @seconds_in(Span { from: Int.min_value(), to: Int.max_value() })
+}
+
 spec fn overlap(runs: [Span], from: Int, to: Int) -> Int {
   runs.sum(run => max(min(run.to, to) - max(run.from, from), 0))
 }

@@ -2,7 +2,8 @@
 import csv
 import time
 import ./events { BadCell, Station }
-import ./history { Dish }
+import ./history { Dish, forever }
+import ./spans { Spans }
 
 // A key with no dish covers its station's other dishes.
 pub data Targets { seconds: Map<(Station, Text?), Int> = Map() }
@@ -10,6 +11,26 @@ pub data Targets { seconds: Map<(Station, Text?), Int> = Map() }
 // Returns the dish's own target, or else its station's.
 pub fn Targets.seconds_for(self, station: Station, dish: Text) -> Int? {
   @seconds.get((station, some(dish))) else @seconds.get((station, none))
+}
+
+// The time that a dish is allowed, for all of its plates, since it was first ordered.
+pub data Target { since: Int, seconds: Int }
+
+pub fn Targets.for_dish(self, dish: Dish) -> Target {
+  seconds = @seconds_for(dish.station, dish.name) else panic("a dish with no target was refused")
+  Target { since: dish.ordered, seconds }
+}
+
+// Returns the first second in which the dish is overdue. Time on hold puts that off.
+pub fn Target.due(self, held: Spans) -> Int {
+  var due = @since + @seconds
+  for hold in held.runs {
+    if hold.from >= due { break }
+    if hold.to == forever { return forever }
+    due += max(hold.to - max(hold.from, @since), 0)
+  }
+
+  due
 }
 
 // Returns each station and name that has no target, once.
