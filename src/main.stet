@@ -17,7 +17,7 @@ data Options {
   targets: cli.File?,              // judge the kitchen by this CSV of each dish's target time
   branch: Text?,                   // show only this branch
   table: Text?,                    // show only the stories of guests who sat at this table
-  worst: Size?,                    // tell only the N stories with the most kitchen time
+  worst: Size?,                    // tell only the N stories with most kitchen time or lateness
   totals: Bool,                    // show only the totals
   zone: Text = "Europe/Istanbul",  // the restaurants' time zone
   clear_tickets: Screenful = 4,    // a bulk clear is at least this many old tickets
@@ -102,7 +102,7 @@ fn main() -> u8 {
     return 2
   }
 
-  text = report.write(past, options.clear_rule(), options.view(), local)
+  text = report.write(past, options.clear_rule(), options.view(), local, menu)
   io.with_stdout(add => add(text)) catch e { return complain(3, "the report is incomplete: {e}") }
 
   for problem in problems { _ = complain(1, problem.text()) }

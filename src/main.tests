@@ -531,3 +531,53 @@ test "a target that isn't 0s is accepted and refused as --clear-age is" with sce
       == run_command("till screens --clear-age {value}").exit_code
   })
 }
+
+test "a fresh dish pauses lateness, and a remake in a later round gets no new time" with scenarios {
+  log = """
+    time,branch,check,event,course,table,item,dish,station,replaces
+    2027-01-06 19:00:00,Moda,1,order,mains,1,1,Adana,grill,
+    2027-01-06 19:00:00,Moda,1,order,mains,1,2,Pide,oven,
+    2027-01-06 19:20:00,Moda,1,hold,mains,,,,,
+    2027-01-06 19:22:00,Moda,1,fire,mains,,,,,
+    2027-01-06 19:25:00,Moda,1,void,,,1,,,
+    2027-01-06 19:30:00,Moda,1,order,mains,1,3,Salata,cold,
+    2027-01-06 19:32:00,Moda,1,done,,,3,,,
+    2027-01-06 19:35:00,Moda,1,done,,,2,,,
+    2027-01-06 19:36:00,Moda,1,pickup,mains,,,,,
+    2027-01-06 19:40:00,Moda,1,remake,,,4,,,2
+    2027-01-06 19:47:00,Moda,1,done,,,4,,,
+    2027-01-06 19:47:00,Moda,1,pickup,mains,,,,,
+    """
+  stdout = """
+    Moda, table 1, mains (check 1, 2027-01-06)
+      19:00:00  ordered       Adana (grill), Pide (oven)
+      19:20:00  held          by the server
+      19:22:00  released      after 2m
+      19:25:00  voided        Adana
+      19:30:00  ordered       Salata (cold)
+      19:32:00  done          Salata
+      19:35:00  done          Pide
+      19:36:00  picked up     Pide, Salata
+      The table waited 36m: 33m in the kitchen, 2m on hold, 1m for pickup.
+      The kitchen was 19m late.
+      Held up by Pide (target 9m): the oven cost the table 19m.
+      The oven had 1.0 plates on at once, and usually has 1.0.
+      Held up by Adana (target 12m): the grill cost the table 11m.
+      The grill had 1.0 plates on at once, and usually has 1.0.
+      Salata sat 4m: 3m for other dishes, 1m for pickup.
+      Pide sat 1m: 1m for pickup.
+
+    Moda, table 1, mains, round 2 (check 1, 2027-01-06)
+      19:40:00  ordered       Pide remake (oven)
+      19:47:00  done          Pide remake
+      19:47:00  picked up     Pide remake
+      The table waited 7m: 7m in the kitchen.
+      The kitchen was 7m late.
+      Held up by Pide remake (target 9m): the oven cost the table 7m.
+      The oven had 1.0 plates on at once, and usually has 1.0.
+
+    """
+  with_tool(() => {
+    expect run_command("--targets targets.csv --table 1", input: log) == CommandResult { stdout }
+  })
+}

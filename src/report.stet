@@ -6,6 +6,7 @@ import ./load { Loads }
 import ./rounds { Round }
 import ./story
 import ./summary
+import ./targets { Targets }
 import ./totals
 
 // What to print. It never changes a number, since the whole log is analyzed first.
@@ -16,7 +17,8 @@ pub data View {
   is_totals_only: Bool = false,
 }
 
-pub fn write(past: History, rule: Rule, view: View, local: Zone) -> Text {
+// If there's a `menu`, it has to have a target for every dish.
+pub fn write(past: History, rule: Rule, view: View, local: Zone, menu: Targets? = none) -> Text {
   // Every story that's told has figures that leave holds out, and the right plates in doubt.
   claim before story.tell(_, _, round, _) {
     round.is_measured_in(past) and every attempt in round.attempts {
@@ -41,13 +43,13 @@ pub fn write(past: History, rule: Rule, view: View, local: Zone) -> Text {
     every cell: totals.Cell {
       if cell.column is :delay | :others_sat {
         branch.figure(cell)
-          == totals.shares(past, rounds.analyze(past, clears.find(past, rule)), name, cell)
+          == totals.shares(past, rounds.analyze(past, clears.find(past, rule), menu), name, cell)
       }
     }
   }
 
   found = clears.find(past, rule)
-  all = rounds.analyze(past, found)
+  all = rounds.analyze(past, found, menu)
   if all.is_empty() { return "There are no orders to report on.\n" }
 
   prove every name: Text {
@@ -87,8 +89,14 @@ fn View.select(self, past: History, all: [Round]) -> List<Round> {
 
   var shown = all.filter(round => @shows_check(past.check_of(round.course)))
   if @worst is some(count) {
-    // A round with no known end has no kitchen time to rank, so it goes last.
-    shown.sort_by(round => (round.wait is none, -(round.wait?.kitchen else 0)))
+    // A round with no known end has no kitchen time to rank, so it goes after others as late.
+    shown.sort_by(
+      round => (
+        -(round.lateness?.seconds else 0),
+        round.wait is none,
+        -(round.wait?.kitchen else 0),
+      )
+    )
     shown.truncate(count)
   }
 

@@ -109,6 +109,26 @@ test "stories come in order of time, or with the most kitchen time first" {
     == checks
 }
 
+test "with targets, the latest stories come first, and then those with the most kitchen time" {
+  var log = List<events.Event>()
+  for check, steps in [
+    "0 order a grill",
+    "0 order a grill; 5 done a",
+    "0 order a grill; 20 done a",
+    "0 order a cold; 0 order b cold; 3 done a",
+    "0 order a cold; 3 done a",
+    "0 order a grill; 21 done a",
+    "0 order a cold; 4 done a",
+  ] {
+    log.extend(script(steps).map(event => events.Event { ..event, check: "{check + 1}" }))
+  }
+
+  menu = targets.parse("targets", "station,dish,target\ngrill,,20s\ncold,,2s")
+  text = write(history.rebuild(log).0, rule, View { worst: 9 }, Zone.new_utc(), menu)
+  expect text.lines().filter_map(line => line.cut_text("(check ").1?.first_bytes(1)).join("")
+    == "7654321"
+}
+
 // Four grill tickets, ordered at 0, whose pickups weren't logged.
 fn stale_tickets(cleared: Int) -> List<events.Event> {
   var log = List<events.Event>()

@@ -1,6 +1,7 @@
 // A short way to write events in tests. Times are seconds.
 import random
 import ./events { Action, Event, Order, Source, Station }
+import ./targets { Targets }
 
 pub fn event(at: Int, take action: Action, check: Str = "1", branch: Str = "Moda") -> Event {
   Event { at, branch, check, action, source: Source { file: "log", line: 0 } }
@@ -61,6 +62,18 @@ pub fn random_log(seed: u32, size: Int, pauses: [Int]) -> List<Event> {
   }
 
   log
+}
+
+// Gives each of a random log's dishes a short target. Kebap has its own, and Pide has its
+// station's.
+pub fn random_menu(seed: u32) -> Targets {
+  var rng = random.new(seed), menu = Targets {}
+  for station in Station.all {
+    menu.seconds[(station, some("Kebap"))] = 1 + rng.below(12)
+    menu.seconds[(station, none)] = 1 + rng.below(12)
+  }
+
+  menu
 }
 
 fn random_action(edit rng: random.Rng, fresh_item: Str, item: Str) -> Action {

@@ -3,6 +3,7 @@
 import ./clears { Rule }
 import ./events { Station }
 import ./ledger { Item, Ledger, Meal }
+import ./targets { Targets }
 
 // This is later than anything in a test's log.
 pub const end_of_time = 1_000_000
@@ -186,4 +187,49 @@ fn is_late(plates: [Timing], last: Timing, second: Int) -> Bool {
   own.any(plate => plate.is_trusted() and plate.is_on_screen(second))
     and others.all(plate => plate.end <= second)
     and (is_another_ready or plates.any(plate => plate.is_remake and plate.item.ordered <= second))
+}
+
+// The rest is for a report with targets.
+pub data Fault { named: Timing, delay: Int, others_sat: Int }
+pub data Judgment { late: Int, faults: List<Fault> }
+
+pub fn Timing.target(self, menu: Targets) -> Int {
+  rows = menu.seconds.entry_list().filter(row => row.key.0 == @item.station)
+  if rows.first_where(row => row.key.1 == @item.dish) is some(own) { return own.value }
+  rows.first_where(row => row.key.1 is none)?.value else panic("every dish has a target")
+}
+
+fn Stopwatch.is_overdue(self, plate: Timing, menu: Targets, second: Int) -> Bool {
+  @unheld(plate.item.meal, @ledger.items[plate.item.first].ordered, second).size
+    >= plate.target(menu)
+}
+
+pub fn Stopwatch.judge(self, serving: Serving, menu: Targets) -> Judgment {
+  first = serving.plates[0].item
+  trusted = serving.plates.filter(plate => plate.is_trusted())
+  end = trusted.map(plate => plate.end).max() else first.ordered
+  late = @unheld(first.meal, first.ordered, end).filter(second => {
+    on_screen = serving.plates.filter(plate => plate.is_on_screen(second))
+    on_screen.any(plate => plate.is_trusted())
+      and on_screen.all(plate => @is_overdue(plate, menu, second))
+  })
+
+  var faults = List<Fault>()
+  for station in Station.all {
+    own = trusted.filter(plate => plate.item.station == station)
+    delay = late.filter(second => own.any(plate => plate.is_on_screen(second)))
+    if delay.is_empty() { continue }
+
+    counts = own.map(plate => late.count(second => plate.is_on_screen(second)))
+    most =
+      counts.find_where(count => counts.all(other => other <= count)) else panic("it has plates")
+    others = serving.sat
+      .map(((plate, _)) => plate)
+      .filter(plate => not (plate.item.is_replaced and plate.item.station == station))
+    others_sat = delay.sum(second => others.count(plate => plate.end <= second < plate.gone()))
+    faults.push(Fault { named: own[most], delay: delay.size, others_sat })
+  }
+
+  faults.sort_by(fault => (-fault.delay, Int(fault.named.item.station)))
+  Judgment { late: late.size, faults }
 }

@@ -3,6 +3,7 @@ import zone { Zone }
 import ./attempts { Attempt }
 import ./charges { Wait }
 import ./history { History, forever }
+import ./lateness { Lateness }
 import ./load { Loads }
 import ./rounds { Round }
 import ./wording { duration }
@@ -115,7 +116,11 @@ fn findings(past: History, loads: Loads, round: Round) -> List<Text> {
     }
   }
 
-  lines.append(explain_verdict(past, loads, round))
+  lines.append(match round.lateness {
+    some(late) => explain_lateness(past, loads, round, late)
+    none => explain_verdict(past, loads, round)
+  })
+
   for plate in round.cooling.sorted_by(plate => -plate.wait.total()) {
     if plate.wait.total() == 0 { continue }
     is_exact = plate.surely_kitchen == plate.wait.kitchen
@@ -136,6 +141,28 @@ fn breakdown(wait: Wait, kitchen_words: Str) -> Text {
   if parts.is_empty() { "" } else { ": {parts.join(", ")}" }
 }
 
+fn explain_lateness(past: History, loads: Loads, round: Round, late: Lateness) -> List<Text> {
+  if late.seconds == 0 {
+    return if round.is_exact() {
+      ["The kitchen was on time."]
+    } else {
+      ["The kitchen isn't known to have been late."]
+    }
+  }
+
+  doubt = if round.is_exact() { "" } else { "at least " }
+  var lines: List<Text> = ["The kitchen was {doubt}{duration(late.seconds)} late."]
+  for delay in late.delays.sorted_by(delay => -delay.seconds) {
+    target = delay.named.target else panic("a late plate has a target")
+    dish = "{label(past, delay.named)} (target {duration(target.seconds)})"
+    station = delay.named.station.title
+    lines.push("Held up by {dish}: the {station} cost the table {duration(delay.seconds)}.")
+    lines.append(explain_load(past, loads, round, delay.named))
+  }
+
+  lines
+}
+
 fn explain_verdict(past: History, loads: Loads, round: Round) -> List<Text> {
   match round.verdict {
     :unknown(at) => {
@@ -148,7 +175,7 @@ fn explain_verdict(past: History, loads: Loads, round: Round) -> List<Text> {
 
 fn explain_last(past: History, loads: Loads, round: Round, last: Attempt) -> List<Text> {
   station = last.station.title
-  var lines: List<Text> = if round.delay > 0 {
+  lines: List<Text> = if round.delay > 0 {
     ["Held up by {label(past, last)}: the {station} cost the table {duration(round.delay)}."]
   } else if round.is_exact() and round.cooling.all(plate => plate.wait.kitchen == 0) {
     ["No dish held up the others."]
@@ -156,13 +183,16 @@ fn explain_last(past: History, loads: Loads, round: Round, last: Attempt) -> Lis
     ["No one station is known to have held the table up."]
   }
 
-  usual = loads.usual(past.check_of(round.course).branch, last.station)
-  if loads.during(past, round.course, last).average_plates() is some(plates) {
-    normal = usual.average_plates() else panic("the usual load takes in this plate's")
-    lines.push(
-      "The {station} had {plates.to_fixed(1)} plates on at once, and usually has {normal.to_fixed(1)}."
-    )
-  }
+  lines + explain_load(past, loads, round, last)
+}
 
-  lines
+// There's no line for a plate that had no time cooking.
+fn explain_load(past: History, loads: Loads, round: Round, attempt: Attempt) -> List<Text> {
+  plates = loads.during(past, round.course, attempt).average_plates() else return []
+  usual = loads.usual(past.check_of(round.course).branch, attempt.station)
+  normal = usual.average_plates() else panic("the usual load takes in this plate's")
+  station = attempt.station.title
+  [
+    "The {station} had {plates.to_fixed(1)} plates on at once, and usually has {normal.to_fixed(1)}.",
+  ]
 }

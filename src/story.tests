@@ -2,8 +2,9 @@ import tzdata
 import ./clears { Rule }
 import ./ledger { Ledger }
 import ./report { View }
-import ./samples { random_log, script }
+import ./samples { random_log, random_menu, script }
 import ./stopwatch { Serving, Split, Stopwatch, Timing, end_of_time }
+import ./targets { Targets }
 
 fn stories(steps: Str) -> List<Text> {
   (past, _) = history.rebuild(script(steps))
@@ -101,6 +102,8 @@ fn Timing.label(self) -> Text {
   if @is_remake { "{@item.dish} remake" } else { @item.dish }
 }
 
+fn Timing.station_title(self) -> Text { ["grill", "oven", "cold station"][Int(@item.station)] }
+
 fn Split.total(self) -> Int { @kitchen + @held + @pickup }
 
 fn Split.words(self, kitchen: Str, until: Str = "") -> Text {
@@ -171,10 +174,10 @@ fn expected_verdict(watch: Stopwatch, serving: Serving) -> List<Text> {
     return ["Can't tell which dish was last: {last.label()} {why}."]
   }
 
-  station = ["grill", "oven", "cold station"][Int(last.item.station)]
+  station = last.station_title()
   is_open = serving.plates.any(plate => not plate.is_trusted())
     or serving.sat.any(((_, split)) => split.kitchen > 0)
-  var lines: List<Text> = if serving.delay == 0 and is_open {
+  lines: List<Text> = if serving.delay == 0 and is_open {
     ["No one station is known to have held the table up."]
   } else if serving.delay == 0 {
     ["No dish held up the others."]
@@ -182,21 +185,44 @@ fn expected_verdict(watch: Stopwatch, serving: Serving) -> List<Text> {
     ["Held up by {last.label()}: the {station} cost the table {duration(serving.delay)}."]
   }
 
-  if watch.load_beside([last])?.to_fixed(1) is some(then) {
-    usual = watch.usual_load(last.branch, last.item.station)?.to_fixed(1) else "-"
-    lines.push("The {station} had {then} plates on at once, and usually has {usual}.")
+  lines + expected_load(watch, last)
+}
+
+fn expected_load(watch: Stopwatch, plate: Timing) -> List<Text> {
+  then = watch.load_beside([plate])?.to_fixed(1) else return []
+  usual = watch.usual_load(plate.branch, plate.item.station)?.to_fixed(1) else "-"
+  ["The {plate.station_title()} had {then} plates on at once, and usually has {usual}."]
+}
+
+fn expected_lateness(watch: Stopwatch, serving: Serving, menu: Targets) -> List<Text> {
+  judgment = watch.judge(serving, menu)
+  var lines = List<Text>()
+  lines.push(match (judgment.late, serving.plates.all(plate => plate.is_trusted())) {
+    (0, true) => "The kitchen was on time."
+    (0, false) => "The kitchen isn't known to have been late."
+    (late, true) => "The kitchen was {duration(late)} late."
+    (late, false) => "The kitchen was at least {duration(late)} late."
+  })
+
+  for fault in judgment.faults {
+    plate = fault.named
+    lines.push(
+      "Held up by {plate.label()} (target {duration(plate.target(menu))}): "
+        + "the {plate.station_title()} cost the table {duration(fault.delay)}."
+    )
+    lines.append(expected_load(watch, plate))
   }
 
   lines
 }
 
-fn expected_facts(watch: Stopwatch, serving: Serving) -> List<Text> {
+fn expected_facts(watch: Stopwatch, serving: Serving, verdict: [Text]) -> List<Text> {
   meal = serving.last.item.meal
   party = watch.ledger.parties[meal.party]
   (_, table) = party.seats.last_where(((since, _)) => since <= serving.end()) else panic("it sat")
   round = if serving.number == 1 { "" } else { ", round {serving.number}" }
 
-  var lines = expected_timeline(watch.ledger, serving) + expected_verdict(watch, serving)
+  var lines = expected_timeline(watch.ledger, serving) + verdict
   lines.push(
     "{party.branch}, table {table}, {meal.course}{round} (check {party.check}, 1970-01-01)"
   )
@@ -226,7 +252,26 @@ test "every story matches the stopwatch" (seed: u32, size: u8) {
   text = report.write(history.rebuild(log).0, rule, View {}, Zone.new_utc())
   told = text.split_text("\n\n").filter(section => section.contains("(check "))
   expect told.map(facts).sorted()
-    == watch.servings().map(serving => expected_facts(watch, serving)).sorted()
+    == watch.servings()
+      .map(serving => expected_facts(watch, serving, expected_verdict(watch, serving)))
+      .sorted()
+}
+
+test "with targets, every story matches the stopwatch" (seed: u32, size: u8) {
+  rule = Rule { tickets: 2, window: 4, age: 3, stale: 30 }
+  log = random_log(seed, size, pauses: [0, 0, 1, 1, 2, 3])
+  menu = random_menu(seed)
+  watch = Stopwatch(Ledger(log), rule)
+  text = report.write(history.rebuild(log).0, rule, View {}, Zone.new_utc(), menu)
+  var expected = List<List<Text>>()
+  for serving in watch.servings() {
+    verdict = expected_lateness(watch, serving, menu)
+    expect text.contains(verdict.join("\n  "))  // Its lines are in order.
+    expected.push(expected_facts(watch, serving, verdict))
+  }
+
+  told = text.split_text("\n\n").filter(section => section.contains("(check "))
+  expect told.map(facts).sorted() == expected.sorted()
 }
 
 test "a story only says that no dish held up the others if none sat for another, or may have" (
