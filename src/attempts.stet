@@ -107,10 +107,23 @@ pub spec fn Attempt.cooking_seconds(self, held: Spans) -> Int? {
   max(done - @plate.ordered, 0) - held.count(@plate.ordered, done)
 }
 
+// Returns none if it isn't known. A plate that was finished during a hold has none, since it was
+// cooked in time that isn't charged, and would seem to have taken almost none.
+fn Attempt.cooking_time(self, held: Spans) -> Int? {
+  if @outcome() is not :ready { return none }
+  on_screen = @on_screen()
+  if held.runs.any(hold => hold.from < on_screen.to <= hold.to) { return none }
+  on_screen.seconds() - held.seconds_in(on_screen)
+}
+
+// This goes by the plate's own cooking time, so a remake can be overdue without being over.
+pub fn Attempt.is_over_target(self, held: Spans) -> Bool {
+  @target is some(target) and @cooking_time(held) is some(seconds) and seconds > target.seconds
+}
+
 pub fn Average.new() -> Average { Average {} }
 
-// Counts the plate if its cooking time is known. One that was finished during a hold is left out,
-// since it was cooked in time that isn't charged, and would seem to have taken almost none.
+// Counts the plate if its cooking time is known.
 pub fn Average.add(edit self, attempt: Attempt, held: Spans) {
   claim if attempt.is_bulk_cleared { self == old self }
   claim if attempt.plate.marked is some(done)
@@ -126,12 +139,9 @@ pub fn Average.add(edit self, attempt: Attempt, held: Spans) {
     self == old self
   }
 
-  if attempt.outcome() is not :ready { return }
-  on_screen = attempt.on_screen()
-  if held.runs.any(hold => hold.from < on_screen.to <= hold.to) { return }
-
+  seconds = attempt.cooking_time(held) else return
   @plates += 1
-  @total_seconds += on_screen.seconds() - held.seconds_in(on_screen)
+  @total_seconds += seconds
 }
 
 // Returns none if no plate was counted.

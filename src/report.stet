@@ -28,7 +28,7 @@ pub fn write(past: History, rule: Rule, view: View, local: Zone, menu: Targets? 
   }
 
   // Whatever the view, each table that's printed has the history's own sales and cooking times.
-  claim before summary.write(name, branch, _, _, _) {
+  claim before summary.write(name, branch, _, _, _, _) {
     every cell: totals.Cell {
       if cell.column is not :delay | :others_sat {
         branch.figure(cell)
@@ -39,7 +39,7 @@ pub fn write(past: History, rule: Rule, view: View, local: Zone, menu: Targets? 
   }
 
   // Its delays, and the time that others sat, are added up over all of the rounds.
-  claim before summary.write(name, branch, _, _, _) {
+  claim before summary.write(name, branch, _, _, _, _) {
     every cell: totals.Cell {
       if cell.column is :delay | :others_sat {
         branch.figure(cell)
@@ -67,7 +67,7 @@ pub fn write(past: History, rule: Rule, view: View, local: Zone, menu: Targets? 
   if view.table is none {
     for branch in totals.by_branch(past, loads, all).entry_list().sorted_by(each => each.key[..]) {
       if not view.shows_branch(branch.key) { continue }
-      sections.push(summary.write(branch.key, branch.value, loads, found, local))
+      sections.push(summary.write(branch.key, branch.value, loads, found, local, menu))
     }
   }
 

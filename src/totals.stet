@@ -4,6 +4,7 @@ part cells
 import ./attempts { Attempt, Average }
 import ./events { Station }
 import ./history { CourseId, Dish, History, PlateId }
+import ./lateness { Delay, Lateness }
 import ./load { Loads, Workload }
 import ./rounds { Round }
 import ./spans { Spans }
@@ -15,6 +16,7 @@ pub data Tally {
   remakes: Int = 0,
   bulk_cleared: Int = 0,
   cooking: Average = Average(),
+  over: Int = 0,  // timed plates that took longer than their target
   held_up: Set<CourseId> = Set(),
 
   // These three are over the rounds that it held up.
@@ -26,6 +28,8 @@ pub data Tally {
 pub data Branch {
   courses: Set<CourseId> = Set(),
   unjudged: Set<CourseId> = Set(),  // courses with a round whose last dish isn't known
+  late: Set<CourseId> = Set(),      // with targets, those with a late round
+  doubtful: Set<CourseId> = Set(),  // with targets, those with a time in doubt, late or not
   stations: Map<Station, Tally> = Map(),
   dishes: Map<(Text, Station), Tally> = Map(),
 }
@@ -100,7 +104,10 @@ fn Branch.add_round(edit self, past: History, loads: Loads, round: Round) {
     @add_plate(past, attempt, held)
   }
 
-  @add_blame(past, loads, round, proof_only(held))
+  match round.lateness {
+    some(late) => @add_lateness(past, loads, round, late)
+    none => @add_blame(past, loads, round, proof_only(held))
+  }
 }
 
 fn Branch.add_plate(edit self, past: History, attempt: Attempt, held: Spans) {
@@ -111,6 +118,7 @@ fn Branch.add_plate(edit self, past: History, attempt: Attempt, held: Spans) {
   @count(past.dishes[attempt.plate.dish], tally => {
     if attempt.plate.is_remake { tally.remakes += 1 }
     if attempt.is_bulk_cleared { tally.bulk_cleared += 1 }
+    if attempt.is_over_target(held) { tally.over += 1 }
     tally.cooking.add(attempt, held)
   })
 }
@@ -122,10 +130,21 @@ fn Branch.add_blame(edit self, past: History, loads: Loads, round: Round, held: 
   }
 
   culprit = round.culprit() else return
-  @count(past.dishes[culprit.plate.dish], tally => {
-    tally.held_up.add(round.course)
-    tally.delay += round.delay
-    tally.others_sat += round.cooling.sum(plate => plate.charged_to(culprit.station))
-    tally.load.add(loads.during(past, round.course, culprit))
+  others_sat = round.cooling.sum(plate => plate.charged_to(culprit.station))
+  @add_delay(past, loads, round.course, Delay { named: culprit, seconds: round.delay, others_sat })
+}
+
+fn Branch.add_lateness(edit self, past: History, loads: Loads, round: Round, late: Lateness) {
+  if late.seconds > 0 { @late.add(round.course) }
+  if not round.is_exact() { @doubtful.add(round.course) }
+  for delay in late.delays { @add_delay(past, loads, round.course, delay) }
+}
+
+fn Branch.add_delay(edit self, past: History, loads: Loads, course: CourseId, delay: Delay) {
+  @count(past.dishes[delay.named.plate.dish], tally => {
+    tally.held_up.add(course)
+    tally.delay += delay.seconds
+    tally.others_sat += delay.others_sat
+    tally.load.add(loads.during(past, course, delay.named))
   })
 }
