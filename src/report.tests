@@ -222,4 +222,6 @@ test "the earliest and latest times can be reported on" {
   patient = Rule { ..rule, stale: 1 << 40 }
   expect write(past, patient, View {}, Zone.new_utc()).contains("waited 5259492359m59s")
   expect write(past, rule, View {}, Zone.new_utc()).contains("marked 1 plate at once")
+  menu = targets.parse("targets", "station,dish,target\noven,,59s")
+  expect write(past, patient, View {}, Zone.new_utc(), menu).contains("was 5259492359m late")
 }

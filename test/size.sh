@@ -27,3 +27,9 @@ awk -v branches="${BRANCHES:-20}" '
 
 # Each branch's grill sells 3,360 dishes, takes 12 minutes over each and holds up every course.
 test "$(grep -cE '^grill +3360 +0 +0 +3360 +12m +3360$' out)" = "${BRANCHES:-20}"
+
+# The grill is 2 minutes late with each. The oven is over its target too, but holds nothing up.
+printf 'station,dish,target\ngrill,Adana kebap,10m\noven,,6m\n' > targets.csv
+"$PROGRAM" log.csv --targets targets.csv > out
+test "$(grep -cE '^grill +3360 +6720m +6720m ' out)" = "${BRANCHES:-20}"
+test "$(grep -cE '^  Lahmacun +3360 +0 +0 +3360 +7m +0 +6m +3360$' out)" = "${BRANCHES:-20}"
