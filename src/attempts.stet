@@ -46,6 +46,18 @@ pub spec fn Attempt.is_trusted(self) -> Bool {
   @has_known_time() or (@is_scrapped() and not @is_bulk_cleared)
 }
 
+// The time that a plate sat on the pass until its pickup or remake, if it's known when it was
+// ready.
+pub spec fn time_on_pass(attempt: Attempt) -> Span? {
+  left = try attempt.plate.left
+  done = try attempt.plate.marked
+  if attempt.has_known_time() and left.way is :picked_up | :replaced {
+    Span { from: done, to: left.at }
+  } else {
+    none
+  }
+}
+
 pub fn Attempt.outcome(self) -> Outcome {
   claim result.is_trusted == @is_trusted()
   claim (result is :ready) == @has_known_time()
@@ -87,6 +99,8 @@ pub fn Attempt.on_screen(self) -> Span { Span { from: @plate.ordered, to: @end()
 
 // Returns none unless it was picked up or remade, and it's known when it was ready.
 pub fn Attempt.on_pass(self) -> Span? {
+  claim result == time_on_pass(self)
+
   left = try @plate.left
   if @outcome() is not :ready or left.way is :voided { return none }
   Span { from: @end(), to: left.at }
@@ -110,6 +124,8 @@ pub spec fn Attempt.cooking_seconds(self, held: Spans) -> Int? {
 // Returns none if it isn't known. A plate that was finished during a hold has none, since it was
 // cooked in time that isn't charged, and would seem to have taken almost none.
 fn Attempt.cooking_time(self, held: Spans) -> Int? {
+  claim result == @cooking_seconds(held)
+
   if @outcome() is not :ready { return none }
   on_screen = @on_screen()
   if held.runs.any(hold => hold.from < on_screen.to <= hold.to) { return none }

@@ -3,7 +3,16 @@ part of totals
 
 // A cell's row is a station's, or a dish's.
 pub data Cell { station: Station, dish: Text?, column: Column }
-pub type Column = sold | remakes | bulk_cleared | timed | cooking_seconds | delay | others_sat
+
+pub type Column =
+  | sold
+  | remakes
+  | bulk_cleared
+  | timed
+  | cooking_seconds
+  | over
+  | delay
+  | others_sat
 
 spec fn Cell.covers(self, dish: Dish) -> Bool {
   dish.station == @station and (@dish is none or @dish == dish.name)
@@ -16,6 +25,7 @@ spec fn Tally.figure(self, column: Column) -> Int {
     :bulk_cleared => @bulk_cleared
     :timed => @cooking.plates
     :cooking_seconds => @cooking.total_seconds
+    :over => @over
     :delay => @delay
     :others_sat => @others_sat
   }
@@ -53,12 +63,30 @@ pub spec fn plate_share(past: History, attempt: Attempt, held: Spans, cell: Cell
     :bulk_cleared => Int(attempt.is_bulk_cleared)
     :timed => Int(attempt.cooking_seconds(held) is not none)
     :cooking_seconds => attempt.cooking_seconds(held) else 0
+    :over => Int(
+      attempt.cooking_seconds(held) is some(seconds)
+        and attempt.target is some(target)
+        and seconds > target.seconds
+    )
     :sold | :delay | :others_sat => 0
+  }
+}
+
+spec fn delay_share(past: History, delay: Delay, cell: Cell) -> Int {
+  if not is_in_row(past, delay.named, cell) { return 0 }
+  match cell.column {
+    :delay => delay.seconds
+    :others_sat => delay.others_sat
+    else => 0
   }
 }
 
 // What a round adds to a cell by being held up.
 spec fn blame_share(past: History, round: Round, held: Spans, cell: Cell) -> Int {
+  if round.lateness is some(late) {
+    return late.delays.sum(delay => delay_share(past, delay, cell))
+  }
+
   :last(at) = round.verdict else return 0
   last = round.attempts.get(at) else return 0
   delay = blame.late_seconds(round.attempts, last, held)
@@ -87,20 +115,33 @@ pub spec fn shares(past: History, rounds: [Round], name: Text, cell: Cell) -> In
 }
 
 // The sum of a plate column, straight from the history. It owes nothing to rounds or to flags.
-pub spec fn plate_total(past: History, rule: clears.Rule, name: Text, cell: Cell) -> Int {
-  past.all_plates().sum(id => logged_share(past, rule, id, name, cell))
+pub spec fn plate_total(
+  past: History,
+  rule: clears.Rule,
+  menu: Targets?,
+  name: Text,
+  cell: Cell,
+) -> Int {
+  past.all_plates().sum(id => logged_share(past, rule, menu, id, name, cell))
 }
 
-spec fn logged_share(past: History, rule: clears.Rule, id: PlateId, name: Text, cell: Cell) -> Int {
+spec fn logged_share(
+  past: History,
+  rule: clears.Rule,
+  menu: Targets?,
+  id: PlateId,
+  name: Text,
+  cell: Cell,
+) -> Int {
   // A plate that was bulk-cleared adds nothing to an average, and no plate adds a sale.
-  claim if clears.is_swept(past, rule, id) and cell.column is :timed | :cooking_seconds {
+  claim if clears.is_swept(past, rule, id) and cell.column is :timed | :cooking_seconds | :over {
     result == 0
   }
 
   claim if cell.column is :sold { result == 0 }
 
   // Nor does a stale plate add to an average, whatever the rest of the rule says.
-  claim if clears.is_stale(past, rule, id) and cell.column is :timed | :cooking_seconds {
+  claim if clears.is_stale(past, rule, id) and cell.column is :timed | :cooking_seconds | :over {
     result == 0
   }
 
@@ -112,6 +153,7 @@ spec fn logged_share(past: History, rule: clears.Rule, id: PlateId, name: Text, 
     plate,
     station: dish.station,
     is_bulk_cleared: clears.is_swept(past, rule, id),
+    target: rounds.target_of(past, menu, id),
   }
 
   plate_share(past, attempt, past.courses[dish.course].held(), cell)
@@ -120,6 +162,7 @@ spec fn logged_share(past: History, rule: clears.Rule, id: PlateId, name: Text, 
 pub proof fn shares_are_the_plates(
   past: History,
   rule: clears.Rule,
+  menu: Targets?,
   found: [clears.Clear],
   all: [Round],
   name: Text,
@@ -130,16 +173,16 @@ pub proof fn shares_are_the_plates(
     clears.includes(found, id) == clears.is_swept(past, rule, id)
   }
 
-  require every round in all { round.is_drawn_from(past, found) }
+  require every round in all { round.is_drawn_from(past, found, menu) }
   decreases all.size
   claim shares(past, all, name, cell)
-    == rounds.plates_in(all).sum(id => logged_share(past, rule, id, name, cell))
+    == rounds.plates_in(all).sum(id => logged_share(past, rule, menu, id, name, cell))
 
   if all.last() is some(round) {
-    shares_are_the_plates(past, rule, found, all[..all.size - 1], name, cell)
+    shares_are_the_plates(past, rule, menu, found, all[..all.size - 1], name, cell)
     prove round.attempts
         .map(attempt => attempt.id)
-        .sum(id => logged_share(past, rule, id, name, cell))
+        .sum(id => logged_share(past, rule, menu, id, name, cell))
       == if past.is_in(round.course, name) { round_share(past, round, cell) } else { 0 }
   }
 }

@@ -123,6 +123,11 @@ pub type History {
     @plates.count(plate => Int(plate.dish) == at and not plate.is_remake) == 1
   }
 
+  // A dish was ordered when its original plate was.
+  claim every plate in @plates {
+    plate.is_remake or plate.ordered == @dishes[plate.dish].ordered
+  }
+
   // A check lists all of its own courses, and no other.
   claim every at, check in @checks {
     every id: CourseId {

@@ -1,8 +1,12 @@
 // Judges a round by its dishes' targets: how late it was, and which stations are to blame.
-import ./attempts { Attempt }
+part proofs/lateness
+
+import ./attempts { Attempt, time_on_pass }
+import ./blame
+import ./charges { Charges }
 import ./events { Station }
 import ./history { forever }
-import ./spans { Span, Spans }
+import ./spans { Span, Spans, count_in_two, count_within }
 
 // Each blamed station has one delay, in the order of the stations. Delays can overlap.
 pub data Lateness { seconds: Int, delays: List<Delay> }
@@ -10,42 +14,186 @@ pub data Lateness { seconds: Int, delays: List<Delay> }
 // What the named plate's station cost the table, and how long finished plates sat meanwhile.
 pub data Delay { named: Attempt, seconds: Int, others_sat: Int }
 
+spec fn is_overdue(attempt: Attempt, held: Spans, second: Int) -> Bool {
+  attempt.target is some(target) and target.has_passed(held, second)
+}
+
+// Whether the round is on hold, or has a plate on a screen that isn't overdue.
+spec fn is_excused(attempts: [Attempt], held: Spans, second: Int) -> Bool {
+  held.has(second) or any attempt in attempts {
+    attempt.is_on_screen(second) and not is_overdue(attempt, held, second)
+  }
+}
+
+// Whether the round is late, with a trusted one of `plates` on a screen.
+spec fn is_late(plates: [Attempt], attempts: [Attempt], held: Spans, second: Int) -> Bool {
+  not is_excused(attempts, held, second)
+    and any plate in plates { plate.is_trusted() and plate.is_on_screen(second) }
+}
+
+spec fn late_between(
+  plates: [Attempt],
+  attempts: [Attempt],
+  held: Spans,
+  from: Int,
+  to: Int,
+) -> Int {
+  range_list(from, to).count(second => is_late(plates, attempts, held, second))
+}
+
+spec fn late_seconds(plates: [Attempt], attempts: [Attempt], held: Spans) -> Int {
+  late_between(plates, attempts, held, Int.min_value(), forever)
+}
+
+spec fn plates_at(station: Station, attempts: [Attempt]) -> List<Attempt> {
+  attempts.filter(attempt => attempt.station == station)
+}
+
+spec fn delay_of(station: Station, attempts: [Attempt], held: Spans) -> Int {
+  late_seconds(plates_at(station, attempts), attempts, held)
+}
+
+// How long a plate sat during the station's delay, unless it's the station's own and was remade.
+spec fn sat_for(station: Station, plate: Attempt, attempts: [Attempt], held: Spans) -> Int {
+  if plate.station == station and plate.plate.left?.way != :picked_up { return 0 }
+  sat = time_on_pass(plate) else return 0
+  late_between(plates_at(station, attempts), attempts, held, sat.from, sat.to)
+}
+
+spec fn Delay.is_measured(self, attempts: [Attempt], held: Spans) -> Bool {
+  station = @named.station
+  attempts.has(@named)
+    and @named.is_trusted()
+    and late_seconds([@named], attempts, held) > 0
+    and @seconds == delay_of(station, attempts, held)
+    and @others_sat == attempts.sum(plate => sat_for(station, plate, attempts, held))
+    and every other in plates_at(station, attempts) {
+      late_seconds([other], attempts, held) <= late_seconds([@named], attempts, held)
+    }
+}
+
+// Whether each figure follows from the round's plates and the course's holds.
+pub spec fn is_judged(lateness: Lateness?, attempts: [Attempt], held: Spans) -> Bool {
+  opaque
+  late = lateness else return any attempt in attempts { attempt.target is none }
+  (every attempt in attempts { attempt.target is not none })
+    and late.seconds == late_seconds(attempts, attempts, held)
+    and (every delay in late.delays { delay.is_measured(attempts, held) })
+    and every station: Station {
+      late.delays.count(delay => delay.named.station == station)
+        == Int(delay_of(station, attempts, held) > 0)
+    }
+}
+
 // Returns none if the plates have no targets.
 pub fn judge(attempts: [Attempt], held: Spans) -> Lateness? {
+  claim is_judged(result, attempts, held)
+
   if attempts.any(attempt => attempt.target is none) { return none }
 
-  excused = Spans.of(attempts.map(attempt => within_target(attempt, held)) + held.runs)
-  trusted = attempts.filter(attempt => attempt.outcome().is_trusted)
+  seconds = late_for(attempts, attempts, held).seconds()
   var delays = List<Delay>()
   for station in Station.all {
-    own = trusted.filter(attempt => attempt.station == station)
-    late = late_for(own, excused)
-    if late.runs.is_empty() { continue }
-    named = own.max_by(attempt => late.seconds_in(attempt.on_screen()))
-      else panic("a late second has a plate")
-    delays.push(Delay {
-      named,
-      seconds: late.seconds(),
-      others_sat: sat_during(late, attempts, station),
-    })
+    if delay_at(station, attempts, held) is some(delay) { delays.push(delay) }
   }
 
-  Lateness { seconds: late_for(trusted, excused).seconds(), delays }
+  Lateness { seconds, delays }
+}
+
+fn delay_at(station: Station, attempts: [Attempt], held: Spans) -> Delay? {
+  claim (result is not none) == (delay_of(station, attempts, held) > 0)
+  claim if result is some(delay) {
+    delay.named.station == station and delay.is_measured(attempts, held)
+  }
+
+  own = attempts.filter(attempt => attempt.station == station)
+  late = late_for(own, attempts, held)
+  seconds = late.seconds()
+  if seconds == 0 { return none }
+
+  named = own
+      .filter(attempt => attempt.outcome().is_trusted)
+      .max_by(attempt => late.seconds_in(attempt.on_screen()))
+    else panic("a late second has a trusted plate")
+  proof is_latest(named, own, late, attempts, held)
+
+  var others_sat = 0
+  for done, attempt in attempts {
+    invariant others_sat == attempts[..done].sum(plate => sat_for(station, plate, attempts, held))
+
+    sat = attempt.on_pass() else continue
+    if not attempt.was_remade_by(station) { others_sat += late.seconds_in(sat) }
+  }
+
+  Delay { named, seconds, others_sat }
+}
+
+// Returns the round's late seconds in which a trusted one of `plates` is on a screen.
+fn late_for(plates: [Attempt], attempts: [Attempt], held: Spans) -> Spans {
+  claim every second: Int {
+    result.has(second) == is_late(plates, attempts, held, second)
+  }
+
+  claim every from: Int {
+    every to: Int {
+      result.count(from, to) == late_between(plates, attempts, held, from, to)
+    }
+  }
+
+  trusted = plates.filter(attempt => attempt.outcome().is_trusted)
+  cooking = Charges(trusted.map(attempt => attempt.on_screen()), held).kitchen
+  cooking.without(Spans.of(attempts.map(attempt => within_target(attempt, held))))
 }
 
 // The time in which the plate is on its screen and isn't overdue yet.
 fn within_target(attempt: Attempt, held: Spans) -> Span {
+  claim every second: Int {
+    (result.from <= second < result.to)
+      == (attempt.is_on_screen(second) and not is_overdue(attempt, held, second))
+  }
+
   target = attempt.target else panic("every plate has a target")
   Span { from: attempt.plate.ordered, to: min(attempt.end(), target.due(held)) }
 }
 
-fn late_for(plates: [Attempt], excused: Spans) -> Spans {
-  Spans.of(plates.map(attempt => attempt.on_screen())).without(excused)
+// A plate that was its dish's first, and left its screen within its target, is never named.
+pub proof fn within_target_is_never_blamed(delay: Delay, attempts: [Attempt], held: Spans) {
+  require delay.is_measured(attempts, held)
+
+  spec ordered = delay.named.plate.ordered
+  spec end = delay.named.end()
+  claim if delay.named.target is some(target) and target.since == ordered {
+    end - ordered - held.count(ordered, end) > target.seconds
+  }
+
+  // Its target had passed before one of its late seconds, and it cooked through that second too.
+  second = a_late_second([delay.named], attempts, held)
+  prove is_overdue(delay.named, held, second)
+  prove held.count(ordered, second + 1) == held.count(ordered, second)
+  count_in_two(held, ordered, second + 1, end)
 }
 
-fn sat_during(late: Spans, attempts: [Attempt], blamed: Station) -> Int {
-  attempts.sum(attempt => {
-    sat = attempt.on_pass() else return 0
-    if attempt.was_remade_by(blamed) { 0 } else { late.seconds_in(sat) }
-  })
+// Whenever the doubtful plates were really done, the round and each station were at least as late.
+pub proof fn never_overstated(logged: [Attempt], real: [Attempt], held: Spans, station: Station) {
+  require logged.size == real.size
+  require every i, attempt in logged {
+    blame.could_be(attempt, real[i]) and real[i].target == attempt.target
+  }
+
+  claim late_seconds(logged, logged, held) <= late_seconds(real, real, held)
+  claim delay_of(station, logged, held) <= delay_of(station, real, held)
+
+  prove every second: Int {
+    if is_excused(real, held, second) { is_excused(logged, held, second) }
+  }
+
+  prove every plate in plates_at(station, logged) {
+    if plate.is_trusted() { plates_at(station, real).has(plate) }
+  }
+
+  prove every second: Int {
+    if is_late(plates_at(station, logged), logged, held, second) {
+      is_late(plates_at(station, real), real, held, second)
+    }
+  }
 }

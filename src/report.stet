@@ -19,11 +19,13 @@ pub data View {
 
 // If there's a `menu`, it has to have a target for every dish.
 pub fn write(past: History, rule: Rule, view: View, local: Zone, menu: Targets? = none) -> Text {
-  // Every story that's told has figures that leave holds out, and the right plates in doubt.
+  // Every story that's told has figures that leave holds out, the right plates in doubt, and the
+  // right targets.
   claim before story.tell(_, _, round, _) {
     round.is_measured_in(past) and every attempt in round.attempts {
       rounds.is_from(past, round.course, attempt)
         and attempt.is_bulk_cleared == clears.is_swept(past, rule, attempt.id)
+        and attempt.target == rounds.target_of(past, menu, attempt.id)
     }
   }
 
@@ -33,7 +35,7 @@ pub fn write(past: History, rule: Rule, view: View, local: Zone, menu: Targets? 
       if cell.column is not :delay | :others_sat {
         branch.figure(cell)
           == totals.sales(past, past.dishes, name, cell)
-            + totals.plate_total(past, rule, name, cell)
+            + totals.plate_total(past, rule, menu, name, cell)
       }
     }
   }
@@ -55,11 +57,11 @@ pub fn write(past: History, rule: Rule, view: View, local: Zone, menu: Targets? 
   prove every name: Text {
     every cell: totals.Cell {
       if cell.column is not :delay | :others_sat {
-        totals.shares(past, all, name, cell) == totals.plate_total(past, rule, name, cell)
+        totals.shares(past, all, name, cell) == totals.plate_total(past, rule, menu, name, cell)
       }
     }
   } by {
-    totals.shares_are_the_plates(past, rule, found, all, name, cell)
+    totals.shares_are_the_plates(past, rule, menu, found, all, name, cell)
   }
 
   loads = Loads(past, all)

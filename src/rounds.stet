@@ -2,7 +2,7 @@
 // that's added or sent back after all the others have left the kitchen starts another.
 part proofs/rounds
 
-import ./attempts { Attempt }
+import ./attempts { Attempt, time_on_pass }
 import ./blame { Verdict }
 import ./charges { Charges, Wait }
 import ./clears { Clear }
@@ -10,7 +10,7 @@ import ./events { Station }
 import ./history { CourseId, History, PlateId }
 import ./lateness { Lateness }
 import ./spans { Span, Spans }
-import ./targets { Targets }
+import ./targets { Target, Targets }
 
 pub data Round {
   course: CourseId,
@@ -58,18 +58,6 @@ spec fn divides(wait: Wait, attempts: [Attempt], held: Spans, from: Int, to: Int
     and wait.held == held.count(from, to)
     and wait.pickup == max(to - from, 0) - wait.kitchen - wait.held
     and wait.pickup >= 0
-}
-
-// The time that a plate sat on the pass until its pickup or remake, if it's known when it was
-// ready.
-spec fn time_on_pass(attempt: Attempt) -> Span? {
-  left = try attempt.plate.left
-  done = try attempt.plate.marked
-  if attempt.has_known_time() and left.way is :picked_up | :replaced {
-    Span { from: done, to: left.at }
-  } else {
-    none
-  }
 }
 
 spec fn lists_all_that_sat(plates: [Cooling], attempts: [Attempt]) -> Bool {
@@ -131,6 +119,7 @@ pub spec fn Round.is_measured(self, held: Spans) -> Bool {
 
   is_wait_right
     and is_delay_right
+    and lateness.is_judged(@lateness, @attempts, held)
     and (every plate in @cooling { plate.is_measured(@attempts, held) })
     and lists_all_that_sat(@cooling, @attempts)
     and every blamed: Station {
@@ -150,21 +139,27 @@ pub spec fn is_from(past: History, course: CourseId, attempt: Attempt) -> Bool {
     and past.dishes[plate.dish].station == attempt.station
 }
 
+pub spec fn target_of(past: History, menu: Targets?, id: PlateId) -> Target? {
+  dish = past.dishes[(try past.plates.get(Int(id))).dish]
+  Target { since: dish.ordered, seconds: try menu?.seconds_for(dish.station, dish.name) }
+}
+
 pub spec fn plates_in(rounds: [Round]) -> List<PlateId> {
   rounds.flat_map(round => round.attempts.map(attempt => attempt.id))
 }
 
-pub spec fn Round.is_drawn_from(self, past: History, found: [Clear]) -> Bool {
+pub spec fn Round.is_drawn_from(self, past: History, found: [Clear], menu: Targets?) -> Bool {
   every attempt in @attempts {
     is_from(past, @course, attempt)
       and attempt.is_bulk_cleared == clears.includes(found, attempt.id)
+      and attempt.target == target_of(past, menu, attempt.id)
   }
 }
 
 // Returns every course's rounds, in the order that they began.
 pub fn analyze(past: History, found: [Clear], menu: Targets? = none) -> List<Round> {
   claim every round in result {
-    round.is_measured_in(past) and round.is_drawn_from(past, found)
+    round.is_measured_in(past) and round.is_drawn_from(past, found, menu)
   }
 
   // Each plate is in just one round.
@@ -180,7 +175,7 @@ pub fn analyze(past: History, found: [Clear], menu: Targets? = none) -> List<Rou
   var rounds = List<Round>()
   for id: CourseId, course in past.courses {
     invariant every round in rounds {
-      round.is_measured_in(past) and round.is_drawn_from(past, found)
+      round.is_measured_in(past) and round.is_drawn_from(past, found, menu)
     }
 
     invariant plates_in(rounds) == past.courses[..Int(id)].flat_map(done => done.plates)
@@ -198,7 +193,10 @@ pub fn analyze(past: History, found: [Clear], menu: Targets? = none) -> List<Rou
     })
 
     prove attempts.map(attempt => attempt.id) == course.plates
-    prove every attempt in attempts { is_from(past, id, attempt) }
+    prove every attempt in attempts {
+      is_from(past, id, attempt) and attempt.target == target_of(past, menu, attempt.id)
+    }
+
     rounds.append(measure_course(id, attempts, course.held()))
   }
 

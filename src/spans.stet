@@ -103,12 +103,12 @@ pub fn Spans.seconds(self) -> Int {
   @seconds_in(Span { from: Int.min_value(), to: Int.max_value() })
 }
 
-spec fn overlap(runs: [Span], from: Int, to: Int) -> Int {
+pub spec fn overlap(runs: [Span], from: Int, to: Int) -> Int {
   runs.sum(run => max(min(run.to, to) - max(run.from, from), 0))
 }
 
 // A second is in one run at most, so adding up the runs counts it only once.
-proof fn count_by_runs(set: Spans, from: Int, to: Int) {
+pub proof fn count_by_runs(set: Spans, from: Int, to: Int) {
   decreases to - from
   claim set.count(from, to) == overlap(set.runs, from, to)
 
@@ -126,4 +126,12 @@ pub proof fn count_within(set: Spans, window: Span, from: Int, to: Int, test: fn
   claim range_list(from, to).count(test) == set.count(window.from, min(window.to, to))
 
   if from < to { count_within(set, window, from, to - 1, test) }
+}
+
+pub proof fn count_in_two(set: Spans, from: Int, middle: Int, to: Int) {
+  require from <= middle <= to
+  decreases to - middle
+  claim set.count(from, to) == set.count(from, middle) + set.count(middle, to)
+
+  if middle < to { count_in_two(set, from, middle, to - 1) }
 }

@@ -1,35 +1,56 @@
 // How long each dish should take, and the CSV file that says so.
+part proofs/targets
+
 import csv
 import time
 import ./events { BadCell, Station }
 import ./history { Dish, forever }
-import ./spans { Spans }
+import ./spans { Spans, count_by_runs, count_in_two, overlap }
+
+pub type Seconds = Int where it >= 1
 
 // A key with no dish covers its station's other dishes.
-pub data Targets { seconds: Map<(Station, Text?), Int> = Map() }
+pub data Targets { seconds: Map<(Station, Text?), Seconds> = Map() }
 
 // Returns the dish's own target, or else its station's.
-pub fn Targets.seconds_for(self, station: Station, dish: Text) -> Int? {
+pub fn Targets.seconds_for(self, station: Station, dish: Text) -> Seconds? {
   @seconds.get((station, some(dish))) else @seconds.get((station, none))
 }
 
 // The time that a dish is allowed, for all of its plates, since it was first ordered.
-pub data Target { since: Int, seconds: Int }
+pub data Target { since: Int, seconds: Seconds }
 
 pub fn Targets.for_dish(self, dish: Dish) -> Target {
   seconds = @seconds_for(dish.station, dish.name) else panic("a dish with no target was refused")
   Target { since: dish.ordered, seconds }
 }
 
+pub spec fn Target.has_passed(self, held: Spans, second: Int) -> Bool {
+  second - @since - held.count(@since, second) >= @seconds
+}
+
 // Returns the first second in which the dish is overdue. Time on hold puts that off.
 pub fn Target.due(self, held: Spans) -> Int {
+  claim every second in Int.min_value()..forever { (result <= second) == @has_passed(held, second) }
+
   var due = @since + @seconds
-  for hold in held.runs {
-    if hold.from >= due { break }
-    if hold.to == forever { return forever }
+  for done, hold in held.runs {
+    invariant @is_due_after(held.runs[..done], due)
+
+    if hold.from >= due {
+      proof later_holds_change_nothing(self, held, done, due)
+      return due
+    }
+
+    if hold.to == forever {
+      proof never_due(self, held, done, due)
+      return forever
+    }
+
     due += max(hold.to - max(hold.from, @since), 0)
   }
 
+  proof later_holds_change_nothing(self, held, held.runs.size, due)
   due
 }
 
@@ -58,7 +79,7 @@ pub fn parse(file: Str, text: Str) -> Targets {
   targets
 }
 
-fn read_target(row: csv.Reader) -> Int {
+fn read_target(row: csv.Reader) -> Seconds {
   text = events.cell(row, "target")
   length = time.parse_duration(text)
     else fail BadCell { message: "'{text}' isn't a length of time like 90s or 12m" }

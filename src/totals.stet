@@ -8,6 +8,7 @@ import ./lateness { Delay, Lateness }
 import ./load { Loads, Workload }
 import ./rounds { Round }
 import ./spans { Spans }
+import ./targets { Targets }
 import ./blame
 import ./clears
 
@@ -124,7 +125,7 @@ fn Branch.add_plate(edit self, past: History, attempt: Attempt, held: Spans) {
 }
 
 fn Branch.add_blame(edit self, past: History, loads: Loads, round: Round, held: ProofOnly<Spans>) {
-  proved require round.is_measured(held)
+  proved require round.is_measured(held), round.lateness is none
   claim every cell: Cell {
     @figure(cell) == (old self).figure(cell) + blame_share(past, round, held, cell)
   }
@@ -135,12 +136,29 @@ fn Branch.add_blame(edit self, past: History, loads: Loads, round: Round, held: 
 }
 
 fn Branch.add_lateness(edit self, past: History, loads: Loads, round: Round, late: Lateness) {
+  claim every cell: Cell {
+    @figure(cell)
+      == (old self).figure(cell) + late.delays.sum(delay => delay_share(past, delay, cell))
+  }
+
   if late.seconds > 0 { @late.add(round.course) }
   if not round.is_exact() { @doubtful.add(round.course) }
-  for delay in late.delays { @add_delay(past, loads, round.course, delay) }
+  for done, delay in late.delays {
+    invariant every cell: Cell {
+      @figure(cell)
+        == (old self).figure(cell)
+          + late.delays[..done].sum(delay => delay_share(past, delay, cell))
+    }
+
+    @add_delay(past, loads, round.course, delay)
+  }
 }
 
 fn Branch.add_delay(edit self, past: History, loads: Loads, course: CourseId, delay: Delay) {
+  claim every cell: Cell {
+    @figure(cell) == (old self).figure(cell) + delay_share(past, delay, cell)
+  }
+
   @count(past.dishes[delay.named.plate.dish], tally => {
     tally.held_up.add(course)
     tally.delay += delay.seconds
