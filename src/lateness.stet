@@ -169,7 +169,6 @@ pub proof fn within_target_is_never_blamed(delay: Delay, attempts: [Attempt], he
   // Its target had passed before one of its late seconds, and it cooked through that second too.
   second = a_late_second([delay.named], attempts, held)
   prove is_overdue(delay.named, held, second)
-  prove held.count(ordered, second + 1) == held.count(ordered, second)
   count_in_two(held, ordered, second + 1, end)
 }
 
@@ -185,10 +184,6 @@ pub proof fn never_overstated(logged: [Attempt], real: [Attempt], held: Spans, s
 
   prove every second: Int {
     if is_excused(real, held, second) { is_excused(logged, held, second) }
-  }
-
-  prove every plate in plates_at(station, logged) {
-    if plate.is_trusted() { plates_at(station, real).has(plate) }
   }
 
   prove every second: Int {

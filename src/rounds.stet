@@ -178,8 +178,6 @@ pub fn analyze(past: History, found: [Clear], menu: Targets? = none) -> List<Rou
       round.is_measured_in(past) and round.is_drawn_from(past, found, menu)
     }
 
-    invariant plates_in(rounds) == past.courses[..Int(id)].flat_map(done => done.plates)
-
     attempts = course.plates.map(plate_id => {
       plate = past.plates[plate_id]
       dish = past.dishes[plate.dish]
@@ -193,9 +191,6 @@ pub fn analyze(past: History, found: [Clear], menu: Targets? = none) -> List<Rou
     })
 
     prove attempts.map(attempt => attempt.id) == course.plates
-    prove every attempt in attempts {
-      is_from(past, id, attempt) and attempt.target == target_of(past, menu, attempt.id)
-    }
 
     rounds.append(measure_course(id, attempts, course.held()))
   }

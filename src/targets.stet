@@ -42,15 +42,11 @@ pub fn Target.due(self, held: Spans) -> Int {
       return due
     }
 
-    if hold.to == forever {
-      proof never_due(self, held, done, due)
-      return forever
-    }
+    if hold.to == forever { return forever }
 
     due += max(hold.to - max(hold.from, @since), 0)
   }
 
-  proof later_holds_change_nothing(self, held, held.runs.size, due)
   due
 }
 

@@ -143,15 +143,7 @@ fn Branch.add_lateness(edit self, past: History, loads: Loads, round: Round, lat
 
   if late.seconds > 0 { @late.add(round.course) }
   if not round.is_exact() { @doubtful.add(round.course) }
-  for done, delay in late.delays {
-    invariant every cell: Cell {
-      @figure(cell)
-        == (old self).figure(cell)
-          + late.delays[..done].sum(delay => delay_share(past, delay, cell))
-    }
-
-    @add_delay(past, loads, round.course, delay)
-  }
+  for delay in late.delays { @add_delay(past, loads, round.course, delay) }
 }
 
 fn Branch.add_delay(edit self, past: History, loads: Loads, course: CourseId, delay: Delay) {

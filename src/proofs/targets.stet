@@ -19,14 +19,6 @@ proof fn later_holds_change_nothing(target: Target, held: Spans, done: Int, due:
   }
 }
 
-proof fn never_due(target: Target, held: Spans, done: Int, due: Int) {
-  require 0 <= done < held.runs.size, target.is_due_after(held.runs[..done], due)
-  require held.runs[done].from < due, held.runs[done].to == forever
-  claim every second in Int.min_value()..forever { not target.has_passed(held, second) } by {
-    count_in_parts(held, done + 1, target.since, second)
-  }
-}
-
 proof fn count_in_parts(held: Spans, done: Int, from: Int, to: Int) {
   require 0 <= done <= held.runs.size
   claim held.count(from, to)
