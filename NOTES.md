@@ -43,8 +43,9 @@ None.
 - A plate is lost if the log never has it leave, and it's either bulk-cleared or never marked. If it may have been cooking after everything else in its round, the table's wait isn't given.
 - A station's load includes the plate in question, and leaves out plates that are on hold or lost. Any other plate whose time is in doubt counts until it's marked or gone.
 - `--worst` ranks by kitchen time even if that's only known "at most". Rounds whose wait isn't given come last. With targets, all of that only breaks ties in late seconds.
-- With targets, every accepted order needs one, even if it's voided or filtered out. Dishes that have none are named once each, in the order that they were first ordered. Skipped events aren't listed then, since there's no report.
-- A plate is overdue once its target has passed since its dish was first ordered. Only time on hold is left out, so time on the pass or at the table uses up a remake's target.
-- A round is late in each second in which it isn't on hold, has a trusted plate on a screen, and has only overdue plates on screens. A doubtful plate is on its screen until it's marked, picked up, replaced or voided, whichever is first.
-- With targets, a station's delay is the late seconds in which it has a trusted plate of the round on its screen. It names the one with the most late seconds. A tie goes to the plate that was ordered first, and a remake goes by its own order there.
-- With targets, Others sat is the time that finished plates sat during the station's delay. Load then is still taken over all of the named plate's cooking time.
+- Dishes that have no target are named once each, with their station, in the order that they were first ordered. Skipped events aren't listed then, since there's no report.
+- Only time on hold puts a target off, so a dish's time on the pass or at the table counts against its remake.
+- For lateness, a doubtful plate is on its screen until it's marked, picked up, replaced or voided, whichever is first.
+- If a station's plates tie for the most late seconds, the one that was ordered first is named. A remake goes by its own order there, and not by its dish's.
+- A named plate's load is taken over all of its cooking time, and not just its late seconds.
+- A story gives the longest delay first, with ties in the order grill, oven, cold.

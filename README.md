@@ -29,7 +29,7 @@ The last of those prints:
       Kıymalı pide sat 14m: 13m for other dishes, 1m for pickup.
       Adana kebap remake sat 1m: 1m for pickup.
 
-Each branch's totals are by station and by dish:
+Each branch's totals are by station and by dish. Without target times, the station that was last is blamed:
 
 | Column | Meaning |
 |-|-|
@@ -45,6 +45,41 @@ A bulk clear is one station marking 4 tickets done within 10 seconds, each at le
 
 One stale plate also makes a bulk clear, which takes in all that its station marked within `--clear-within` before or after it. A plate is stale if it's marked 2 hours or more after it was ordered, not counting time on hold. Change that with `--clear-stale`. Clears that share a plate are joined.
 
+## Target times
+
+With `--targets FILE`, a station is blamed for being late, and not for being last. The file is a CSV that covers all branches, and its columns and names are read as the log's are. This is examples/targets.csv:
+
+    station,dish,target
+    grill,Adana kebap,12m
+    grill,Tavuk şiş,14m
+    oven,Kıymalı pide,10m
+    oven,Lahmacun,7m
+    cold,,4m
+
+A target is written as for `--clear-age`, and is at least 1s. A row with no dish covers its station's other dishes. Every accepted order needs a target, even if it's voided or filtered out, and no station and dish may have two rows.
+
+    tmp/waited examples/evening.csv --targets examples/targets.csv --table 12
+
+The story above then has this verdict:
+
+      The kitchen was 11m late.
+      Held up by Adana kebap remake (target 12m): the grill cost the table 11m.
+      The grill had 2.3 plates on at once, and usually has 2.3.
+
+A plate is overdue once its target has passed since its dish was first ordered, not counting time on hold, so a remake gets no new time. A round is late in each second in which it isn't on hold, it has a plate with a trusted time on a screen, and all its plates that are on a screen are overdue. If any of its times is in doubt, its story says "at least", or that it isn't known to have been late. `--worst` ranks by late seconds first.
+
+A station's delay is the late seconds in which it has a trusted plate of that round on its screen, and the one with the most late seconds is named. **Delays can overlap:** several stations can be blamed for the same second, so their delays can add up to more than the round was late.
+
+A branch's heading counts the courses that had a late round, and as "in doubt" the others that have a doubtful time. These columns change, or are added:
+
+| Column | Meaning with targets |
+|-|-|
+| Held up | Courses in which the station was blamed, or the dish was named |
+| Delay | The station's delays, added up |
+| Others sat | Time that finished plates sat during those delays, apart from its own that sat until they were remade |
+| Target | The dish's target |
+| Over | Timed plates whose own cooking time was more than the target |
+
 ## The log
 
 Give it one or more UTF-8 CSV files, or standard input. Columns are found by name, and rows may be in any order, except that those of the same second have to be in the order that they happened. Every row has a `time`, `branch`, `check` (the party's bill) and `event`. A time looks like `2027-01-06 19:00:00`, and is in Istanbul unless it has a UTC offset or you give `--zone`.
@@ -59,31 +94,33 @@ Give it one or more UTF-8 CSV files, or standard input. Columns are found by nam
 | `move` | `table` | The party changes tables, unless it's there already |
 | `pickup` | `item`, or else `course` | That dish leaves the pass, or all that's left of the course does |
 
-The exit code is 0 for a clean report, and 1 if events that didn't fit were skipped, which are listed on standard error. It's 2, with no report, for a bad option or a file or row that can't be read, and 3 if the report couldn't be written. The log is held in memory: 4.7 million events took 7 seconds and 2 GB.
+The exit code is 0 for a clean report, and 1 if events that didn't fit were skipped, which are listed on standard error. It's 2, with no report, for a bad option, a file or row that can't be read, or a target that's missing or repeated, and 3 if the report couldn't be written. The log is held in memory: 4.7 million events took 7 seconds and 2 GB.
 
 ## Limits
 
 The log can't always tell two parties apart, and it only shows what was marked:
 
 - A number that's reused within 8 hours, or while an abandoned order is still on hold, can join two parties.
+- A hold with no unmarked plate doesn't keep a number past 8 hours.
 - A late mark goes to its number's latest party.
 - A missed pickup can join two rounds.
 - A clear that's smaller or slower than the options say, and has no stale plate, isn't detected.
 
 ## What's proved, and what's tested
 
-The proofs cover any input that the code gives an answer for. They begin at the events that were read, and end at the numbers that are handed over to be printed. Reading the log and the options, putting the events in order of time, choosing what to show, and all wording and layout are only tested.
+The proofs cover any input that the code gives an answer for. They begin at the events that were read, and end at the numbers that are handed over to be printed. Reading the log, the targets and the options, putting the events in order of time, choosing what to show, and all wording and layout are only tested.
 
 | Rule | Proved | Only tested |
 |-|-|-|
 | Remakes | Only an order adds a dish, and only a void takes its sale away. A remake's plate joins the dish of the plate that it replaces. Sold counts the row's dishes that weren't voided, and Remakes counts its remade plates. | That a void cancels no dish but the one that it names |
 | Holds | No second on hold is in a table's kitchen time, a plate's wait for other dishes, a delay, Others sat or a cooking time. A hold that's accepted begins at its event, and only its course's fire, or a pickup that leaves none of the course behind, can end it. A fire always ends its course's latest hold, if that has had no fire yet, and the hold lasts until then even if the course went out meanwhile. | That such a pickup does end it, that a party with food on hold keeps its check's number, and that loads leave holds out |
 | Bulk clears | A plate is flagged exactly when it was marked in a window in which its station, in its branch, marked enough old tickets, or within `--clear-within` of a stale plate there. So every stale plate is flagged. Bulk-cleared counts the flagged plates, and they add nothing to Timed or to the seconds behind Average. Any other plate that was marked before it left, and not during a hold, adds its time once. | Dividing for the average, which clears join, and the list of clears under the totals |
-| Blame | The plate that's named as last has a time that can be trusted, and none in its round ended later. The answer is only withheld if a doubtful plate could have outlasted all the trusted ones. The delay is exactly the seconds in which that station alone kept the table waiting, by the rule in NOTES.md. Neither that plate's delay nor the time that others sat in its round is more than it would be if the doubtful plates' real times were known. Delay and Others sat add up the rounds that the row held up, and Others sat leaves out the blamed station's own plates that sat until they were remade. | Ties, the Held up column, the counts of courses, and loads |
+| Blame without targets | The plate that's named as last has a time that can be trusted, and none in its round ended later. The answer is only withheld if a doubtful plate could have outlasted all the trusted ones. The delay is exactly the seconds in which that station alone kept the table waiting, by the rule in NOTES.md. Neither that plate's delay nor the time that others sat in its round is more than it would be if the doubtful plates' real times were known. Delay and Others sat add up the rounds that the row held up, and Others sat leaves out the blamed station's own plates that sat until they were remade. | Ties, the Held up column, the counts of courses, and loads |
+| Blame with targets | A round's lateness and each station's delay are exactly the seconds that the rule above gives, counting from the dish's first order. Each station with a delay is blamed once, and no other. It names a trusted plate that was late, and none of its plates was late for longer. A dish that's made once and within its target is never named. No lateness or delay is more than it would be if the doubtful plates' real times were known. Delay and Others sat add up the row's delays and the time that plates sat during them, without the station's own that were remade. Over counts the Timed plates that took more than their target. | Which row of the file gives a dish its target, refusing an order that has none, ties, the Held up and Target columns, the counts of courses, and loads |
 | Waits | Each second of a table's or a plate's wait goes to just one of kitchen, hold and pickup. Each plate is in just one round. A round's plates that sat are just those with a known finish that were then picked up or remade. | Where one round ends and the next begins, and when a table's wait begins and ends |
 | Moves | A move changes no course, dish or plate. A known party's move is always accepted and leaves it at that table, and one to its present table changes nothing. | That an order moves its party, and how long a check's number lasts |
 | No silent drops | Each event is either recorded for a party with its branch and check number, or put in the list of problems. One that's refused changes nothing, and none overwrites an earlier one. | Which events are refused, that a story tells what was recorded, and that the holds and fires of a course that's never ordered are listed |
 
-Random logs, with repeated names, rows that don't fit and many events in one second, are also run through two slow models that share no logic with the program. src/ledger.tests says what each event should do. src/stopwatch.tests works out each figure a second at a time, and is compared with every line of the printed stories and every cell of the tables.
+Random logs, with repeated names, rows that don't fit and many events in one second, are also run through two slow models that share no logic with the program. src/ledger.tests says what each event should do. src/stopwatch.tests works out each figure a second at a time, and is compared with every line of the printed stories and every cell of the tables, with targets and without.
 
 Indexes, overflow and a few internal lookups are checked at run time.

@@ -3,13 +3,14 @@ import ./events
 import ./samples { event, order, random_log, script }
 
 const evening: [u8] = embed "../examples/evening.csv"
+const evening_targets: [u8] = embed "../examples/targets.csv"
 const rule = Rule { tickets: 4, window: 10, age: 600, stale: 7200 }
 
-fn report_evening(view: View = View {}) -> Text {
+fn report_evening(view: View = View {}, menu: Targets? = none) -> Text {
   local = tzdata.load("Europe/Istanbul") else panic("that's a zone")
   (past, problems) = history.rebuild(events.parse("evening", evening.utf8_lossy(), local))
   expect problems.is_empty()
-  write(past, rule, view, local)
+  write(past, rule, view, local, menu)
 }
 
 fn report_script(steps: Str) -> Text {
@@ -50,6 +51,15 @@ const evening_totals = """
 
 test "the report ends with each branch's totals" {
   expect report_evening().ends_with(evening_totals)
+}
+
+test "README's example of targets has the verdict that it shows" {
+  menu = targets.parse("targets", evening_targets.utf8_lossy())
+  expect report_evening(View { table: "12" }, menu).contains("""
+      The kitchen was 11m late.
+      Held up by Adana kebap remake (target 12m): the grill cost the table 11m.
+      The grill had 2.3 plates on at once, and usually has 2.3.
+    """)
 }
 
 test "a voided dish isn't a sale, even if it was remade" {
