@@ -14,6 +14,8 @@ None.
 8. Others sat never includes time on hold or time that's in doubt, and never charges a station for its own plate that sat until it was remade.
 9. With targets, a dish that's made once and within its target is never blamed.
 10. No lateness or delay is more than it would be if the doubtful plates' real times were known.
+11. When one period ends where the next begins, no round is in both, and none falls between them.
+12. Without `--from` or `--to`, the report covers the whole log.
 
 ## Other rules
 - The command reads only its own CSV log, so a kitchen screen's export has to be converted.
@@ -25,7 +27,7 @@ None.
 - An event that's skipped changes nothing. But a hold on a course that's never ordered still counts as a use of its check's number.
 - A move to the party's present table is accepted, with no message and no line in the story.
 - Each hold and fire of a course that's never ordered is reported as skipped.
-- An order that names another table moves the party there. `--table` finds a party by any table that it sat at, and prints no totals. No filter changes a number.
+- An order that names another table moves the party there. `--table` finds a party by any table that it sat at, and prints no totals. `--branch`, `--table` and `--worst` change no number, and a period changes none in a story.
 - A hold may come before its course's first order. It lasts until the course is fired. If the course is never fired, or is held again first, it ends when a pickup leaves none of the course in the kitchen.
 - A remake, a void or a pickup may name any of a dish's items, and acts on its latest plate.
 - A dish that's added or sent back after the rest of its course has left starts a new round, which has its own story. A plate with no pickup stays on the pass, so any later dish of its course joins its round.
@@ -49,3 +51,9 @@ None.
 - If a station's plates tie for the most late seconds, the one that was ordered first is named. A remake goes by its own order there, and not by its dish's.
 - A named plate's load is taken over all of its cooking time, and not just its late seconds.
 - A story gives the longest delay first, with ties in the order grill, oven, cold.
+- A dish is sold in the period of the round that has its original plate. A period that has only its remake lists the dish, with the remake and no sale. A void takes the sale away, even if it comes in a later period.
+- A course with rounds in two periods counts as a course in each, and its rounds keep their numbers.
+- With a period, Load then is taken beside that period's late dishes, and counts every plate that was cooking with them.
+- Bulk clears are found in the whole log. One that's listed for a period gives all of its plates, even those of other periods.
+- Skipped events are listed, and every order needs a target, whatever the period.
+- `--from` and `--to` lose their fractions of a second before they're compared. If neither can be read, only `--from` is named.
