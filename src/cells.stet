@@ -45,10 +45,11 @@ spec fn figure(branches: Map<Text, Branch>, name: Text, cell: Cell) -> Int {
   if branches.get(name) is some(branch) { branch.figure(cell) } else { 0 }
 }
 
-// Sales come from dishes and not from plates, so a remake can't add one.
-pub spec fn sales(past: History, dishes: [Dish], name: Text, cell: Cell) -> Int {
-  if cell.column is not :sold { return 0 }
-  dishes.count(dish => dish.voided is none and past.is_in(dish.course, name) and cell.covers(dish))
+// The whole log's sales. They come from dishes and not from plates, so a remake can't add one.
+pub spec fn sales(past: History, name: Text, cell: Cell) -> Int {
+  past.dishes.count(
+    dish => dish.voided is none and past.is_in(dish.course, name) and cell.covers(dish)
+  )
 }
 
 spec fn is_in_row(past: History, attempt: Attempt, cell: Cell) -> Bool {
@@ -59,6 +60,7 @@ spec fn is_in_row(past: History, attempt: Attempt, cell: Cell) -> Bool {
 pub spec fn plate_share(past: History, attempt: Attempt, held: Spans, cell: Cell) -> Int {
   if not is_in_row(past, attempt, cell) { return 0 }
   match cell.column {
+    :sold => Int(not attempt.plate.is_remake and past.dishes[attempt.plate.dish].voided is none)
     :remakes => Int(attempt.plate.is_remake)
     :bulk_cleared => Int(attempt.is_bulk_cleared)
     :timed => Int(attempt.cooking_seconds(held) is not none)
@@ -68,7 +70,7 @@ pub spec fn plate_share(past: History, attempt: Attempt, held: Spans, cell: Cell
         and attempt.target is some(target)
         and seconds > target.seconds
     )
-    :sold | :delay | :others_sat => 0
+    :delay | :others_sat => 0
   }
 }
 
@@ -133,12 +135,12 @@ spec fn logged_share(
   name: Text,
   cell: Cell,
 ) -> Int {
-  // A plate that was bulk-cleared adds nothing to an average, and no plate adds a sale.
+  // A plate that was bulk-cleared adds nothing to an average, and no remake adds a sale.
   claim if clears.is_swept(past, rule, id) and cell.column is :timed | :cooking_seconds | :over {
     result == 0
   }
 
-  claim if cell.column is :sold { result == 0 }
+  claim if cell.column is :sold and past.plates.get(Int(id))?.is_remake == true { result == 0 }
 
   // Nor does a stale plate add to an average, whatever the rest of the rule says.
   claim if clears.is_stale(past, rule, id) and cell.column is :timed | :cooking_seconds | :over {

@@ -32,10 +32,10 @@ pub fn write(past: History, rule: Rule, view: View, local: Zone, menu: Targets? 
   // Whatever the view, each table that's printed has the history's own sales and cooking times.
   claim before summary.write(name, branch, _, _, _, _) {
     every cell: totals.Cell {
-      if cell.column is not :delay | :others_sat {
-        branch.figure(cell)
-          == totals.sales(past, past.dishes, name, cell)
-            + totals.plate_total(past, rule, menu, name, cell)
+      if cell.column is :sold {
+        branch.figure(cell) == totals.sales(past, name, cell)
+      } else if cell.column is not :delay | :others_sat {
+        branch.figure(cell) == totals.plate_total(past, rule, menu, name, cell)
       }
     }
   }

@@ -45,28 +45,15 @@ pub fn by_branch(past: History, loads: Loads, rounds: [Round]) -> Map<Text, Bran
   proved require every round in rounds { round.is_measured_in(past) }
   claim every name: Text {
     every cell: Cell {
-      figure(result, name, cell)
-        == sales(past, past.dishes, name, cell) + shares(past, rounds, name, cell)
+      figure(result, name, cell) == shares(past, rounds, name, cell)
     }
   }
 
   var branches = Map<Text, Branch>()
-  for done, dish in past.dishes {
-    invariant every name: Text {
-      every cell: Cell {
-        figure(branches, name, cell) == sales(past, past.dishes[..done], name, cell)
-      }
-    }
-
-    edit branch = branches.get_or_insert(past.check_of(dish.course).branch, Branch {})
-    if dish.voided is none { branch.add_sale(dish) }
-  }
-
   for done, round in rounds {
     invariant every name: Text {
       every cell: Cell {
-        figure(branches, name, cell)
-          == sales(past, past.dishes, name, cell) + shares(past, rounds[..done], name, cell)
+        figure(branches, name, cell) == shares(past, rounds[..done], name, cell)
       }
     }
 
@@ -75,14 +62,6 @@ pub fn by_branch(past: History, loads: Loads, rounds: [Round]) -> Map<Text, Bran
   }
 
   branches
-}
-
-fn Branch.add_sale(edit self, dish: Dish) {
-  claim every cell: Cell {
-    @figure(cell) == (old self).figure(cell) + Int(cell.column is :sold and cell.covers(dish))
-  }
-
-  @count(dish, tally => tally.sold += 1)
 }
 
 fn Branch.add_round(edit self, past: History, loads: Loads, round: Round) {
@@ -116,7 +95,9 @@ fn Branch.add_plate(edit self, past: History, attempt: Attempt, held: Spans) {
     @figure(cell) == (old self).figure(cell) + plate_share(past, attempt, held, cell)
   }
 
-  @count(past.dishes[attempt.plate.dish], tally => {
+  dish = past.dishes[attempt.plate.dish]
+  @count(dish, tally => {
+    if not attempt.plate.is_remake and dish.voided is none { tally.sold += 1 }
     if attempt.plate.is_remake { tally.remakes += 1 }
     if attempt.is_bulk_cleared { tally.bulk_cleared += 1 }
     if attempt.is_over_target(held) { tally.over += 1 }
