@@ -1,16 +1,19 @@
 // Puts the whole report together: each course's story, and then each branch's totals.
 import zone { Zone }
-import ./clears { Rule }
-import ./history { Check, History }
+import ./clears { Clear, Rule }
+import ./history { Check, History, PlateId }
 import ./load { Loads }
+import ./periods { Period, whole_log }
 import ./rounds { Round }
 import ./story
 import ./summary
 import ./targets { Targets }
 import ./totals
 
-// What to print. It never changes a number, since the whole log is analyzed first.
+// What to print. The whole log is analyzed first, so a view never changes a story, and only its
+// period changes the totals.
 pub data View {
+  period: Period = whole_log,
   branch: Text? = none,
   table: Text? = none,
   worst: Size? = none,
@@ -29,9 +32,9 @@ pub fn write(past: History, rule: Rule, view: View, local: Zone, menu: Targets? 
     }
   }
 
-  // Whatever the view, each table that's printed has the history's own sales and cooking times.
+  // Without a period, each table that's printed has the history's own sales and cooking times.
   claim before summary.write(name, branch, _, _, _, _) {
-    every cell: totals.Cell {
+    view.period != whole_log or every cell: totals.Cell {
       if cell.column is :sold {
         branch.figure(cell) == totals.sales(past, name, cell)
       } else if cell.column is not :delay | :others_sat {
@@ -40,13 +43,12 @@ pub fn write(past: History, rule: Rule, view: View, local: Zone, menu: Targets? 
     }
   }
 
-  // Its delays, and the time that others sat, are added up over all of the rounds.
+  // Whatever the view, every column is added up over all of the period's rounds, and no others.
   claim before summary.write(name, branch, _, _, _, _) {
     every cell: totals.Cell {
-      if cell.column is :delay | :others_sat {
-        branch.figure(cell)
-          == totals.shares(past, rounds.analyze(past, clears.find(past, rule), menu), name, cell)
-      }
+      analyzed = rounds.analyze(past, clears.find(past, rule), menu)
+      branch.figure(cell)
+        == totals.shares(past, analyzed.filter(round => view.period.has(round)), name, cell)
     }
   }
 
@@ -64,16 +66,34 @@ pub fn write(past: History, rule: Rule, view: View, local: Zone, menu: Targets? 
     totals.shares_are_the_plates(past, rule, menu, found, all, name, cell)
   }
 
+  // Loads take in the whole log, so that a period can be compared with what's usual.
   loads = Loads(past, all)
-  var sections = view.select(past, all).map(round => story.tell(past, loads, round, local))
+  var in_period = all
+  in_period.retain(round => view.period.has(round))
+  listed = clears_of(in_period, found)
+
+  var sections = view.select(past, in_period).map(round => story.tell(past, loads, round, local))
   if view.table is none {
-    for branch in totals.by_branch(past, loads, all).entry_list().sorted_by(each => each.key[..]) {
+    branches = totals.by_branch(past, loads, in_period)
+    for branch in branches.entry_list().sorted_by(each => each.key[..]) {
       if not view.shows_branch(branch.key) { continue }
-      sections.push(summary.write(branch.key, branch.value, loads, found, local, menu))
+      sections.push(summary.write(branch.key, branch.value, loads, listed, local, menu))
     }
   }
 
   if sections.is_empty() { "No course matches.\n" } else { sections.join("\n") }
+}
+
+// Returns the bulk clears that marked a plate of one of these rounds.
+fn clears_of(in_period: [Round], found: [Clear]) -> List<Clear> {
+  var cleared = Set<PlateId>()
+  for round in in_period {
+    for attempt in round.attempts {
+      if attempt.is_bulk_cleared { cleared.add(attempt.id) }
+    }
+  }
+
+  found.filter(clear => clear.plates.any(id => cleared.has(id)))
 }
 
 fn View.shows_branch(self, name: Str) -> Bool {

@@ -1,6 +1,7 @@
 // A short way to write events in tests. Times are seconds.
 import random
 import ./events { Action, Event, Order, Source, Station }
+import ./periods { Period }
 import ./targets { Targets }
 
 pub fn event(at: Int, take action: Action, check: Str = "1", branch: Str = "Moda") -> Event {
@@ -74,6 +75,14 @@ pub fn random_menu(seed: u32) -> Targets {
   }
 
   menu
+}
+
+// Begins in the first half of a log that lasts about `seconds`. One end may be open.
+pub fn random_period(seed: u32, seconds: Int) -> Period {
+  var rng = random.new(seed)
+  from = rng.below(seconds / 2 + 1)
+  to = from + 1 + rng.below(seconds + 1)
+  [Period { from }, Period { to }, Period { from, to }][rng.below(3)]
 }
 
 fn random_action(edit rng: random.Rng, fresh_item: Str, item: Str) -> Action {

@@ -3,6 +3,7 @@
 import ./clears { Rule }
 import ./events { Station }
 import ./ledger { Item, Ledger, Meal }
+import ./periods { Period }
 import ./targets { Targets }
 
 // This is later than anything in a test's log.
@@ -135,6 +136,13 @@ pub fn Stopwatch.servings(self) -> List<Serving> {
   }
 
   all
+}
+
+pub fn Stopwatch.servings_in(self, period: Period) -> List<Serving> {
+  @servings().filter(serving => {
+    first = serving.plates.map(plate => plate.item.ordered).min() else panic("it has plates")
+    (period.from else 0) <= first < (period.to else end_of_time)
+  })
 }
 
 fn Stopwatch.serving(self, number: Int, plates: [Timing]) -> Serving {

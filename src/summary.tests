@@ -1,8 +1,9 @@
 // Compares the tables that a manager reads with the stopwatch model, cell by cell.
 import ./clears { Rule }
 import ./ledger { Ledger }
+import ./periods { Period, whole_log }
 import ./report { View }
-import ./samples { random_log, random_menu }
+import ./samples { random_log, random_menu, random_period }
 import ./stopwatch { Fault, Serving, Stopwatch, Timing }
 import ./history
 
@@ -133,12 +134,20 @@ test "with targets, every figure in the totals matches the stopwatch" (seed: u32
   compare_totals(seed, size, random_menu(seed))
 }
 
-fn compare_totals(seed: u32, size: u8, menu: Targets?) {
+test "every figure in a period's totals matches the stopwatch" (seed: u32, size: u8) {
+  compare_totals(seed, size, none, random_period(seed, size))
+}
+
+test "with targets, a period's totals match the stopwatch" (seed: u32, size: u8) {
+  compare_totals(seed, size, random_menu(seed), random_period(seed, size))
+}
+
+fn compare_totals(seed: u32, size: u8, menu: Targets?, period: Period = whole_log) {
   log = random_log(seed, size, pauses: [0, 0, 1, 1, 2, 3])
   watch = Stopwatch(Ledger(log), rule)
   if watch.plates.is_empty() { return }
 
-  all = watch.servings()
+  all = watch.servings_in(period)
   var expected = List<Text>()
   for branch in ["Fatih", "Moda"] {
     servings = all.filter(serving => serving.last.branch == branch)
@@ -147,8 +156,10 @@ fn compare_totals(seed: u32, size: u8, menu: Targets?) {
     }
   }
 
-  text =
-    report.write(history.rebuild(log).0, rule, View { is_totals_only: true }, Zone.new_utc(), menu)
+  if all.is_empty() { expected.push("No course matches.") }
+
+  view = View { period, is_totals_only: true }
+  text = report.write(history.rebuild(log).0, rule, view, Zone.new_utc(), menu)
   lines = text.lines().filter(line => not line.is_empty() and not line.starts_with("Bulk clear at"))
   expect lines.map(line => line.words().list().join(" ")) == expected
 }
