@@ -85,7 +85,7 @@ pub fn cell(row: csv.Reader, column: Str) -> Text {
   optional_cell(row, column) else fail BadCell { message: "this row needs a value for {column}" }
 }
 
-fn read_time(text: Str, local: Zone) -> Int {
+pub fn read_time(text: Str, local: Zone) -> Int {
   // ISO 8601 lets the seconds be left out, but then a minute's work would look like a bulk clear.
   has_seconds = text.get(13) == ':' and text.get(16) == ':'
   parsed = if has_seconds { zone.parse_iso8601(text) } else { none }

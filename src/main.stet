@@ -8,6 +8,7 @@ import zone { Zone }
 import ./clears
 import ./events { Event, Problem }
 import ./history
+import ./periods { Period }
 import ./report
 import ./targets { Targets }
 
@@ -15,6 +16,8 @@ import ./targets { Targets }
 data Options {
   files: List<cli.File>,           // the logs, or none for standard input
   targets: cli.File?,              // judge the kitchen by this CSV of each dish's target time
+  from: Text?,                     // count only rounds first ordered at or after this time
+  to: Text?,                       // count only rounds first ordered before this time
   branch: Text?,                   // show only this branch
   table: Text?,                    // show only the stories of guests who sat at this table
   worst: Size?,                    // tell only the N stories with most kitchen time or lateness
@@ -30,7 +33,12 @@ type Screenful = Int where it >= 2
 type Seconds = Duration where it >= 0s and it == it.round_down(1s), "must be whole seconds, from 0s"
 
 Options is cli.Cli {
-  files as "LOG", branch as "--branch NAME", table as "--table NAME", zone as "--zone NAME"
+  files as "LOG",
+  from as "--from TIME",
+  to as "--to TIME",
+  branch as "--branch NAME",
+  table as "--table NAME",
+  zone as "--zone NAME"
 }
 
 fn Options.clear_rule(self) -> clears.Rule {
@@ -42,8 +50,27 @@ fn Options.clear_rule(self) -> clears.Rule {
   }
 }
 
-fn Options.view(self) -> report.View {
+data BadOption { message: Text }
+
+fn read_time(option: Str, text: Str, local: Zone) -> Int {
+  events.read_time(unicode.trim(text), local) catch e {
+    fail BadOption { message: "{option}: {e.message}" }
+  }
+}
+
+fn Options.period(self, local: Zone) -> Period {
+  from = @from.map(text => read_time("--from", text, local))
+  to = @to.map(text => read_time("--to", text, local))
+  if from is some(start) and to is some(end) and start >= end {
+    fail BadOption { message: "--from has to be before --to" }
+  }
+
+  Period { from, to }
+}
+
+fn Options.view(self, local: Zone) -> report.View {
   report.View {
+    period: @period(local),
     branch: @branch.map(name => unicode.nfc(name)),
     table: @table.map(name => unicode.nfc(name)),
     worst: @worst,
@@ -86,6 +113,7 @@ fn main() -> u8 {
   options = cli.read<Options>("waited") catch e { return cli.report(e) }
   local = tzdata.load(options.zone)
     else return cli.report(cli.invalid("waited", "--zone needs a name like Europe/Istanbul"))
+  view = options.view(local) catch e { return complain(2, e.message) }
   (menu, log) = (options.targets.map(read_targets), read_logs(options.files, local)) catch e {
     return match e {
       Problem(problem) => complain(2, problem.text())
@@ -102,7 +130,7 @@ fn main() -> u8 {
     return 2
   }
 
-  text = report.write(past, options.clear_rule(), options.view(), local, menu)
+  text = report.write(past, options.clear_rule(), view, local, menu)
   io.with_stdout(add => add(text)) catch e { return complain(3, "the report is incomplete: {e}") }
 
   for problem in problems { _ = complain(1, problem.text()) }

@@ -33,3 +33,8 @@ printf 'station,dish,target\ngrill,Adana kebap,10m\noven,,6m\n' > targets.csv
 "$PROGRAM" log.csv --targets targets.csv > out
 test "$(grep -cE '^grill +3360 +6720m +6720m ' out)" = "${BRANCHES:-20}"
 test "$(grep -cE '^  Lahmacun +3360 +0 +0 +3360 +7m +0 +6m +3360$' out)" = "${BRANCHES:-20}"
+
+# One hour has 12 of each branch's courses. The party that orders as it ends is left out.
+"$PROGRAM" log.csv --from '2027-02-05 20:00:00' --to '2027-02-05 21:00:00' > out
+test "$(grep -cE '^grill +12 +0 +0 +12 +12m +12$' out)" = "${BRANCHES:-20}"
+test "$(grep -c '(check ' out)" = "$((12 * ${BRANCHES:-20}))"
