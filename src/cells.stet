@@ -47,9 +47,11 @@ spec fn figure(branches: Map<Text, Branch>, name: Text, cell: Cell) -> Int {
 
 // The whole log's sales. They come from dishes and not from plates, so a remake can't add one.
 pub spec fn sales(past: History, name: Text, cell: Cell) -> Int {
-  past.dishes.count(
-    dish => dish.voided is none and past.is_in(dish.course, name) and cell.covers(dish)
-  )
+  past.dishes.count(dish => is_sale(past, dish, name, cell))
+}
+
+spec fn is_sale(past: History, dish: Dish, name: Text, cell: Cell) -> Bool {
+  dish.voided is none and past.is_in(dish.course, name) and cell.covers(dish)
 }
 
 spec fn is_in_row(past: History, attempt: Attempt, cell: Cell) -> Bool {

@@ -118,6 +118,9 @@ pub type History {
     Int(id) < @plates.size and @courses[@dishes[@plates[id].dish].course].check == key.0
   }
 
+  // Every plate has an id, which is a u32.
+  claim @plates.size <= 1 << 32
+
   // A dish is one original plate, and any number of remakes.
   claim every at in 0..@dishes.size {
     @plates.count(plate => Int(plate.dish) == at and not plate.is_remake) == 1

@@ -32,6 +32,11 @@ pub fn write(past: History, rule: Rule, view: View, local: Zone, menu: Targets? 
     }
   }
 
+  // No story is told of a round whose first plate was ordered outside the period.
+  claim before story.tell(_, _, round, _) {
+    round.first_order() is some(ordered) and view.period.covers(ordered)
+  }
+
   // Without a period, each table that's printed has the history's own sales and cooking times.
   claim before summary.write(name, branch, _, _, _, _) {
     view.period != whole_log or every cell: totals.Cell {
@@ -64,6 +69,16 @@ pub fn write(past: History, rule: Rule, view: View, local: Zone, menu: Targets? 
     }
   } by {
     totals.shares_are_the_plates(past, rule, menu, found, all, name, cell)
+  }
+
+  prove every name: Text {
+    every cell: totals.Cell {
+      if cell.column is :sold {
+        totals.plate_total(past, rule, menu, name, cell) == totals.sales(past, name, cell)
+      }
+    }
+  } by {
+    totals.sales_are_the_plates(past, rule, menu, name, cell)
   }
 
   // Loads take in the whole log, so that a period can be compared with what's usual.

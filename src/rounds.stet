@@ -156,11 +156,15 @@ pub spec fn Round.is_drawn_from(self, past: History, found: [Clear], menu: Targe
   }
 }
 
+pub spec fn Round.first_order(self) -> Int? { @attempts.first()?.plate.ordered }
+
 // Returns every course's rounds, in the order that they began.
 pub fn analyze(past: History, found: [Clear], menu: Targets? = none) -> List<Round> {
   claim every round in result {
     round.is_measured_in(past) and round.is_drawn_from(past, found, menu)
   }
+
+  claim every round in result { round.first_order() == round.span.from }
 
   // Each plate is in just one round.
   claim is_permutation(plates_in(result), past.all_plates())
@@ -177,6 +181,8 @@ pub fn analyze(past: History, found: [Clear], menu: Targets? = none) -> List<Rou
     invariant every round in rounds {
       round.is_measured_in(past) and round.is_drawn_from(past, found, menu)
     }
+
+    invariant every round in rounds { round.first_order() == round.span.from }
 
     attempts = course.plates.map(plate_id => {
       plate = past.plates[plate_id]
@@ -204,6 +210,7 @@ pub fn analyze(past: History, found: [Clear], menu: Targets? = none) -> List<Rou
 fn measure_course(course: CourseId, attempts: [Attempt], held: Spans) -> List<Round> {
   claim every round in result {
     round.course == course
+      and round.first_order() == round.span.from
       and round.is_measured(held)
       and every attempt in round.attempts { attempts.has(attempt) }
   }
@@ -224,6 +231,7 @@ fn measure_course(course: CourseId, attempts: [Attempt], held: Spans) -> List<Ro
 
 fn split_into_rounds(attempts: [Attempt]) -> List<(Span, List<Attempt>)> {
   claim result.flat_map(group => group.1) == attempts
+  claim every group in result { group.1.first()?.plate.ordered == group.0.from }
 
   var groups = List<(Span, List<Attempt>)>()
   for done, attempt in attempts {
@@ -242,7 +250,7 @@ fn split_into_rounds(attempts: [Attempt]) -> List<(Span, List<Attempt>)> {
 }
 
 fn measure(course: CourseId, number: Int, span: Span, attempts: [Attempt], held: Spans) -> Round {
-  claim result.course == course and result.attempts == attempts
+  claim result.course == course and result.span == span and result.attempts == attempts
   claim result.is_measured(held)
 
   charges = charges_for(attempts, held)

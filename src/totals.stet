@@ -1,5 +1,5 @@
 // Adds up each branch's sales, cooking times and delays, by station and by dish.
-part cells
+part cells, proofs/sales
 
 import ./attempts { Attempt, Average }
 import ./events { Station }
