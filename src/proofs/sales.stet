@@ -12,11 +12,6 @@ pub proof fn sales_are_the_plates(
   claim plate_total(past, rule, menu, name, cell) == sales(past, name, cell)
 
   count_by_dish(past, past.dishes.size, name, cell)
-  sum_same(
-    past.all_plates(),
-    id => logged_share(past, rule, menu, id, name, cell),
-    id => Int(sells_one_of(past, past.dishes.size, id, name, cell)),
-  )
 }
 
 // Whether the plate is the original of one of the first `dishes` dishes, and a sale in this cell.
@@ -64,7 +59,6 @@ proof fn has_one_original(past: History, dish: Int) {
   if past.plates.find_where(plate => Int(plate.dish) == dish and not plate.is_remake) is some(at) {
     only_one(past.plates, at, plate => Int(plate.dish) == dish and not plate.is_remake)
     original = PlateId(at)
-    count_same(past.all_plates(), id => is_original(past, id, dish), id => id == original)
     prove past.all_plates().count_of(original) == 1
   }
 }
