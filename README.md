@@ -45,6 +45,31 @@ A bulk clear is one station marking 4 tickets done within 10 seconds, each at le
 
 One stale plate also makes a bulk clear, which takes in all that its station marked within `--clear-within` before or after it. A plate is stale if it's marked 2 hours or more after it was ordered, not counting time on hold. Change that with `--clear-stale`. Clears that share a plate are joined.
 
+## One service
+
+`--from TIME` and `--to TIME` limit the report to a period. Either may be given alone. Each is written as a time in the log is, so it follows `--zone` unless it has a UTC offset. `--from` has to be before `--to`.
+
+    tmp/waited examples/evening.csv --from "2027-01-06 19:10:00" --to "2027-01-06 19:30:00" --totals
+
+That prints:
+
+    == Kadıköy: 1 course
+
+    Station  Held up  Delay  Others sat  Load then  Usual load
+    grill          0     0s          0s          -         2.3
+    oven           1  3m30s          9m        1.2         1.2
+
+    Dish           Sold  Remakes  Bulk-cleared  Timed  Average  Held up
+    grill             2        0             0      2      12m        0
+      Adana kebap     1        0             0      1      11m        0
+      Tavuk şiş       1        0             0      1      13m        0
+    oven              1        0             0      1   16m30s        1
+      Lahmacun        1        0             0      1   16m30s        1
+
+A round is in the period if its first plate was ordered at or after `--from`, and before `--to`. It then counts in full, even if it ends later. The stories and the totals cover only those rounds, and `--branch`, `--table` and `--worst` choose among them. A bulk clear is listed only if it marked one of their plates. If the log has orders but the period has no round, the report is "No course matches."
+
+Loads still take in every plate, and Usual load is the whole log's, so the period can be compared with it.
+
 ## Target times
 
 With `--targets FILE`, a station is blamed for being late, and not for being last. The file is a CSV that covers all branches, and its columns and names are read as the log's are. This is examples/targets.csv:
@@ -112,15 +137,16 @@ The proofs cover any input that the code gives an answer for. They begin at the 
 
 | Rule | Proved | Only tested |
 |-|-|-|
-| Remakes | Only an order adds a dish, and only a void takes its sale away. A remake's plate joins the dish of the plate that it replaces. Sold counts the row's dishes that weren't voided, and Remakes counts its remade plates. | That a void cancels no dish but the one that it names |
+| Remakes | Only an order adds a dish, and only a void takes its sale away. A remake's plate joins the dish of the plate that it replaces. Sold counts the row's dishes that weren't voided, each in the round of its original plate, and Remakes counts its remade plates. | That a void cancels no dish but the one that it names |
 | Holds | No second on hold is in a table's kitchen time, a plate's wait for other dishes, a delay, Others sat or a cooking time. A hold that's accepted begins at its event, and only its course's fire, or a pickup that leaves none of the course behind, can end it. A fire always ends its course's latest hold, if that has had no fire yet, and the hold lasts until then even if the course went out meanwhile. | That such a pickup does end it, that a party with food on hold keeps its check's number, and that loads leave holds out |
 | Bulk clears | A plate is flagged exactly when it was marked in a window in which its station, in its branch, marked enough old tickets, or within `--clear-within` of a stale plate there. So every stale plate is flagged. Bulk-cleared counts the flagged plates, and they add nothing to Timed or to the seconds behind Average. Any other plate that was marked before it left, and not during a hold, adds its time once. | Dividing for the average, which clears join, and the list of clears under the totals |
 | Blame without targets | The plate that's named as last has a time that can be trusted, and none in its round ended later. The answer is only withheld if a doubtful plate could have outlasted all the trusted ones. The delay is exactly the seconds in which that station alone kept the table waiting, by the rule in NOTES.md. Neither that plate's delay nor the time that others sat in its round is more than it would be if the doubtful plates' real times were known. Delay and Others sat add up the rounds that the row held up, and Others sat leaves out the blamed station's own plates that sat until they were remade. | Ties, the Held up column, the counts of courses, and loads |
 | Blame with targets | A round's lateness and each station's delay are exactly the seconds that the rule above gives, counting from the dish's first order. Each station with a delay is blamed once, and no other. It names a trusted plate that was late, and none of its plates was late for longer. A dish that's made once and within its target is never named. No lateness or delay is more than it would be if the doubtful plates' real times were known. Delay and Others sat add up the row's delays and the time that plates sat during them, without the station's own that were remade. Over counts the Timed plates that took more than their target. | Which row of the file gives a dish its target, refusing an order that has none, ties, the Held up and Target columns, the counts of courses, and loads |
 | Waits | Each second of a table's or a plate's wait goes to just one of kitchen, hold and pickup. Each plate is in just one round. A round's plates that sat are just those with a known finish that were then picked up or remade. | Where one round ends and the next begins, and when a table's wait begins and ends |
+| Periods | A round is in a period exactly when its first plate was ordered in it. When one period ends where the next begins, no round is in both, and none falls between them. No story is told of a round outside the period. Sold, Remakes, Bulk-cleared, Timed, the seconds behind Average, Over, Delay and Others sat add up all of the period's rounds and no others. Without a period, they cover the whole log. | That a round's first plate is its earliest, that each of the period's rounds gets its story, which rows and bulk clears are listed, the Held up column, the counts of courses, and that loads are the whole log's |
 | Moves | A move changes no course, dish or plate. A known party's move is always accepted and leaves it at that table, and one to its present table changes nothing. | That an order moves its party, and how long a check's number lasts |
 | No silent drops | Each event is either recorded for a party with its branch and check number, or put in the list of problems. One that's refused changes nothing, and none overwrites an earlier one. | Which events are refused, that a story tells what was recorded, and that the holds and fires of a course that's never ordered are listed |
 
-Random logs, with repeated names, rows that don't fit and many events in one second, are also run through two slow models that share no logic with the program. src/ledger.tests says what each event should do. src/stopwatch.tests works out each figure a second at a time, and is compared with every line of the printed stories and every cell of the tables, with targets and without.
+Random logs, with repeated names, rows that don't fit and many events in one second, are also run through two slow models that share no logic with the program. src/ledger.tests says what each event should do. src/stopwatch.tests works out each figure a second at a time, and is compared with every line of the printed stories and every cell of the tables, with targets and without. It checks the tables of random periods too, and periods that meet have to give the whole log's stories, counts of plates and bulk clears between them.
 
 Indexes, overflow and a few internal lookups are checked at run time.

@@ -62,6 +62,33 @@ test "README's example of targets has the verdict that it shows" {
     """)
 }
 
+test "README's example of a period has the totals that it shows" {
+  seven_pm = 1_799_251_200
+  period = Period { from: seven_pm + 10 * 60, to: seven_pm + 30 * 60 }
+  expect report_evening(View { period, is_totals_only: true }) == """
+    == Kadıköy: 1 course
+
+    Station  Held up  Delay  Others sat  Load then  Usual load
+    grill          0     0s          0s          -         2.3
+    oven           1  3m30s          9m        1.2         1.2
+
+    Dish           Sold  Remakes  Bulk-cleared  Timed  Average  Held up
+    grill             2        0             0      2      12m        0
+      Adana kebap     1        0             0      1      11m        0
+      Tavuk şiş       1        0             0      1      13m        0
+    oven              1        0             0      1   16m30s        1
+      Lahmacun        1        0             0      1   16m30s        1
+
+    """
+}
+
+test "--branch and --worst choose among the period's rounds" {
+  // Check 42's two rounds are the only ones from 19:10 until 20:00.
+  period = Period { from: 1_799_251_800, to: 1_799_254_800 }
+  expect headings(View { period, worst: 1 }) == "Kadıköy, table 3, mains; == Kadıköy: 1 course"
+  expect report_evening(View { period, branch: "Beşiktaş" }) == "No course matches.\n"
+}
+
 test "a voided dish isn't a sale, even if it was remade" {
   expect report_script("0 order a oven; 1 remake b of a; 2 void b")
     .contains("\noven     0        1 ")
