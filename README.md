@@ -133,19 +133,30 @@ The log can't always tell two parties apart, and it only shows what was marked:
 
 ## What's proved, and what's tested
 
-The proofs cover any input that the code gives an answer for. They begin at the events that were read, and end at the numbers that are handed over to be printed. Reading the log, the targets and the options, putting the events in order of time, choosing what to show, and all wording and layout are only tested.
+The proofs cover any input that the code gives an answer for. They begin at the events that were read, and end at the numbers that are handed over to be printed. Every rule below also relies on these jobs, which are only tested:
+
+- Reading the log, the targets and the options, and putting the events in order of time.
+- Deciding which party an event belongs to, when a check's number is reused.
+- Applying an event to all the plates that it names, and no others. For example, a void cancels just one dish, and a course's pickup takes all that's left of it.
+- Deciding where one round ends and the next begins.
+- Breaking ties, and working out loads, the Held up column and the counts of courses.
+- Choosing which stories, rows and bulk clears to show, and all wording and layout.
+
+A plate's time is *in doubt* if it was bulk-cleared, was picked up before it was marked done, or is still on its screen when the log ends. Any other plate's time is *trusted*.
 
 | Rule | Proved | Only tested |
 |-|-|-|
-| Remakes | Only an order adds a dish, and only a void takes its sale away. A remake's plate joins the dish of the plate that it replaces. Sold counts the row's dishes that weren't voided, each in the round of its original plate, and Remakes counts its remade plates. | That a void cancels no dish but the one that it names |
-| Holds | No second on hold is in a table's kitchen time, a plate's wait for other dishes, a delay, Others sat or a cooking time. A hold that's accepted begins at its event, and only its course's fire, or a pickup that leaves none of the course behind, can end it. A fire always ends its course's latest hold, if that has had no fire yet, and the hold lasts until then even if the course went out meanwhile. | That such a pickup does end it, that a party with food on hold keeps its check's number, and that loads leave holds out |
-| Bulk clears | A plate is flagged exactly when it was marked in a window in which its station, in its branch, marked enough old tickets, or within `--clear-within` of a stale plate there. So every stale plate is flagged. Bulk-cleared counts the flagged plates, and they add nothing to Timed or to the seconds behind Average. Any other plate that was marked before it left, and not during a hold, adds its time once. | Dividing for the average, which clears join, and the list of clears under the totals |
-| Blame without targets | The plate that's named as last has a time that can be trusted, and none in its round ended later. The answer is only withheld if a doubtful plate could have outlasted all the trusted ones. The delay is exactly the seconds in which that station alone kept the table waiting, by the rule in NOTES.md. Neither that plate's delay nor the time that others sat in its round is more than it would be if the doubtful plates' real times were known. Delay and Others sat add up the rounds that the row held up, and Others sat leaves out the blamed station's own plates that sat until they were remade. | Ties, the Held up column, the counts of courses, and loads |
-| Blame with targets | A round's lateness and each station's delay are exactly the seconds that the rule above gives, counting from the dish's first order. Each station with a delay is blamed once, and no other. It names a trusted plate that was late, and none of its plates was late for longer. A dish that's made once and within its target is never named. No lateness or delay is more than it would be if the doubtful plates' real times were known. Delay and Others sat add up the row's delays and the time that plates sat during them, without the station's own that were remade. Over counts the Timed plates that took more than their target. | Which row of the file gives a dish its target, refusing an order that has none, ties, the Held up and Target columns, the counts of courses, and loads |
-| Waits | Each second of a table's or a plate's wait goes to just one of kitchen, hold and pickup. Each plate is in just one round. A round's plates that sat are just those with a known finish that were then picked up or remade. | Where one round ends and the next begins, and when a table's wait begins and ends |
-| Periods | A round is in a period exactly when its first plate was ordered in it. When one period ends where the next begins, no round is in both, and none falls between them. No story is told of a round outside the period. Sold, Remakes, Bulk-cleared, Timed, the seconds behind Average, Over, Delay and Others sat add up all of the period's rounds and no others. Without a period, they cover the whole log. | That a round's first plate is its earliest, that each of the period's rounds gets its story, which rows and bulk clears are listed, the Held up column, the counts of courses, and that loads are the whole log's |
-| Moves | A move changes no course, dish or plate. A known party's move is always accepted and leaves it at that table, and one to its present table changes nothing. | That an order moves its party, and how long a check's number lasts |
-| No silent drops | Each event is either recorded for a party with its branch and check number, or put in the list of problems. One that's refused changes nothing, and none overwrites an earlier one. | Which events are refused, that a story tells what was recorded, and that the holds and fires of a course that's never ordered are listed |
+| Remakes | Only an order adds a dish, and only a void takes its sale away. A remake belongs to the same dish as the plate that it replaces. Sold counts each dish that wasn't voided once, in the round of its original plate. Remakes counts the extra plates. | |
+| Holds | No second on hold is in a table's kitchen time, a plate's wait for other dishes, a delay, Others sat or a cooking time. A hold that's accepted begins at once. Only its course's fire can end it, or a pickup that leaves none of the course behind. If it's fired before the course is held again, it lasts until that fire, even if the course went out meanwhile. | That such a pickup does end a hold that's never fired |
+| Bulk clears | A plate counts as bulk-cleared exactly when its station marked it in the same burst as enough old tickets, or within `--clear-within` of a stale plate. So every stale plate does. The Bulk-cleared column counts these plates, and they add nothing to Timed or to the seconds behind Average. Any other plate that was marked before it left, and not during a hold, adds its time once. | Dividing for the average, and which clears join |
+| Blame without targets | The plate that's named as last has a trusted time, and none in its round ended later. The last plate is only called unknown if one that's in doubt could have outlasted all the trusted ones. The delay is exactly the seconds in which the last plate's station alone kept the table waiting, by the rule in NOTES.md. Delay and Others sat add up the rounds that the station held up, and Others sat leaves out its own plates that sat until they were remade. No round adds more to either than it would if every plate's real time were known. | |
+| Blame with targets | A round's lateness and each station's delay are exactly the seconds that "Target times" describes. Each station with a delay is blamed once, and no other is. The plate that's named has a trusted time and was late, and no other at its station was late for longer. A dish that's made once and within its target is never named. No lateness or delay is more than it would be if every plate's real time were known. Delay adds up a station's delays. Others sat adds up the time that plates sat during them, apart from its own that sat until they were remade. Over counts the Timed plates that took more than their target. | Which row of the file gives a dish its target, refusing an order that has none, and the Target column |
+| Waits | Each second of a table's or a plate's wait goes to just one of kitchen, hold and pickup. Each plate is in just one round. The plates that count as having sat are just those that were marked done at a trusted time, and then picked up or remade. | When a table's wait ends, and whether it's known at all |
+| Periods | A round is in a period exactly when its first plate was ordered in it. When one period ends where the next begins, no round is in both, and none falls between them. No story is told of a round outside the period. Sold, Remakes, Bulk-cleared, Timed, the seconds behind Average, Over, Delay and Others sat add up all of the period's rounds and no others. Without a period, they cover the whole log. | That a round's first plate is its earliest, and that each of the period's rounds gets its story |
+| Moves | A move changes no course, dish or plate. A known party's move is always accepted and leaves it at that table, and one to its present table changes nothing. | That an order moves its party |
+| No silent drops | Each event is either recorded for a party with its branch and check number, or listed as skipped. No event overwrites an earlier one. Refusing an event changes nothing that's been recorded so far. | Which events are refused, and that the holds and fires of a course that's never ordered are listed as skipped |
+
+It isn't proved that a report would be the same without its skipped rows. A skipped hold or fire can still decide whether two parties with the same number are joined.
 
 Random logs, with repeated names, rows that don't fit and many events in one second, are also run through two slow models that share no logic with the program. src/ledger.tests says what each event should do. src/stopwatch.tests works out each figure a second at a time, and is compared with every line of the printed stories and every cell of the tables, with targets and without. It checks the tables of random periods too, and periods that meet have to give the whole log's stories, counts of plates and bulk clears between them.
 
