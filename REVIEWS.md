@@ -56,3 +56,57 @@ Each of these follows README.md or NOTES.md, but could mislead a manager. The fi
 9. **A hold 8 hours or more before the first order is lost.** Held at 10:00, ordered at 19:00, fired at 19:30 and done at 19:42, an Adana takes 42m and not 12m. The hold and the fire are reported as skipped.
 
 Also, time grows with the square of one course's holds. A number that's never idle for 8 hours, with a hold on every order, took 1 s for 4,000 orders and 14 s for 16,000. A real log is unlikely to have that.
+
+## 2027-01-08, a second review, at c8da61e
+
+Two more bugs, which both give a wrong answer with exit 0. The code hasn't changed since the review above, so its bugs are still open, and the numbers here go on from its own.
+
+### What was tried
+- Loads, bulk clears and filters: 500 random services over midnight, with holds, remakes, voids, moves, lost events and various `--clear-` options, half of them with targets. Every Usual load, and the time and size of all 1,280 bulk clears, matched a separate slow model. `--table`, and `--worst` with `--branch`, chose the right stories. Two exports that overlap gave the same report as one.
+- Targets and options: 32 ways to write a length of time, 11 odd files of targets, zones and extreme numbers. The only slip is harmless: a target of `1.0000000001s` is taken as 1s, though `--clear-age` refuses it.
+- Names with line breaks, escapes, direction marks and wide characters, a story over a clock change, and pipes that stall for over 2 minutes. All were handled rightly.
+- Size: 7,300 files, 100,000 different dishes, a clear of 100,000 plates, a round of 10,000 and 300,000 skipped rows each took under 1 s. One check with 40,000 rounds and moves took 2.5 s.
+- Rules that meet: a mark in the second that its plate leaves, and a dish that's added during a hold or just before the pickup. Both bugs are there.
+
+### Bug 3: a ticket that's marked just after its void or remake counts as cooked
+
+    time,branch,check,event,course,table,item,dish,station
+    2027-01-06 19:00:00,Moda,1,order,mains,5,1,Adana,grill
+    2027-01-06 19:00:00,Moda,1,order,mains,5,2,Pide,oven
+    2027-01-06 19:00:20,Moda,1,void,,,2,,
+    2027-01-06 19:00:20,Moda,1,done,,,2,,
+    2027-01-06 19:12:00,Moda,1,done,,,1,,
+    2027-01-06 19:13:00,Moda,1,pickup,mains,,,,
+
+**The right answer** is "No dish held up the others.", with no delay and no Timed Pide, as the program says if the Pide's mark is at 19:00:21. README.md and NOTES.md say that rows of the same second are in the order that they happened. NOTES.md says that a plate that's replaced or voided before it's marked never counts as ready, and has no cooking time. A screen that closes a canceled ticket by itself would log this for every void.
+
+**The program** says "Held up by Adana: the grill cost the table 11m40s.", and gives the Pide and the oven an Average of 20s. A remake does the same to the average. If a lone dish is replaced at 19:00:20, its old ticket is then marked in that second, and the remake takes 12m, it has Timed 2 and an Average of 6m10s. That should be 1 and 12m.
+
+### Bug 4: a dish that was only ever on hold is blamed for another dish's delay
+
+    time,branch,check,event,course,table,item,dish,station
+    2027-01-06 19:00:00,Moda,1,order,mains,5,1,Adana,grill
+    2027-01-06 19:00:00,Moda,1,order,mains,5,2,Salata,cold
+    2027-01-06 19:02:00,Moda,1,done,,,2,,
+    2027-01-06 19:30:00,Moda,1,done,,,1,,
+    2027-01-06 19:31:00,Moda,1,hold,mains,,,,
+    2027-01-06 19:32:00,Moda,1,order,mains,5,3,Köfte,grill
+    2027-01-06 19:38:00,Moda,1,done,,,3,,
+    2027-01-06 19:40:00,Moda,1,fire,mains,,,,
+    2027-01-06 19:41:00,Moda,1,pickup,mains,,,,
+
+**The right answer** is "Held up by Adana: the grill cost the table 28m." SPEC.md asks for the dish that held the table up, and never charges time on hold to the kitchen. The 28m ran from 19:02 to 19:30, when only the Adana was cooking. The Köfte was marked last, but it was ordered after that delay and was ready before the fire, so it cost the table nothing. With targets, the program does name the Adana.
+
+**The program,** without targets, says "Held up by Köfte: the grill cost the table 28m." Held up is 1 for the Köfte and 0 for the Adana. It also doesn't say how busy the grill was: the story has no line for its load, and Load then is "-". The station and its 28m are right.
+
+### For the owner to decide
+These are named in README.md or NOTES.md, or look deliberate, but could mislead a manager. All but the last exit with 0.
+
+10. **A slip at the till takes the blame.** Without targets, a Salata is done at 19:02 and an Adana at 19:30. A Pide is ordered at 19:30:10 and voided 5s later, before the pickup. The grill's Delay drops from 28m to 0s, and the oven gets 28m10s of Others sat. If the slip is a Köfte, it's "Held up by Köfte: the grill cost the table 28m05s."
+11. **A mark just after the pickup is trusted, if it's in the same second.** An Adana is done at 19:10. The course is picked up at 19:30:00, and its Salata is then marked. The cold station is blamed for 20m and averages 30m, with targets or without. A second later, nobody is blamed. README.md says that a plate that's picked up before it's marked is in doubt, but src/attempts.tests expects this one to be ready. One of them should change.
+12. **A void doesn't end a hold.** A course's only dish is held at 19:01 and voided at 19:05, so the server has nothing to fire. A Pide that's ordered for that course at 19:30 takes 45m, against a target of 10m. It's all "on hold", and "The kitchen was on time."
+13. **A slow batch from the oven isn't late.** Four tables' pides take 37m to 40m, against a target of 10m, are marked within 6s and are picked up in the next minute. That's a bulk clear, so the heading says "0 late, 4 in doubt", and the oven's Delay is 0s.
+14. **`--worst` can pass over the worst wait.** With targets, `--worst 1` chooses a table that was 1m late over one whose Adana took 125m, since that plate is stale.
+15. **A misspelled target is ignored in silence,** if its station has a row with no dish. With `grill,adana,12m` and `grill,,40m`, a 30m Adana is "on time".
+16. **Pickups at closing time raise the whole evening's load.** Three plates from 18:00 are never marked, and are picked up at 23:30. An Adana that's alone on the grill at 21:00 is told as "4.0 plates on at once".
+17. **One day's log hides a clear of last night's tickets.** The grill marks four of them within 3s, and a 30s-old Adana with them. The four are skipped, since their orders aren't in the file. No bulk clear is listed, and the Adana has an Average of 30s.
