@@ -1,4 +1,4 @@
-import ./samples { script }
+import ./samples { random_log, script }
 
 // Returns the first plate and the holds of a script that begins with a grill order at 0.
 fn first_plate(steps: Str, is_bulk_cleared: Bool = false) -> (Attempt, Spans) {
@@ -40,4 +40,21 @@ test "an average leaves out holds, and the plates whose time isn't known" {
 
   expect average.plates == 2
   expect average.seconds() == 151
+}
+
+fn outcomes(take log: List<events.Event>) -> List<Outcome> {
+  history.rebuild(log).0.plates.map(plate => {
+    Attempt { id: PlateId(0), plate, station: :grill, is_bulk_cleared: false }.outcome()
+  })
+}
+
+test "rows in one second give each plate the outcome that they would a second apart" (
+  seed: u32,
+  size: u8,
+) {
+  together = random_log(seed, size, pauses: [0])
+  var apart = copy together
+  for second, edit row in apart { row.at = second }
+
+  expect outcomes(together) == outcomes(apart)
 }

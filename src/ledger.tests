@@ -15,6 +15,7 @@ pub data Item {
   first: Int,  // the position of its dish's first item
   ordered: Int,
   marked: Int? = none,
+  is_marked_in_time: Bool = false,  // while it was still in the kitchen
   left: Int? = none,
   is_served: Bool = false,
   is_replaced: Bool = false,  // while it was still in the kitchen
@@ -84,6 +85,7 @@ fn Ledger.enter(edit self, event: Event, rest: [Event]) -> Bool {
       item = @find(party, name) else return false
       if @items[item].marked is not none { return false }
       @items[item].marked = at
+      @items[item].is_marked_in_time = @items[item].left is none
     }
     :remake(name, replaces) => {
       earlier = @items[@find(party, replaces) else return false]
@@ -94,6 +96,7 @@ fn Ledger.enter(edit self, event: Event, rest: [Event]) -> Bool {
         name,
         ordered: at,
         marked: none,
+        is_marked_in_time: false,
         left: none,
         is_served: false,
         is_replaced: false,

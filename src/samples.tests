@@ -65,6 +65,30 @@ pub fn random_log(seed: u32, size: Int, pauses: [Int]) -> List<Event> {
   log
 }
 
+// Makes one short course with far more voids, remakes and holds than `random_log` has. Its events
+// often share a second, or are a whole number of half minutes apart, give or take a second.
+pub fn troubled_course(edit rng: random.Rng) -> List<Event> {
+  var steps = "0 order 0 grill", items = 1, now = 0
+  for _ in 0..rng.below(16) {
+    now += [0, 0, 0, 1, 29, 30][rng.below(6)]
+    item = rng.below(items)
+    step: Text = match rng.below(14) {
+      0..=3 => "order {items} {Station.all[rng.below(3)].name}"
+      4 => "remake {items} of {item}"
+      5..=8 => "done {item}"
+      9 | 10 => "void {item}"
+      11 => "hold"
+      12 => "fire"
+      else => if rng.below(2) == 0 { "pickup" } else { "pickup {item}" }
+    }
+
+    if step.starts_with("order") or step.starts_with("remake") { items += 1 }
+    steps += "; {now} {step}"
+  }
+
+  script(steps)
+}
+
 // Gives each of a random log's dishes a short target. Kebap has its own, and Pide has its
 // station's.
 pub fn random_menu(seed: u32) -> Targets {

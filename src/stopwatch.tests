@@ -21,11 +21,10 @@ pub data Timing {
 
 pub fn Timing.gone(self) -> Int { @item.left else end_of_time }
 fn Timing.is_on_screen(self, second: Int) -> Bool { @item.ordered <= second < @end }
-fn Timing.was_marked_in_time(self) -> Bool { @item.marked is some(at) and at <= @gone() }
-pub fn Timing.is_ready(self) -> Bool { @was_marked_in_time() and not @is_swept }
+pub fn Timing.is_ready(self) -> Bool { @item.is_marked_in_time and not @is_swept }
 
 fn Timing.was_scrapped(self) -> Bool {
-  @item.left is not none and not @item.is_served and not @was_marked_in_time()
+  @item.left is not none and not @item.is_served and not @item.is_marked_in_time
 }
 
 pub fn Timing.is_trusted(self) -> Bool { @is_ready() or (@was_scrapped() and not @is_swept) }

@@ -1,8 +1,10 @@
+import random
 import tzdata
 import ./clears { Rule }
+import ./events { Event }
 import ./ledger { Ledger }
 import ./report { View }
-import ./samples { random_log, random_menu, script }
+import ./samples { random_log, random_menu, script, troubled_course }
 import ./stopwatch { Serving, Split, Stopwatch, Timing, end_of_time }
 import ./targets { Targets }
 
@@ -245,33 +247,41 @@ fn expected_facts(watch: Stopwatch, serving: Serving, verdict: [Text]) -> List<T
   lines.sorted()
 }
 
-test "every story matches the stopwatch" (seed: u32, size: u8) {
-  rule = Rule { tickets: 2, window: 4, age: 3, stale: 30 }
-  log = random_log(seed, size, pauses: [0, 0, 1, 1, 2, 3])
-  watch = Stopwatch(Ledger(log), rule)
-  text = report.write(history.rebuild(log).0, rule, View {}, Zone.new_utc())
-  told = text.split_text("\n\n").filter(section => section.contains("(check "))
-  expect told.map(facts).sorted()
-    == watch.servings()
-      .map(serving => expected_facts(watch, serving, expected_verdict(watch, serving)))
-      .sorted()
-}
-
-test "with targets, every story matches the stopwatch" (seed: u32, size: u8) {
-  rule = Rule { tickets: 2, window: 4, age: 3, stale: 30 }
-  log = random_log(seed, size, pauses: [0, 0, 1, 1, 2, 3])
-  menu = random_menu(seed)
+fn compare_stories(log: List<Event>, rule: Rule, menu: Targets?) {
   watch = Stopwatch(Ledger(log), rule)
   text = report.write(history.rebuild(log).0, rule, View {}, Zone.new_utc(), menu)
   var expected = List<List<Text>>()
   for serving in watch.servings() {
-    verdict = expected_lateness(watch, serving, menu)
+    verdict = match menu {
+      some(targets) => expected_lateness(watch, serving, targets)
+      none => expected_verdict(watch, serving)
+    }
+
     expect text.contains(verdict.join("\n  "))  // Its lines are in order.
     expected.push(expected_facts(watch, serving, verdict))
   }
 
   told = text.split_text("\n\n").filter(section => section.contains("(check "))
   expect told.map(facts).sorted() == expected.sorted()
+}
+
+test "every story matches the stopwatch" (seed: u32, size: u8) {
+  rule = Rule { tickets: 2, window: 4, age: 3, stale: 30 }
+  compare_stories(random_log(seed, size, pauses: [0, 0, 1, 1, 2, 3]), rule, none)
+}
+
+test "with targets, every story matches the stopwatch" (seed: u32, size: u8) {
+  rule = Rule { tickets: 2, window: 4, age: 3, stale: 30 }
+  compare_stories(random_log(seed, size, pauses: [0, 0, 1, 1, 2, 3]), rule, random_menu(seed))
+}
+
+test "the story of a course that's full of voids and holds matches the stopwatch" (seed: u32) {
+  var rng = random.new(seed)
+  for stale in [30, 60, 90, 120, 7200] {
+    rule = Rule { tickets: 2, window: 4, age: 3, stale }
+    for _ in 0..4 { compare_stories(troubled_course(edit rng), rule, none) }
+    compare_stories(troubled_course(edit rng), rule, random_menu(seed))
+  }
 }
 
 test "a story only says that no dish held up the others if none sat for another, or may have" (
