@@ -16,10 +16,12 @@ None.
 10. No lateness or delay is more than it would be if the doubtful plates' real times were known.
 11. When one period ends where the next begins, no round is in both, and none falls between them.
 12. Without `--from` or `--to`, the report covers the whole log.
+13. A plate that left before it was marked is in no average, even within one second.
 
 ## Other rules
 - The command reads only its own CSV log, so a kitchen screen's export has to be converted.
 - Times are whole seconds, and fractions are dropped. Events of the same second are taken in the order of the files and their rows.
+- A mark that follows its plate's void, remake or pickup in the same second came too late, and is last in that second's timeline. A late mark in a later second has the usual place.
 - A story's heading has the date of its first order. Where its timeline reaches another day, a line gives that date.
 - A check's number is used by an order, a hold, or the fire of a course that has a plate that's neither marked nor gone.
 - After 8 hours without use, an order or a hold begins a new party, unless the number's latest party has such a plate on hold. It still begins one if that party would refuse it, for a repeated item id or a course that's already on hold. Other events always go to the number's latest party.

@@ -34,13 +34,15 @@ pub spec fn Attempt.is_on_screen(self, second: Int) -> Bool {
   @plate.ordered <= second < forever and not @is_over(second)
 }
 
-pub spec fn Attempt.is_scrapped(self) -> Bool {
-  @plate.left is some(left) and left.way is :replaced | :voided and not @was_done_by(left.at)
+spec fn Attempt.was_done_first(self) -> Bool {
+  @was_done_by(@plate.left?.at else forever) and @plate.gone_unmarked is none
 }
 
-pub spec fn Attempt.has_known_time(self) -> Bool {
-  not @is_bulk_cleared and @was_done_by(@plate.left?.at else forever)
+pub spec fn Attempt.is_scrapped(self) -> Bool {
+  @plate.left is some(left) and left.way is :replaced | :voided and not @was_done_first()
 }
+
+pub spec fn Attempt.has_known_time(self) -> Bool { not @is_bulk_cleared and @was_done_first() }
 
 pub spec fn Attempt.is_trusted(self) -> Bool {
   @has_known_time() or (@is_scrapped() and not @is_bulk_cleared)
@@ -68,7 +70,9 @@ pub fn Attempt.outcome(self) -> Outcome {
   if @plate.left is none { :unfinished } else { :unmarked }
 }
 
-fn Attempt.was_marked_in_time(self) -> Bool { @plate.marked is some(at) and at <= @left_at() }
+fn Attempt.was_marked_in_time(self) -> Bool {
+  @plate.marked is some(at) and at <= @left_at() and @plate.gone_unmarked is none
+}
 
 // Whether it was replaced or voided before it was done. Its ticket may still be bulk-cleared later.
 pub fn Attempt.was_abandoned(self) -> Bool {
@@ -145,6 +149,7 @@ pub fn Average.add(edit self, attempt: Attempt, held: Spans) {
   claim if attempt.plate.marked is some(done)
       and not attempt.is_bulk_cleared
       and not (attempt.plate.left is some(left) and left.at < done)
+      and attempt.plate.gone_unmarked is none
       and not held.has(done - 1) {
     @plates == old @plates + 1
       and @total_seconds

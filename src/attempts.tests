@@ -16,7 +16,8 @@ fn ending(steps: Str, is_bulk_cleared: Bool = false) -> Text {
 
 test "work on a plate ends when it's marked or leaves, whichever is first" {
   expect ending("5 done a; 9 pickup") == "ready 5"
-  expect ending("5 pickup; 5 done a") == "ready 5"
+  expect ending("5 done a; 5 pickup") == "ready 5"
+  expect ending("5 pickup; 5 done a") == "unmarked 5"
   expect ending("5 pickup; 9 done a") == "unmarked 5"
   expect ending("5 pickup; 9 done a", is_bulk_cleared: true) == "bulk_cleared 5"
   expect ending("4 remake b of a; 9 done b") == "abandoned 4"

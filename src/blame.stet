@@ -110,7 +110,12 @@ fn start_of_delay(attempts: [Attempt], last: Attempt) -> Int {
 pub spec fn could_be(logged: Attempt, real: Attempt) -> Bool {
   if logged.is_trusted() { return real == logged }
   real.station == logged.station
-    and real.plate == Plate { ..logged.plate, marked: real.plate.marked }
+    and real.plate == Plate {
+      ..logged.plate,
+      marked: real.plate.marked,
+      gone_unmarked: real.plate.gone_unmarked,
+    }
+    and (if logged.plate.gone_unmarked is none { real.plate.gone_unmarked is none })
     and (if logged.plate.marked is some(at) { real.was_done_by(at) })
 }
 

@@ -149,6 +149,12 @@ spec fn logged_share(
     result == 0
   }
 
+  // Nor does one that left before it was marked, even in the same second.
+  claim if past.plates.get(Int(id))?.gone_unmarked is not none
+      and cell.column is :timed | :cooking_seconds | :over {
+    result == 0
+  }
+
   plate = past.plates.get(Int(id)) else return 0
   dish = past.dishes[plate.dish]
   if not past.is_in(dish.course, name) { return 0 }

@@ -70,6 +70,10 @@ pub data Plate {
   ordered: Int,
   marked: Int? = none,  // when its station marked it done
   left: Leaving? = none,
+
+  // When it was last voided, remade or picked up without having been marked. This tells which came
+  // first when a mark is in the same second.
+  gone_unmarked: Int? = none,
 }
 
 // When and how a plate stopped being the kitchen's concern.
@@ -129,6 +133,13 @@ pub type History {
   // A dish was ordered when its original plate was.
   claim every plate in @plates {
     plate.is_remake or plate.ordered == @dishes[plate.dish].ordered
+  }
+
+  // Until a plate has both a mark and a way of leaving, it's gone unmarked just if it has left.
+  claim every plate in @plates {
+    if plate.marked is none or plate.left is none {
+      (plate.gone_unmarked is none) == (plate.left is none)
+    }
   }
 
   // A check lists all of its own courses, and no other.
@@ -225,6 +236,13 @@ fn History.apply(edit self, event: Event, ahead: Fires) {
   claim if succeeds and event.action is not :move(_) { self != old self }
   claim if fails { identical(self, old self) }
   claim @extends(old self)
+
+  // Of a plate's mark and its leaving, the first to come decides, even within one second.
+  claim every at, plate in old @plates {
+    if plate.marked is not none or plate.left is not none {
+      (@plates[at].gone_unmarked is none) == (plate.gone_unmarked is none)
+    }
+  }
 
   // Only its own course's fire, or a pickup that leaves none of it in the kitchen, ends a hold.
   claim if succeeds and event.action is :hold(name) {
@@ -418,6 +436,7 @@ fn History.void(edit self, dish: DishId, at: Int) {
 // A plate that's sent back or voided at the table still left the kitchen by its pickup.
 fn History.leave(edit self, plate: PlateId, way: Way, at: Int) {
   if not @has_left(plate) { @plates[plate].left = Leaving { at, way } }
+  if @plates[plate].marked is none { @plates[plate].gone_unmarked = at }
 }
 
 fn History.has_left(self, plate: PlateId) -> Bool { @plates[plate].left is not none }
@@ -456,7 +475,7 @@ fn History.pick_up(edit self, course: CourseId, plates: [PlateId], at: Int) {
         }
     }
 
-    @leave(plate, :picked_up, at)
+    if not @has_left(plate) { @leave(plate, :picked_up, at) }
   }
 
   if @courses[course].is_held() and @courses[course].plates.all(plate => @has_left(plate)) {

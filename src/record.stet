@@ -115,8 +115,8 @@ spec fn Dish.extends(self, earlier: Dish) -> Bool {
 }
 
 spec fn Plate.extends(self, earlier: Plate) -> Bool {
-  self == Plate { ..earlier, marked: @marked, left: @left }
-    and (earlier.marked is none or @marked == earlier.marked)
+  self == Plate { ..earlier, marked: @marked, left: @left, gone_unmarked: @gone_unmarked }
+    and (earlier.marked is none or self == Plate { ..earlier, left: @left })
     and (earlier.left is none or @left == earlier.left)
 }
 

@@ -56,7 +56,8 @@ table Verb     | words: Str {
   picked_up    | "picked up"
 }
 
-data Entry { at: Int, verb: Verb, subject: Text }
+// A mark that followed its plate's void, remake or pickup within a second is last in that second.
+data Entry { at: Int, verb: Verb, subject: Text, is_last: Bool = false }
 
 fn timeline(past: History, round: Round) -> List<Entry> {
   var entries = round.attempts.flat_map(attempt => plate_entries(past, attempt))
@@ -77,7 +78,7 @@ fn timeline(past: History, round: Round) -> List<Entry> {
     }
   }
 
-  entries.sort_by(entry => (entry.at, Int(entry.verb)))
+  entries.sort_by(entry => (entry.at, entry.is_last, Int(entry.verb)))
   entries
 }
 
@@ -89,7 +90,7 @@ fn plate_entries(past: History, attempt: Attempt) -> List<Entry> {
   ]
   if plate.marked is some(at) {
     verb = if attempt.is_bulk_cleared { Verb.bulk_cleared } else { Verb.done }
-    entries.push(Entry { at, verb, subject })
+    entries.push(Entry { at, verb, subject, is_last: plate.gone_unmarked == at })
   }
 
   if plate.left is some(left) and left.way is :picked_up {

@@ -53,6 +53,21 @@ test "a void is told once, even if the dish's plates have the same times" {
   expect told[0].contains("voided        Pide remake\n")
 }
 
+test "a mark is told last only if it followed its plate's void, remake or pickup in that second" {
+  (steps, expected) = each(
+    ("5 done a; 5 void a; 5 pickup", "done a; voided a; picked up b"),
+    ("5 void a; 5 done a; 5 pickup", "voided a; picked up b; done a"),
+    ("5 remake c of a; 5 done a; 5 done b", "ordered a remake (oven); done b, a"),
+    ("4 pickup a; 5 void a; 5 done a", "voided a; done a"),
+    ("4 pickup a; 5 done a; 5 void a", "done a; voided a"),
+    ("4 void a; 5 pickup; 5 done a", "done a; picked up b"),
+  )
+  lines = stories("0 order a oven; 0 order b cold; {steps}")[0]
+    .lines()
+    .filter_map(line => line.strip_prefix("  00:00:05")?.words().list().join(" "))
+  expect lines.join("; ") == expected
+}
+
 test "a story says what the log doesn't show" {
   (steps, words) = each(
     ("5 hold", "Can't tell which dish was last: Pide was never finished."),
