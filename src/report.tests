@@ -1,6 +1,6 @@
 import tzdata
 import ./events
-import ./samples { event, order, random_log, script }
+import ./samples { event, order, random_log, random_menu, script }
 
 const evening: [u8] = embed "../examples/evening.csv"
 const evening_targets: [u8] = embed "../examples/targets.csv"
@@ -228,6 +228,29 @@ test "how long the cooks leave it before clearing their screens changes no figur
   early = write(history.rebuild(with_closing_clear(log, 3600)).0, rule, view, Zone.new_utc())
   late = write(history.rebuild(with_closing_clear(log, 7200)).0, rule, view, Zone.new_utc())
   expect late.replace("02:00:00", "01:00:00") == early
+}
+
+// Each station's Held up, Delay and Others sat.
+fn blame_in(take log: List<events.Event>, menu: Targets?) -> List<Text> {
+  write(history.rebuild(log).0, rule, View { is_totals_only: true }, Zone.new_utc(), menu)
+    .split_text("\n\n")
+    .filter(section => section.starts_with("Station"))
+    .flat_map(section => section.lines().map(row => row.words().list()[..4].join(" ")))
+}
+
+test "voiding every dish at closing time adds nothing to any station's blame" (
+  seed: u32,
+  size: u8,
+) {
+  var log = random_log(seed, size, pauses: [0, 1, 2]), voids = List<events.Event>()
+  for row in copy log {
+    :order(order) = row.action else continue
+    log.push(events.Event { ..row, at: 600, action: :fire(order.course) })
+    voids.push(events.Event { ..row, at: 600 + rule.stale, action: :void(order.item) })
+  }
+
+  menu = each(none, some(random_menu(seed)))
+  expect blame_in(log + voids, menu) == blame_in(log, menu)
 }
 
 test "a filter changes no story and no total" (seed: u32, size: u8) {

@@ -14,7 +14,8 @@ pub data Timing {
   branch: Text,
   is_remake: Bool,
   is_swept: Bool,
-  is_lost: Bool,  // it never left, and has no time for being done that can be trusted
+  has_lingered: Bool,  // it was on its screen for as long as makes a mark stale
+  is_lost: Bool,       // it never left, and has no time for being done that can be trusted
   end: Int,
   cooking: List<Int>,  // its seconds on the screen and not on hold, or none if it's lost
 }
@@ -27,7 +28,9 @@ fn Timing.was_scrapped(self) -> Bool {
   @item.left is not none and not @item.is_served and not @item.is_marked_in_time
 }
 
-pub fn Timing.is_trusted(self) -> Bool { @is_ready() or (@was_scrapped() and not @is_swept) }
+pub fn Timing.is_trusted(self) -> Bool {
+  @is_ready() or (@was_scrapped() and not @is_swept and not @has_lingered)
+}
 
 pub data Stopwatch { ledger: Ledger, plates: List<Timing>, load: Map<(Text, Station, Int), Int> }
 
@@ -46,7 +49,17 @@ pub fn Stopwatch.new(take ledger: Ledger, rule: Rule) -> Stopwatch {
     for second in cooking { watch.load.increment((branch, item.station, second)) }
 
     is_remake = item.first != at
-    watch.plates.push(Timing { item, branch, is_remake, is_swept, is_lost, end, cooking })
+    has_lingered = cooking.size >= rule.stale
+    watch.plates.push(Timing {
+      item,
+      branch,
+      is_remake,
+      is_swept,
+      has_lingered,
+      is_lost,
+      end,
+      cooking,
+    })
   }
 
   watch

@@ -184,6 +184,8 @@ fn expected_verdict(watch: Stopwatch, serving: Serving) -> List<Text> {
       "was bulk-cleared"
     } else if last.item.is_served {
       "went out before it was marked done"
+    } else if last.item.left is not none {
+      "was left on its screen too long"
     } else {
       "was never finished"
     }
