@@ -36,7 +36,7 @@ None.
 - Without targets, a station's delay begins when every other station has finished, and either another dish is ready or a remake has been ordered. Stations that finish in the same second aren't blamed. But a story only says that no dish held up the others if none sat for another, and no time is in doubt.
 - Without targets, if a station's plates tie for last, the one that was ordered first is named, unless its time is in doubt.
 - Without targets, a round's Others sat all goes to the station that was last, even if that was only by a second.
-- A dish that's voided late can still be the one that held the table up. Without targets, one that's done and then voided still counts as ready, so another's delay runs on past the void.
+- A dish that's voided late can still be the one that held the table up, unless its time is in doubt. Without targets, one that's done and then voided still counts as ready, so another's delay runs on past the void.
 - A plate that's replaced or voided before it's marked never counts as ready, even if its ticket is bulk-cleared later.
 - A plate that's bulk-cleared or picked up before it's marked has no cooking or cooling time. Without targets, nobody is blamed if it could have been last. Otherwise it's taken to have finished as late as it could have, so another station's delay is never overstated.
 - A remake has its own cooking time in the averages. A plate that's replaced or voided before it's done has none.
@@ -44,6 +44,7 @@ None.
 - A plate sits from its mark until it's picked up or remade. One that's voided on the pass isn't listed. Time when only doubtful plates were on a screen is left out of Others sat, and a story that takes it in says "at most".
 - For bulk clears, a ticket is one course's plates at one station, and time on hold doesn't age it. A fresh ticket that's marked during a clear is bulk-cleared too. So are slow tickets that really were finished together, which look the same.
 - A plate is stale by when it's marked, even if it had already been picked up, replaced or voided.
+- A plate that's voided or replaced before it's marked, `--clear-stale` or more after its own order, not counting time on hold, is in doubt, like one that's picked up unmarked. Only a mark makes a bulk clear. If such a plate is marked later, it's told as bulk-cleared, and not as "left on its screen too long".
 - A plate is lost if the log never has it leave, and it's either bulk-cleared or never marked. If it may have been cooking after everything else in its round, the table's wait isn't given.
 - A station's load includes the plate in question, and leaves out plates that are on hold or lost. Any other plate whose time is in doubt counts until it's marked or gone.
 - `--worst` ranks by kitchen time even if that's only known "at most". Rounds whose wait isn't given come last. With targets, all of that only breaks ties in late seconds.

@@ -10,12 +10,14 @@ pub data Attempt {
   plate: Plate,
   station: Station,
   is_bulk_cleared: Bool,
+  left_at_stale_age: Bool = false,  // by the time it left, a mark would have been stale
   target: Target? = none,
 }
 
 pub table Outcome | is_trusted: Bool | words: Str {
   ready           | true             | "was marked done"
   abandoned       | true             | "was replaced or voided before it was done"
+  forgotten       | false            | "was left on its screen too long"
   bulk_cleared    | false            | "was bulk-cleared"
   unmarked        | false            | "went out before it was marked done"
   unfinished      | false            | "was never finished"
@@ -45,7 +47,7 @@ pub spec fn Attempt.is_scrapped(self) -> Bool {
 pub spec fn Attempt.has_known_time(self) -> Bool { not @is_bulk_cleared and @was_done_first() }
 
 pub spec fn Attempt.is_trusted(self) -> Bool {
-  @has_known_time() or (@is_scrapped() and not @is_bulk_cleared)
+  @has_known_time() or (@is_scrapped() and not @is_bulk_cleared and not @left_at_stale_age)
 }
 
 // The time that a plate sat on the pass until its pickup or remake, if it's known when it was
@@ -66,7 +68,10 @@ pub fn Attempt.outcome(self) -> Outcome {
 
   if @is_bulk_cleared { return :bulk_cleared }
   if @was_marked_in_time() { return :ready }
-  if @was_abandoned() { return :abandoned }
+  if @was_abandoned() {
+    return if @left_at_stale_age { :forgotten } else { :abandoned }
+  }
+
   if @plate.left is none { :unfinished } else { :unmarked }
 }
 
@@ -133,7 +138,7 @@ fn Attempt.cooking_time(self, held: Spans) -> Int? {
   if @outcome() is not :ready { return none }
   on_screen = @on_screen()
   if held.runs.any(hold => hold.from < on_screen.to <= hold.to) { return none }
-  on_screen.seconds() - held.seconds_in(on_screen)
+  held.seconds_outside(on_screen)
 }
 
 // This goes by the plate's own cooking time, so a remake can be overdue without being over.

@@ -163,6 +163,7 @@ spec fn logged_share(
     plate,
     station: dish.station,
     is_bulk_cleared: clears.is_swept(past, rule, id),
+    left_at_stale_age: rounds.left_after(past, rule.stale, id),
     target: rounds.target_of(past, menu, id),
   }
 
@@ -183,7 +184,7 @@ pub proof fn shares_are_the_plates(
     clears.includes(found, id) == clears.is_swept(past, rule, id)
   }
 
-  require every round in all { round.is_drawn_from(past, found, menu) }
+  require every round in all { round.is_drawn_from(past, found, rule.stale, menu) }
   decreases all.size
   claim shares(past, all, name, cell)
     == rounds.plates_in(all).sum(id => logged_share(past, rule, menu, id, name, cell))

@@ -13,7 +13,7 @@ fn judged(steps: Str, cleared: [Int] = []) -> Text {
   plates = cleared.map(at => PlateId.at(past.plates, at))
   clear = Clear { branch: "Moda", station: :grill, first: 0, last: 0, plates }
   menu = targets.parse("targets", "station,dish,target\ngrill,,10s\noven,,5s\ncold,,2s")
-  told = rounds.analyze(past, [clear], menu).map(round => {
+  told = rounds.analyze(past, [clear], stale: 7200, menu).map(round => {
     late = round.lateness else panic("there are targets")
     delays = late.delays.map(delay => " {(Int(delay.named.id), delay.seconds, delay.others_sat)}")
     "{late.seconds}{delays.join("")}"

@@ -11,7 +11,7 @@ test "a station's load counts its own branch's plates that aren't held" {
     event(10, :done("a"), branch: "Fatih"),
   ])
   (past, _) = history.rebuild(log)
-  all = rounds.analyze(past, [])
+  all = rounds.analyze(past, [], stale: 7200)
   loads = Loads(past, all)
   expect loads.during(past, all[0].course, all[0].attempts[0]).average_plates() == 1.5
   expect loads.usual("Moda", :grill).average_plates() == 1.4

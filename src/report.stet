@@ -28,6 +28,7 @@ pub fn write(past: History, rule: Rule, view: View, local: Zone, menu: Targets? 
     round.is_measured_in(past) and every attempt in round.attempts {
       rounds.is_from(past, round.course, attempt)
         and attempt.is_bulk_cleared == clears.is_swept(past, rule, attempt.id)
+        and attempt.left_at_stale_age == rounds.left_after(past, rule.stale, attempt.id)
         and attempt.target == rounds.target_of(past, menu, attempt.id)
     }
   }
@@ -51,14 +52,14 @@ pub fn write(past: History, rule: Rule, view: View, local: Zone, menu: Targets? 
   // Whatever the view, every column is added up over all of the period's rounds, and no others.
   claim before summary.write(name, branch, _, _, _, _) {
     every cell: totals.Cell {
-      analyzed = rounds.analyze(past, clears.find(past, rule), menu)
+      analyzed = rounds.analyze(past, clears.find(past, rule), rule.stale, menu)
       branch.figure(cell)
         == totals.shares(past, analyzed.filter(round => view.period.has(round)), name, cell)
     }
   }
 
   found = clears.find(past, rule)
-  all = rounds.analyze(past, found, menu)
+  all = rounds.analyze(past, found, rule.stale, menu)
   if all.is_empty() { return "There are no orders to report on.\n" }
 
   prove every name: Text {

@@ -144,24 +144,39 @@ pub spec fn target_of(past: History, menu: Targets?, id: PlateId) -> Target? {
   Target { since: dish.ordered, seconds: try menu?.seconds_for(dish.station, dish.name) }
 }
 
+// Whether the plate left `stale` seconds or more after its own order, not counting time on hold.
+pub spec fn left_after(past: History, stale: Int, id: PlateId) -> Bool {
+  plate = past.plates.get(Int(id)) else return false
+  left = plate.left else return false
+  held = past.courses[past.dishes[plate.dish].course].held()
+  max(left.at - plate.ordered, 0) - held.count(plate.ordered, left.at) >= stale
+}
+
 pub spec fn plates_in(rounds: [Round]) -> List<PlateId> {
   rounds.flat_map(round => round.attempts.map(attempt => attempt.id))
 }
 
-pub spec fn Round.is_drawn_from(self, past: History, found: [Clear], menu: Targets?) -> Bool {
+pub spec fn Round.is_drawn_from(
+  self,
+  past: History,
+  found: [Clear],
+  stale: Size,
+  menu: Targets?,
+) -> Bool {
   every attempt in @attempts {
     is_from(past, @course, attempt)
       and attempt.is_bulk_cleared == clears.includes(found, attempt.id)
+      and attempt.left_at_stale_age == left_after(past, stale, attempt.id)
       and attempt.target == target_of(past, menu, attempt.id)
   }
 }
 
 pub spec fn Round.first_order(self) -> Int? { @attempts.first()?.plate.ordered }
 
-// Returns every course's rounds, in the order that they began.
-pub fn analyze(past: History, found: [Clear], menu: Targets? = none) -> List<Round> {
+// Returns every course's rounds, in the order that they began. `stale` is --clear-stale.
+pub fn analyze(past: History, found: [Clear], stale: Size, menu: Targets? = none) -> List<Round> {
   claim every round in result {
-    round.is_measured_in(past) and round.is_drawn_from(past, found, menu)
+    round.is_measured_in(past) and round.is_drawn_from(past, found, stale, menu)
   }
 
   claim every round in result { round.first_order() == round.span.from }
@@ -179,11 +194,12 @@ pub fn analyze(past: History, found: [Clear], menu: Targets? = none) -> List<Rou
   var rounds = List<Round>()
   for id: CourseId, course in past.courses {
     invariant every round in rounds {
-      round.is_measured_in(past) and round.is_drawn_from(past, found, menu)
+      round.is_measured_in(past) and round.is_drawn_from(past, found, stale, menu)
     }
 
     invariant every round in rounds { round.first_order() == round.span.from }
 
+    held = course.held()
     attempts = course.plates.map(plate_id => {
       plate = past.plates[plate_id]
       dish = past.dishes[plate.dish]
@@ -192,13 +208,15 @@ pub fn analyze(past: History, found: [Clear], menu: Targets? = none) -> List<Rou
         plate,
         station: dish.station,
         is_bulk_cleared: cleared.has(plate_id),
+        left_at_stale_age: plate.left is some(left)
+          and held.seconds_outside(Span { from: plate.ordered, to: left.at }) >= stale,
         target: menu?.for_dish(dish),
       }
     })
 
     prove attempts.map(attempt => attempt.id) == course.plates
 
-    rounds.append(measure_course(id, attempts, course.held()))
+    rounds.append(measure_course(id, attempts, held))
   }
 
   spec unsorted = rounds

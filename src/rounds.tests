@@ -5,7 +5,7 @@ fn rounds_of(steps: Str, cleared: [Int] = []) -> List<Round> {
   (past, problems) = history.rebuild(script(steps))
   expect problems.is_empty()
   plates = cleared.map(at => PlateId.at(past.plates, at))
-  analyze(past, [Clear { branch: "Moda", station: :grill, first: 0, last: 0, plates }])
+  analyze(past, [Clear { branch: "Moda", station: :grill, first: 0, last: 0, plates }], stale: 7200)
 }
 
 // Plate 0 is a, on the grill, and plate 1 is b, in the oven.
@@ -43,7 +43,7 @@ test "a hold lasts until it's fired, even if the plates that were ready go out f
   (past, problems) = history.rebuild(
     script("0 order a oven; 8 done a; 9 hold; 10 pickup; 11 order b grill; 40 fire; 50 done b")
   )
-  expect analyze(past, [])[1].wait == wait(10, 29, 0)
+  expect analyze(past, [], stale: 7200)[1].wait == wait(10, 29, 0)
   expect problems.is_empty()
 }
 
@@ -123,4 +123,16 @@ test "a dish that's ordered in the second that the rest leave is in their round"
 
 test "a dish that was voided unfinished doesn't become ready by being bulk-cleared" {
   expect pair("1 void b; 15 done b; 20 done a; 21 pickup", cleared: [1]).culprit() is none
+}
+
+test "a dish that was left on its screen too long is in doubt, and never counts as ready" {
+  expect pair("5 done a; 7199 void b").blames(1, delay: 7194)
+  expect pair("5 done a; 7200 void b").verdict == :unknown(1)
+  expect pair("7000 remake c of a; 7200 void b; 7300 done c").blames(2, delay: 100)
+  expect rounds_of("0 order a grill; 7000 order b oven; 7200 void a; 7300 done b")[0].culprit()
+    is none
+}
+
+test "a remake is left too long by its own order, and not by its dish's" {
+  expect pair("5 done a; 7000 remake c of b; 7300 void c").blames(2, delay: 7295)
 }

@@ -99,6 +99,9 @@ pub fn Spans.seconds_in(self, window: Span) -> Int {
   @runs.sum(run => max(min(run.to, window.to) - max(run.from, window.from), 0))
 }
 
+// Returns how many of `window`'s seconds aren't in this set.
+pub fn Spans.seconds_outside(self, window: Span) -> Int { window.seconds() - @seconds_in(window) }
+
 pub fn Spans.seconds(self) -> Int {
   @seconds_in(Span { from: Int.min_value(), to: Int.max_value() })
 }

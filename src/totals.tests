@@ -156,7 +156,7 @@ test "the totals match the stopwatch, in whatever order the rows come" (seed: u3
 
   (past, problems) = history.rebuild(model.log)
   expect problems.is_empty()
-  all = rounds.analyze(past, clears.find(past, rule))
+  all = rounds.analyze(past, clears.find(past, rule), rule.stale)
   expect all.sum(round => round.wait?.kitchen else panic("all went out")) == model.kitchen_seconds
 
   trusted = model.plates.filter(plate => plate.was_ready and not model.is_bulk_cleared(plate))
@@ -186,7 +186,7 @@ test "a log with lost, repeated and mistimed rows still gets a report" (seed: u3
 
   (past, _) = history.rebuild(log)
   expect not report.write(past, rule, report.View {}, Zone.new_utc()).is_empty()
-  for round in rounds.analyze(past, clears.find(past, rule)) {
+  for round in rounds.analyze(past, clears.find(past, rule), rule.stale) {
     expect 0 <= round.delay <= (round.wait?.kitchen else 0)
   }
 }
