@@ -343,5 +343,16 @@ pub fn Round.culprit(self) -> Attempt? {
   if @verdict is :last(at) and @delay > 0 { @attempts[at] } else { none }
 }
 
+// A plate that's voided within a minute of its order is never named as the last.
+pub proof fn a_slip_is_never_last(round: Round, past: History) {
+  require round.is_measured_in(past)
+  require every attempt in round.attempts { is_from(past, round.course, attempt) }
+  claim if round.verdict is :last(at) and round.attempts.get(at) is some(last) {
+    every dish in past.dishes {
+      if dish.latest == last.id and dish.voided is some(voided) { voided > last.plate.ordered + 60 }
+    }
+  }
+}
+
 // Whether every plate's time can be trusted.
 pub fn Round.is_exact(self) -> Bool { @attempts.all(attempt => attempt.outcome().is_trusted) }

@@ -16,6 +16,7 @@ pub data Timing {
   is_swept: Bool,
   has_lingered: Bool,  // it was on its screen for as long as makes a mark stale
   is_lost: Bool,       // it never left, and has no time for being done that can be trusted
+  is_slip: Bool,       // it was voided within a minute of its order
   end: Int,
   cooking: List<Int>,  // its seconds on the screen and not on hold, or none if it's lost
 }
@@ -31,6 +32,8 @@ fn Timing.was_scrapped(self) -> Bool {
 pub fn Timing.is_trusted(self) -> Bool {
   @is_ready() or (@was_scrapped() and not @is_swept and not @has_lingered)
 }
+
+fn Timing.is_passed_over(self) -> Bool { @is_trusted() and @is_slip }
 
 pub data Stopwatch { ledger: Ledger, plates: List<Timing>, load: Map<(Text, Station, Int), Int> }
 
@@ -49,6 +52,8 @@ pub fn Stopwatch.new(take ledger: Ledger, rule: Rule) -> Stopwatch {
     for second in cooking { watch.load.increment((branch, item.station, second)) }
 
     is_remake = item.first != at
+    is_latest = watch.ledger.items[at + 1..].all(later => later.first != item.first)
+    is_slip = is_latest and item.voided is some(voided) and voided <= item.ordered + 60
     has_lingered = cooking.size >= rule.stale
     watch.plates.push(Timing {
       item,
@@ -57,6 +62,7 @@ pub fn Stopwatch.new(take ledger: Ledger, rule: Rule) -> Stopwatch {
       is_swept,
       has_lingered,
       is_lost,
+      is_slip,
       end,
       cooking,
     })
@@ -158,7 +164,9 @@ pub fn Stopwatch.servings_in(self, period: Period) -> List<Serving> {
 }
 
 fn Stopwatch.serving(self, number: Int, plates: [Timing]) -> Serving {
-  latest = plates.filter(plate => plates.all(other => other.end <= plate.end))
+  counted = plates.filter(plate => not plate.is_passed_over())
+  runners = if counted.is_empty() { plates } else { counted[..] }
+  latest = runners.filter(plate => runners.all(other => other.end <= plate.end))
   last = latest.first_where(plate => plate.is_trusted()) else latest[0]
   start = plates[0].item.ordered
   end = plates.map(plate => plate.item.left else plate.end).max() else panic("it has plates")
@@ -170,7 +178,7 @@ fn Stopwatch.serving(self, number: Int, plates: [Timing]) -> Serving {
     plates,
     wait: if is_end_known { @split(plates, start, end) } else { none },
     last,
-    delay: if last.is_trusted() {
+    delay: if last.is_trusted() and not counted.is_empty() {
       @unheld(last.item.meal, start, last.end).count(second => is_late(plates, last, second))
     } else {
       0
@@ -205,7 +213,7 @@ fn is_late(plates: [Timing], last: Timing, second: Int) -> Bool {
   })
 
   own.any(plate => plate.is_trusted() and plate.is_on_screen(second))
-    and others.all(plate => plate.end <= second)
+    and others.all(plate => plate.end <= second or plate.is_passed_over())
     and (is_another_ready or plates.any(plate => plate.is_remake and plate.item.ordered <= second))
 }
 
