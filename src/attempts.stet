@@ -9,6 +9,7 @@ pub data Attempt {
   id: PlateId,
   plate: Plate,
   station: Station,
+  voided: Int? = none,  // in the kitchen, or at the table
   is_bulk_cleared: Bool,
   left_at_stale_age: Bool = false,  // by the time it left, a mark would have been stale
   target: Target? = none,

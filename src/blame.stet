@@ -4,18 +4,37 @@ import ./charges { Charges }
 import ./history { Plate, forever }
 import ./spans { Span, Spans, count_within }
 
+// A plate that's voided this soon after its order was a slip at the till.
+const slip_seconds = 60
+
 // Each case holds the position of the attempt that it's about.
 pub type Verdict =
   | last(Size)     // it's known to have been the last
   | unknown(Size)  // it may have been, but its time can't be trusted
+  | nobody(Size)   // it ended last, but it's passed over, as all the others are
+
+// Whether the plate can't be taken as the last, and no other station's delay waits for it.
+pub spec fn is_passed_over(attempt: Attempt) -> Bool {
+  attempt.is_trusted() and attempt.voided is some(at) and at <= attempt.plate.ordered + slip_seconds
+}
+
+fn can_be_last(attempt: Attempt) -> Bool {
+  claim result == not is_passed_over(attempt)
+
+  if not attempt.outcome().is_trusted { return true }
+  not (attempt.voided is some(at) and at - attempt.plate.ordered <= slip_seconds)
+}
 
 pub fn judge(attempts: [Attempt]) -> Verdict {
   require not attempts.is_empty()
 
-  // No plate can have been finished after the one that's named.
+  // Only a plate that's passed over can have been finished after the one that's named.
   claim if result is :last(at) {
-    every other in attempts { other.end() <= attempts[at].end() }
+    not is_passed_over(attempts[at])
+      and every other in attempts { is_passed_over(other) or other.end() <= attempts[at].end() }
   }
+
+  claim (result is :nobody(_)) == every attempt in attempts { is_passed_over(attempt) }
 
   // Nobody is blamed for a plate that was bulk-cleared, or that went out before it was marked.
   claim if result is :last(at) { attempts[at].is_trusted() }
@@ -26,15 +45,21 @@ pub fn judge(attempts: [Attempt]) -> Verdict {
     attempts[at].plate.marked is some(done) and done <= left.at
   }
 
-  // The answer is only withheld when a doubtful plate could have outlasted all the trusted ones.
+  // The answer is only withheld when a doubtful plate could have outlasted all the trusted ones
+  // that aren't passed over.
+  claim if result is :unknown(at) { not attempts[at].is_trusted() }
   claim if result is :unknown(at) {
     every other in attempts {
-      if other.outcome().is_trusted { other.end() < attempts[at].end() }
+      if other.outcome().is_trusted and not is_passed_over(other) {
+        other.end() < attempts[at].end()
+      }
     }
   }
 
-  at = attempts.find_max_by(attempt => (attempt.end(), attempt.outcome().is_trusted))
-    else panic("there's at least one attempt")
+  at = attempts.find_max_by(
+    attempt => (can_be_last(attempt), attempt.end(), attempt.outcome().is_trusted)
+  ) else panic("there's at least one attempt")
+  if not can_be_last(attempts[at]) { return :nobody(at) }
   if attempts[at].outcome().is_trusted { :last(at) } else { :unknown(at) }
 }
 
@@ -53,7 +78,9 @@ pub spec fn is_late(attempts: [Attempt], last: Attempt, held: Spans, second: Int
 
 // Every other station has finished, even if its doubtful plates took as long as they could have.
 spec fn is_alone(attempts: [Attempt], last: Attempt, second: Int) -> Bool {
-  every other in attempts { other.station == last.station or other.is_over(second) }
+  every other in attempts {
+    other.station == last.station or other.is_over(second) or is_passed_over(other)
+  }
 }
 
 // Either another dish is ready, or a remake has been ordered.
@@ -99,7 +126,7 @@ fn start_of_delay(attempts: [Attempt], last: Attempt) -> Int {
   }
 
   for other in attempts {
-    if other.station != last.station { from = max(from, other.end()) }
+    if other.station != last.station and can_be_last(other) { from = max(from, other.end()) }
   }
 
   from

@@ -3,7 +3,7 @@
 part proofs/rounds
 
 import ./attempts { Attempt, time_on_pass }
-import ./blame { Verdict }
+import ./blame { Verdict, is_passed_over }
 import ./charges { Charges, Wait }
 import ./clears { Clear }
 import ./events { Station }
@@ -110,11 +110,16 @@ pub spec fn Round.is_measured(self, held: Spans) -> Bool {
   is_delay_right = match @verdict {
     :last(at) => @attempts.get(at) is some(last)
       and last.is_trusted()
-      and (every other in @attempts { other.end() <= last.end() })
+      and not is_passed_over(last)
+      and (every other in @attempts { is_passed_over(other) or other.end() <= last.end() })
       and @delay == blame.late_seconds(@attempts, last, held)
     :unknown(at) => @attempts.get(at) is some(doubtful)
-      and (every other in @attempts { not other.is_trusted() or other.end() < doubtful.end() })
+      and not doubtful.is_trusted()
       and @delay == 0
+      and every other in @attempts {
+        not other.is_trusted() or is_passed_over(other) or other.end() < doubtful.end()
+      }
+    :nobody(_) => @delay == 0 and every attempt in @attempts { is_passed_over(attempt) }
   }
 
   is_wait_right
@@ -133,10 +138,12 @@ pub spec fn Round.is_measured_in(self, past: History) -> Bool {
 
 // Whether the attempt is one of this course's plates, just as the history has it.
 pub spec fn is_from(past: History, course: CourseId, attempt: Attempt) -> Bool {
-  past.plates.get(Int(attempt.id)) is some(plate)
-    and attempt.plate == plate
-    and past.dishes[plate.dish].course == course
-    and past.dishes[plate.dish].station == attempt.station
+  plate = past.plates.get(Int(attempt.id)) else return false
+  dish = past.dishes[plate.dish]
+  attempt.plate == plate
+    and dish.course == course
+    and dish.station == attempt.station
+    and attempt.voided == if dish.latest == attempt.id { dish.voided } else { none }
 }
 
 pub spec fn target_of(past: History, menu: Targets?, id: PlateId) -> Target? {
@@ -207,6 +214,7 @@ pub fn analyze(past: History, found: [Clear], stale: Size, menu: Targets? = none
         id: plate_id,
         plate,
         station: dish.station,
+        voided: if dish.latest == plate_id { dish.voided } else { none },
         is_bulk_cleared: cleared.has(plate_id),
         left_at_stale_age: plate.left is some(left)
           and held.seconds_outside(Span { from: plate.ordered, to: left.at }) >= stale,

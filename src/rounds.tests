@@ -82,7 +82,7 @@ test "a dish that's sent back doesn't take the blame for the first wait" {
 }
 
 test "a dish that the guests gave up on held the table up until then" {
-  expect pair("5 done b; 25 void a; 26 pickup").blames(0, delay: 20)
+  expect pair("5 done b; 65 void a; 66 pickup").blames(0, delay: 60)
 }
 
 test "a bulk-cleared plate leaves the answer open only if it could have been last" {
@@ -135,4 +135,28 @@ test "a dish that was left on its screen too long is in doubt, and never counts 
 
 test "a remake is left too long by its own order, and not by its dish's" {
   expect pair("5 done a; 7000 remake c of b; 7300 void c").blames(2, delay: 7295)
+}
+
+test "a slip is passed over whether it's marked, held, remade or already at the table" {
+  slip = each(
+    "200 order c cold; 210 done c; 260 void c",
+    "200 order c cold; 210 hold; 260 void c",
+    "200 order c cold; 210 done c; 220 pickup; 260 void c",
+    "200 remake c of b; 260 void b",
+  )
+  expect pair("10 done b; 100 done a; {slip}").blames(0, delay: 90)
+}
+
+test "time on hold counts toward a slip's 60 seconds" {
+  expect pair("10 done b; 100 done a; 200 order c cold; 210 hold; 261 void c").blames(2, delay: 10)
+}
+
+test "a plate that's in doubt isn't passed over, however soon it's voided" {
+  start = "10 done b; 100 done a; 200 order c cold"
+  expect pair("{start}; 203 pickup; 205 void c").verdict == :unknown(2)
+  expect pair("{start}; 205 void c; 300 done c", cleared: [2]).verdict == :unknown(2)
+}
+
+test "a slip that was marked still counts as ready" {
+  expect pair("10 done b; 20 void b; 100 done a").blames(0, delay: 90)
 }

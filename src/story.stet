@@ -97,10 +97,7 @@ fn plate_entries(past: History, attempt: Attempt) -> List<Entry> {
     entries.push(Entry { at: left.at, verb: :picked_up, subject })
   }
 
-  dish = past.dishes[plate.dish]
-  if dish.voided is some(at) and dish.latest == attempt.id {
-    entries.push(Entry { at, verb: :voided, subject })
-  }
+  if attempt.voided is some(at) { entries.push(Entry { at, verb: :voided, subject }) }
 
   entries
 }
@@ -170,7 +167,7 @@ fn explain_verdict(past: History, loads: Loads, round: Round) -> List<Text> {
       attempt = round.attempts[at]
       ["Can't tell which dish was last: {label(past, attempt)} {attempt.outcome().words}."]
     }
-    :last(at) => explain_last(past, loads, round, round.attempts[at])
+    :last(at) | :nobody(at) => explain_last(past, loads, round, round.attempts[at])
   }
 }
 
