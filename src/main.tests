@@ -1407,3 +1407,100 @@ test "no delay waits for a plate that's voided within 60 seconds" with scenarios
     expect run_command("", input: log) == CommandResult { stdout }
   })
 }
+
+test "a dish that was only ever on hold isn't blamed" with scenarios {
+  log = """
+    time,branch,check,event,course,table,item,dish,station,replaces
+    2027-01-06 19:00:00,Moda,1,order,mains,1,1,Adana,grill,
+    2027-01-06 19:00:00,Moda,1,order,mains,1,2,Salata,cold,
+    2027-01-06 19:02:00,Moda,1,done,,,2,,,
+    2027-01-06 19:30:00,Moda,1,done,,,1,,,
+    2027-01-06 19:31:00,Moda,1,hold,mains,,,,,
+    2027-01-06 19:32:00,Moda,1,order,mains,1,3,Kofte,grill,
+    2027-01-06 19:38:00,Moda,1,done,,,3,,,
+    2027-01-06 19:40:00,Moda,1,fire,mains,,,,,
+    2027-01-06 19:41:00,Moda,1,pickup,mains,,,,,
+    2027-01-06 20:00:00,Moda,2,order,mains,2,1,Adana,grill,
+    2027-01-06 20:00:00,Moda,2,order,mains,2,2,Salata,cold,
+    2027-01-06 20:02:00,Moda,2,done,,,2,,,
+    2027-01-06 20:30:00,Moda,2,done,,,1,,,
+    2027-01-06 20:31:00,Moda,2,hold,mains,,,,,
+    2027-01-06 20:32:00,Moda,2,order,mains,2,3,Pide,oven,
+    2027-01-06 20:38:00,Moda,2,done,,,3,,,
+    2027-01-06 20:40:00,Moda,2,fire,mains,,,,,
+    2027-01-06 20:41:00,Moda,2,pickup,mains,,,,,
+    2027-01-06 21:00:00,Moda,3,order,mains,3,1,Adana,grill,
+    2027-01-06 21:00:00,Moda,3,order,mains,3,2,Salata,cold,
+    2027-01-06 21:00:00,Moda,3,hold,mains,,,,,
+    2027-01-06 21:02:00,Moda,3,done,,,2,,,
+    2027-01-06 21:10:00,Moda,3,fire,mains,,,,,
+    2027-01-06 21:22:00,Moda,3,done,,,1,,,
+    2027-01-06 21:23:00,Moda,3,pickup,mains,,,,,
+    """
+  stdout = """
+    Moda, table 1, mains (check 1, 2027-01-06)
+      19:00:00  ordered       Adana (grill), Salata (cold)
+      19:02:00  done          Salata
+      19:30:00  done          Adana
+      19:31:00  held          by the server
+      19:32:00  ordered       Kofte (grill)
+      19:38:00  done          Kofte
+      19:40:00  released      after 9m
+      19:41:00  picked up     Adana, Salata, Kofte
+      The table waited 41m: 30m in the kitchen, 9m on hold, 2m for pickup.
+      Held up by Adana: the grill cost the table 28m.
+      The grill had 1.0 plates on at once, and usually has 1.0.
+      Salata sat 39m: 28m for other dishes, 9m on hold, 2m for pickup.
+      Adana sat 11m: 9m on hold, 2m for pickup.
+      Kofte sat 3m: 2m on hold, 1m for pickup.
+
+    Moda, table 2, mains (check 2, 2027-01-06)
+      20:00:00  ordered       Adana (grill), Salata (cold)
+      20:02:00  done          Salata
+      20:30:00  done          Adana
+      20:31:00  held          by the server
+      20:32:00  ordered       Pide (oven)
+      20:38:00  done          Pide
+      20:40:00  released      after 9m
+      20:41:00  picked up     Adana, Salata, Pide
+      The table waited 41m: 30m in the kitchen, 9m on hold, 2m for pickup.
+      Held up by Adana: the grill cost the table 28m.
+      The grill had 1.0 plates on at once, and usually has 1.0.
+      Salata sat 39m: 28m for other dishes, 9m on hold, 2m for pickup.
+      Adana sat 11m: 9m on hold, 2m for pickup.
+      Pide sat 3m: 2m on hold, 1m for pickup.
+
+    Moda, table 3, mains (check 3, 2027-01-06)
+      21:00:00  ordered       Adana (grill), Salata (cold)
+      21:00:00  held          by the server
+      21:02:00  done          Salata
+      21:10:00  released      after 10m
+      21:22:00  done          Adana
+      21:23:00  picked up     Adana, Salata
+      The table waited 23m: 12m in the kitchen, 10m on hold, 1m for pickup.
+      Held up by Adana: the grill cost the table 12m.
+      The grill had 1.0 plates on at once, and usually has 1.0.
+      Salata sat 21m: 12m for other dishes, 8m on hold, 1m for pickup.
+      Adana sat 1m: 1m for pickup.
+
+    == Moda: 3 courses
+
+    Station  Held up  Delay  Others sat  Load then  Usual load
+    grill          3    68m         68m        1.0         1.0
+    oven           0     0s          0s          -           -
+    cold           0     0s          0s          -         1.0
+
+    Dish      Sold  Remakes  Bulk-cleared  Timed  Average  Held up
+    grill        4        0             0      3      24m        3
+      Adana      3        0             0      3      24m        3
+      Kofte      1        0             0      0        -        0
+    oven         1        0             0      0        -        0
+      Pide       1        0             0      0        -        0
+    cold         3        0             0      2       2m        0
+      Salata     3        0             0      2       2m        0
+
+    """
+  with_tool(() => {
+    expect run_command("", input: log) == CommandResult { stdout }
+  })
+}
