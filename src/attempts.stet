@@ -37,6 +37,10 @@ pub spec fn Attempt.is_on_screen(self, second: Int) -> Bool {
   @plate.ordered <= second < forever and not @is_over(second)
 }
 
+pub spec fn Attempt.was_only_on_hold(self, held: Spans) -> Bool {
+  every second: Int { not @is_on_screen(second) or held.has(second) }
+}
+
 spec fn Attempt.was_done_first(self) -> Bool {
   @was_done_by(@plate.left?.at else forever) and @plate.gone_unmarked is none
 }

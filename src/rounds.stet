@@ -362,5 +362,17 @@ pub proof fn a_slip_is_never_last(round: Round, past: History) {
   }
 }
 
+// A plate that was only on its screen during a hold is never named, with targets or without.
+pub proof fn a_held_plate_is_never_blamed(round: Round, held: Spans) {
+  require round.is_measured(held)
+  claim if round.verdict is :last(at) and round.attempts.get(at) is some(last) {
+    not last.was_only_on_hold(held)
+  }
+
+  claim if round.lateness is some(late) {
+    every delay in late.delays { not delay.named.was_only_on_hold(held) }
+  }
+}
+
 // Whether every plate's time can be trusted.
 pub fn Round.is_exact(self) -> Bool { @attempts.all(attempt => attempt.outcome().is_trusted) }

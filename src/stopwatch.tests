@@ -33,7 +33,7 @@ pub fn Timing.is_trusted(self) -> Bool {
   @is_ready() or (@was_scrapped() and not @is_swept and not @has_lingered)
 }
 
-fn Timing.is_passed_over(self) -> Bool { @is_trusted() and @is_slip }
+fn Timing.is_passed_over(self) -> Bool { @is_trusted() and (@is_slip or @cooking.is_empty()) }
 
 pub data Stopwatch { ledger: Ledger, plates: List<Timing>, load: Map<(Text, Station, Int), Int> }
 
