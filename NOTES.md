@@ -17,6 +17,7 @@ None.
 11. When one period ends where the next begins, no round is in both, and none falls between them.
 12. Without `--from` or `--to`, the report covers the whole log.
 13. A plate that left before it was marked is in no average, even within one second.
+14. A plate that was only on its screen during a hold is never blamed.
 
 ## Other rules
 - The command reads only its own CSV log, so a kitchen screen's export has to be converted.
@@ -34,7 +35,7 @@ None.
 - A remake, a void or a pickup may name any of a dish's items, and acts on its latest plate.
 - A dish that's added or sent back after the rest of its course has left starts a new round, which has its own story. A plate with no pickup stays on the pass, so any later dish of its course joins its round.
 - Without targets, a station's delay begins when every other station has finished, and either another dish is ready or a remake has been ordered. Stations that finish in the same second aren't blamed. But a story only says that no dish held up the others if none sat for another, and no time is in doubt.
-- Without targets, a plate with a trusted time is passed over if it's voided 60 seconds or less after its own order, whether or not it's marked, on hold or already picked up.
+- Without targets, a plate with a trusted time is passed over if it's voided 60 seconds or less after its own order, whether or not it's marked, on hold or already picked up. So is one that spent no time on its screen outside a hold, which includes one that's ordered and done in the same second.
 - A plate that's passed over isn't taken as the last, and no other station's delay waits for it to finish. It still counts in waits, loads, Others sat, its own station's delay and whether another dish is ready. If all of a round's plates are passed over, nobody is blamed, and the story gives the load for the one that ended last.
 - Without targets, if a station's plates tie for last, the one that was ordered first is named, unless its time is in doubt.
 - Without targets, a round's Others sat all goes to the station that was last, even if that was only by a second.

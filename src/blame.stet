@@ -2,7 +2,7 @@
 import ./attempts { Attempt }
 import ./charges { Charges }
 import ./history { Plate, forever }
-import ./spans { Span, Spans, count_within }
+import ./spans { Span, Spans, count_is_full, count_within }
 
 // A plate that's voided this soon after its order was a slip at the till.
 const slip_seconds = 60
@@ -14,27 +14,32 @@ pub type Verdict =
   | nobody(Size)   // it ended last, but it's passed over, as all the others are
 
 // Whether the plate can't be taken as the last, and no other station's delay waits for it.
-pub spec fn is_passed_over(attempt: Attempt) -> Bool {
-  attempt.is_trusted() and attempt.voided is some(at) and at <= attempt.plate.ordered + slip_seconds
+pub spec fn is_passed_over(attempt: Attempt, held: Spans) -> Bool {
+  is_slip = attempt.voided is some(at) and at <= attempt.plate.ordered + slip_seconds
+  attempt.is_trusted() and (is_slip or attempt.was_only_on_hold(held))
 }
 
-fn can_be_last(attempt: Attempt) -> Bool {
-  claim result == not is_passed_over(attempt)
+fn can_be_last(attempt: Attempt, held: Spans) -> Bool {
+  claim result == not is_passed_over(attempt, held)
 
   if not attempt.outcome().is_trusted { return true }
-  not (attempt.voided is some(at) and at - attempt.plate.ordered <= slip_seconds)
+  if attempt.voided is some(at) and at - attempt.plate.ordered <= slip_seconds { return false }
+
+  proof count_is_full(held, attempt.plate.ordered, attempt.end())
+  held.seconds_outside(attempt.on_screen()) > 0
 }
 
-pub fn judge(attempts: [Attempt]) -> Verdict {
+pub fn judge(attempts: [Attempt], held: Spans) -> Verdict {
   require not attempts.is_empty()
 
   // Only a plate that's passed over can have been finished after the one that's named.
   claim if result is :last(at) {
-    not is_passed_over(attempts[at])
-      and every other in attempts { is_passed_over(other) or other.end() <= attempts[at].end() }
+    not is_passed_over(attempts[at], held) and every other in attempts {
+      is_passed_over(other, held) or other.end() <= attempts[at].end()
+    }
   }
 
-  claim (result is :nobody(_)) == every attempt in attempts { is_passed_over(attempt) }
+  claim (result is :nobody(_)) == every attempt in attempts { is_passed_over(attempt, held) }
 
   // Nobody is blamed for a plate that was bulk-cleared, or that went out before it was marked.
   claim if result is :last(at) { attempts[at].is_trusted() }
@@ -50,16 +55,16 @@ pub fn judge(attempts: [Attempt]) -> Verdict {
   claim if result is :unknown(at) { not attempts[at].is_trusted() }
   claim if result is :unknown(at) {
     every other in attempts {
-      if other.outcome().is_trusted and not is_passed_over(other) {
+      if other.outcome().is_trusted and not is_passed_over(other, held) {
         other.end() < attempts[at].end()
       }
     }
   }
 
   at = attempts.find_max_by(
-    attempt => (can_be_last(attempt), attempt.end(), attempt.outcome().is_trusted)
+    attempt => (can_be_last(attempt, held), attempt.end(), attempt.outcome().is_trusted)
   ) else panic("there's at least one attempt")
-  if not can_be_last(attempts[at]) { return :nobody(at) }
+  if not can_be_last(attempts[at], held) { return :nobody(at) }
   if attempts[at].outcome().is_trusted { :last(at) } else { :unknown(at) }
 }
 
@@ -70,16 +75,16 @@ pub spec fn is_late(attempts: [Attempt], last: Attempt, held: Spans, second: Int
   }
 
   is_cooking
-    and is_alone(attempts, last, second)
+    and is_alone(attempts, last, held, second)
     and is_awaited(attempts, last, second)
     and not last.is_over(second)
     and not held.has(second)
 }
 
 // Every other station has finished, even if its doubtful plates took as long as they could have.
-spec fn is_alone(attempts: [Attempt], last: Attempt, second: Int) -> Bool {
+spec fn is_alone(attempts: [Attempt], last: Attempt, held: Spans, second: Int) -> Bool {
   every other in attempts {
-    other.station == last.station or other.is_over(second) or is_passed_over(other)
+    other.station == last.station or other.is_over(second) or is_passed_over(other, held)
   }
 }
 
@@ -99,7 +104,7 @@ pub spec fn late_seconds(attempts: [Attempt], last: Attempt, held: Spans) -> Int
 pub fn delay(attempts: [Attempt], last: Attempt, held: Spans) -> Int {
   claim result == late_seconds(attempts, last, held)
 
-  window = Span { from: start_of_delay(attempts, last), to: last.end() }
+  window = Span { from: start_of_delay(attempts, last, held), to: last.end() }
   own = attempts.filter(other => other.station == last.station and other.outcome().is_trusted)
   charges = Charges(own.map(other => other.on_screen()), held)
 
@@ -113,9 +118,10 @@ pub fn delay(attempts: [Attempt], last: Attempt, held: Spans) -> Int {
   charges.split(window).kitchen
 }
 
-fn start_of_delay(attempts: [Attempt], last: Attempt) -> Int {
+fn start_of_delay(attempts: [Attempt], last: Attempt, held: Spans) -> Int {
   claim every second in Int.min_value()..last.end() {
-    (result <= second) == (is_alone(attempts, last, second) and is_awaited(attempts, last, second))
+    (result <= second)
+      == (is_alone(attempts, last, held, second) and is_awaited(attempts, last, second))
   }
 
   var from = last.end()
@@ -126,7 +132,7 @@ fn start_of_delay(attempts: [Attempt], last: Attempt) -> Int {
   }
 
   for other in attempts {
-    if other.station != last.station and can_be_last(other) { from = max(from, other.end()) }
+    if other.station != last.station and can_be_last(other, held) { from = max(from, other.end()) }
   }
 
   from

@@ -110,16 +110,16 @@ pub spec fn Round.is_measured(self, held: Spans) -> Bool {
   is_delay_right = match @verdict {
     :last(at) => @attempts.get(at) is some(last)
       and last.is_trusted()
-      and not is_passed_over(last)
-      and (every other in @attempts { is_passed_over(other) or other.end() <= last.end() })
+      and not is_passed_over(last, held)
+      and (every other in @attempts { is_passed_over(other, held) or other.end() <= last.end() })
       and @delay == blame.late_seconds(@attempts, last, held)
     :unknown(at) => @attempts.get(at) is some(doubtful)
       and not doubtful.is_trusted()
       and @delay == 0
       and every other in @attempts {
-        not other.is_trusted() or is_passed_over(other) or other.end() < doubtful.end()
+        not other.is_trusted() or is_passed_over(other, held) or other.end() < doubtful.end()
       }
-    :nobody(_) => @delay == 0 and every attempt in @attempts { is_passed_over(attempt) }
+    :nobody(_) => @delay == 0 and every attempt in @attempts { is_passed_over(attempt, held) }
   }
 
   is_wait_right
@@ -280,7 +280,7 @@ fn measure(course: CourseId, number: Int, span: Span, attempts: [Attempt], held:
   claim result.is_measured(held)
 
   charges = charges_for(attempts, held)
-  verdict = blame.judge(attempts)
+  verdict = blame.judge(attempts, held)
   Round {
     course,
     number,

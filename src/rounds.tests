@@ -160,3 +160,12 @@ test "a plate that's in doubt isn't passed over, however soon it's voided" {
 test "a slip that was marked still counts as ready" {
   expect pair("10 done b; 20 void b; 100 done a").blames(0, delay: 90)
 }
+
+test "a plate is passed over unless it had a second on its screen outside a hold" {
+  start = "10 done b; 100 done a; 110 hold; 120 order c grill"
+  expect pair("{start}; 130 fire; 130 done c").blames(0, delay: 90)
+  expect pair("{start}; 300 void c").blames(0, delay: 90)
+  expect pair("{start}; 130 fire; 131 done c").blames(2, delay: 91)
+  expect pair("{start}; 130 pickup").verdict == :unknown(2)
+  expect pair("10 done b; 100 done a; 120 order c cold; 120 done c").blames(0, delay: 90)
+}

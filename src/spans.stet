@@ -138,3 +138,10 @@ pub proof fn count_in_two(set: Spans, from: Int, middle: Int, to: Int) {
 
   if middle < to { count_in_two(set, from, middle, to - 1) }
 }
+
+pub proof fn count_is_full(set: Spans, from: Int, to: Int) {
+  decreases to - from
+  claim (set.count(from, to) >= to - from) == every second in from..to { set.has(second) }
+
+  if from < to { count_is_full(set, from, to - 1) }
+}
