@@ -1504,3 +1504,59 @@ test "a dish that was only ever on hold isn't blamed" with scenarios {
     expect run_command("", input: log) == CommandResult { stdout }
   })
 }
+
+test "a plate sat for the others even if it was voided or never left" with scenarios {
+  log = """
+    time,branch,check,event,course,table,item,dish,station,replaces
+    2027-01-06 19:00:00,Moda,1,order,mains,1,1,Adana,grill,
+    2027-01-06 19:00:00,Moda,1,order,mains,1,2,Salata,cold,
+    2027-01-06 19:02:00,Moda,1,done,,,2,,,
+    2027-01-06 19:30:00,Moda,1,done,,,1,,,
+    2027-01-06 19:00:00,Moda,1,order,mains,1,3,Pide,oven,
+    2027-01-06 19:30:00,Moda,1,done,,,3,,,
+    2027-01-06 20:00:00,Moda,2,order,mains,2,1,Adana,grill,
+    2027-01-06 20:00:00,Moda,2,order,mains,2,2,Salata,cold,
+    2027-01-06 20:00:00,Moda,2,order,mains,2,3,Pide,oven,
+    2027-01-06 20:02:00,Moda,2,done,,,2,,,
+    2027-01-06 20:50:00,Moda,2,void,,,1,,,
+    2027-01-06 20:50:00,Moda,2,void,,,2,,,
+    2027-01-06 20:50:00,Moda,2,void,,,3,,,
+    """
+  stdout = """
+    Moda, table 1, mains (check 1, 2027-01-06)
+      19:00:00  ordered       Adana (grill), Salata (cold), Pide (oven)
+      19:02:00  done          Salata
+      19:30:00  done          Adana, Pide
+      The table waited 30m: 30m in the kitchen.
+      A pickup is missing, so it may have been longer.
+      No one station is known to have held the table up.
+      The grill had 1.0 plates on at once, and usually has 1.0.
+
+    Moda, table 2, mains (check 2, 2027-01-06)
+      20:00:00  ordered       Adana (grill), Salata (cold), Pide (oven)
+      20:02:00  done          Salata
+      20:50:00  voided        Adana, Salata, Pide
+      The table waited 50m: 50m in the kitchen.
+      No one station is known to have held the table up.
+      The grill had 1.0 plates on at once, and usually has 1.0.
+
+    == Moda: 2 courses
+
+    Station  Held up  Delay  Others sat  Load then  Usual load
+    grill          0     0s          0s          -         1.0
+    oven           0     0s          0s          -         1.0
+    cold           0     0s          0s          -         1.0
+
+    Dish      Sold  Remakes  Bulk-cleared  Timed  Average  Held up
+    grill        1        0             0      1      30m        0
+      Adana      1        0             0      1      30m        0
+    oven         1        0             0      1      30m        0
+      Pide       1        0             0      1      30m        0
+    cold         1        0             0      2       2m        0
+      Salata     1        0             0      2       2m        0
+
+    """
+  with_tool(() => {
+    expect run_command("", input: log) == CommandResult { stdout }
+  })
+}
