@@ -205,6 +205,13 @@ fn Stopwatch.split(self, plates: [Timing], from: Int, to: Int) -> Split {
   split
 }
 
+// Whether there's a second, outside a hold, with one plate on the pass and another on a screen.
+pub fn Serving.did_one_sit_for_another(self) -> Bool {
+  @plates.flat_map(plate => plate.cooking).any(second => {
+    @plates.any(plate => plate.is_ready() and plate.end <= second < plate.gone())
+  })
+}
+
 fn is_late(plates: [Timing], last: Timing, second: Int) -> Bool {
   own = plates.filter(plate => plate.item.station == last.item.station)
   others = plates.filter(plate => plate.item.station != last.item.station)

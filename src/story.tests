@@ -194,8 +194,7 @@ fn expected_verdict(watch: Stopwatch, serving: Serving) -> List<Text> {
   }
 
   station = last.station_title()
-  is_open = serving.plates.any(plate => not plate.is_trusted())
-    or serving.sat.any(((_, split)) => split.kitchen > 0)
+  is_open = serving.plates.any(plate => not plate.is_trusted()) or serving.did_one_sit_for_another()
   lines: List<Text> = if serving.delay == 0 and is_open {
     ["No one station is known to have held the table up."]
   } else if serving.delay == 0 {
