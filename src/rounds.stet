@@ -7,7 +7,7 @@ import ./blame { Verdict, is_passed_over }
 import ./charges { Charges, Wait }
 import ./clears { Clear }
 import ./events { Station }
-import ./history { CourseId, History, PlateId }
+import ./history { CourseId, History, PlateId, forever }
 import ./lateness { Lateness }
 import ./spans { Span, Spans }
 import ./targets { Target, Targets }
@@ -376,3 +376,19 @@ pub proof fn a_held_plate_is_never_blamed(round: Round, held: Spans) {
 
 // Whether every plate's time can be trusted.
 pub fn Round.is_exact(self) -> Bool { @attempts.all(attempt => attempt.outcome().is_trusted) }
+
+// Whether a plate is known to have been on the pass while another was on a screen, outside a hold.
+// Unlike `cooling`, this takes in the plates that were later voided, or never left.
+pub fn Round.did_one_sit_for_another(self, held: Spans) -> Bool {
+  claim result == any attempt in @attempts {
+    attempt.has_known_time()
+      and attempt.plate.marked is some(done)
+      and sure_seconds(@attempts, held, done, attempt.plate.left?.at else forever) > 0
+  }
+
+  cooking = surely_cooking(@attempts, held)
+  @attempts.any(attempt => {
+    attempt.outcome() is :ready
+      and cooking.seconds_in(Span { from: attempt.end(), to: attempt.left_at() }) > 0
+  })
+}

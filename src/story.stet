@@ -175,7 +175,8 @@ fn explain_last(past: History, loads: Loads, round: Round, last: Attempt) -> Lis
   station = last.station.title
   lines: List<Text> = if round.delay > 0 {
     ["Held up by {label(past, last)}: the {station} cost the table {duration(round.delay)}."]
-  } else if round.is_exact() and round.cooling.all(plate => plate.wait.kitchen == 0) {
+  } else if round.is_exact()
+      and not round.did_one_sit_for_another(past.courses[round.course].held()) {
     ["No dish held up the others."]
   } else {
     ["No one station is known to have held the table up."]
