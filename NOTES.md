@@ -34,7 +34,7 @@ None.
 - A hold may come before its course's first order. It lasts until the course is fired. If the course is never fired, or is held again first, it ends when a pickup leaves none of the course in the kitchen.
 - A remake, a void or a pickup may name any of a dish's items, and acts on its latest plate.
 - A dish that's added or sent back after the rest of its course has left starts a new round, which has its own story. A plate with no pickup stays on the pass, so any later dish of its course joins its round.
-- Without targets, a station's delay begins when every other station has finished, and either another dish is ready or a remake has been ordered. Stations that finish in the same second aren't blamed. But a story only says that no dish held up the others if none sat for another, and no time is in doubt. For that, a plate sat for another if it was on the pass while the other was on a screen, outside a hold, even if it was later voided or never left.
+- Without targets, a station's delay begins when every other station has finished its plates that aren't passed over, and either another dish is ready or a remake has been ordered. Stations that finish in the same second aren't blamed. But a story only says that no dish held up the others if none sat for another, and no time is in doubt. For that, a plate sat for another if it was on the pass while the other was on a screen, outside a hold, even if it was later voided or never left.
 - Without targets, a plate with a trusted time is passed over if it's voided 60 seconds or less after its own order, whether or not it's marked, on hold or already picked up. So is one that spent no time on its screen outside a hold, which includes one that's ordered and done in the same second.
 - A plate that's passed over isn't taken as the last, and no other station's delay waits for it to finish. It still counts in waits, loads, Others sat, its own station's delay and whether another dish is ready. If all of a round's plates are passed over, nobody is blamed, and the story gives the load for the one that ended last.
 - Without targets, if a station's plates tie for last, the one that was ordered first is named, unless its time is in doubt.
@@ -47,7 +47,7 @@ None.
 - A plate sits from its mark until it's picked up or remade. One that's voided on the pass isn't listed. Time when only doubtful plates were on a screen is left out of Others sat, and a story that takes it in says "at most".
 - For bulk clears, a ticket is one course's plates at one station, and time on hold doesn't age it. A fresh ticket that's marked during a clear is bulk-cleared too. So are slow tickets that really were finished together, which look the same.
 - A plate is stale by when it's marked, even if it had already been picked up, replaced or voided.
-- A plate that's voided or replaced before it's marked, `--clear-stale` or more after its own order, not counting time on hold, is in doubt, like one that's picked up unmarked. Only a mark makes a bulk clear. If such a plate is marked later, it's told as bulk-cleared, and not as "left on its screen too long".
+- A plate that was left on its screen too long is in doubt like one that's picked up unmarked, but never counts as ready. If it's marked later, that mark is stale, and the story says that it was bulk-cleared.
 - A plate is lost if the log never has it leave, and it's either bulk-cleared or never marked. If it may have been cooking after everything else in its round, the table's wait isn't given.
 - A station's load includes the plate in question, and leaves out plates that are on hold or lost. Any other plate whose time is in doubt counts until it's marked or gone.
 - `--worst` ranks by kitchen time even if that's only known "at most". Rounds whose wait isn't given come last. With targets, all of that only breaks ties in late seconds.

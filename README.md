@@ -45,6 +45,10 @@ A bulk clear is one station marking 4 tickets done within 10 seconds, each at le
 
 One stale plate also makes a bulk clear, which takes in all that its station marked within `--clear-within` before or after it. A plate is stale if it's marked 2 hours or more after it was ordered, not counting time on hold. Change that with `--clear-stale`. Clears that share a plate are joined.
 
+A plate that's voided or replaced before it's marked, `--clear-stale` or more after its own order, not counting time on hold, was *left on its screen too long*. Its time is in doubt, so nobody is blamed for it, but only a mark makes a bulk clear.
+
+Without targets, a plate with a trusted time is *passed over* if it's voided 60 seconds or less after its own order, or if it spent no time on its screen outside a hold. It isn't taken as the last, and no other station's delay waits for it.
+
 ## One service
 
 `--from TIME` and `--to TIME` limit the report to a period. Either may be given alone. Each is written as a time in the log is, so it follows `--zone` unless it has a UTC offset. `--from` has to be before `--to`.
@@ -119,7 +123,7 @@ Give it one or more UTF-8 CSV files, or standard input. Columns are found by nam
 | `move` | `table` | The party changes tables, unless it's there already |
 | `pickup` | `item`, or else `course` | That dish leaves the pass, or all that's left of the course does |
 
-The exit code is 0 for a clean report, and 1 if events that didn't fit were skipped, which are listed on standard error. It's 2, with no report, for a bad option, a file or row that can't be read, or a target that's missing or repeated, and 3 if the report couldn't be written. The log is held in memory: 4.7 million events took 7 seconds and 2 GB.
+The exit code is 0 for a clean report, and 1 if events that didn't fit were skipped, which are listed on standard error. It's 2, with no report, for a bad option, a file or row that can't be read, or a target that's missing or repeated, and 3 if the report couldn't be written. The log is held in memory: 4.7 million events took about 10 seconds and a little over 2 GB.
 
 ## Limits
 
@@ -130,6 +134,8 @@ The log can't always tell two parties apart, and it only shows what was marked:
 - A late mark goes to its number's latest party.
 - A missed pickup can join two rounds.
 - A clear that's smaller or slower than the options say, and has no stale plate, isn't detected.
+- An unmarked plate that's voided or replaced sooner than `--clear-stale` is believed to have been cooking until then.
+- Without targets, a dish that's added late can take the blame, unless it's passed over.
 
 ## What's proved, and what's tested
 
@@ -142,14 +148,14 @@ The proofs cover any input that the code gives an answer for. They begin at the 
 - Breaking ties, and working out loads, the Held up column and the counts of courses.
 - Choosing which stories, rows and bulk clears to show, and all wording and layout.
 
-A plate's time is *in doubt* if it was bulk-cleared, was picked up before it was marked done, or is still on its screen when the log ends. Any other plate's time is *trusted*.
+A plate's time is *in doubt* if it was bulk-cleared, was picked up before it was marked done, was left on its screen too long, or is still on its screen when the log ends. Any other plate's time is *trusted*. If a plate is marked in the second that it leaves, the order of the rows says which came first.
 
 | Rule | Proved | Only tested |
 |-|-|-|
 | Remakes | Only an order adds a dish, and only a void takes its sale away. A remake belongs to the same dish as the plate that it replaces. Sold counts each dish that wasn't voided once, in the round of its original plate. Remakes counts the extra plates. | |
-| Holds | No second on hold is in a table's kitchen time, a plate's wait for other dishes, a delay, Others sat or a cooking time. A hold that's accepted begins at once. Only its course's fire can end it, or a pickup that leaves none of the course behind. If it's fired before the course is held again, it lasts until that fire, even if the course went out meanwhile. | That such a pickup does end a hold that's never fired |
-| Bulk clears | A plate counts as bulk-cleared exactly when its station marked it in the same burst as enough old tickets, or within `--clear-within` of a stale plate. So every stale plate does. The Bulk-cleared column counts these plates, and they add nothing to Timed or to the seconds behind Average. Any other plate that was marked before it left, and not during a hold, adds its time once. | Dividing for the average, and which clears join |
-| Blame without targets | The plate that's named as last has a trusted time, and none in its round ended later. The last plate is only called unknown if one that's in doubt could have outlasted all the trusted ones. The delay is exactly the seconds in which the last plate's station alone kept the table waiting, by the rule in NOTES.md. Delay and Others sat add up the rounds that the station held up, and Others sat leaves out its own plates that sat until they were remade. No round adds more to either than it would if every plate's real time were known. | |
+| Holds | No second on hold is in a table's kitchen time, a plate's wait for other dishes, a delay, Others sat or a cooking time. A plate that was only on its screen during a hold is never blamed. A hold that's accepted begins at once. Only its course's fire can end it, or a pickup that leaves none of the course behind. If it's fired before the course is held again, it lasts until that fire, even if the course went out meanwhile. | That such a pickup does end a hold that's never fired |
+| Bulk clears | A plate counts as bulk-cleared exactly when its station marked it in the same burst as enough old tickets, or within `--clear-within` of a stale plate. So every stale plate does. The Bulk-cleared column counts these plates, and they add nothing to Timed or to the seconds behind Average. Nor does a plate that left before it was marked, even within one second. Any other plate that was marked before it left, and not during a hold, adds its time once. | Dividing for the average, and which clears join |
+| Blame without targets | The plate that's named as last has a trusted time and isn't passed over, and any in its round that ended later is passed over. The last plate is only called unknown if one that's in doubt could have outlasted all the trusted ones that aren't passed over. Otherwise a round only has no last plate if all of its plates are passed over. The delay is exactly the seconds in which the last plate's station alone kept the table waiting, by the rule in NOTES.md. Delay and Others sat add up the rounds that the station held up, and Others sat leaves out its own plates that sat until they were remade. No round adds more to either than it would if every plate's real time were known. | When a story says "No dish held up the others" |
 | Blame with targets | A round's lateness and each station's delay are exactly the seconds that "Target times" describes. Each station with a delay is blamed once, and no other is. The plate that's named has a trusted time and was late, and no other at its station was late for longer. A dish that's made once and within its target is never named. No lateness or delay is more than it would be if every plate's real time were known. Delay adds up a station's delays. Others sat adds up the time that plates sat during them, apart from its own that sat until they were remade. Over counts the Timed plates that took more than their target. | Which row of the file gives a dish its target, refusing an order that has none, and the Target column |
 | Waits | Each second of a table's or a plate's wait goes to just one of kitchen, hold and pickup. Each plate is in just one round. The plates that count as having sat are just those that were marked done at a trusted time, and then picked up or remade. | When a table's wait ends, and whether it's known at all |
 | Periods | A round is in a period exactly when its first plate was ordered in it. When one period ends where the next begins, no round is in both, and none falls between them. No story is told of a round outside the period. Sold, Remakes, Bulk-cleared, Timed, the seconds behind Average, Over, Delay and Others sat add up all of the period's rounds and no others. Without a period, they cover the whole log. | That a round's first plate is its earliest, and that each of the period's rounds gets its story |
@@ -158,6 +164,6 @@ A plate's time is *in doubt* if it was bulk-cleared, was picked up before it was
 
 It isn't proved that a report would be the same without its skipped rows. A skipped hold or fire can still decide whether two parties with the same number are joined.
 
-Random logs, with repeated names, rows that don't fit and many events in one second, are also run through two slow models that share no logic with the program. src/ledger.tests says what each event should do. src/stopwatch.tests works out each figure a second at a time, and is compared with every line of the printed stories and every cell of the tables, with targets and without. It checks the tables of random periods too, and periods that meet have to give the whole log's stories, counts of plates and bulk clears between them.
+Random logs, with repeated names, rows that don't fit and many events in one second, are also run through two slow models that share no logic with the program. src/ledger.tests says what each event should do. src/stopwatch.tests works out each figure a second at a time, and is compared with every line of the printed stories and every cell of the tables, with targets and without. It also checks the stories of short courses that are full of voids, remakes and holds, and the tables of random periods, and periods that meet have to give the whole log's stories, counts of plates and bulk clears between them.
 
 Indexes, overflow and a few internal lookups are checked at run time.
