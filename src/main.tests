@@ -32,6 +32,13 @@ fn with_tool(scene: fn()) {
   )
 }
 
+// Expects this report of a log on standard input, with no complaint.
+fn expect_report(options: Str, log: Str, stdout: Str) {
+  with_tool(() => {
+    expect run_command(options, input: log) == CommandResult { stdout }
+  })
+}
+
 fn refusal(message: Str) -> CommandResult {
   CommandResult { exit_code: 2, stderr: "waited: {message}\n" }
 }
@@ -176,9 +183,7 @@ test "a pre-order that's held all day is one story, and its hold isn't charged" 
       Salata     1        0             0      1       3m        0
 
     """
-  with_tool(() => {
-    expect run_command("", input: log) == CommandResult { stdout }
-  })
+  expect_report("", log, stdout)
 }
 
 test "yesterday's hold doesn't keep its number if its plate is marked or an item id repeats"
@@ -243,9 +248,7 @@ test "yesterday's hold doesn't keep its number if its plate is marked or an item
       Pide      2        0             0      0        -        0
 
     """
-  with_tool(() => {
-    expect run_command("", input: log) == CommandResult { stdout }
-  })
+  expect_report("", log, stdout)
 }
 
 test "yesterday's tickets are a bulk clear, even after one's number is reused" with scenarios {
@@ -316,9 +319,7 @@ test "a plate that's 2 hours old makes a bulk clear, unless it was on hold" with
     Bulk clear at 2027-01-06 20:00:00: the grill marked 2 plates in 10s.
 
     """
-  with_tool(() => {
-    expect run_command("--totals", input: one_stale_plate) == CommandResult { stdout }
-  })
+  expect_report("--totals", one_stale_plate, stdout)
 }
 
 test "--clear-stale changes the 2 hours" with scenarios {
@@ -336,10 +337,7 @@ test "--clear-stale changes the 2 hours" with scenarios {
       Pide      1        0             0      1       9m        0
 
     """
-  with_tool(() => {
-    expect run_command("--totals --clear-stale 7201s", input: one_stale_plate)
-      == CommandResult { stdout }
-  })
+  expect_report("--totals --clear-stale 7201s", one_stale_plate, stdout)
 }
 
 test "--clear-stale accepts and refuses what --clear-age does" with scenarios {
@@ -393,9 +391,7 @@ test "a plate that sat until it was remade is listed, and counts in Others sat" 
       Pide      1        1             0      2       8m        0
 
     """
-  with_tool(() => {
-    expect run_command("", input: log) == CommandResult { stdout }
-  })
+  expect_report("", log, stdout)
 }
 
 test "a station isn't charged for its own plate that sat until it was remade" with scenarios {
@@ -437,9 +433,7 @@ test "a station isn't charged for its own plate that sat until it was remade" wi
       Pide      1        1             0      2       8m        1
 
     """
-  with_tool(() => {
-    expect run_command("", input: log) == CommandResult { stdout }
-  })
+  expect_report("", log, stdout)
 }
 
 test "a till's move after an order has named the table is accepted in silence" with scenarios {
@@ -467,9 +461,7 @@ test "a till's move after an order has named the table is accepted in silence" w
       Adana sat 1m: 1m for pickup.
 
     """
-  with_tool(() => {
-    expect run_command("--table 12", input: log) == CommandResult { stdout }
-  })
+  expect_report("--table 12", log, stdout)
 }
 
 test "an order with no target stops the report, even if it's filtered out" with scenarios {
@@ -577,9 +569,7 @@ test "a fresh dish pauses lateness, and a remake in a later round gets no new ti
       The oven had 1.0 plates on at once, and usually has 1.0.
 
     """
-  with_tool(() => {
-    expect run_command("--targets targets.csv --table 1", input: log) == CommandResult { stdout }
-  })
+  expect_report("--targets targets.csv --table 1", log, stdout)
 }
 
 test "a course is on time while its slowest dish is within its target" with scenarios {
@@ -630,9 +620,7 @@ test "a course is on time while its slowest dish is within its target" with scen
       Salata      1        0             0      1       3m        0      3m     0
 
     """
-  with_tool(() => {
-    expect run_command("--targets targets.csv", input: log) == CommandResult { stdout }
-  })
+  expect_report("--targets targets.csv", log, stdout)
 }
 
 test "two slow dishes from one station hold a course up" with scenarios {
@@ -667,9 +655,7 @@ test "two slow dishes from one station hold a course up" with scenarios {
       Adana       1        0             0      1      45m        0     12m     1
 
     """
-  with_tool(() => {
-    expect run_command("--targets targets.csv", input: log) == CommandResult { stdout }
-  })
+  expect_report("--targets targets.csv", log, stdout)
 }
 
 test "two stations can be blamed for the same seconds" with scenarios {
@@ -714,9 +700,7 @@ test "two stations can be blamed for the same seconds" with scenarios {
       Pide      1        1             0      2       8m        1      9m     0
 
     """
-  with_tool(() => {
-    expect run_command("--targets targets.csv", input: log) == CommandResult { stdout }
-  })
+  expect_report("--targets targets.csv", log, stdout)
 }
 
 test "lateness leaves out what's in doubt" with scenarios {
@@ -779,9 +763,7 @@ test "lateness leaves out what's in doubt" with scenarios {
     Bulk clear at 2027-01-06 21:30:00: the grill marked 1 plate at once.
 
     """
-  with_tool(() => {
-    expect run_command("--targets targets.csv", input: log) == CommandResult { stdout }
-  })
+  expect_report("--targets targets.csv", log, stdout)
 }
 
 test "with targets, --worst goes by lateness" with scenarios {
@@ -818,9 +800,7 @@ test "with targets, --worst goes by lateness" with scenarios {
       Salata      1        0             0      1      10m        1      3m     1
 
     """
-  with_tool(() => {
-    expect run_command("--targets targets.csv --worst 1", input: log) == CommandResult { stdout }
-  })
+  expect_report("--targets targets.csv --worst 1", log, stdout)
 }
 
 // Its rounds begin a second before 20:00 and 21:00, and on those hours.
@@ -888,9 +868,7 @@ test "a round is in a period by its first order, and then counts in full" with s
       Salata     2        0             0      2       3m        0
 
     """
-  with_tool(() => {
-    expect run_command(options, input: around_the_hours) == CommandResult { stdout }
-  })
+  expect_report(options, around_the_hours, stdout)
 }
 
 test "--worst and --targets work within a period" with scenarios {
@@ -925,9 +903,7 @@ test "--worst and --targets work within a period" with scenarios {
       Salata     2        0             0      2       3m        0      3m     0
 
     """
-  with_tool(() => {
-    expect run_command(options, input: around_the_hours) == CommandResult { stdout }
-  })
+  expect_report(options, around_the_hours, stdout)
 }
 
 test "--from may have a UTC offset, and what's outside the period isn't listed" with scenarios {
@@ -943,9 +919,7 @@ test "--from may have a UTC offset, and what's outside the period isn't listed" 
       Pirzola     1        0             0      1      40m        0
 
     """
-  with_tool(() => {
-    expect run_command(options, input: around_the_hours) == CommandResult { stdout }
-  })
+  expect_report(options, around_the_hours, stdout)
 }
 
 test "--from follows --zone, and --table chooses among the period's rounds" with scenarios {
@@ -970,9 +944,7 @@ test "--from follows --zone, and --table chooses among the period's rounds" with
       Adana sat 1m: 1m for pickup.
 
     """
-  with_tool(() => {
-    expect run_command(options, input: log) == CommandResult { stdout }
-  })
+  expect_report(options, log, stdout)
 }
 
 test "a period over midnight lists only its own branches and bulk clears" with scenarios {
@@ -1005,17 +977,13 @@ test "a period over midnight lists only its own branches and bulk clears" with s
     Bulk clear at 2027-01-07 03:00:00: the grill marked 1 plate at once.
 
     """
-  with_tool(() => {
-    expect run_command(options, input: log) == CommandResult { stdout }
-  })
+  expect_report(options, log, stdout)
 }
 
 test "a period may have no round" with scenarios {
   options = "--from '2027-01-06 21:00:01' --totals"
   stdout = "No course matches.\n"
-  with_tool(() => {
-    expect run_command(options, input: around_the_hours) == CommandResult { stdout }
-  })
+  expect_report(options, around_the_hours, stdout)
 }
 
 test "--from has to be before --to" with scenarios {
@@ -1116,9 +1084,7 @@ test "a mark just after its plate's void or remake isn't timed" with scenarios {
       Pide      0        0             0      0        -        0
 
     """
-  with_tool(() => {
-    expect run_command("", input: log) == CommandResult { stdout }
-  })
+  expect_report("", log, stdout)
 }
 
 test "a mark in the second of its pickup only counts if it comes first" with scenarios {
@@ -1166,9 +1132,7 @@ test "a mark in the second of its pickup only counts if it comes first" with sce
       Salata     1        0             0      0        -        0      3m     0
 
     """
-  with_tool(() => {
-    expect run_command("--targets targets.csv", input: log) == CommandResult { stdout }
-  })
+  expect_report("--targets targets.csv", log, stdout)
 }
 
 test "a void at closing time isn't charged to the kitchen" with scenarios {
@@ -1203,9 +1167,7 @@ test "a void at closing time isn't charged to the kitchen" with scenarios {
       Salata     0        0             0      0        -        0
 
     """
-  with_tool(() => {
-    expect run_command("", input: log) == CommandResult { stdout }
-  })
+  expect_report("", log, stdout)
 }
 
 test "a plate that's voided or replaced after 2 hours off hold is in doubt" with scenarios {
@@ -1282,9 +1244,7 @@ test "a plate that's voided or replaced after 2 hours off hold is in doubt" with
       Salata     0        0             0      0        -        0      3m     0
 
     """
-  with_tool(() => {
-    expect run_command("--targets targets.csv", input: log) == CommandResult { stdout }
-  })
+  expect_report("--targets targets.csv", log, stdout)
 }
 
 test "a slip at the till doesn't take the blame" with scenarios {
@@ -1328,9 +1288,7 @@ test "a slip at the till doesn't take the blame" with scenarios {
       Salata     1        0             0      1       2m        0
 
     """
-  with_tool(() => {
-    expect run_command("", input: log) == CommandResult { stdout }
-  })
+  expect_report("", log, stdout)
 }
 
 test "no delay waits for a plate that's voided within 60 seconds" with scenarios {
@@ -1403,9 +1361,7 @@ test "no delay waits for a plate that's voided within 60 seconds" with scenarios
       Salata     2        0             0      2       2m        0
 
     """
-  with_tool(() => {
-    expect run_command("", input: log) == CommandResult { stdout }
-  })
+  expect_report("", log, stdout)
 }
 
 test "a dish that was only ever on hold isn't blamed" with scenarios {
@@ -1500,9 +1456,7 @@ test "a dish that was only ever on hold isn't blamed" with scenarios {
       Salata     3        0             0      2       2m        0
 
     """
-  with_tool(() => {
-    expect run_command("", input: log) == CommandResult { stdout }
-  })
+  expect_report("", log, stdout)
 }
 
 test "a plate sat for the others even if it was voided or never left" with scenarios {
@@ -1556,7 +1510,5 @@ test "a plate sat for the others even if it was voided or never left" with scena
       Salata     1        0             0      2       2m        0
 
     """
-  with_tool(() => {
-    expect run_command("", input: log) == CommandResult { stdout }
-  })
+  expect_report("", log, stdout)
 }
