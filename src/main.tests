@@ -1,7 +1,8 @@
-// These tests run the real main on a simulated machine.
-import server/scenarios { CommandResult, run_command, write_file }
+// These tests run the real main on a simulated machine. So do those in cases/, which has a file for
+// each subject and shares the setup here.
+import server/scenarios { CommandResult, run_command }
 
-const till = """
+pub const till = """
   time,branch,check,event,course,table,item,dish,station
   2027-01-06 19:00:00,Moda,41,order,mains,12,a,Adana kebap,grill
   2027-01-06 19:00:00,Moda,41,order,mains,12,b,Lahmacun,oven
@@ -14,7 +15,7 @@ const screens = """
   2027-01-06 19:06:00,Moda,41,done,b
   """
 
-const menu = """
+pub const menu = """
   station,dish,target
   grill,Adana,12m
   grill,Pirzola,16m
@@ -23,7 +24,7 @@ const menu = """
   cold,Ezme,2m
   """
 
-fn with_tool(scene: fn()) {
+pub fn with_tool(scene: fn()) {
   scenarios.run(
     main,
     autostart: false,
@@ -33,14 +34,10 @@ fn with_tool(scene: fn()) {
 }
 
 // Expects this report of a log on standard input, with no complaint.
-fn expect_report(options: Str, log: Str, stdout: Str) {
+pub fn expect_report(options: Str, log: Str, stdout: Str) {
   with_tool(() => {
     expect run_command(options, input: log) == CommandResult { stdout }
   })
-}
-
-fn refusal(message: Str) -> CommandResult {
-  CommandResult { exit_code: 2, stderr: "waited: {message}\n" }
 }
 
 test "logs come from files or standard input" with scenarios {
@@ -49,16 +46,6 @@ test "logs come from files or standard input" with scenarios {
     expect joined.exit_code == 0 and joined.stderr == ""
     expect joined.stdout.contains("Held up by Adana kebap: the grill cost the table 9m.")
     expect run_command("", input: till) == run_command("till")
-  })
-}
-
-test "input that can't be read stops the report" with scenarios {
-  with_tool(() => {
-    expect run_command("till x") == refusal("\"x\": no such file or folder")
-    expect run_command("", input: "a,b\n") == refusal("standard input:1: there's no time column")
-    expect run_command("", input: ['a', '\n', 0xfd])
-      == refusal("standard input:2: this isn't UTF-8")
-    expect run_command("till --zone Mars").exit_code == 2
   })
 }
 
@@ -90,11 +77,6 @@ test "a name in an option matches whether its ö is one character or two" with s
   with_tool(() => {
     expect run_command(option, input: log).stdout.starts_with("Kadıköy, table köşe, mains")
   })
-}
-
-test "options that make no sense are refused" with scenarios {
-  options = each("--totals --worst 3", "--clear-tickets 1", "--clear-within 1.5s", "--worst -1")
-  with_tool(() => { expect run_command("till {options}").exit_code == 2 })
 }
 
 // Each ticket is on a check of its own. The grill marks the first at 19:10:00, and the rest later.
@@ -340,14 +322,6 @@ test "--clear-stale changes the 2 hours" with scenarios {
   expect_report("--totals --clear-stale 7201s", one_stale_plate, stdout)
 }
 
-test "--clear-stale accepts and refuses what --clear-age does" with scenarios {
-  option = each("--clear-age", "--clear-stale")
-  (value, exit_code) = each(("0s", 0), ("1.5h", 0), ("1.5s", 2), ("-1s", 2), ("soon", 2))
-  with_tool(() => {
-    expect run_command("till {option} {value}").exit_code == exit_code
-  })
-}
-
 test "a plate that sat until it was remade is listed, and counts in Others sat" with scenarios {
   log = """
     time,branch,check,event,course,table,item,dish,station,replaces
@@ -462,66 +436,6 @@ test "a till's move after an order has named the table is accepted in silence" w
 
     """
   expect_report("--table 12", log, stdout)
-}
-
-test "an order with no target stops the report, even if it's filtered out" with scenarios {
-  log = """
-    time,branch,check,event,course,table,item,dish,station,replaces
-    2027-01-06 19:00:00,Moda,1,order,mains,1,1,Adana,grill,
-    2027-01-06 19:00:00,Moda,2,order,mains,2,1,Lahmacun,oven,
-    """
-  with_tool(() => {
-    expect run_command("--targets targets.csv --table 1", input: log)
-      == refusal("there's no target for Lahmacun (oven)")
-  })
-}
-
-test "each dish that has no target is named once" with scenarios {
-  with_tool(() => {
-    write_file("other", till.replace("Moda", "Fatih"))
-    expect run_command("till other --targets targets.csv") == refusal(
-      "there's no target for Adana kebap (grill)\nwaited: there's no target for Lahmacun (oven)"
-    )
-  })
-}
-
-test "targets that can't be read stop the report" with scenarios {
-  log = """
-    time,branch,check,event,course,table,item,dish,station,replaces
-    2027-01-06 19:00:00,Moda,1,order,mains,1,1,Adana,grill,
-    2027-01-06 19:12:00,Moda,1,done,,,1,,,
-    2027-01-06 19:13:00,Moda,1,pickup,mains,,,,,
-    """
-  with_tool(() => {
-    expect run_command("--targets x", input: log) == refusal("\"x\": no such file or folder")
-    write_file("targets.csv", "{menu}\nGrill, Adana ,12m\n")
-    expect run_command("--targets targets.csv", input: log)
-      == refusal("targets.csv:7: an earlier row has the same station and dish")
-    write_file("targets.csv", ['a', '\n', 0xfd])
-    expect run_command("--targets targets.csv", input: log)
-      == refusal("targets.csv:2: this isn't UTF-8")
-  })
-}
-
-test "a target that isn't 0s is accepted and refused as --clear-age is" with scenarios {
-  value = each(
-    "1s",
-    "1000ms",
-    "1.5m",
-    "1h30m",
-    "PT5M",
-    "9999y",
-    "1.5s",
-    "1.0000001s",
-    "-1s",
-    "720",
-    "12M",
-  )
-  with_tool(() => {
-    write_file("any", "station,dish,target\ngrill,,{value}\noven,,{value}\n")
-    expect run_command("till screens --targets any").exit_code
-      == run_command("till screens --clear-age {value}").exit_code
-  })
 }
 
 test "a fresh dish pauses lateness, and a remake in a later round gets no new time" with scenarios {
@@ -801,236 +715,6 @@ test "with targets, --worst goes by lateness" with scenarios {
 
     """
   expect_report("--targets targets.csv --worst 1", log, stdout)
-}
-
-// Its rounds begin a second before 20:00 and 21:00, and on those hours.
-const around_the_hours = """
-  time,branch,check,event,course,table,item,dish,station,replaces
-  2027-01-06 19:59:59,Moda,1,order,mains,1,1,Pide,oven,
-  2027-01-06 20:00:00,Moda,2,order,mains,2,1,Pide,oven,
-  2027-01-06 20:00:00,Moda,2,order,mains,2,2,Salata,cold,
-  2027-01-06 20:02:00,Moda,1,order,mains,1,2,Ezme,cold,
-  2027-01-06 20:03:00,Moda,2,done,,,2,,,
-  2027-01-06 20:04:00,Moda,1,done,,,2,,,
-  2027-01-06 20:10:00,Moda,1,done,,,1,,,
-  2027-01-06 20:11:00,Moda,1,pickup,mains,,,,,
-  2027-01-06 20:20:00,Moda,2,done,,,1,,,
-  2027-01-06 20:21:00,Moda,2,pickup,mains,,,,,
-  2027-01-06 20:59:59,Moda,3,order,mains,3,1,Adana,grill,
-  2027-01-06 21:00:00,Moda,4,order,mains,4,1,Pirzola,grill,
-  2027-01-06 21:05:00,Moda,3,order,mains,3,2,Salata,cold,
-  2027-01-06 21:08:00,Moda,3,done,,,2,,,
-  2027-01-06 21:12:00,Moda,3,done,,,1,,,
-  2027-01-06 21:13:00,Moda,3,pickup,mains,,,,,
-  2027-01-06 21:40:00,Moda,4,done,,,1,,,
-  2027-01-06 21:41:00,Moda,4,pickup,mains,,,,,
-  """
-
-test "a round is in a period by its first order, and then counts in full" with scenarios {
-  options = "--from '2027-01-06 20:00:00' --to '2027-01-06 21:00:00'"
-  stdout = """
-    Moda, table 2, mains (check 2, 2027-01-06)
-      20:00:00  ordered       Pide (oven), Salata (cold)
-      20:03:00  done          Salata
-      20:20:00  done          Pide
-      20:21:00  picked up     Pide, Salata
-      The table waited 21m: 20m in the kitchen, 1m for pickup.
-      Held up by Pide: the oven cost the table 17m.
-      The oven had 1.5 plates on at once, and usually has 1.7.
-      Salata sat 18m: 17m for other dishes, 1m for pickup.
-      Pide sat 1m: 1m for pickup.
-
-    Moda, table 3, mains (check 3, 2027-01-06)
-      20:59:59  ordered       Adana (grill)
-      21:05:00  ordered       Salata (cold)
-      21:08:00  done          Salata
-      21:12:00  done          Adana
-      21:13:00  picked up     Adana, Salata
-      The table waited 13m01s: 12m01s in the kitchen, 1m for pickup.
-      Held up by Adana: the grill cost the table 4m.
-      The grill had 2.0 plates on at once, and usually has 1.5.
-      Salata sat 5m: 4m for other dishes, 1m for pickup.
-      Adana sat 1m: 1m for pickup.
-
-    == Moda: 2 courses
-
-    Station  Held up  Delay  Others sat  Load then  Usual load
-    grill          1     4m          4m        2.0         1.5
-    oven           1    17m         17m        1.5         1.7
-    cold           0     0s          0s          -         1.3
-
-    Dish      Sold  Remakes  Bulk-cleared  Timed  Average  Held up
-    grill        1        0             0      1   12m01s        1
-      Adana      1        0             0      1   12m01s        1
-    oven         1        0             0      1      20m        1
-      Pide       1        0             0      1      20m        1
-    cold         2        0             0      2       3m        0
-      Salata     2        0             0      2       3m        0
-
-    """
-  expect_report(options, around_the_hours, stdout)
-}
-
-test "--worst and --targets work within a period" with scenarios {
-  options = "--to '2027-01-06 21:00:00' --worst 1 --targets targets.csv"
-  stdout = """
-    Moda, table 2, mains (check 2, 2027-01-06)
-      20:00:00  ordered       Pide (oven), Salata (cold)
-      20:03:00  done          Salata
-      20:20:00  done          Pide
-      20:21:00  picked up     Pide, Salata
-      The table waited 21m: 20m in the kitchen, 1m for pickup.
-      The kitchen was 11m late.
-      Held up by Pide (target 9m): the oven cost the table 11m.
-      The oven had 1.5 plates on at once, and usually has 1.7.
-      Salata sat 18m: 17m for other dishes, 1m for pickup.
-      Pide sat 1m: 1m for pickup.
-
-    == Moda: 3 courses, 3 late
-
-    Station  Held up   Delay  Others sat  Load then  Usual load
-    grill          1      1s          1s        2.0         1.5
-    oven           2  12m01s      12m01s        1.7         1.7
-    cold           0      0s          0s          -         1.3
-
-    Dish      Sold  Remakes  Bulk-cleared  Timed  Average  Held up  Target  Over
-    grill        1        0             0      1   12m01s        1       -     1
-      Adana      1        0             0      1   12m01s        1     12m     1
-    oven         2        0             0      2   15m01s        2       -     2
-      Pide       2        0             0      2   15m01s        2      9m     2
-    cold         3        0             0      3    2m40s        0       -     0
-      Ezme       1        0             0      1       2m        0      2m     0
-      Salata     2        0             0      2       3m        0      3m     0
-
-    """
-  expect_report(options, around_the_hours, stdout)
-}
-
-test "--from may have a UTC offset, and what's outside the period isn't listed" with scenarios {
-  options = "--from 2027-01-06T18:00:00Z --totals"
-  stdout = """
-    == Moda: 1 course
-
-    Station  Held up  Delay  Others sat  Load then  Usual load
-    grill          0     0s          0s          -         1.5
-
-    Dish       Sold  Remakes  Bulk-cleared  Timed  Average  Held up
-    grill         1        0             0      1      40m        0
-      Pirzola     1        0             0      1      40m        0
-
-    """
-  expect_report(options, around_the_hours, stdout)
-}
-
-test "--from follows --zone, and --table chooses among the period's rounds" with scenarios {
-  log = """
-    time,branch,check,event,course,table,item,dish,station,replaces
-    2027-01-06 19:30:00,Moda,1,order,meze,1,1,Ezme,cold,
-    2027-01-06 19:32:00,Moda,1,done,,,1,,,
-    2027-01-06 19:33:00,Moda,1,pickup,meze,,,,,
-    2027-01-06 20:10:00,Moda,1,order,mains,1,2,Adana,grill,
-    2027-01-06 20:22:00,Moda,1,done,,,2,,,
-    2027-01-06 20:23:00,Moda,1,pickup,mains,,,,,
-    """
-  options = "--from '2027-01-06 20:00:00' --table 1 --zone Europe/Berlin"
-  stdout = """
-    Moda, table 1, mains (check 1, 2027-01-06)
-      20:10:00  ordered       Adana (grill)
-      20:22:00  done          Adana
-      20:23:00  picked up     Adana
-      The table waited 13m: 12m in the kitchen, 1m for pickup.
-      No dish held up the others.
-      The grill had 1.0 plates on at once, and usually has 1.0.
-      Adana sat 1m: 1m for pickup.
-
-    """
-  expect_report(options, log, stdout)
-}
-
-test "a period over midnight lists only its own branches and bulk clears" with scenarios {
-  log = """
-    time,branch,check,event,course,table,item,dish,station,replaces
-    2027-01-06 19:00:00,Kadikoy,K1,order,mains,1,1,Adana,grill,
-    2027-01-06 19:12:00,Kadikoy,K1,done,,,1,,,
-    2027-01-06 19:13:00,Kadikoy,K1,pickup,mains,,,,,
-    2027-01-06 21:00:00,Moda,1,order,mains,1,1,Pide,oven,
-    2027-01-06 21:10:00,Moda,1,pickup,mains,,,,,
-    2027-01-06 23:30:00,Moda,1,done,,,1,,,
-    2027-01-06 23:50:00,Moda,2,order,mains,2,1,Adana,grill,
-    2027-01-07 00:02:00,Moda,2,done,,,1,,,
-    2027-01-07 00:03:00,Moda,2,pickup,mains,,,,,
-    2027-01-07 00:30:00,Moda,3,order,mains,3,1,Adana,grill,
-    2027-01-07 00:45:00,Moda,3,pickup,mains,,,,,
-    2027-01-07 03:00:00,Moda,3,done,,,1,,,
-    """
-  options = "--from '2027-01-06 23:00:00' --to '2027-01-07 01:00:00' --totals"
-  stdout = """
-    == Moda: 2 courses, 1 with no known last dish
-
-    Station  Held up  Delay  Others sat  Load then  Usual load
-    grill          0     0s          0s          -         1.0
-
-    Dish     Sold  Remakes  Bulk-cleared  Timed  Average  Held up
-    grill       2        0             1      1      12m        0
-      Adana     2        0             1      1      12m        0
-
-    Bulk clear at 2027-01-07 03:00:00: the grill marked 1 plate at once.
-
-    """
-  expect_report(options, log, stdout)
-}
-
-test "a period may have no round" with scenarios {
-  options = "--from '2027-01-06 21:00:01' --totals"
-  stdout = "No course matches.\n"
-  expect_report(options, around_the_hours, stdout)
-}
-
-test "--from has to be before --to" with scenarios {
-  to = each(
-    "2027-01-06 20:00:00",
-    "2027-01-06 19:59:59",
-    "2027-01-06 20:00:00.9",
-    "2027-01-06T21:00:00+04:00",
-  )
-  with_tool(() => {
-    expect run_command("--from '2027-01-06 20:00:00' --to '{to}'", input: around_the_hours)
-      == refusal("--from has to be before --to")
-  })
-}
-
-test "a time that can't be read is refused, with its option's name" with scenarios {
-  option = each("--from", "--to")
-  time = each("Friday", "", "2027-01-06", "2027-01-06 20:00")
-  with_tool(() => {
-    expect run_command("{option} '{time}'", input: around_the_hours)
-      == refusal("{option}: '{time}' isn't a time like 2027-01-06 19:02:00")
-  })
-}
-
-test "as in the log, an option's time needs an offset when the clocks change" with scenarios {
-  time = each("2026-10-25 02:30:00", "2027-03-28 02:30:00")
-  with_tool(() => {
-    expect run_command("till --zone Europe/Berlin --to '{time}'")
-      == refusal("--to: the clocks change around {time}, so it needs a UTC offset")
-  })
-}
-
-test "as in the log, an option's time loses its spaces and its fraction" with scenarios {
-  with_tool(() => {
-    expect run_command("till --from ' 2027-01-06 19:00:00.9 ' --to '2027-01-06 19:00:01'")
-      == run_command("till")
-  })
-}
-
-test "skipped events and missing targets are reported from outside the period too" with scenarios {
-  later = "--from '2027-01-07 00:00:00'"
-  with_tool(() => {
-    expect run_command("till till {later}")
-      == CommandResult { ..run_command("till till"), exit_code: 1, stdout: "No course matches.\n" }
-    expect run_command("till --targets targets.csv {later}")
-      == CommandResult { exit_code: 2, stderr: run_command("till --targets targets.csv").stderr }
-  })
 }
 
 test "a mark just after its plate's void or remake isn't timed" with scenarios {
