@@ -78,3 +78,53 @@ test "a name in an option matches whether its ö is one character or two" with s
     expect run_command(option, input: log).stdout.starts_with("Kadıköy, table köşe, mains")
   })
 }
+
+test "--worst goes by kitchen time, within the branch that's shown" with scenarios {
+  log = """
+    time,branch,check,event,course,table,item,dish,station,replaces
+    2027-01-06 19:00:00,Kadikoy,K1,order,mains,K1,1,Adana,grill,
+    2027-01-06 19:00:00,Kadikoy,K1,order,mains,K1,2,Salata,cold,
+    2027-01-06 19:02:00,Kadikoy,K1,done,,,2,,,
+    2027-01-06 19:30:00,Kadikoy,K1,done,,,1,,,
+    2027-01-06 19:31:00,Kadikoy,K1,pickup,mains,,,,,
+    2027-01-06 19:00:00,Moda,1,order,mains,1,1,Pide,oven,
+    2027-01-06 19:01:00,Moda,1,hold,mains,,,,,
+    2027-01-06 19:41:00,Moda,1,fire,mains,,,,,
+    2027-01-06 19:49:00,Moda,1,done,,,1,,,
+    2027-01-06 19:50:00,Moda,1,pickup,mains,,,,,
+    2027-01-06 19:05:00,Moda,2,order,mains,2,1,Adana,grill,
+    2027-01-06 19:05:00,Moda,2,order,mains,2,2,Ezme,cold,
+    2027-01-06 19:07:00,Moda,2,done,,,2,,,
+    2027-01-06 19:20:00,Moda,2,done,,,1,,,
+    2027-01-06 19:21:00,Moda,2,pickup,mains,,,,,
+    """
+  stdout = """
+    Moda, table 2, mains (check 2, 2027-01-06)
+      19:05:00  ordered       Adana (grill), Ezme (cold)
+      19:07:00  done          Ezme
+      19:20:00  done          Adana
+      19:21:00  picked up     Adana, Ezme
+      The table waited 16m: 15m in the kitchen, 1m for pickup.
+      Held up by Adana: the grill cost the table 13m.
+      The grill had 1.0 plates on at once, and usually has 1.0.
+      Ezme sat 14m: 13m for other dishes, 1m for pickup.
+      Adana sat 1m: 1m for pickup.
+
+    == Moda: 2 courses
+
+    Station  Held up  Delay  Others sat  Load then  Usual load
+    grill          1    13m         13m        1.0         1.0
+    oven           0     0s          0s          -         1.0
+    cold           0     0s          0s          -         1.0
+
+    Dish     Sold  Remakes  Bulk-cleared  Timed  Average  Held up
+    grill       1        0             0      1      15m        1
+      Adana     1        0             0      1      15m        1
+    oven        1        0             0      1       9m        0
+      Pide      1        0             0      1       9m        0
+    cold        1        0             0      1       2m        0
+      Ezme      1        0             0      1       2m        0
+
+    """
+  expect_report("--branch Moda --worst 1", log, stdout)
+}

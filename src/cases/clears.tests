@@ -129,3 +129,38 @@ test "yesterday's tickets are a bulk clear, even after one's number is reused" w
     expect run_command("--totals", input: log) == CommandResult { exit_code: 1, stdout, stderr }
   })
 }
+
+test "the --clear- options work together, and each limit is inclusive" with scenarios {
+  log = """
+    time,branch,check,event,course,table,item,dish,station,replaces
+    2027-01-06 19:00:00,Moda,1,order,mains,1,1,Adana,grill,
+    2027-01-06 19:00:30,Moda,2,order,mains,2,1,Adana,grill,
+    2027-01-06 19:05:00,Moda,1,done,,,1,,,
+    2027-01-06 19:05:30,Moda,2,done,,,1,,,
+    2027-01-06 19:10:00,Moda,3,order,mains,3,1,Pide,oven,
+    2027-01-06 19:10:00,Moda,4,order,mains,4,1,Pide,oven,
+    2027-01-06 19:19:00,Moda,3,done,,,1,,,
+    2027-01-06 19:19:31,Moda,4,done,,,1,,,
+    2027-01-06 19:06:00,Moda,1,pickup,mains,,,,,
+    2027-01-06 19:06:00,Moda,2,pickup,mains,,,,,
+    2027-01-06 19:20:00,Moda,3,pickup,mains,,,,,
+    2027-01-06 19:20:00,Moda,4,pickup,mains,,,,,
+    """
+  stdout = """
+    == Moda: 4 courses, 2 with no known last dish
+
+    Station  Held up  Delay  Others sat  Load then  Usual load
+    grill          0     0s          0s          -         1.9
+    oven           0     0s          0s          -         2.0
+
+    Dish     Sold  Remakes  Bulk-cleared  Timed  Average  Held up
+    grill       2        0             2      0        -        0
+      Adana     2        0             2      0        -        0
+    oven        2        0             0      2    9m16s        0
+      Pide      2        0             0      2    9m16s        0
+
+    Bulk clear at 2027-01-06 19:05:00: the grill marked 2 plates in 30s.
+
+    """
+  expect_report("--totals --clear-tickets 2 --clear-within 30s --clear-age 5m", log, stdout)
+}

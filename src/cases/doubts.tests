@@ -1,6 +1,6 @@
 // Whole reports with plates that left before they were marked done.
-import server/scenarios
-import ../main { expect_report }
+import server/scenarios { CommandResult, run_command, write_file }
+import ../main { expect_report, with_tool }
 
 test "a mark just after its plate's void or remake isn't timed" with scenarios {
   log = """
@@ -102,6 +102,81 @@ test "a mark in the second of its pickup only counts if it comes first" with sce
 
     """
   expect_report("--targets targets.csv", log, stdout)
+}
+
+// The till has the pickup, and the screens have the Adana's mark, in the same second.
+fn expect_report_of_files(files: Str, stdout: Str) {
+  till = """
+    time,branch,check,event,course,table,item,dish,station,replaces
+    2027-01-06 19:00:00,Moda,1,order,mains,1,1,Adana,grill,
+    2027-01-06 19:00:00,Moda,1,order,mains,1,2,Salata,cold,
+    2027-01-06 19:15:00,Moda,1,pickup,mains,,,,,
+    """
+  screens = """
+    time,branch,check,event,course,table,item,dish,station,replaces
+    2027-01-06 19:15:00,Moda,1,done,,,1,,,
+    2027-01-06 19:02:00,Moda,1,done,,,2,,,
+    """
+  with_tool(() => {
+    write_file("till.csv", till)
+    write_file("screens.csv", screens)
+    expect run_command(files) == CommandResult { stdout }
+  })
+}
+
+test "a mark in the second of its pickup counts if its file comes first" with scenarios {
+  stdout = """
+    Moda, table 1, mains (check 1, 2027-01-06)
+      19:00:00  ordered       Adana (grill), Salata (cold)
+      19:02:00  done          Salata
+      19:15:00  done          Adana
+      19:15:00  picked up     Adana, Salata
+      The table waited 15m: 15m in the kitchen.
+      Held up by Adana: the grill cost the table 13m.
+      The grill had 1.0 plates on at once, and usually has 1.0.
+      Salata sat 13m: 13m for other dishes.
+
+    == Moda: 1 course
+
+    Station  Held up  Delay  Others sat  Load then  Usual load
+    grill          1    13m         13m        1.0         1.0
+    cold           0     0s          0s          -         1.0
+
+    Dish      Sold  Remakes  Bulk-cleared  Timed  Average  Held up
+    grill        1        0             0      1      15m        1
+      Adana      1        0             0      1      15m        1
+    cold         1        0             0      1       2m        0
+      Salata     1        0             0      1       2m        0
+
+    """
+  expect_report_of_files("screens.csv till.csv", stdout)
+}
+
+test "a mark in the second of its pickup is too late if its file comes second" with scenarios {
+  stdout = """
+    Moda, table 1, mains (check 1, 2027-01-06)
+      19:00:00  ordered       Adana (grill), Salata (cold)
+      19:02:00  done          Salata
+      19:15:00  picked up     Adana, Salata
+      19:15:00  done          Adana
+      The table waited 15m: 15m at most in the kitchen.
+      Can't tell which dish was last: Adana went out before it was marked done.
+      Salata sat 13m: 13m at most for other dishes.
+
+    == Moda: 1 course, 1 with no known last dish
+
+    Station  Held up  Delay  Others sat  Load then  Usual load
+    grill          0     0s          0s          -         1.0
+    cold           0     0s          0s          -         1.0
+
+    Dish      Sold  Remakes  Bulk-cleared  Timed  Average  Held up
+    grill        1        0             0      0        -        0
+      Adana      1        0             0      0        -        0
+    cold         1        0             0      1       2m        0
+      Salata     1        0             0      1       2m        0
+
+    """
+  expect_report_of_files("till.csv screens.csv", stdout)
 }
 
 test "a void at closing time isn't charged to the kitchen" with scenarios {
@@ -214,4 +289,43 @@ test "a plate that's voided or replaced after 2 hours off hold is in doubt" with
 
     """
   expect_report("--targets targets.csv", log, stdout)
+}
+
+test "a plate that was left too long and is then marked is told as bulk-cleared" with scenarios {
+  log = """
+    time,branch,check,event,course,table,item,dish,station,replaces
+    2027-01-06 19:00:00,Moda,1,order,mains,1,1,Adana,grill,
+    2027-01-06 19:00:00,Moda,1,order,mains,1,2,Salata,cold,
+    2027-01-06 19:10:00,Moda,1,done,,,1,,,
+    2027-01-06 19:11:00,Moda,1,pickup,,,1,,,
+    2027-01-06 23:30:00,Moda,1,void,,,2,,,
+    2027-01-06 23:35:00,Moda,1,done,,,2,,,
+    """
+  stdout = """
+    Moda, table 1, mains (check 1, 2027-01-06)
+      19:00:00  ordered       Adana (grill), Salata (cold)
+      19:10:00  done          Adana
+      19:11:00  picked up     Adana
+      23:30:00  voided        Salata
+      23:35:00  bulk-cleared  Salata
+      The table waited 270m: 270m at most in the kitchen.
+      Can't tell which dish was last: Salata was bulk-cleared.
+      Adana sat 1m: 1m at most for other dishes.
+
+    == Moda: 1 course, 1 with no known last dish
+
+    Station  Held up  Delay  Others sat  Load then  Usual load
+    grill          0     0s          0s          -         1.0
+    cold           0     0s          0s          -         1.0
+
+    Dish      Sold  Remakes  Bulk-cleared  Timed  Average  Held up
+    grill        1        0             0      1      10m        0
+      Adana      1        0             0      1      10m        0
+    cold         0        0             1      0        -        0
+      Salata     0        0             1      0        -        0
+
+    Bulk clear at 2027-01-06 23:35:00: the cold station marked 1 plate at once.
+
+    """
+  expect_report("", log, stdout)
 }

@@ -46,6 +46,38 @@ test "a slip at the till doesn't take the blame" with scenarios {
   expect_report("", log, stdout)
 }
 
+test "a slip is passed over even if it's voided at the table" with scenarios {
+  log = """
+    time,branch,check,event,course,table,item,dish,station,replaces
+    2027-01-06 19:00:00,Moda,1,order,mains,1,1,Adana,grill,
+    2027-01-06 19:00:00,Moda,1,order,mains,1,2,Salata,cold,
+    2027-01-06 19:02:00,Moda,1,done,,,2,,,
+    2027-01-06 19:30:00,Moda,1,done,,,1,,,
+    2027-01-06 19:30:10,Moda,1,order,mains,1,3,Ezme,cold,
+    2027-01-06 19:30:30,Moda,1,done,,,3,,,
+    2027-01-06 19:31:00,Moda,1,pickup,mains,,,,,
+    2027-01-06 19:31:10,Moda,1,void,,,3,,,
+    """
+  stdout = """
+    Moda, table 1, mains (check 1, 2027-01-06)
+      19:00:00  ordered       Adana (grill), Salata (cold)
+      19:02:00  done          Salata
+      19:30:00  done          Adana
+      19:30:10  ordered       Ezme (cold)
+      19:30:30  done          Ezme
+      19:31:00  picked up     Adana, Salata, Ezme
+      19:31:10  voided        Ezme
+      The table waited 31m: 30m20s in the kitchen, 40s for pickup.
+      Held up by Adana: the grill cost the table 28m.
+      The grill had 1.0 plates on at once, and usually has 1.0.
+      Salata sat 29m: 28m20s for other dishes, 40s for pickup.
+      Adana sat 1m: 20s for other dishes, 40s for pickup.
+      Ezme sat 30s: 30s for pickup.
+
+    """
+  expect_report("--table 1", log, stdout)
+}
+
 test "no delay waits for a plate that's voided within 60 seconds" with scenarios {
   log = """
     time,branch,check,event,course,table,item,dish,station,replaces

@@ -17,6 +17,18 @@ test "input that can't be read stops the report" with scenarios {
   })
 }
 
+test "an order for an unknown station stops the report" with scenarios {
+  log = """
+    time,branch,check,event,course,table,item,dish,station,replaces
+    2027-01-06 19:00:00,Moda,1,order,mains,1,1,Adana,grill,
+    2027-01-06 19:00:00,Moda,1,order,mains,1,2,Ayran,bar,
+    """
+  with_tool(() => {
+    expect run_command("", input: log)
+      == refusal("standard input:3: 'bar' isn't grill, oven or cold")
+  })
+}
+
 test "options that make no sense are refused" with scenarios {
   options = each("--totals --worst 3", "--clear-tickets 1", "--clear-within 1.5s", "--worst -1")
   with_tool(() => { expect run_command("till {options}").exit_code == 2 })

@@ -1,6 +1,6 @@
 // Whole reports with --targets, which blames a station for being late.
-import server/scenarios
-import ../main { expect_report }
+import server/scenarios { CommandResult, run_command }
+import ../main { expect_report, with_tool }
 
 test "a course is on time while its slowest dish is within its target" with scenarios {
   log = """
@@ -279,4 +279,52 @@ test "with targets, --worst goes by lateness" with scenarios {
 
     """
   expect_report("--targets targets.csv --worst 1", log, stdout)
+}
+
+test "a skipped event is reported even if its branch isn't shown" with scenarios {
+  log = """
+    time,branch,check,event,course,table,item,dish,station,replaces
+    2027-01-06 19:00:00,Kadikoy,K1,order,mains,K1,1,Adana,grill,
+    2027-01-06 19:00:00,Kadikoy,K1,order,mains,K1,2,Salata,cold,
+    2027-01-06 19:02:00,Kadikoy,K1,done,,,2,,,
+    2027-01-06 19:30:00,Kadikoy,K1,done,,,1,,,
+    2027-01-06 19:31:00,Kadikoy,K1,pickup,mains,,,,,
+    2027-01-06 19:32:00,Kadikoy,K1,done,,,1,,,
+    2027-01-06 20:00:00,Moda,1,order,mains,1,1,Adana,grill,
+    2027-01-06 20:00:00,Moda,1,order,mains,1,2,Salata,cold,
+    2027-01-06 20:02:00,Moda,1,done,,,2,,,
+    2027-01-06 20:30:00,Moda,1,done,,,1,,,
+    2027-01-06 20:31:00,Moda,1,pickup,mains,,,,,
+    """
+  stdout = """
+    Moda, table 1, mains (check 1, 2027-01-06)
+      20:00:00  ordered       Adana (grill), Salata (cold)
+      20:02:00  done          Salata
+      20:30:00  done          Adana
+      20:31:00  picked up     Adana, Salata
+      The table waited 31m: 30m in the kitchen, 1m for pickup.
+      The kitchen was 18m late.
+      Held up by Adana (target 12m): the grill cost the table 18m.
+      The grill had 1.0 plates on at once, and usually has 1.0.
+      Salata sat 29m: 28m for other dishes, 1m for pickup.
+      Adana sat 1m: 1m for pickup.
+
+    == Moda: 1 course, 1 late
+
+    Station  Held up  Delay  Others sat  Load then  Usual load
+    grill          1    18m         18m        1.0         1.0
+    cold           0     0s          0s          -         1.0
+
+    Dish      Sold  Remakes  Bulk-cleared  Timed  Average  Held up  Target  Over
+    grill        1        0             0      1      30m        1       -     1
+      Adana      1        0             0      1      30m        1     12m     1
+    cold         1        0             0      1       2m        0       -     0
+      Salata     1        0             0      1       2m        0      3m     0
+
+    """
+  stderr = "waited: standard input:7: skipped: the item was already marked done\n"
+  with_tool(() => {
+    expect run_command("--targets targets.csv --branch Moda", input: log)
+      == CommandResult { exit_code: 1, stdout, stderr }
+  })
 }
