@@ -1,11 +1,6 @@
 import ./ledger { Ledger }
 import ./samples { event, order, random_log, script }
-
-fn clean(take log: List<Event>) -> History {
-  (history, problems) = rebuild(log)
-  expect problems.is_empty()
-  history
-}
+import ./setup { clean }
 
 fn complaints(steps: Str) -> Text { rebuild(script(steps)).1.map(each => each.text()).join("\n") }
 

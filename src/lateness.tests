@@ -1,19 +1,12 @@
-import ./clears { Clear }
-import ./history { PlateId }
-import ./samples { script }
+import ./setup { rounds_of }
 import ./targets
-import ./rounds
 
 // Every dish's target is 10s on the grill, 5s in the oven and 2s at the cold station. Each round is
 // told as its late seconds, and then each delay's plate (by the order in which they were ordered),
 // seconds and Others sat. `cleared` lists the bulk-cleared plates.
 fn judged(steps: Str, cleared: [Int] = []) -> Text {
-  (past, problems) = history.rebuild(script(steps))
-  expect problems.is_empty()
-  plates = cleared.map(at => PlateId.at(past.plates, at))
-  clear = Clear { branch: "Moda", station: :grill, first: 0, last: 0, plates }
   menu = targets.parse("targets", "station,dish,target\ngrill,,10s\noven,,5s\ncold,,2s")
-  told = rounds.analyze(past, [clear], stale: 7200, menu).map(round => {
+  told = rounds_of(steps, cleared, menu).map(round => {
     late = round.lateness else panic("there are targets")
     delays = late.delays.map(delay => " {(Int(delay.named.id), delay.seconds, delay.others_sat)}")
     "{late.seconds}{delays.join("")}"

@@ -1,4 +1,5 @@
 import ./samples { event, order, script }
+import ./setup { default_rule }
 
 test "a station's load counts its own branch's plates that aren't held" {
   var log = script("0 order a grill; 10 done a; 0 order b oven; 10 done b; 0 order lost grill")
@@ -11,7 +12,7 @@ test "a station's load counts its own branch's plates that aren't held" {
     event(10, :done("a"), branch: "Fatih"),
   ])
   (past, _) = history.rebuild(log)
-  all = rounds.analyze(past, [], stale: 7200)
+  all = rounds.analyze(past, [], default_rule.stale)
   loads = Loads(past, all)
   expect loads.during(past, all[0].course, all[0].attempts[0]).average_plates() == 1.5
   expect loads.usual("Moda", :grill).average_plates() == 1.4

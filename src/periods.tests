@@ -1,54 +1,50 @@
-import zone { Zone }
-import ./clears { Rule }
 import ./events { Event }
-import ./history
 import ./report { View }
 import ./samples { event, order, random_log, script }
-
-const rule = Rule { tickets: 2, window: 4, age: 3, stale: 30 }
+import ./setup { quick_rule, report_on }
 
 // Returns the report's lines, with one space between words.
-fn report_on(log: List<Event>, period: Period) -> List<Text> {
-  text = report.write(history.rebuild(log).0, rule, View { period }, Zone.new_utc())
+fn lines_of(log: List<Event>, period: Period) -> List<Text> {
+  text = report_on(log, quick_rule, View { period })
   text.lines().map(line => line.words().list().join(" "))
 }
 
 test "a dish that's sent back in a later period is a remake there, and not a sale" {
   log = script("0 order a oven; 5 done a; 6 pickup; 10 remake b of a; 17 done b; 18 pickup")
-  expect report_on(log, Period { to: 10 }).has("a 1 0 0 1 5s 0")
+  expect lines_of(log, Period { to: 10 }).has("a 1 0 0 1 5s 0")
 
-  later = report_on(log, Period { from: 10 })
+  later = lines_of(log, Period { from: 10 })
   expect later[0] == "Moda, table 12, mains, round 2 (check 1, 1970-01-01)"
   expect later.has("== Moda: 1 course") and later.has("a 0 1 0 1 7s 1")
 }
 
 test "a void in a later period still takes the sale away" {
   log = script("0 order a oven; 5 done a; 6 pickup; 10 remake b of a; 11 void b")
-  expect report_on(log, Period { to: 10 }).has("a 0 0 0 1 5s 0")
+  expect lines_of(log, Period { to: 10 }).has("a 0 0 0 1 5s 0")
 }
 
 test "a held round goes by its first order, and not by its hold or its fire" {
   log = script("0 hold; 5 order a oven; 20 fire; 25 done a; 26 pickup")
-  expect report_on(log, Period { from: 5, to: 6 }) == report_on(log, whole_log)
-  expect report_on(log, each(Period { to: 5 }, Period { from: 6 })) == ["No course matches."]
+  expect lines_of(log, Period { from: 5, to: 6 }) == lines_of(log, whole_log)
+  expect lines_of(log, each(Period { to: 5 }, Period { from: 6 })) == ["No course matches."]
 }
 
 test "a log with no orders says so, whatever the period" {
-  expect report_on(script("0 hold"), Period { from: 5 }) == ["There are no orders to report on."]
+  expect lines_of(script("0 hold"), Period { from: 5 }) == ["There are no orders to report on."]
 }
 
 test "a bulk clear of two periods' tickets is found and listed in full for each" {
   log = script("0 order a oven; 20 done a")
     + [event(10, order("a", :oven), check: "2"), event(21, :done("a"), check: "2")]
-  lines = report_on(log, each(Period { to: 10 }, Period { from: 10 }))
+  lines = lines_of(log, each(Period { to: 10 }, Period { from: 10 }))
   expect lines.has("a 1 0 1 0 - 0")
   expect lines.has("Bulk clear at 1970-01-01 00:00:20: the oven marked 2 plates in 1s.")
 }
 
 test "a bulk clear during the period isn't listed if its plates are all from earlier rounds" {
   log = script("0 order a oven; 5 pickup; 10 order b cold; 12 done b; 40 done a")
-  expect report_on(log, Period { to: 10 }).count(line => line.starts_with("Bulk clear")) == 1
-  expect report_on(log, Period { from: 10 }).count(line => line.starts_with("Bulk clear")) == 0
+  expect lines_of(log, Period { to: 10 }).count(line => line.starts_with("Bulk clear")) == 1
+  expect lines_of(log, Period { from: 10 }).count(line => line.starts_with("Bulk clear")) == 0
 }
 
 fn stories(lines: [Text]) -> List<Text> {
@@ -74,9 +70,9 @@ test "periods that meet have the whole log's stories, counts and clears between 
   log = random_log(seed, size, pauses: [0, 1, 2])
   (first, second) = (Int(size) / 4, Int(size) / 2 + 1)
   parts = [Period { to: first }, Period { from: first, to: second }, Period { from: second }].map(
-    period => report_on(log, period)
+    period => lines_of(log, period)
   )
-  whole = report_on(log, whole_log)
+  whole = lines_of(log, whole_log)
   expect parts.flat_map(lines => stories(lines)) == stories(whole)
   expect counts(parts.join([])) == counts(whole)
   expect clears_listed(parts.join([])) == clears_listed(whole)

@@ -1,21 +1,18 @@
 import tzdata
 import ./events
 import ./samples { event, order, random_log, random_menu, script }
+import ./setup { clean, default_rule, quick_rule, report_on }
 
 const evening: [u8] = embed "../examples/evening.csv"
 const evening_targets: [u8] = embed "../examples/targets.csv"
-const rule = Rule { tickets: 4, window: 10, age: 600, stale: 7200 }
 
 fn report_evening(view: View = View {}, menu: Targets? = none) -> Text {
   local = tzdata.load("Europe/Istanbul") else panic("that's a zone")
-  (past, problems) = history.rebuild(events.parse("evening", evening.utf8_lossy(), local))
-  expect problems.is_empty()
-  write(past, rule, view, local, menu)
+  past = clean(events.parse("evening", evening.utf8_lossy(), local))
+  write(past, default_rule, view, local, menu)
 }
 
-fn report_script(steps: Str) -> Text {
-  write(history.rebuild(script(steps)).0, rule, View {}, Zone.new_utc())
-}
+fn report_script(steps: Str) -> Text { report_on(script(steps)) }
 
 const evening_totals = """
   == Beşiktaş: 5 courses, 4 with no known last dish
@@ -141,7 +138,7 @@ test "stories come in order of time, or with the most kitchen time first" {
   }
 
   (worst, checks) = each((none, "12435"), (some(9), "34251"), (some(2), "34"))
-  text = write(history.rebuild(log).0, rule, View { worst }, Zone.new_utc())
+  text = report_on(log, view: View { worst })
   expect text.lines().filter_map(line => line.cut_text("(check ").1?.first_bytes(1)).join("")
     == checks
 }
@@ -161,7 +158,7 @@ test "with targets, the latest stories come first, and then those with the most 
   }
 
   menu = targets.parse("targets", "station,dish,target\ngrill,,20s\ncold,,2s")
-  text = write(history.rebuild(log).0, rule, View { worst: 9 }, Zone.new_utc(), menu)
+  text = report_on(log, view: View { worst: 9 }, menu: menu)
   expect text.lines().filter_map(line => line.cut_text("(check ").1?.first_bytes(1)).join("")
     == "7654321"
 }
@@ -179,7 +176,7 @@ fn stale_tickets(cleared: Int) -> List<events.Event> {
 
 test "tickets that are cleared hours late don't pass for long waits or a busy grill" {
   log = script("0 order a grill; 2700 done a; 2760 pickup") + stale_tickets(cleared: 10_800)
-  text = write(history.rebuild(log).0, rule, View { worst: 5 }, Zone.new_utc())
+  text = report_on(log, view: View { worst: 5 })
   expect text.starts_with("Moda, table 12, mains (check 1, ")
   expect text.count("The table waited") == 1
   expect text.contains("The grill had 1.0 plates on at once, and usually has 1.0.")
@@ -190,7 +187,7 @@ test "a station isn't charged for the time that others sat beside a bulk-cleared
     "0 order Salata cold; 0 order Kebap grill; 120 done Salata; 1200 done Kebap;"
       + "1200 order Pide oven; 1260 done Pide; 1320 pickup"
   )
-  text = write(history.rebuild(log).0, rule, View {}, Zone.new_utc())
+  text = report_on(log)
   expect text.contains("\noven           1     1m          1m ")
   expect text.contains("Salata sat 20m: 19m at most for other dishes, 1m for pickup.")
 }
@@ -200,7 +197,7 @@ test "a station isn't charged for the time that others sat beside a bulk-cleared
 fn with_closing_clear(take log: List<events.Event>, at: Int) -> List<events.Event> {
   for branch in ["Moda", "Fatih"] {
     for station in events.Station.all {
-      for check in 0..rule.tickets {
+      for check in 0..default_rule.tickets {
         log.push(event(0, order(station.name, station), "s{check}", branch))
       }
     }
@@ -225,14 +222,14 @@ test "how long the cooks leave it before clearing their screens changes no figur
 ) {
   log = random_log(seed, size, pauses: [0, 1, 2])
   view = View { worst: 999 }
-  early = write(history.rebuild(with_closing_clear(log, 3600)).0, rule, view, Zone.new_utc())
-  late = write(history.rebuild(with_closing_clear(log, 7200)).0, rule, view, Zone.new_utc())
+  early = report_on(with_closing_clear(log, 3600), view: view)
+  late = report_on(with_closing_clear(log, 7200), view: view)
   expect late.replace("02:00:00", "01:00:00") == early
 }
 
 // Each station's Held up, Delay and Others sat.
 fn blame_in(take log: List<events.Event>, menu: Targets?) -> List<Text> {
-  write(history.rebuild(log).0, rule, View { is_totals_only: true }, Zone.new_utc(), menu)
+  report_on(log, view: View { is_totals_only: true }, menu: menu)
     .split_text("\n\n")
     .filter(section => section.starts_with("Station"))
     .flat_map(section => section.lines().map(row => row.words().list()[..4].join(" ")))
@@ -246,7 +243,7 @@ test "voiding every dish at closing time adds nothing to any station's blame" (
   for row in copy log {
     :order(order) = row.action else continue
     log.push(events.Event { ..row, at: 600, action: :fire(order.course) })
-    voids.push(events.Event { ..row, at: 600 + rule.stale, action: :void(order.item) })
+    voids.push(events.Event { ..row, at: 600 + default_rule.stale, action: :void(order.item) })
   }
 
   menu = each(none, some(random_menu(seed)))
@@ -254,11 +251,10 @@ test "voiding every dish at closing time adds nothing to any station's blame" (
 }
 
 test "a filter changes no story and no total" (seed: u32, size: u8) {
-  (past, _) = history.rebuild(random_log(seed, size, pauses: [0, 1, 2]))
-  quick = Rule { tickets: 2, window: 4, age: 3, stale: 30 }
-  whole = write(past, quick, View {}, Zone.new_utc())
+  log = random_log(seed, size, pauses: [0, 1, 2])
+  whole = report_on(log, quick_rule)
   for view in [View { branch: "Fatih" }, View { table: "1" }, View { worst: 2 }] {
-    text = write(past, quick, view, Zone.new_utc())
+    text = report_on(log, quick_rule, view)
     if text == "No course matches.\n" { continue }
     for section in text.split_text("\n\n") { expect whole.contains(section) }
   }
@@ -269,19 +265,19 @@ test "a damaged file is refused or reported on" (position: u16, new_byte: u8?) {
   at = Int(position) % bytes.size
   if new_byte is some(byte) { bytes[at] = byte } else { bytes.truncate(at) }
   log = events.parse("evening", bytes.utf8_lossy(), Zone.new_utc()) catch _ { return }
-  expect not write(history.rebuild(log).0, rule, View {}, Zone.new_utc()).is_empty()
+  expect not report_on(log).is_empty()
 }
 
 test "the earliest and latest times can be reported on" {
-  log = """
+  rows = """
     time,branch,check,event,course,table,item,dish,station
     0000-01-01 00:00:00+03:00,Moda,1,order,mains,1,a,Pide,oven
     9999-12-31 23:59:59-03:00,Moda,1,done,,,a,,
     """
-  (past, _) = history.rebuild(events.parse("log", log, Zone.new_utc()))
-  patient = Rule { ..rule, stale: 1 << 40 }
-  expect write(past, patient, View {}, Zone.new_utc()).contains("waited 5259492359m59s")
-  expect write(past, rule, View {}, Zone.new_utc()).contains("marked 1 plate at once")
+  log = events.parse("log", rows, Zone.new_utc())
+  patient = Rule { ..default_rule, stale: 1 << 40 }
+  expect report_on(log, patient).contains("waited 5259492359m59s")
+  expect report_on(log).contains("marked 1 plate at once")
   menu = targets.parse("targets", "station,dish,target\noven,,59s")
-  expect write(past, patient, View {}, Zone.new_utc(), menu).contains("was 5259492359m late")
+  expect report_on(log, patient, menu: menu).contains("was 5259492359m late")
 }

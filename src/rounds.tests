@@ -1,12 +1,4 @@
-import ./samples { script }
-
-// `cleared` lists the bulk-cleared plates, by the order in which they were ordered.
-fn rounds_of(steps: Str, cleared: [Int] = []) -> List<Round> {
-  (past, problems) = history.rebuild(script(steps))
-  expect problems.is_empty()
-  plates = cleared.map(at => PlateId.at(past.plates, at))
-  analyze(past, [Clear { branch: "Moda", station: :grill, first: 0, last: 0, plates }], stale: 7200)
-}
+import ./setup { rounds_of }
 
 // Plate 0 is a, on the grill, and plate 1 is b, in the oven.
 fn pair(steps: Str, cleared: [Int] = []) -> Round {
@@ -40,11 +32,9 @@ test "nobody holds up a course that's on hold until it goes out" {
 }
 
 test "a hold lasts until it's fired, even if the plates that were ready go out first" {
-  (past, problems) = history.rebuild(
-    script("0 order a oven; 8 done a; 9 hold; 10 pickup; 11 order b grill; 40 fire; 50 done b")
-  )
-  expect analyze(past, [], stale: 7200)[1].wait == wait(10, 29, 0)
-  expect problems.is_empty()
+  rounds =
+    rounds_of("0 order a oven; 8 done a; 9 hold; 10 pickup; 11 order b grill; 40 fire; 50 done b")
+  expect rounds[1].wait == wait(10, 29, 0)
 }
 
 test "nobody is blamed for a tie, or for a dish on its own" {

@@ -3,14 +3,14 @@ import tzdata
 import ./clears { Rule }
 import ./events { Event }
 import ./ledger { Ledger }
-import ./report { View }
 import ./samples { random_log, random_menu, script, troubled_course }
+import ./setup { default_rule, quick_rule, report_on }
 import ./stopwatch { Serving, Split, Stopwatch, Timing, end_of_time }
 import ./targets { Targets }
 
 fn stories(steps: Str) -> List<Text> {
   (past, _) = history.rebuild(script(steps))
-  all = rounds.analyze(past, [], stale: 7200)
+  all = rounds.analyze(past, [], default_rule.stale)
   loads = Loads(past, all)
   all.map(round => tell(past, loads, round, Zone.new_utc()))
 }
@@ -265,7 +265,7 @@ fn expected_facts(watch: Stopwatch, serving: Serving, verdict: [Text]) -> List<T
 
 fn compare_stories(log: List<Event>, rule: Rule, menu: Targets?) {
   watch = Stopwatch(Ledger(log), rule)
-  text = report.write(history.rebuild(log).0, rule, View {}, Zone.new_utc(), menu)
+  text = report_on(log, rule, menu: menu)
   var expected = List<List<Text>>()
   for serving in watch.servings() {
     verdict = match menu {
@@ -282,19 +282,17 @@ fn compare_stories(log: List<Event>, rule: Rule, menu: Targets?) {
 }
 
 test "every story matches the stopwatch" (seed: u32, size: u8) {
-  rule = Rule { tickets: 2, window: 4, age: 3, stale: 30 }
-  compare_stories(random_log(seed, size, pauses: [0, 0, 1, 1, 2, 3]), rule, none)
+  compare_stories(random_log(seed, size, pauses: [0, 0, 1, 1, 2, 3]), quick_rule, none)
 }
 
 test "with targets, every story matches the stopwatch" (seed: u32, size: u8) {
-  rule = Rule { tickets: 2, window: 4, age: 3, stale: 30 }
-  compare_stories(random_log(seed, size, pauses: [0, 0, 1, 1, 2, 3]), rule, random_menu(seed))
+  compare_stories(random_log(seed, size, pauses: [0, 0, 1, 1, 2, 3]), quick_rule, random_menu(seed))
 }
 
 test "the story of a course that's full of voids and holds matches the stopwatch" (seed: u32) {
   var rng = random.new(seed)
   for stale in [30, 60, 90, 120, 7200] {
-    rule = Rule { tickets: 2, window: 4, age: 3, stale }
+    rule = Rule { ..quick_rule, stale }
     for _ in 0..4 { compare_stories(troubled_course(edit rng), rule, none) }
     compare_stories(troubled_course(edit rng), rule, random_menu(seed))
   }
@@ -304,9 +302,7 @@ test "a story only says that no dish held up the others if none sat for another,
   seed: u32,
   size: u8,
 ) {
-  (past, _) = history.rebuild(random_log(seed, size, pauses: [0, 0, 0, 0, 1, 2]))
-  text =
-    report.write(past, Rule { tickets: 2, window: 4, age: 3, stale: 30 }, View {}, Zone.new_utc())
+  text = report_on(random_log(seed, size, pauses: [0, 0, 0, 0, 1, 2]), quick_rule)
   for story in text.split_text("\n\n") {
     if not story.contains("No dish held up the others.") { continue }
     expect not story.contains("for other dishes")
@@ -321,9 +317,8 @@ test "each time in a story, read with the date above it, is when something happe
   log = random_log(seed, size, pauses: [0, 1, 1, 1, 1, 1, 1, 7000, 90_000])
   local = tzdata.load("Europe/Istanbul") else panic("that's a zone")
   moments = Set.of(log.map(row => local.format("%F %T", Moment.from_seconds(row.at))))
-  rule = Rule { tickets: 2, window: 4, age: 3, stale: 30 }
   var date = ""
-  for line in report.write(history.rebuild(log).0, rule, View {}, local).lines() {
+  for line in report_on(log, quick_rule, local: local).lines() {
     if line.contains("(check ") { date = line.last_bytes(11).first_bytes(10) }
     if line.starts_with("  1970-") { date = line.trim() }
     if line.get(4) == ':' { expect moments.has("{date} {line[2..10]}") }

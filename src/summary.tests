@@ -1,13 +1,10 @@
 // Compares the tables that a manager reads with the stopwatch model, cell by cell.
-import ./clears { Rule }
 import ./ledger { Ledger }
 import ./periods { Period, whole_log }
 import ./report { View }
 import ./samples { random_log, random_menu, random_period }
+import ./setup { quick_rule, report_on }
 import ./stopwatch { Fault, Serving, Stopwatch, Timing }
-import ./history
-
-const rule = Rule { tickets: 2, window: 4, age: 3, stale: 30 }
 
 fn faults_in(watch: Stopwatch, serving: Serving, menu: Targets?) -> List<Fault> {
   if menu is some(targets) { return watch.judge(serving, targets).faults }
@@ -144,7 +141,7 @@ test "with targets, a period's totals match the stopwatch" (seed: u32, size: u8)
 
 fn compare_totals(seed: u32, size: u8, menu: Targets?, period: Period = whole_log) {
   log = random_log(seed, size, pauses: [0, 0, 1, 1, 2, 3])
-  watch = Stopwatch(Ledger(log), rule)
+  watch = Stopwatch(Ledger(log), quick_rule)
   if watch.plates.is_empty() { return }
 
   all = watch.servings_in(period)
@@ -159,7 +156,7 @@ fn compare_totals(seed: u32, size: u8, menu: Targets?, period: Period = whole_lo
   if all.is_empty() { expected.push("No course matches.") }
 
   view = View { period, is_totals_only: true }
-  text = report.write(history.rebuild(log).0, rule, view, Zone.new_utc(), menu)
+  text = report_on(log, quick_rule, view, menu)
   lines = text.lines().filter(line => not line.is_empty() and not line.starts_with("Bulk clear at"))
   expect lines.map(line => line.words().list().join(" ")) == expected
 }

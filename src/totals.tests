@@ -1,11 +1,10 @@
 // Compares the whole analysis with a model that watches a random service with a stopwatch, one
 // second at a time. The model calls none of the program's code.
 import random
-import zone { Zone }
 import ./clears { Rule }
 import ./events { Action, Event }
-import ./report
 import ./samples { event, order }
+import ./setup { clean, report_on }
 
 const rule = Rule { tickets: 2, window: 5, age: 6, stale: 30 }
 
@@ -154,8 +153,7 @@ test "the totals match the stopwatch, in whatever order the rows come" (seed: u3
   for party in 0..4 { model.pick_up(party) }
   rng.shuffle(edit model.log)
 
-  (past, problems) = history.rebuild(model.log)
-  expect problems.is_empty()
+  past = clean(model.log)
   all = rounds.analyze(past, clears.find(past, rule), rule.stale)
   expect all.sum(round => round.wait?.kitchen else panic("all went out")) == model.kitchen_seconds
 
@@ -184,8 +182,8 @@ test "a log with lost, repeated and mistimed rows still gets a report" (seed: u3
     for _ in 0..rng.below(3) { log.push(Event { ..row, at: (row.at + rng.below(8)) / 4 }) }
   }
 
+  expect not report_on(log, rule).is_empty()
   (past, _) = history.rebuild(log)
-  expect not report.write(past, rule, report.View {}, Zone.new_utc()).is_empty()
   for round in rounds.analyze(past, clears.find(past, rule), rule.stale) {
     expect 0 <= round.delay <= (round.wait?.kitchen else 0)
   }
