@@ -1,4 +1,4 @@
-import ./ledger { Ledger }
+import ./models/ledger { Ledger }
 import ./samples { event, order, random_log, script }
 import ./setup { clean }
 

@@ -2,10 +2,10 @@ import random
 import tzdata
 import ./clears { Rule }
 import ./events { Event }
-import ./ledger { Ledger }
+import ./models/ledger { Ledger }
 import ./samples { random_log, random_menu, script, troubled_course }
 import ./setup { default_rule, quick_rule, report_on }
-import ./stopwatch { Serving, Split, Stopwatch, Timing, end_of_time }
+import ./models/stopwatch { Serving, Split, Stopwatch, Timing, end_of_time }
 import ./targets { Targets }
 
 fn stories(steps: Str) -> List<Text> {

@@ -1,6 +1,6 @@
 // A slow model of how events join up, written from README.md and NOTES.md. It keeps plain lists,
 // searches them for everything, and calls none of the program's code.
-import ./events { Event, Station }
+import ../events { Event, Station }
 
 pub data Party { branch: Text, check: Text, last_used: Int, seats: List<(Int, Text)> = [] }
 

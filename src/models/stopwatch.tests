@@ -1,10 +1,10 @@
 // A slow model of the report's figures, written from README.md and NOTES.md. It asks of each second
 // what was going on, and calls none of the program's code.
-import ./clears { Rule }
-import ./events { Station }
+import ../clears { Rule }
+import ../events { Station }
 import ./ledger { Item, Ledger, Meal }
-import ./periods { Period }
-import ./targets { Targets }
+import ../periods { Period }
+import ../targets { Targets }
 
 // This is later than anything in a test's log.
 pub const end_of_time = 1_000_000
