@@ -69,7 +69,7 @@ pub fn judge(attempts: [Attempt], held: Spans) -> Verdict {
 }
 
 // Whether `last`'s station alone kept the table waiting in this second.
-pub spec fn is_late(attempts: [Attempt], last: Attempt, held: Spans, second: Int) -> Bool {
+pub spec fn is_holding_up(attempts: [Attempt], last: Attempt, held: Spans, second: Int) -> Bool {
   is_cooking = any own in attempts {
     own.station == last.station and own.is_trusted() and own.is_on_screen(second)
   }
@@ -96,13 +96,13 @@ spec fn is_awaited(attempts: [Attempt], last: Attempt, second: Int) -> Bool {
   }
 }
 
-pub spec fn late_seconds(attempts: [Attempt], last: Attempt, held: Spans) -> Int {
-  range_list(Int.min_value(), forever).count(second => is_late(attempts, last, held, second))
+pub spec fn delay_seconds(attempts: [Attempt], last: Attempt, held: Spans) -> Int {
+  range_list(Int.min_value(), forever).count(second => is_holding_up(attempts, last, held, second))
 }
 
 // Returns the kitchen time in which `last`'s station alone kept the table waiting.
 pub fn delay(attempts: [Attempt], last: Attempt, held: Spans) -> Int {
-  claim result == late_seconds(attempts, last, held)
+  claim result == delay_seconds(attempts, last, held)
 
   window = Span { from: start_of_delay(attempts, last, held), to: last.end() }
   own = attempts.filter(other => other.station == last.station and other.outcome().is_trusted)
@@ -113,7 +113,7 @@ pub fn delay(attempts: [Attempt], last: Attempt, held: Spans) -> Int {
     window,
     Int.min_value(),
     forever,
-    second => is_late(attempts, last, held, second),
+    second => is_holding_up(attempts, last, held, second),
   )
   charges.split(window).kitchen
 }
@@ -155,5 +155,5 @@ pub spec fn could_be(logged: Attempt, real: Attempt) -> Bool {
 // Whenever the doubtful plates were really done, a station is never charged more than it cost.
 pub proof fn never_overstated(logged: [Attempt], real: [Attempt], last: Attempt, held: Spans) {
   require logged.size == real.size, every i in 0..logged.size { could_be(logged[i], real[i]) }
-  claim late_seconds(logged, last, held) <= late_seconds(real, last, held)
+  claim delay_seconds(logged, last, held) <= delay_seconds(real, last, held)
 }

@@ -4,13 +4,13 @@ import ./events { Event }
 
 data CourseName { branch: Text, check: Text, course: Text }
 
-pub type Fires {
+pub type Lookahead {
   holds_ahead: List<Bool>,  // whether each is fired, with the next one last
-  due: Set<CourseName> = Set(),
+  awaiting_fire: Set<CourseName> = Set(),
 }
 
-// Call `pass` with each of the log's events, in the same order.
-pub fn Fires.new(log: [Event]) -> Fires {
+// Call `advance` with each of the log's events, in the same order.
+pub fn Lookahead.new(log: [Event]) -> Lookahead {
   var fired_next = Set<CourseName>(), holds_ahead = List<Bool>()
   for event in reverse log {
     match event.action {
@@ -20,22 +20,24 @@ pub fn Fires.new(log: [Event]) -> Fires {
     }
   }
 
-  Fires { holds_ahead }
+  Lookahead { holds_ahead }
 }
 
-pub fn Fires.pass(edit self, event: Event) {
+pub fn Lookahead.advance(edit self, event: Event) {
   match event.action {
-    :fire(course) => @due.swap_remove(name_of(event, course))
+    :fire(course) => @awaiting_fire.swap_remove(name_of(event, course))
     :hold(course) => {
-      is_fired = @holds_ahead.pop() else panic("each hold is passed once")
-      if is_fired { @due.add(name_of(event, course)) }
+      is_fired = @holds_ahead.pop() else panic("each hold is reached once")
+      if is_fired { @awaiting_fire.add(name_of(event, course)) }
     }
     else => {}
   }
 }
 
 // Whether this course of the event's check has been held, and is fired before it's held again.
-pub fn Fires.is_due(self, event: Event, course: Str) -> Bool { @due.has(name_of(event, course)) }
+pub fn Lookahead.will_be_fired(self, event: Event, course: Str) -> Bool {
+  @awaiting_fire.has(name_of(event, course))
+}
 
 fn name_of(event: Event, course: Str) -> CourseName {
   CourseName { branch: event.branch, check: event.check, course }

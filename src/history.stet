@@ -2,7 +2,7 @@
 part record
 
 import ./events { Event, Order, Problem, Source, Station }
-import ./fires { Fires }
+import ./fires { Lookahead }
 import ./spans { Span, Spans }
 
 pub type CheckId = index of History.checks
@@ -190,7 +190,7 @@ pub fn rebuild(take log: List<Event>) -> (History, List<Problem>) {
     <= result.0.dishes.size + result.1.size
 
   log.sort_by_int(event => event.at)
-  var history = History {}, problems = List<Problem>(), ahead = Fires(log)
+  var history = History {}, problems = List<Problem>(), ahead = Lookahead(log)
   for done, event in log {
     invariant every seen in log[..done] {
       history.records(seen) or any problem in problems { problem.source == seen.source }
@@ -207,7 +207,7 @@ pub fn rebuild(take log: List<Event>) -> (History, List<Problem>) {
       problems.push(Problem { source: event.source, message: "skipped: {refusal.message}" })
     }
 
-    ahead.pass(event)
+    ahead.advance(event)
     proof stays_recorded(earlier, history)
   }
 
@@ -218,7 +218,7 @@ pub fn rebuild(take log: List<Event>) -> (History, List<Problem>) {
   (history, problems)
 }
 
-fn History.apply(edit self, event: Event, ahead: Fires) {
+fn History.apply(edit self, event: Event, ahead: Lookahead) {
   proved require @is_seated_by(event.at)
   claim @is_seated_by(event.at)
 
@@ -322,7 +322,7 @@ fn History.find_dish(self, event: Event, item: Text) -> DishId {
   @plates[@find_plate(event, item)].dish
 }
 
-fn History.open_check(edit self, event: Event, ahead: Fires) -> CheckId {
+fn History.open_check(edit self, event: Event, ahead: Lookahead) -> CheckId {
   key = (event.branch, event.check)
   if @check_ids.get(key) is some(known) and @is_same_party(known, event, ahead) { return known }
 
@@ -333,13 +333,13 @@ fn History.open_check(edit self, event: Event, ahead: Fires) -> CheckId {
 }
 
 // Whether an order or a hold is for `latest`, the last party to have had its check's number.
-fn History.is_same_party(self, latest: CheckId, event: Event, ahead: Fires) -> Bool {
+fn History.is_same_party(self, latest: CheckId, event: Event, ahead: Lookahead) -> Bool {
   if event.at - @checks[latest].last_used < check_lifetime { return true }
 
   has_food_on_hold = @checks[latest].courses.any(id => {
     course = @courses[id]
     is_on_hold =
-      course.is_held() or (course.has_unfired_hold() and ahead.is_due(event, course.name))
+      course.is_held() or (course.has_unfired_hold() and ahead.will_be_fired(event, course.name))
     is_on_hold and @has_food_to_cook(id)
   })
 

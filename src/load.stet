@@ -24,14 +24,14 @@ data Step { at: Int, plates: Int, plate_seconds_before: Int }
 
 fn Step.plate_seconds_until(self, at: Int) -> Int { @plate_seconds_before + @plates * (at - @at) }
 
-type Screen { steps: List<Step> = [], usual: Workload = Workload {} }
+type LoadCurve { steps: List<Step> = [], usual: Workload = Workload {} }
 
-fn Screen.new(cooking: [Span]) -> Screen {
+fn LoadCurve.new(cooking: [Span]) -> LoadCurve {
   var changes = List<(Int, Int)>()
   for span in cooking { changes.extend([(span.from, 1), (span.to, -1)]) }
   changes.sort_by_int(change => change.0)
 
-  var screen = Screen {}, step = Step { at: 0, plates: 0, plate_seconds_before: 0 }
+  var curve = LoadCurve {}, step = Step { at: 0, plates: 0, plate_seconds_before: 0 }
   for (at, change) in changes {
     step = Step {
       at,
@@ -39,19 +39,19 @@ fn Screen.new(cooking: [Span]) -> Screen {
       plate_seconds_before: step.plate_seconds_until(at),
     }
 
-    screen.steps.push(step)
+    curve.steps.push(step)
   }
 
-  screen.usual = screen.during(cooking)
-  screen
+  curve.usual = curve.during(cooking)
+  curve
 }
 
-fn Screen.plate_seconds_until(self, at: Int) -> Int {
+fn LoadCurve.plate_seconds_until(self, at: Int) -> Int {
   begun = @steps.partition_point(step => step.at <= at)
   if begun == 0 { 0 } else { @steps[begun - 1].plate_seconds_until(at) }
 }
 
-fn Screen.during(self, times: [Span]) -> Workload {
+fn LoadCurve.during(self, times: [Span]) -> Workload {
   Workload {
     plate_seconds: F64(
       times.sum(span => @plate_seconds_until(span.to) - @plate_seconds_until(span.from))
@@ -67,7 +67,7 @@ fn cooking_times(past: History, course: CourseId, attempt: Attempt) -> List<Span
   Charges([attempt.on_screen()], past.courses[course].held()).kitchen.runs
 }
 
-pub type Loads { screens: Map<(Text, Station), Screen> }
+pub type Loads { curves: Map<(Text, Station), LoadCurve> }
 
 pub fn Loads.new(past: History, rounds: [Round]) -> Loads {
   var cooking = Map<(Text, Station), List<Span>>()
@@ -78,17 +78,17 @@ pub fn Loads.new(past: History, rounds: [Round]) -> Loads {
     }
   }
 
-  Loads { screens: Map.of_pairs(cooking.map((key, times) => (key, Screen(times)))) }
+  Loads { curves: Map.of_pairs(cooking.map((key, times) => (key, LoadCurve(times)))) }
 }
 
 // The load that a station's plates were cooked under, taken over all of them.
 pub fn Loads.usual(self, branch: Text, station: Station) -> Workload {
-  @screens.get((branch, station))?.usual else Workload {}
+  @curves.get((branch, station))?.usual else Workload {}
 }
 
 // The load on a plate's station while that plate was cooking. It counts the plate itself.
 pub fn Loads.during(self, past: History, course: CourseId, attempt: Attempt) -> Workload {
-  screen = @screens.get((past.check_of(course).branch, attempt.station))
-    else panic("every plate's station has a screen")
-  screen.during(cooking_times(past, course, attempt))
+  curve = @curves.get((past.check_of(course).branch, attempt.station))
+    else panic("every plate's station has a curve")
+  curve.during(cooking_times(past, course, attempt))
 }

@@ -32,5 +32,5 @@ test "a load agrees with counting each second" (
     expected += cooking.count(span => span.from <= second < span.to)
   }
 
-  expect Screen(cooking).during([Span { from, to: from + size }]).plate_seconds == F64(expected)
+  expect LoadCurve(cooking).during([Span { from, to: from + size }]).plate_seconds == F64(expected)
 }

@@ -24,13 +24,15 @@ data Options {
   totals: Bool,                    // show only the totals
   zone: Text = "Europe/Istanbul",  // the restaurants' time zone
   clear_tickets: Screenful = 4,    // a bulk clear is at least this many old tickets
-  clear_within: Seconds = 10s,     // that one station marks done within this time
-  clear_age: Seconds = 10m,        // a ticket is old after this time
-  clear_stale: Seconds = 2h,       // one plate that's marked after this time is a bulk clear too
+  clear_within: Interval = 10s,    // that one station marks done within this time
+  clear_age: Interval = 10m,       // a ticket is old after this time
+  clear_stale: Interval = 2h,      // one plate that's marked after this time is a bulk clear too
 } where not totals or (table is none and worst is none), "--totals can't go with --table or --worst"
 
 type Screenful = Int where it >= 2
-type Seconds = Duration where it >= 0s and it == it.round_down(1s), "must be whole seconds, from 0s"
+
+type Interval = Duration
+  where it >= 0s and it == it.round_down(1s), "must be whole seconds, from 0s"
 
 Options is cli.Cli {
   files as "LOG",

@@ -112,7 +112,7 @@ pub spec fn Round.is_measured(self, held: Spans) -> Bool {
       and last.is_trusted()
       and not is_passed_over(last, held)
       and (every other in @attempts { is_passed_over(other, held) or other.end() <= last.end() })
-      and @delay == blame.late_seconds(@attempts, last, held)
+      and @delay == blame.delay_seconds(@attempts, last, held)
     :unknown(at) => @attempts.get(at) is some(doubtful)
       and not doubtful.is_trusted()
       and @delay == 0

@@ -3,9 +3,9 @@ import tzdata
 import ./clears { Rule }
 import ./events { Event }
 import ./models/ledger { Ledger }
+import ./models/stopwatch { Serving, Split, Stopwatch, Timing, end_of_time }
 import ./samples { random_log, random_menu, script, troubled_course }
 import ./setup { default_rule, quick_rule, report_on }
-import ./models/stopwatch { Serving, Split, Stopwatch, Timing, end_of_time }
 import ./targets { Targets }
 
 fn stories(steps: Str) -> List<Text> {

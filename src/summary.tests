@@ -1,10 +1,10 @@
 // Compares the tables that a manager reads with the stopwatch model, cell by cell.
 import ./models/ledger { Ledger }
+import ./models/stopwatch { Fault, Serving, Stopwatch, Timing }
 import ./periods { Period, whole_log }
 import ./report { View }
 import ./samples { random_log, random_menu, random_period }
 import ./setup { quick_rule, report_on }
-import ./models/stopwatch { Fault, Serving, Stopwatch, Timing }
 
 fn faults_in(watch: Stopwatch, serving: Serving, menu: Targets?) -> List<Fault> {
   if menu is some(targets) { return watch.judge(serving, targets).faults }

@@ -7,18 +7,18 @@ import ./events { BadCell, Station }
 import ./history { Dish, forever }
 import ./spans { Spans, count_by_runs, count_in_two, overlap }
 
-pub type Seconds = Int where it >= 1
+pub type TargetSeconds = Int where it >= 1
 
 // A key with no dish covers its station's other dishes.
-pub data Targets { seconds: Map<(Station, Text?), Seconds> = Map() }
+pub data Targets { seconds: Map<(Station, Text?), TargetSeconds> = Map() }
 
 // Returns the dish's own target, or else its station's.
-pub fn Targets.seconds_for(self, station: Station, dish: Text) -> Seconds? {
+pub fn Targets.seconds_for(self, station: Station, dish: Text) -> TargetSeconds? {
   @seconds.get((station, some(dish))) else @seconds.get((station, none))
 }
 
 // The time that a dish is allowed, for all of its plates, since it was first ordered.
-pub data Target { since: Int, seconds: Seconds }
+pub data Target { since: Int, seconds: TargetSeconds }
 
 pub fn Targets.for_dish(self, dish: Dish) -> Target {
   seconds = @seconds_for(dish.station, dish.name) else panic("a dish with no target was refused")
@@ -75,7 +75,7 @@ pub fn parse(file: Str, text: Str) -> Targets {
   targets
 }
 
-fn read_target(row: csv.Reader) -> Seconds {
+fn read_target(row: csv.Reader) -> TargetSeconds {
   text = events.cell(row, "target")
   length = time.parse_duration(text)
     else fail BadCell { message: "'{text}' isn't a length of time like 90s or 12m" }

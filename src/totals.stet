@@ -2,6 +2,8 @@
 part cells, proofs/sales
 
 import ./attempts { Attempt, Average }
+import ./blame
+import ./clears
 import ./events { Station }
 import ./history { CourseId, Dish, History, PlateId }
 import ./lateness { Delay, Lateness }
@@ -9,8 +11,6 @@ import ./load { Loads, Workload }
 import ./rounds { Round }
 import ./spans { Spans }
 import ./targets { Targets }
-import ./blame
-import ./clears
 
 pub data Tally {
   sold: Int = 0,

@@ -2,9 +2,9 @@
 // what was going on, and calls none of the program's code.
 import ../clears { Rule }
 import ../events { Station }
-import ./ledger { Item, Ledger, Meal }
 import ../periods { Period }
 import ../targets { Targets }
+import ./ledger { Item, Ledger, Meal }
 
 // This is later than anything in a test's log.
 pub const end_of_time = 1_000_000
@@ -179,7 +179,7 @@ fn Stopwatch.serving(self, number: Int, plates: [Timing]) -> Serving {
     wait: if is_end_known { @split(plates, start, end) } else { none },
     last,
     delay: if last.is_trusted() and not counted.is_empty() {
-      @unheld(last.item.meal, start, last.end).count(second => is_late(plates, last, second))
+      @unheld(last.item.meal, start, last.end).count(second => is_holding_up(plates, last, second))
     } else {
       0
     },
@@ -212,7 +212,7 @@ pub fn Serving.did_one_sit_for_another(self) -> Bool {
   })
 }
 
-fn is_late(plates: [Timing], last: Timing, second: Int) -> Bool {
+fn is_holding_up(plates: [Timing], last: Timing, second: Int) -> Bool {
   own = plates.filter(plate => plate.item.station == last.item.station)
   others = plates.filter(plate => plate.item.station != last.item.station)
   is_another_ready = plates.any(plate => {
