@@ -1,8 +1,7 @@
 // Joins events into what happened to each check, course, dish and plate.
-part record
+part parties, record
 
 import ./events { Event, Order, Problem, Source, Station }
-import ./fires { Lookahead }
 import ./spans { Span, Spans }
 
 pub type CheckId = index of History.checks
@@ -13,15 +12,11 @@ pub type PlateId = index of History.plates
 // The end of something that the log never ends.
 pub const forever: Int = Int.max_value()
 
-// Tills often number their checks from 1 each day. After this many seconds without use, a check's
-// number is taken to belong to a new party, unless the last one still has food on hold.
-const check_lifetime = 8 * 60 * 60
-
 // One party's bill, which follows them from table to table.
 pub data Check {
   branch: Text,
   name: Text,
-  last_used: Int,
+  last_used: Int,  // only parties.stet reads or writes this
   seats: List<Seat> = [],
   courses: List<CourseId> = [],
 }
@@ -287,76 +282,38 @@ fn History.apply(edit self, event: Event, ahead: Lookahead) {
   }
 
   at = event.at
+  check = @check_for(event, ahead)
   match event.action {
-    :order(order) => @order(@open_check(event, ahead), order, at)
-    :hold(name) => @hold(@open_course(@open_check(event, ahead), name), at, event.source)
-    :fire(name) => @fire(@find_course(event, name), at, event.source)
-    :done(item) => @mark_done(@find_plate(event, item), at)
-    :remake(item, replaces) => @remake(@find_check(event), item, replaces, at)
-    :void(item) => @void(@find_dish(event, item), at)
-    :move(table) => @seat(@find_check(event), table, at)
+    :order(order) => @order(check, order, at)
+    :hold(name) => @hold(@open_course(check, name), at, event.source)
+    :fire(name) => @fire(@find_course(check, name), at, event.source)
+    :done(item) => @mark_done(@find_plate(check, item), at)
+    :remake(item, replaces) => @remake(check, item, replaces, at)
+    :void(item) => @void(@find_dish(check, item), at)
+    :move(table) => @seat(check, table, at)
     :pickup_item(item) => {
-      dish = @dishes[@find_dish(event, item)]
+      dish = @dishes[@find_dish(check, item)]
       @pick_up(dish.course, [dish.latest], at)
     }
     :pickup_course(name) => {
-      course = @find_course(event, name)
+      course = @find_course(check, name)
       @pick_up(course, @courses[course].plates, at)
     }
   }
+
+  @note_use(check, event)
 }
 
-fn History.find_check(self, event: Event) -> CheckId {
-  @check_ids.get((event.branch, event.check)) else fail Refusal.unknown_check
+fn History.find_course(self, check: CheckId, name: Text) -> CourseId {
+  @course_ids.get((check, name)) else fail Refusal.unknown_course
 }
 
-fn History.find_course(self, event: Event, name: Text) -> CourseId {
-  @course_ids.get((@find_check(event), name)) else fail Refusal.unknown_course
+fn History.find_plate(self, check: CheckId, item: Text) -> PlateId {
+  @plate_ids.get((check, item)) else fail Refusal.unknown_item
 }
 
-fn History.find_plate(self, event: Event, item: Text) -> PlateId {
-  @plate_ids.get((@find_check(event), item)) else fail Refusal.unknown_item
-}
-
-fn History.find_dish(self, event: Event, item: Text) -> DishId {
-  @plates[@find_plate(event, item)].dish
-}
-
-fn History.open_check(edit self, event: Event, ahead: Lookahead) -> CheckId {
-  key = (event.branch, event.check)
-  if @check_ids.get(key) is some(known) and @is_same_party(known, event, ahead) { return known }
-
-  @checks.push(Check { branch: event.branch, name: event.check, last_used: event.at })
-  id = CheckId.at(@checks, @checks.size - 1)
-  @check_ids[key] = id
-  id
-}
-
-// Whether an order or a hold is for `latest`, the last party to have had its check's number.
-fn History.is_same_party(self, latest: CheckId, event: Event, ahead: Lookahead) -> Bool {
-  if event.at - @checks[latest].last_used < check_lifetime { return true }
-
-  has_food_on_hold = @checks[latest].courses.any(id => {
-    course = @courses[id]
-    is_on_hold =
-      course.is_held() or (course.has_unfired_hold() and ahead.will_be_fired(event, course.name))
-    is_on_hold and @has_food_to_cook(id)
-  })
-
-  has_food_on_hold and not @is_repeat(latest, event.action)
-}
-
-// Whether the party would refuse this order or hold.
-fn History.is_repeat(self, check: CheckId, action: events.Action) -> Bool {
-  match action {
-    :order(order) => @plate_ids.has((check, order.item))
-    :hold(name) => @course_ids.get((check, name)) is some(id) and @courses[id].is_held()
-    else => false
-  }
-}
-
-fn History.has_food_to_cook(self, course: CourseId) -> Bool {
-  @courses[course].plates.any(plate => @plates[plate].marked is none and not @has_left(plate))
+fn History.find_dish(self, check: CheckId, item: Text) -> DishId {
+  @plates[@find_plate(check, item)].dish
 }
 
 fn History.open_course(edit self, check: CheckId, name: Text) -> CourseId {
@@ -380,7 +337,6 @@ fn History.seat(edit self, check: CheckId, table: Str, at: Int) {
 fn History.order(edit self, check: CheckId, order: Order, at: Int) {
   if @plate_ids.has((check, order.item)) { fail Refusal.item_taken }
 
-  @checks[check].last_used = at
   @seat(check, order.table, at)
   course = @open_course(check, order.course)
   plate = PlateId(@plates.size)
@@ -501,7 +457,6 @@ fn History.hold(edit self, id: CourseId, at: Int, source: Source) {
   if course.is_held() { fail Refusal.already_held }
   course.holds.push(Hold { from: at })
   course.note_if_unordered("holds", source)
-  @checks[course.check].last_used = at
 }
 
 fn History.fire(edit self, id: CourseId, at: Int, source: Source) {
@@ -509,5 +464,4 @@ fn History.fire(edit self, id: CourseId, at: Int, source: Source) {
   if not course.has_unfired_hold() { fail Refusal.not_held }
   course.holds[course.holds.size - 1].fired = at
   course.note_if_unordered("fires", source)
-  if @has_food_to_cook(id) { @checks[@courses[id].check].last_used = at }
 }
