@@ -1,6 +1,6 @@
 // How far each plate's times can be trusted, and the cooking times that follow from them.
 import ./events { Station }
-import ./history { Plate, PlateId, forever }
+import ./history { Marking, Plate, PlateId, forever }
 import ./spans { Span, Spans }
 import ./targets { Target }
 
@@ -26,7 +26,7 @@ pub table Outcome | is_trusted: Bool | words: Str {
 
 // These say in the log's own terms what the claims mean by each word.
 pub spec fn Attempt.was_done_by(self, second: Int) -> Bool {
-  @plate.marked is some(done) and done <= second
+  @plate.marked is some(mark) and mark.at <= second
 }
 
 pub spec fn Attempt.is_over(self, second: Int) -> Bool {
@@ -42,7 +42,7 @@ pub spec fn Attempt.was_only_on_hold(self, held: Spans) -> Bool {
 }
 
 spec fn Attempt.was_done_first(self) -> Bool {
-  @was_done_by(@plate.left?.at else forever) and @plate.gone_unmarked is none
+  @was_done_by(@plate.left?.at else forever) and @plate.marked?.came == :in_time
 }
 
 pub spec fn Attempt.is_scrapped(self) -> Bool {
@@ -59,7 +59,7 @@ pub spec fn Attempt.is_trusted(self) -> Bool {
 // ready.
 pub spec fn time_on_pass(attempt: Attempt) -> Span? {
   left = try attempt.plate.left
-  done = try attempt.plate.marked
+  done = try attempt.plate.marked?.at
   if attempt.has_known_time() and left.way is :picked_up | :replaced {
     Span { from: done, to: left.at }
   } else {
@@ -81,7 +81,7 @@ pub fn Attempt.outcome(self) -> Outcome {
 }
 
 fn Attempt.was_marked_in_time(self) -> Bool {
-  @plate.marked is some(at) and at <= @left_at() and @plate.gone_unmarked is none
+  @plate.marked is some(mark) and mark.came is :in_time and mark.at <= @left_at()
 }
 
 // Whether it was replaced or voided before it was done. Its ticket may still be bulk-cleared later.
@@ -95,18 +95,18 @@ pub fn Attempt.left_at(self) -> Int { @plate.left?.at else forever }
 // sooner.
 pub fn Attempt.end(self) -> Int {
   // It's a time from the log, and no station is charged for a plate that's done or gone.
-  claim result == forever or @plate.marked == result or @plate.left?.at == result
-  claim if @plate.marked is some(done) { result <= done }
+  claim result == forever or @plate.marked?.at == result or @plate.left?.at == result
+  claim if @plate.marked is some(mark) { result <= mark.at }
   claim if @plate.left is some(left) { result <= left.at }
 
-  min(@plate.marked else forever, @left_at())
+  min(@plate.marked?.at else forever, @left_at())
 }
 
 // When it left the kitchen, or failing that, when it was done. It's none if the log shows neither,
 // since a ticket can stay on a screen for hours before it's bulk-cleared.
 pub fn Attempt.last_seen(self) -> Int? {
   if @plate.left is some(left) { return left.at }
-  if @is_bulk_cleared { none } else { @plate.marked }
+  if @is_bulk_cleared { none } else { @plate.marked?.at }
 }
 
 pub fn Attempt.on_screen(self) -> Span { Span { from: @plate.ordered, to: @end() } }
@@ -130,7 +130,7 @@ pub type Average { pub readonly plates: Int = 0, pub readonly total_seconds: Int
 
 // The seconds from order to done that weren't on hold, or none if the plate isn't to be averaged.
 pub spec fn Attempt.cooking_seconds(self, held: Spans) -> Int? {
-  done = try @plate.marked
+  done = try @plate.marked?.at
   if not @has_known_time() or held.has(done - 1) { return none }
   max(done - @plate.ordered, 0) - held.count(@plate.ordered, done)
 }
@@ -156,10 +156,9 @@ pub fn Average.new() -> Average { Average {} }
 // Counts the plate if its cooking time is known.
 pub fn Average.add(edit self, attempt: Attempt, held: Spans) {
   claim if attempt.is_bulk_cleared { self == old self }
-  claim if attempt.plate.marked is some(done)
+  claim if attempt.plate.marked is some(Marking { at: done, came: :in_time })
       and not attempt.is_bulk_cleared
       and not (attempt.plate.left is some(left) and left.at < done)
-      and attempt.plate.gone_unmarked is none
       and not held.has(done - 1) {
     @plates == old @plates + 1
       and @total_seconds

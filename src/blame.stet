@@ -47,7 +47,7 @@ pub fn judge(attempts: [Attempt], held: Spans) -> Verdict {
   claim if result is :last(at)
       and attempts[at].plate.left is some(left)
       and left.way is :picked_up {
-    attempts[at].plate.marked is some(done) and done <= left.at
+    attempts[at].plate.marked is some(mark) and mark.came is :in_time and mark.at <= left.at
   }
 
   // The answer is only withheld when a doubtful plate could have outlasted all the trusted ones
@@ -143,13 +143,9 @@ fn start_of_delay(attempts: [Attempt], last: Attempt, held: Spans) -> Int {
 pub spec fn could_be(logged: Attempt, real: Attempt) -> Bool {
   if logged.is_trusted() { return real == logged }
   real.station == logged.station
-    and real.plate == Plate {
-      ..logged.plate,
-      marked: real.plate.marked,
-      gone_unmarked: real.plate.gone_unmarked,
-    }
-    and (if logged.plate.gone_unmarked is none { real.plate.gone_unmarked is none })
-    and (if logged.plate.marked is some(at) { real.was_done_by(at) })
+    and real.plate == Plate { ..logged.plate, marked: real.plate.marked }
+    and (if real.plate.left_unmarked() { logged.plate.left_unmarked() })
+    and (if logged.plate.marked is some(mark) { real.was_done_by(mark.at) })
 }
 
 // Whenever the doubtful plates were really done, a station is never charged more than it cost.

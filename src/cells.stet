@@ -150,7 +150,7 @@ spec fn logged_share(
   }
 
   // Nor does one that left before it was marked, even in the same second.
-  claim if past.plates.get(Int(id))?.gone_unmarked is not none
+  claim if past.plates.get(Int(id))?.left_unmarked() == true
       and cell.column is :timed | :cooking_seconds | :over {
     result == 0
   }

@@ -25,18 +25,18 @@ pub spec fn is_swept(past: History, rule: Rule, id: PlateId) -> Bool {
 
 pub spec fn is_stale(past: History, rule: Rule, id: PlateId) -> Bool {
   plate = past.plates.get(Int(id)) else return false
-  at = plate.marked else return false
+  at = plate.marked?.at else return false
   held = past.courses[past.dishes[plate.dish].course].held()
   max(at - plate.ordered, 0) - held.count(plate.ordered, at) >= rule.stale
 }
 
 // Whether the plate's screen marked a stale plate within the window, before or after it.
 spec fn is_beside_stale(past: History, rule: Rule, id: PlateId) -> Bool {
-  at = past.plates.get(Int(id))?.marked else return false
+  at = past.plates.get(Int(id))?.marked?.at else return false
   any other: PlateId {
     is_stale(past, rule, other)
       and screen_of(past, other) == screen_of(past, id)
-      and past.plates.get(Int(other))?.marked is some(cleared)
+      and past.plates.get(Int(other))?.marked?.at is some(cleared)
       and cleared - rule.window <= at <= cleared + rule.window
   }
 }
@@ -45,7 +45,7 @@ spec fn is_beside_stale(past: History, rule: Rule, id: PlateId) -> Bool {
 spec fn is_in_screenful(past: History, rule: Rule, id: PlateId) -> Bool {
   opaque
   screen = screen_of(past, id) else return false
-  at = past.plates[id].marked else return false
+  at = past.plates[id].marked?.at else return false
   any from: Int {
     from <= at <= from + rule.window and any tickets: List<CourseId> {
       is_screenful(tickets, rule)
@@ -83,7 +83,7 @@ spec fn screen_of(past: History, id: PlateId) -> Screen? {
 
 spec fn mark_of(past: History, rule: Rule, id: PlateId) -> Mark? {
   plate = try past.plates.get(Int(id))
-  at = try plate.marked
+  at = try plate.marked?.at
   course = past.dishes[plate.dish].course
   age = max(at - plate.ordered, 0) - past.courses[course].held().count(plate.ordered, at)
   Mark { at, plate: id, course, is_old: age >= rule.age, is_stale: is_stale(past, rule, id) }
@@ -149,7 +149,7 @@ fn marks_by_screen(past: History, rule: Rule) -> Map<Screen, List<Mark>> {
       }
 
       plate = past.plates[plate_id]
-      at = plate.marked else continue
+      at = plate.marked?.at else continue
       age = held.seconds_outside(Span { from: plate.ordered, to: at })
       screen = Screen { branch: past.check_of(id).branch, station: past.dishes[plate.dish].station }
       screens.get_or_insert(screen, []).push(Mark {

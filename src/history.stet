@@ -63,17 +63,29 @@ pub data Plate {
   dish: DishId,
   is_remake: Bool,
   ordered: Int,
-  marked: Int? = none,  // when its station marked it done
+  marked: Marking? = none,
   left: Leaving? = none,
-
-  // When it was last voided, remade or picked up without having been marked. This tells which came
-  // first when a mark is in the same second.
-  gone_unmarked: Int? = none,
+  sent_back: Int? = none,  // when it was voided or replaced, if that was after its pickup
 }
+
+// When a station marked a plate done. Within one second, only the order of the rows tells whether
+// the plate was still there, so that's settled as the mark is recorded.
+pub data Marking { at: Int, came: Timeliness }
+
+pub type Timeliness =
+  | in_time        // before the plate left
+  | just_too_late  // after its void, remake or pickup, in the same second
+  | too_late       // in a later second
 
 // When and how a plate stopped being the kitchen's concern.
 pub data Leaving { at: Int, way: Way }
 pub type Way = picked_up | replaced | voided
+
+// How a mark would come, if it were the plate's next event.
+fn Plate.timeliness(self, at: Int) -> Timeliness {
+  left = @left else return :in_time
+  if at == (@sent_back else left.at) { :just_too_late } else { :too_late }
+}
 
 table Refusal       | message: Str {
   unknown_check     | "this check has no orders yet"
@@ -130,11 +142,9 @@ pub type History {
     plate.is_remake or plate.ordered == @dishes[plate.dish].ordered
   }
 
-  // Until a plate has both a mark and a way of leaving, it's gone unmarked just if it has left.
+  // A mark is only too late for a plate that has left.
   claim every plate in @plates {
-    if plate.marked is none or plate.left is none {
-      (plate.gone_unmarked is none) == (plate.left is none)
-    }
+    if plate.marked is some(mark) and plate.left is none { mark.came is :in_time }
   }
 
   // A check lists all of its own courses, and no other.
@@ -234,8 +244,8 @@ fn History.apply(edit self, event: Event, ahead: Lookahead) {
 
   // Of a plate's mark and its leaving, the first to come decides, even within one second.
   claim every at, plate in old @plates {
-    if plate.marked is not none or plate.left is not none {
-      (@plates[at].gone_unmarked is none) == (plate.gone_unmarked is none)
+    if plate.marked is none and @plates[at].marked is some(mark) {
+      (mark.came is :in_time) == (plate.left is none)
     }
   }
 
@@ -281,8 +291,18 @@ fn History.apply(edit self, event: Event, ahead: Lookahead) {
       }
   }
 
-  at = event.at
   check = @check_for(event, ahead)
+  @record(check, event)
+  @note_use(check, event)
+  prove @records_on(check, event.action, event.at)
+}
+
+fn History.record(edit self, check: CheckId, event: Event) {
+  proved require Int(check) < @checks.size, @is_seated_by(event.at)
+  claim @is_seated_by(event.at) and @extends(old self)
+  claim if succeeds { @records_on(check, event.action, event.at) }
+
+  at = event.at
   match event.action {
     :order(order) => @order(check, order, at)
     :hold(name) => @hold(@open_course(check, name), at, event.source)
@@ -300,8 +320,6 @@ fn History.apply(edit self, event: Event, ahead: Lookahead) {
       @pick_up(course, @courses[course].plates, at)
     }
   }
-
-  @note_use(check, event)
 }
 
 fn History.find_course(self, check: CheckId, name: Text) -> CourseId {
@@ -370,7 +388,7 @@ fn History.remake(edit self, check: CheckId, item: Text, replaces: Text, at: Int
   if @plate_ids.has((check, item)) { fail Refusal.item_taken }
   if @dishes[dish].voided is not none { fail Refusal.already_voided }
 
-  @leave(@dishes[dish].latest, :replaced, at)
+  @discard(@dishes[dish].latest, :replaced, at)
   plate = PlateId(@plates.size)
   @plates.push(Plate { dish, is_remake: true, ordered: at })
   @dishes[dish].latest = plate
@@ -380,19 +398,19 @@ fn History.remake(edit self, check: CheckId, item: Text, replaces: Text, at: Int
 
 fn History.mark_done(edit self, plate: PlateId, at: Int) {
   if @plates[plate].marked is not none { fail Refusal.already_done }
-  @plates[plate].marked = at
+  @plates[plate].marked = Marking { at, came: @plates[plate].timeliness(at) }
 }
 
 fn History.void(edit self, dish: DishId, at: Int) {
   if @dishes[dish].voided is not none { fail Refusal.already_voided }
   @dishes[dish].voided = at
-  @leave(@dishes[dish].latest, :voided, at)
+  @discard(@dishes[dish].latest, :voided, at)
 }
 
-// A plate that's sent back or voided at the table still left the kitchen by its pickup.
-fn History.leave(edit self, plate: PlateId, way: Way, at: Int) {
-  if not @has_left(plate) { @plates[plate].left = Leaving { at, way } }
-  if @plates[plate].marked is none { @plates[plate].gone_unmarked = at }
+// A plate that's voided or replaced at the table still left the kitchen by its pickup.
+fn History.discard(edit self, id: PlateId, way: Way, at: Int) {
+  edit plate = @plates[id]
+  if plate.left is none { plate.left = Leaving { at, way } } else { plate.sent_back = at }
 }
 
 fn History.has_left(self, plate: PlateId) -> Bool { @plates[plate].left is not none }
@@ -431,7 +449,7 @@ fn History.pick_up(edit self, course: CourseId, plates: [PlateId], at: Int) {
         }
     }
 
-    if not @has_left(plate) { @leave(plate, :picked_up, at) }
+    if not @has_left(plate) { @plates[plate].left = Leaving { at, way: :picked_up } }
   }
 
   if @courses[course].is_held() and @courses[course].plates.all(plate => @has_left(plate)) {

@@ -29,7 +29,7 @@ test "branches and checks may use the same names" {
     event(0, order("a", :grill), branch: "Fatih"),
     event(5, :done("a"), branch: "Fatih"),
   ])
-  expect history.plates.map(plate => plate.marked) == [none, none, some(5)]
+  expect history.plates.map(plate => plate.marked?.at) == [none, none, some(5)]
 }
 
 test "an order that names another table moves the party" {
@@ -41,7 +41,7 @@ test "an order that names another table moves the party" {
 }
 
 test "events are replayed by time" {
-  expect clean(script("5 done a; 0 order a grill")).plates[0].marked == 5
+  expect clean(script("5 done a; 0 order a grill")).plates[0].marked?.at == 5
 }
 
 test "a hold ends when the course is fired or has all gone out" {
@@ -111,7 +111,8 @@ test "each event is either reported or has the effect that it has in the model" 
     dish = history.dishes[plate.dish]
     expect plate.dish == history.plates[item.first].dish and plate.is_remake == (item.first != at)
     expect dish.name == item.dish and dish.station == item.station and dish.voided == item.voided
-    expect plate.ordered == item.ordered and plate.marked == item.marked
+    expect plate.ordered == item.ordered and plate.marked?.at == item.marked
+    expect (plate.marked?.came == :in_time) == item.is_marked_in_time
     expect plate.left?.at == item.left and (plate.left?.way == :picked_up) == item.is_served
     expect history.courses[dish.course].plates.has(PlateId(at))
   }

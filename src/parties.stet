@@ -7,10 +7,13 @@ const check_lifetime = 8 * 60 * 60
 
 // An event goes to its number's latest party, unless it's an order or a hold that begins a new one.
 fn History.check_for(edit self, event: Event, ahead: Lookahead) -> CheckId {
-  if event.action is not :order(_) | :hold(_) {
-    return @check_ids.get((event.branch, event.check)) else fail Refusal.unknown_check
+  match event.action {
+    :order(_) | :hold(_) => @open_check(event, ahead)
+    else => @check_ids.get((event.branch, event.check)) else fail Refusal.unknown_check
   }
+}
 
+fn History.open_check(edit self, event: Event, ahead: Lookahead) -> CheckId {
   key = (event.branch, event.check)
   if @check_ids.get(key) is some(latest) and @is_same_party(latest, event, ahead) { return latest }
 

@@ -4,7 +4,7 @@ import ./setup { clean }
 test "a check's number may be used again the next day" {
   history = clean(script("0 order a grill; 28799 order b oven; 86400 order a cold; 86405 done a"))
   expect history.courses.map(course => course.plates.size) == [2, 1]
-  expect history.plates.map(plate => plate.marked) == [none, none, some(86405)]
+  expect history.plates.map(plate => plate.marked?.at) == [none, none, some(86405)]
 }
 
 fn parties(steps: Str) -> Int { clean(script(steps)).checks.size }
@@ -47,7 +47,7 @@ test "a hold whose course went out keeps a number only if it lasts until a fire"
 }
 
 test "a ticket that's cleared the next morning is still its own party's" {
-  expect clean(script("0 order a grill; 50000 done a")).plates[0].marked == 50000
+  expect clean(script("0 order a grill; 50000 done a")).plates[0].marked?.at == 50000
 }
 
 test "an event that's skipped doesn't keep a check's number alive" {
@@ -87,6 +87,6 @@ test "however long a pre-order is held, its whole course is on hold until the fi
   for dish in history.dishes {
     course = history.courses[dish.course]
     if course.name == "mains" { expect course.held().runs == [Span { from: 0, to: fired }] }
-    if dish.name == "Tandır" { expect history.plates[dish.latest].marked == fired + 900 }
+    if dish.name == "Tandır" { expect history.plates[dish.latest].marked?.at == fired + 900 }
   }
 }

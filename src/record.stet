@@ -22,7 +22,7 @@ spec fn History.records_on(self, check: CheckId, action: events.Action, at: Int)
       @course_named(check, name) is some(course) and course.holds.any(hold => hold.from == at)
     :fire(name) =>
       @course_named(check, name) is some(course) and course.holds.any(hold => hold.fired == at)
-    :done(item) => @plate_named(check, item) is some(plate) and plate.marked == at
+    :done(item) => @plate_named(check, item) is some(plate) and plate.marked?.at == at
     :remake(item, replaces) => @plate_named(check, item) is some(plate)
       and plate.ordered == at
       and plate.is_remake
@@ -58,6 +58,9 @@ spec fn History.plate_named(self, check: CheckId, item: Text) -> Plate? {
 spec fn History.course_named(self, check: CheckId, name: Text) -> Course? {
   @courses[try @course_ids.get((check, name))]
 }
+
+// Whether the plate left before it was marked, even if that was in the same second.
+pub spec fn Plate.left_unmarked(self) -> Bool { @left is not none and @marked?.came != :in_time }
 
 pub spec fn Hold.covers(self, second: Int) -> Bool {
   if @fired is some(at) { return @from <= second < at }
@@ -115,8 +118,8 @@ spec fn Dish.extends(self, earlier: Dish) -> Bool {
 }
 
 spec fn Plate.extends(self, earlier: Plate) -> Bool {
-  self == Plate { ..earlier, marked: @marked, left: @left, gone_unmarked: @gone_unmarked }
-    and (earlier.marked is none or self == Plate { ..earlier, left: @left })
+  self == Plate { ..earlier, marked: @marked, left: @left, sent_back: @sent_back }
+    and (earlier.marked is none or @marked == earlier.marked)
     and (earlier.left is none or @left == earlier.left)
 }
 

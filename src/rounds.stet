@@ -382,7 +382,7 @@ pub fn Round.is_exact(self) -> Bool { @attempts.all(attempt => attempt.outcome()
 pub fn Round.did_one_sit_for_another(self, held: Spans) -> Bool {
   claim result == any attempt in @attempts {
     attempt.has_known_time()
-      and attempt.plate.marked is some(done)
+      and attempt.plate.marked?.at is some(done)
       and sure_seconds(@attempts, held, done, attempt.plate.left?.at else forever) > 0
   }
 

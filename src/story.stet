@@ -88,9 +88,9 @@ fn plate_entries(past: History, attempt: Attempt) -> List<Entry> {
   var entries: List<Entry> = [
     Entry { at: plate.ordered, verb: :ordered, subject: "{subject} ({attempt.station.name})" },
   ]
-  if plate.marked is some(at) {
+  if plate.marked is some(mark) {
     verb = if attempt.is_bulk_cleared { Verb.bulk_cleared } else { Verb.done }
-    entries.push(Entry { at, verb, subject, is_last: plate.gone_unmarked == at })
+    entries.push(Entry { at: mark.at, verb, subject, is_last: mark.came is :just_too_late })
   }
 
   if plate.left is some(left) and left.way is :picked_up {

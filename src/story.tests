@@ -59,6 +59,7 @@ test "a mark is told last only if it followed its plate's void, remake or pickup
     ("5 void a; 5 done a; 5 pickup", "voided a; picked up b; done a"),
     ("5 remake c of a; 5 done a; 5 done b", "ordered a remake (oven); done b, a"),
     ("4 pickup a; 5 void a; 5 done a", "voided a; done a"),
+    ("4 pickup a; 5 remake c of a; 5 done a; 5 done b", "ordered a remake (oven); done b, a"),
     ("4 pickup a; 5 done a; 5 void a", "done a; voided a"),
     ("4 void a; 5 pickup; 5 done a", "done a; picked up b"),
   )
