@@ -15,13 +15,12 @@ pub data Attempt {
   target: Target? = none,
 }
 
-pub table Outcome | is_trusted: Bool | words: Str {
-  ready           | true             | "was marked done"
-  abandoned       | true             | "was replaced or voided before it was done"
-  forgotten       | false            | "was left on its screen too long"
-  bulk_cleared    | false            | "was bulk-cleared"
-  unmarked        | false            | "went out before it was marked done"
-  unfinished      | false            | "was never finished"
+// Why a plate's time can't be trusted.
+pub table Doubt | words: Str {
+  forgotten     | "was left on its screen too long"
+  bulk_cleared  | "was bulk-cleared"
+  unmarked      | "went out before it was marked done"
+  unfinished    | "was never finished"
 }
 
 // These say in the log's own terms what the claims mean by each word.
@@ -67,25 +66,34 @@ pub spec fn time_on_pass(attempt: Attempt) -> Span? {
   }
 }
 
-pub fn Attempt.outcome(self) -> Outcome {
-  claim result.is_trusted == @is_trusted()
-  claim (result is :ready) == @has_known_time()
+// Returns none if the plate's time can be trusted.
+pub fn Attempt.doubt(self) -> Doubt? {
+  claim (result is none) == @is_trusted()
 
   if @is_bulk_cleared { return :bulk_cleared }
-  if @was_marked_in_time() { return :ready }
-  if @was_abandoned() {
-    return if @left_at_stale_age { :forgotten } else { :abandoned }
+  if @was_marked_in_time() { return none }
+  if @was_scrapped() {
+    return if @left_at_stale_age { :forgotten } else { none }
   }
 
   if @plate.left is none { :unfinished } else { :unmarked }
+}
+
+// Whether it was marked done at a time that can be trusted.
+pub fn Attempt.was_ready(self) -> Bool {
+  claim result == @has_known_time()
+
+  not @is_bulk_cleared and @was_marked_in_time()
 }
 
 fn Attempt.was_marked_in_time(self) -> Bool {
   @plate.marked is some(mark) and mark.came is :in_time and mark.at <= @left_at()
 }
 
-// Whether it was replaced or voided before it was done. Its ticket may still be bulk-cleared later.
-pub fn Attempt.was_abandoned(self) -> Bool {
+// Whether it was replaced or voided before it was marked. Its time may or may not be in doubt.
+pub fn Attempt.was_scrapped(self) -> Bool {
+  claim result == @is_scrapped()
+
   @plate.left is some(left) and left.way is not :picked_up and not @was_marked_in_time()
 }
 
@@ -116,7 +124,7 @@ pub fn Attempt.on_pass(self) -> Span? {
   claim result == time_on_pass(self)
 
   left = try @plate.left
-  if @outcome() is not :ready or left.way is :voided { return none }
+  if not @was_ready() or left.way is :voided { return none }
   Span { from: @end(), to: left.at }
 }
 
@@ -140,7 +148,7 @@ pub spec fn Attempt.cooking_seconds(self, held: Spans) -> Int? {
 fn Attempt.cooking_time(self, held: Spans) -> Int? {
   claim result == @cooking_seconds(held)
 
-  if @outcome() is not :ready { return none }
+  if not @was_ready() { return none }
   on_screen = @on_screen()
   if held.runs.any(hold => hold.from < on_screen.to <= hold.to) { return none }
   held.seconds_outside(on_screen)

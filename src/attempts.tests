@@ -9,9 +9,16 @@ fn first_plate(steps: Str, is_bulk_cleared: Bool = false) -> (Attempt, Spans) {
   )
 }
 
+fn Attempt.outcome(self) -> Text {
+  if @doubt() is some(doubt) { return doubt.name }
+
+  expect @was_ready() != @was_scrapped()
+  if @was_ready() { "ready" } else { "scrapped" }
+}
+
 fn ending(steps: Str, is_bulk_cleared: Bool = false) -> Text {
   (attempt, _) = first_plate(steps, is_bulk_cleared)
-  "{attempt.outcome().name} {attempt.end()}"
+  "{attempt.outcome()} {attempt.end()}"
 }
 
 test "work on a plate ends when it's marked or leaves, whichever is first" {
@@ -20,8 +27,8 @@ test "work on a plate ends when it's marked or leaves, whichever is first" {
   expect ending("5 pickup; 5 done a") == "unmarked 5"
   expect ending("5 pickup; 9 done a") == "unmarked 5"
   expect ending("5 pickup; 9 done a", is_bulk_cleared: true) == "bulk_cleared 5"
-  expect ending("4 remake b of a; 9 done b") == "abandoned 4"
-  expect ending("4 void a") == "abandoned 4"
+  expect ending("4 remake b of a; 9 done b") == "scrapped 4"
+  expect ending("4 void a") == "scrapped 4"
   expect ending("4 move 7") == "unfinished {forever}"
 }
 
@@ -43,7 +50,7 @@ test "an average leaves out holds, and the plates whose time isn't known" {
   expect average.seconds() == 151
 }
 
-fn outcomes(take log: List<events.Event>) -> List<Outcome> {
+fn outcomes(take log: List<events.Event>) -> List<Text> {
   history.rebuild(log).0.plates.map(plate => {
     Attempt { id: PlateId(0), plate, station: :grill, is_bulk_cleared: false }.outcome()
   })

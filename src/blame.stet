@@ -1,5 +1,5 @@
 // Finds the dish that held a table up, and by how long.
-import ./attempts { Attempt }
+import ./attempts { Attempt, Doubt }
 import ./charges { Charges }
 import ./history { Plate, forever }
 import ./spans { Span, Spans, count_is_full, count_within }
@@ -9,9 +9,9 @@ const slip_seconds = 60
 
 // Each case holds the position of the attempt that it's about.
 pub type Verdict =
-  | last(Size)     // it's known to have been the last
-  | unknown(Size)  // it may have been, but its time can't be trusted
-  | nobody(Size)   // it ended last, but it's passed over, as all the others are
+  | last(Size)            // it's known to have been the last
+  | unknown(Size, Doubt)  // it may have been, but its time can't be trusted
+  | nobody(Size)          // it ended last, but it's passed over, as all the others are
 
 // Whether the plate can't be taken as the last, and no other station's delay waits for it.
 pub spec fn is_passed_over(attempt: Attempt, held: Spans) -> Bool {
@@ -22,7 +22,7 @@ pub spec fn is_passed_over(attempt: Attempt, held: Spans) -> Bool {
 fn can_be_last(attempt: Attempt, held: Spans) -> Bool {
   claim result == not is_passed_over(attempt, held)
 
-  if not attempt.outcome().is_trusted { return true }
+  if attempt.doubt() is not none { return true }
   if attempt.voided is some(at) and at - attempt.plate.ordered <= slip_seconds { return false }
 
   proof count_is_full(held, attempt.plate.ordered, attempt.end())
@@ -52,20 +52,18 @@ pub fn judge(attempts: [Attempt], held: Spans) -> Verdict {
 
   // The answer is only withheld when a doubtful plate could have outlasted all the trusted ones
   // that aren't passed over.
-  claim if result is :unknown(at) { not attempts[at].is_trusted() }
-  claim if result is :unknown(at) {
+  claim if result is :unknown(at, _) { not attempts[at].is_trusted() }
+  claim if result is :unknown(at, _) {
     every other in attempts {
-      if other.outcome().is_trusted and not is_passed_over(other, held) {
-        other.end() < attempts[at].end()
-      }
+      if other.is_trusted() and not is_passed_over(other, held) { other.end() < attempts[at].end() }
     }
   }
 
   at = attempts.find_max_by(
-    attempt => (can_be_last(attempt, held), attempt.end(), attempt.outcome().is_trusted)
+    attempt => (can_be_last(attempt, held), attempt.end(), attempt.doubt() is none)
   ) else panic("there's at least one attempt")
   if not can_be_last(attempts[at], held) { return :nobody(at) }
-  if attempts[at].outcome().is_trusted { :last(at) } else { :unknown(at) }
+  if attempts[at].doubt() is some(doubt) { :unknown(at, doubt) } else { :last(at) }
 }
 
 // Whether `last`'s station alone kept the table waiting in this second.
@@ -105,7 +103,7 @@ pub fn delay(attempts: [Attempt], last: Attempt, held: Spans) -> Int {
   claim result == delay_seconds(attempts, last, held)
 
   window = Span { from: start_of_delay(attempts, last, held), to: last.end() }
-  own = attempts.filter(other => other.station == last.station and other.outcome().is_trusted)
+  own = attempts.filter(other => other.station == last.station and other.doubt() is none)
   charges = Charges(own.map(other => other.on_screen()), held)
 
   proof count_within(
@@ -126,7 +124,7 @@ fn start_of_delay(attempts: [Attempt], last: Attempt, held: Spans) -> Int {
 
   var from = last.end()
   for other in attempts {
-    is_companion = other.plate.dish != last.plate.dish and not other.was_abandoned()
+    is_companion = other.plate.dish != last.plate.dish and not other.was_scrapped()
     if is_companion { from = min(from, other.end()) }
     if other.plate.is_remake { from = min(from, other.plate.ordered) }
   }

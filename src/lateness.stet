@@ -112,7 +112,7 @@ fn delay_at(station: Station, attempts: [Attempt], held: Spans) -> Delay? {
   if seconds == 0 { return none }
 
   named = own
-      .filter(attempt => attempt.outcome().is_trusted)
+      .filter(attempt => attempt.doubt() is none)
       .max_by(attempt => late.seconds_in(attempt.on_screen()))
     else panic("a late second has a trusted plate")
   proof is_latest(named, own, late, attempts, held)
@@ -140,7 +140,7 @@ fn late_for(plates: [Attempt], attempts: [Attempt], held: Spans) -> Spans {
     }
   }
 
-  trusted = plates.filter(attempt => attempt.outcome().is_trusted)
+  trusted = plates.filter(attempt => attempt.doubt() is none)
   cooking = Charges(trusted.map(attempt => attempt.on_screen()), held).kitchen
   cooking.without(Spans.of(attempts.map(attempt => within_target(attempt, held))))
 }

@@ -113,7 +113,7 @@ pub spec fn Round.is_measured(self, held: Spans) -> Bool {
       and not is_passed_over(last, held)
       and (every other in @attempts { is_passed_over(other, held) or other.end() <= last.end() })
       and @delay == blame.delay_seconds(@attempts, last, held)
-    :unknown(at) => @attempts.get(at) is some(doubtful)
+    :unknown(at, _) => @attempts.get(at) is some(doubtful)
       and not doubtful.is_trusted()
       and @delay == 0
       and every other in @attempts {
@@ -316,7 +316,7 @@ fn surely_cooking(attempts: [Attempt], held: Spans) -> Spans {
     }
   }
 
-  trusted = attempts.filter(attempt => attempt.outcome().is_trusted)
+  trusted = attempts.filter(attempt => attempt.doubt() is none)
   Charges(trusted.map(attempt => attempt.on_screen()), held).kitchen
 }
 
@@ -375,7 +375,7 @@ pub proof fn a_held_plate_is_never_blamed(round: Round, held: Spans) {
 }
 
 // Whether every plate's time can be trusted.
-pub fn Round.is_exact(self) -> Bool { @attempts.all(attempt => attempt.outcome().is_trusted) }
+pub fn Round.is_exact(self) -> Bool { @attempts.all(attempt => attempt.doubt() is none) }
 
 // Whether a plate is known to have been on the pass while another was on a screen, outside a hold.
 // Unlike `cooling`, this takes in the plates that were later voided, or never left.
@@ -388,7 +388,7 @@ pub fn Round.did_one_sit_for_another(self, held: Spans) -> Bool {
 
   cooking = surely_cooking(@attempts, held)
   @attempts.any(attempt => {
-    attempt.outcome() is :ready
+    attempt.was_ready()
       and cooking.seconds_in(Span { from: attempt.end(), to: attempt.left_at() }) > 0
   })
 }

@@ -76,7 +76,7 @@ test "a dish that the guests gave up on held the table up until then" {
 }
 
 test "a bulk-cleared plate leaves the answer open only if it could have been last" {
-  expect pair("6 done b; 10 pickup; 40 done a", cleared: [0]).verdict == :unknown(0)
+  expect pair("6 done b; 10 pickup; 40 done a", cleared: [0]).verdict == :unknown(0, :bulk_cleared)
   round = pair("12 done a; 20 done b; 21 pickup", cleared: [0])
   expect round.blames(1, delay: 8) and round.cooling.size == 1
 }
@@ -89,7 +89,7 @@ test "a wait never ends at a bulk clear" {
 
 test "a log may end before the course does" {
   expect pair("6 done b").wait is none
-  expect pair("6 done b").verdict == :unknown(0)
+  expect pair("6 done b").verdict == :unknown(0, :unfinished)
   expect pair("6 done b; 9 done a").wait == wait(9, 0, 0)
 }
 
@@ -117,7 +117,7 @@ test "a dish that was voided unfinished doesn't become ready by being bulk-clear
 
 test "a dish that was left on its screen too long is in doubt, and never counts as ready" {
   expect pair("5 done a; 7199 void b").blames(1, delay: 7194)
-  expect pair("5 done a; 7200 void b").verdict == :unknown(1)
+  expect pair("5 done a; 7200 void b").verdict == :unknown(1, :forgotten)
   expect pair("7000 remake c of a; 7200 void b; 7300 done c").blames(2, delay: 100)
   expect rounds_of("0 order a grill; 7000 order b oven; 7200 void a; 7300 done b")[0].culprit()
     is none
@@ -143,8 +143,8 @@ test "time on hold counts toward a slip's 60 seconds" {
 
 test "a plate that's in doubt isn't passed over, however soon it's voided" {
   start = "10 done b; 100 done a; 200 order c cold"
-  expect pair("{start}; 203 pickup; 205 void c").verdict == :unknown(2)
-  expect pair("{start}; 205 void c; 300 done c", cleared: [2]).verdict == :unknown(2)
+  expect pair("{start}; 203 pickup; 205 void c").verdict == :unknown(2, :unmarked)
+  expect pair("{start}; 205 void c; 300 done c", cleared: [2]).verdict == :unknown(2, :bulk_cleared)
 }
 
 test "a slip that was marked still counts as ready" {
@@ -156,6 +156,6 @@ test "a plate is passed over unless it had a second on its screen outside a hold
   expect pair("{start}; 130 fire; 130 done c").blames(0, delay: 90)
   expect pair("{start}; 300 void c").blames(0, delay: 90)
   expect pair("{start}; 130 fire; 131 done c").blames(2, delay: 91)
-  expect pair("{start}; 130 pickup").verdict == :unknown(2)
+  expect pair("{start}; 130 pickup").verdict == :unknown(2, :unmarked)
   expect pair("10 done b; 100 done a; 120 order c cold; 120 done c").blames(0, delay: 90)
 }

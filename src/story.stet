@@ -163,10 +163,9 @@ fn explain_lateness(past: History, loads: Loads, round: Round, late: Lateness) -
 
 fn explain_verdict(past: History, loads: Loads, round: Round) -> List<Text> {
   match round.verdict {
-    :unknown(at) => {
-      attempt = round.attempts[at]
-      ["Can't tell which dish was last: {label(past, attempt)} {attempt.outcome().words}."]
-    }
+    :unknown(at, doubt) => [
+      "Can't tell which dish was last: {label(past, round.attempts[at])} {doubt.words}.",
+    ]
     :last(at) | :nobody(at) => explain_last(past, loads, round, round.attempts[at])
   }
 }

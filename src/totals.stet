@@ -71,7 +71,7 @@ fn Branch.add_round(edit self, past: History, loads: Loads, round: Round) {
   }
 
   @courses.add(round.course)
-  if round.verdict is :unknown(_) { @unjudged.add(round.course) }
+  if round.verdict is :unknown(_, _) { @unjudged.add(round.course) }
 
   held = past.courses[round.course].held()
   for done, attempt in round.attempts {
