@@ -1,18 +1,76 @@
 // How far each plate's times can be trusted, and the cooking times that follow from them.
+import ./clears { Rule }
 import ./events { Station }
-import ./history { Marking, Plate, PlateId, forever }
+import ./history { CourseId, History, Marking, Plate, PlateId, forever }
 import ./spans { Span, Spans }
-import ./targets { Target }
+import ./targets { Target, Targets }
 
 // A plate, with what's needed to judge it.
 pub data Attempt {
   id: PlateId,
   plate: Plate,
   station: Station,
-  voided: Int? = none,  // in the kitchen, or at the table
+  voided: Int?,  // in the kitchen, or at the table
   is_bulk_cleared: Bool,
-  left_at_stale_age: Bool = false,  // by the time it left, a mark would have been stale
-  target: Target? = none,
+  left_at_stale_age: Bool,  // by the time it left, a mark would have been stale
+  target: Target?,
+}
+
+// What the history says of a plate. It's none if there's no such plate.
+pub spec fn as_logged(
+  past: History,
+  rule: Rule,
+  menu: Targets?,
+  id: PlateId,
+  is_bulk_cleared: Bool,
+) -> Attempt? {
+  plate = try past.plates.get(Int(id))
+  dish = past.dishes[plate.dish]
+  Attempt {
+    id,
+    plate,
+    station: dish.station,
+    voided: if dish.latest == id { dish.voided } else { none },
+    is_bulk_cleared,
+    left_at_stale_age: left_after(plate, past.courses[dish.course].held(), rule.stale),
+    target: target_of(dish, menu),
+  }
+}
+
+// Whether the plate left `age` seconds or more after its own order, not counting time on hold.
+spec fn left_after(plate: Plate, held: Spans, age: Int) -> Bool {
+  left = plate.left else return false
+  max(left.at - plate.ordered, 0) - held.count(plate.ordered, left.at) >= age
+}
+
+spec fn target_of(dish: history.Dish, menu: Targets?) -> Target? {
+  Target { since: dish.ordered, seconds: try menu?.seconds_for(dish.station, dish.name) }
+}
+
+pub spec fn Attempt.is_in(self, past: History, course: CourseId) -> Bool {
+  past.dishes.get(Int(@plate.dish))?.course == course
+}
+
+// `held` is the time that the plate's course was on hold.
+pub fn Attempt.new(
+  past: History,
+  rule: Rule,
+  menu: Targets?,
+  id: PlateId,
+  is_bulk_cleared: Bool,
+  held: Spans,
+) -> Attempt {
+  plate = past.plates[id]
+  dish = past.dishes[plate.dish]
+  Attempt {
+    id,
+    plate,
+    station: dish.station,
+    voided: if dish.latest == id { dish.voided } else { none },
+    is_bulk_cleared,
+    left_at_stale_age: plate.left is some(left) and plate.age_at(left.at, held) >= rule.stale,
+    target: menu?.for_dish(dish),
+  }
 }
 
 // Why a plate's time can't be trusted.

@@ -1,12 +1,15 @@
 import ./samples { random_log, script }
+import ./setup { default_rule }
+
+fn attempt_at(past: History, id: PlateId, is_bulk_cleared: Bool = false) -> Attempt {
+  held = past.courses[past.dishes[past.plates[id].dish].course].held()
+  Attempt(past, default_rule, none, id, is_bulk_cleared, held)
+}
 
 // Returns the first plate and the holds of a script that begins with a grill order at 0.
 fn first_plate(steps: Str, is_bulk_cleared: Bool = false) -> (Attempt, Spans) {
   (past, _) = history.rebuild(script("0 order a grill; {steps}"))
-  (
-    Attempt { id: PlateId(0), plate: past.plates[0], station: :grill, is_bulk_cleared },
-    past.courses[0].held(),
-  )
+  (attempt_at(past, PlateId(0), is_bulk_cleared), past.courses[0].held())
 }
 
 fn Attempt.outcome(self) -> Text {
@@ -29,6 +32,7 @@ test "work on a plate ends when it's marked or leaves, whichever is first" {
   expect ending("5 pickup; 9 done a", is_bulk_cleared: true) == "bulk_cleared 5"
   expect ending("4 remake b of a; 9 done b") == "scrapped 4"
   expect ending("4 void a") == "scrapped 4"
+  expect ending("7200 void a") == "forgotten 7200"
   expect ending("4 move 7") == "unfinished {forever}"
 }
 
@@ -51,9 +55,8 @@ test "an average leaves out holds, and the plates whose time isn't known" {
 }
 
 fn outcomes(take log: List<events.Event>) -> List<Text> {
-  history.rebuild(log).0.plates.map(plate => {
-    Attempt { id: PlateId(0), plate, station: :grill, is_bulk_cleared: false }.outcome()
-  })
+  (past, _) = history.rebuild(log)
+  List.filled_by(past.plates.size, at => attempt_at(past, PlateId(at)).outcome())
 }
 
 test "rows in one second give each plate the outcome that they would a second apart" (

@@ -155,19 +155,10 @@ spec fn logged_share(
     result == 0
   }
 
-  plate = past.plates.get(Int(id)) else return 0
-  dish = past.dishes[plate.dish]
-  if not past.is_in(dish.course, name) { return 0 }
-  attempt = Attempt {
-    id,
-    plate,
-    station: dish.station,
-    is_bulk_cleared: clears.is_swept(past, rule, id),
-    left_at_stale_age: rounds.left_after(past, rule.stale, id),
-    target: rounds.target_of(past, menu, id),
-  }
-
-  plate_share(past, attempt, past.courses[dish.course].held(), cell)
+  attempt = as_logged(past, rule, menu, id, clears.is_swept(past, rule, id)) else return 0
+  course = past.dishes[attempt.plate.dish].course
+  if not past.is_in(course, name) { return 0 }
+  plate_share(past, attempt, past.courses[course].held(), cell)
 }
 
 pub proof fn shares_are_the_plates(
@@ -184,7 +175,7 @@ pub proof fn shares_are_the_plates(
     clears.includes(found, id) == clears.is_swept(past, rule, id)
   }
 
-  require every round in all { round.is_drawn_from(past, found, rule.stale, menu) }
+  require every round in all { round.is_drawn_from(past, found, rule, menu) }
   decreases all.size
   claim shares(past, all, name, cell)
     == rounds.plates_in(all).sum(id => logged_share(past, rule, menu, id, name, cell))

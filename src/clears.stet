@@ -150,7 +150,7 @@ fn marks_by_screen(past: History, rule: Rule) -> Map<Screen, List<Mark>> {
 
       plate = past.plates[plate_id]
       at = plate.marked?.at else continue
-      age = held.seconds_outside(Span { from: plate.ordered, to: at })
+      age = plate.age_at(at, held)
       screen = Screen { branch: past.check_of(id).branch, station: past.dishes[plate.dish].station }
       screens.get_or_insert(screen, []).push(Mark {
         at,

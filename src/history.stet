@@ -81,6 +81,11 @@ pub type Timeliness =
 pub data Leaving { at: Int, way: Way }
 pub type Way = picked_up | replaced | voided
 
+// Time on hold doesn't age a plate.
+pub fn Plate.age_at(self, at: Int, held: Spans) -> Int {
+  held.seconds_outside(Span { from: @ordered, to: at })
+}
+
 // How a mark would come, if it were the plate's next event.
 fn Plate.timeliness(self, at: Int) -> Timeliness {
   left = @left else return :in_time

@@ -12,7 +12,7 @@ test "a station's load counts its own branch's plates that aren't held" {
     event(10, :done("a"), branch: "Fatih"),
   ])
   (past, _) = history.rebuild(log)
-  all = rounds.analyze(past, [], default_rule.stale)
+  all = rounds.analyze(past, [], default_rule)
   loads = Loads(past, all)
   expect loads.during(past, all[0].course, all[0].attempts[0]).average_plates() == 1.5
   expect loads.usual("Moda", :grill).average_plates() == 1.4

@@ -1,5 +1,6 @@
 // Puts the whole report together: each course's story, and then each branch's totals.
 import zone { Zone }
+import ./attempts { as_logged }
 import ./clears { Clear, Rule }
 import ./history { Check, History, PlateId }
 import ./load { Loads }
@@ -26,10 +27,9 @@ pub fn write(past: History, rule: Rule, view: View, local: Zone, menu: Targets? 
   // right targets.
   claim before story.tell(_, _, round, _) {
     round.is_measured_in(past) and every attempt in round.attempts {
-      rounds.is_from(past, round.course, attempt)
-        and attempt.is_bulk_cleared == clears.is_swept(past, rule, attempt.id)
-        and attempt.left_at_stale_age == rounds.left_after(past, rule.stale, attempt.id)
-        and attempt.target == rounds.target_of(past, menu, attempt.id)
+      attempt.is_in(past, round.course)
+        and attempt
+          == as_logged(past, rule, menu, attempt.id, clears.is_swept(past, rule, attempt.id))
     }
   }
 
@@ -52,14 +52,14 @@ pub fn write(past: History, rule: Rule, view: View, local: Zone, menu: Targets? 
   // Whatever the view, every column is added up over all of the period's rounds, and no others.
   claim before summary.write(name, branch, _, _, _, _) {
     every cell: totals.Cell {
-      analyzed = rounds.analyze(past, clears.find(past, rule), rule.stale, menu)
+      analyzed = rounds.analyze(past, clears.find(past, rule), rule, menu)
       branch.figure(cell)
         == totals.shares(past, analyzed.filter(round => view.period.has(round)), name, cell)
     }
   }
 
   found = clears.find(past, rule)
-  all = rounds.analyze(past, found, rule.stale, menu)
+  all = rounds.analyze(past, found, rule, menu)
   if all.is_empty() { return "There are no orders to report on.\n" }
 
   prove every name: Text {

@@ -2,15 +2,15 @@
 // that's added or sent back after all the others have left the kitchen starts another.
 part proofs/rounds
 
-import ./attempts { Attempt, time_on_pass }
+import ./attempts { Attempt, as_logged, time_on_pass }
 import ./blame { Verdict, is_passed_over }
 import ./charges { Charges, Wait }
-import ./clears { Clear }
+import ./clears { Clear, Rule }
 import ./events { Station }
 import ./history { CourseId, History, PlateId, forever }
 import ./lateness { Lateness }
 import ./spans { Span, Spans }
-import ./targets { Target, Targets }
+import ./targets { Targets }
 
 pub data Round {
   course: CourseId,
@@ -136,29 +136,6 @@ pub spec fn Round.is_measured_in(self, past: History) -> Bool {
   past.courses.get(Int(@course)) is some(course) and @is_measured(course.held())
 }
 
-// Whether the attempt is one of this course's plates, just as the history has it.
-pub spec fn is_from(past: History, course: CourseId, attempt: Attempt) -> Bool {
-  plate = past.plates.get(Int(attempt.id)) else return false
-  dish = past.dishes[plate.dish]
-  attempt.plate == plate
-    and dish.course == course
-    and dish.station == attempt.station
-    and attempt.voided == if dish.latest == attempt.id { dish.voided } else { none }
-}
-
-pub spec fn target_of(past: History, menu: Targets?, id: PlateId) -> Target? {
-  dish = past.dishes[(try past.plates.get(Int(id))).dish]
-  Target { since: dish.ordered, seconds: try menu?.seconds_for(dish.station, dish.name) }
-}
-
-// Whether the plate left `stale` seconds or more after its own order, not counting time on hold.
-pub spec fn left_after(past: History, stale: Int, id: PlateId) -> Bool {
-  plate = past.plates.get(Int(id)) else return false
-  left = plate.left else return false
-  held = past.courses[past.dishes[plate.dish].course].held()
-  max(left.at - plate.ordered, 0) - held.count(plate.ordered, left.at) >= stale
-}
-
 pub spec fn plates_in(rounds: [Round]) -> List<PlateId> {
   rounds.flat_map(round => round.attempts.map(attempt => attempt.id))
 }
@@ -167,23 +144,21 @@ pub spec fn Round.is_drawn_from(
   self,
   past: History,
   found: [Clear],
-  stale: Size,
+  rule: Rule,
   menu: Targets?,
 ) -> Bool {
   every attempt in @attempts {
-    is_from(past, @course, attempt)
-      and attempt.is_bulk_cleared == clears.includes(found, attempt.id)
-      and attempt.left_at_stale_age == left_after(past, stale, attempt.id)
-      and attempt.target == target_of(past, menu, attempt.id)
+    attempt.is_in(past, @course)
+      and attempt == as_logged(past, rule, menu, attempt.id, clears.includes(found, attempt.id))
   }
 }
 
 pub spec fn Round.first_order(self) -> Int? { @attempts.first()?.plate.ordered }
 
-// Returns every course's rounds, in the order that they began. `stale` is --clear-stale.
-pub fn analyze(past: History, found: [Clear], stale: Size, menu: Targets? = none) -> List<Round> {
+// Returns every course's rounds, in the order that they began.
+pub fn analyze(past: History, found: [Clear], rule: Rule, menu: Targets? = none) -> List<Round> {
   claim every round in result {
-    round.is_measured_in(past) and round.is_drawn_from(past, found, stale, menu)
+    round.is_measured_in(past) and round.is_drawn_from(past, found, rule, menu)
   }
 
   claim every round in result { round.first_order() == round.span.from }
@@ -201,27 +176,14 @@ pub fn analyze(past: History, found: [Clear], stale: Size, menu: Targets? = none
   var rounds = List<Round>()
   for id: CourseId, course in past.courses {
     invariant every round in rounds {
-      round.is_measured_in(past) and round.is_drawn_from(past, found, stale, menu)
+      round.is_measured_in(past) and round.is_drawn_from(past, found, rule, menu)
     }
 
     invariant every round in rounds { round.first_order() == round.span.from }
 
     held = course.held()
-    attempts = course.plates.map(plate_id => {
-      plate = past.plates[plate_id]
-      dish = past.dishes[plate.dish]
-      Attempt {
-        id: plate_id,
-        plate,
-        station: dish.station,
-        voided: if dish.latest == plate_id { dish.voided } else { none },
-        is_bulk_cleared: cleared.has(plate_id),
-        left_at_stale_age: plate.left is some(left)
-          and held.seconds_outside(Span { from: plate.ordered, to: left.at }) >= stale,
-        target: menu?.for_dish(dish),
-      }
-    })
-
+    attempts =
+      course.plates.map(plate => Attempt(past, rule, menu, plate, cleared.has(plate), held))
     prove attempts.map(attempt => attempt.id) == course.plates
 
     rounds.append(measure_course(id, attempts, held))
@@ -352,9 +314,14 @@ pub fn Round.culprit(self) -> Attempt? {
 }
 
 // A plate that's voided within a minute of its order is never named as the last.
-pub proof fn a_slip_is_never_last(round: Round, past: History) {
-  require round.is_measured_in(past)
-  require every attempt in round.attempts { is_from(past, round.course, attempt) }
+pub proof fn a_slip_is_never_last(
+  round: Round,
+  past: History,
+  found: [Clear],
+  rule: Rule,
+  menu: Targets?,
+) {
+  require round.is_measured_in(past), round.is_drawn_from(past, found, rule, menu)
   claim if round.verdict is :last(at) and round.attempts.get(at) is some(last) {
     every dish in past.dishes {
       if dish.latest == last.id and dish.voided is some(voided) { voided > last.plate.ordered + 60 }

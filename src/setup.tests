@@ -26,7 +26,7 @@ pub fn rounds_of(steps: Str, cleared: [Int] = [], menu: Targets? = none) -> List
   past = clean(script(steps))
   plates = cleared.map(at => PlateId.at(past.plates, at))
   clear = Clear { branch: "Moda", station: :grill, first: 0, last: 0, plates }
-  rounds.analyze(past, [clear], default_rule.stale, menu)
+  rounds.analyze(past, [clear], default_rule, menu)
 }
 
 // Events that don't fit are skipped.

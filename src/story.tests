@@ -10,7 +10,7 @@ import ./targets { Targets }
 
 fn stories(steps: Str) -> List<Text> {
   (past, _) = history.rebuild(script(steps))
-  all = rounds.analyze(past, [], default_rule.stale)
+  all = rounds.analyze(past, [], default_rule)
   loads = Loads(past, all)
   all.map(round => tell(past, loads, round, Zone.new_utc()))
 }

@@ -1,7 +1,7 @@
 // Adds up each branch's sales, cooking times and delays, by station and by dish.
 part cells, proofs/sales
 
-import ./attempts { Attempt, Average }
+import ./attempts { Attempt, Average, as_logged }
 import ./blame
 import ./clears
 import ./events { Station }

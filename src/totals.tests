@@ -13,7 +13,7 @@ test "the totals match the service, in whatever order the rows come" (seed: u32,
   rng.shuffle(edit model.log)
 
   past = clean(model.log)
-  all = rounds.analyze(past, clears.find(past, rule), rule.stale)
+  all = rounds.analyze(past, clears.find(past, rule), rule)
   expect all.sum(round => round.wait?.kitchen else panic("all went out")) == model.kitchen_seconds
 
   trusted = model.plates.filter(plate => plate.was_ready and not model.is_bulk_cleared(plate, rule))
@@ -43,7 +43,7 @@ test "a log with lost, repeated and mistimed rows still gets a report" (seed: u3
 
   expect not report_on(log, rule).is_empty()
   (past, _) = history.rebuild(log)
-  for round in rounds.analyze(past, clears.find(past, rule), rule.stale) {
+  for round in rounds.analyze(past, clears.find(past, rule), rule) {
     expect 0 <= round.delay <= (round.wait?.kitchen else 0)
   }
 }
