@@ -191,6 +191,42 @@ pub fn Attempt.was_remade_by(self, station: Station) -> Bool {
   @station == station and @plate.left?.way == :replaced
 }
 
+// Whether a plate with a trusted time is on a screen, and the course isn't on hold.
+spec fn is_surely_cooking(attempts: [Attempt], held: Spans, second: Int) -> Bool {
+  not held.has(second)
+    and any attempt in attempts { attempt.is_trusted() and attempt.is_on_screen(second) }
+}
+
+pub spec fn sure_seconds(attempts: [Attempt], held: Spans, from: Int, to: Int) -> Int {
+  range_list(from, to).count(second => is_surely_cooking(attempts, held, second))
+}
+
+// The seconds in which the kitchen is known to have had one of these plates to cook. Nobody is
+// blamed for any others.
+pub fn surely_cooking(attempts: [Attempt], held: Spans) -> Spans {
+  claim every second: Int {
+    result.has(second) == is_surely_cooking(attempts, held, second)
+  }
+
+  claim every from: Int {
+    every to: Int {
+      result.count(from, to) == sure_seconds(attempts, held, from, to)
+    }
+  }
+
+  var trusted = List<Span>()
+  for done, attempt in attempts {
+    invariant every second: Int {
+      spans.covers(trusted, second)
+        == any seen in attempts[..done] { seen.is_trusted() and seen.is_on_screen(second) }
+    }
+
+    if attempt.doubt() is none { trusted.push(attempt.on_screen()) }
+  }
+
+  Spans.of(trusted).without(held)
+}
+
 // An average cooking time.
 pub type Average { pub readonly plates: Int = 0, pub readonly total_seconds: Int = 0 }
 

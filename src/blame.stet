@@ -1,6 +1,5 @@
 // Finds the dish that held a table up, and by how long.
-import ./attempts { Attempt, Doubt }
-import ./charges { Charges }
+import ./attempts { Attempt, Doubt, surely_cooking }
 import ./history { Plate, forever }
 import ./spans { Span, Spans, count_is_full, count_within }
 
@@ -103,17 +102,16 @@ pub fn delay(attempts: [Attempt], last: Attempt, held: Spans) -> Int {
   claim result == delay_seconds(attempts, last, held)
 
   window = Span { from: start_of_delay(attempts, last, held), to: last.end() }
-  own = attempts.filter(other => other.station == last.station and other.doubt() is none)
-  charges = Charges(own.map(other => other.on_screen()), held)
+  cooking = surely_cooking(attempts.filter(other => other.station == last.station), held)
 
   proof count_within(
-    charges.kitchen,
+    cooking,
     window,
     Int.min_value(),
     forever,
     second => is_holding_up(attempts, last, held, second),
   )
-  charges.split(window).kitchen
+  cooking.seconds_in(window)
 }
 
 fn start_of_delay(attempts: [Attempt], last: Attempt, held: Spans) -> Int {

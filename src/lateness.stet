@@ -1,9 +1,8 @@
 // Judges a round by its dishes' targets: how late it was, and which stations are to blame.
 part proofs/lateness
 
-import ./attempts { Attempt, time_on_pass }
+import ./attempts { Attempt, surely_cooking, time_on_pass }
 import ./blame
-import ./charges { Charges }
 import ./events { Station }
 import ./history { forever }
 import ./spans { Span, Spans, count_in_two, count_within }
@@ -140,8 +139,7 @@ fn late_for(plates: [Attempt], attempts: [Attempt], held: Spans) -> Spans {
     }
   }
 
-  trusted = plates.filter(attempt => attempt.doubt() is none)
-  cooking = Charges(trusted.map(attempt => attempt.on_screen()), held).kitchen
+  cooking = surely_cooking(plates, held)
   cooking.without(Spans.of(attempts.map(attempt => within_target(attempt, held))))
 }
 

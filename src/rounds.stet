@@ -2,7 +2,7 @@
 // that's added or sent back after all the others have left the kitchen starts another.
 part proofs/rounds
 
-import ./attempts { Attempt, as_logged, time_on_pass }
+import ./attempts { Attempt, as_logged, sure_seconds, surely_cooking, time_on_pass }
 import ./blame { Verdict, is_passed_over }
 import ./charges { Charges, Wait }
 import ./clears { Clear, Rule }
@@ -42,14 +42,6 @@ spec fn kitchen_seconds(attempts: [Attempt], held: Spans, from: Int, to: Int) ->
 
 spec fn is_kitchens(attempts: [Attempt], held: Spans, second: Int) -> Bool {
   not held.has(second) and any attempt in attempts { attempt.is_on_screen(second) }
-}
-
-// The same, counting only the plates whose time can be trusted.
-spec fn sure_seconds(attempts: [Attempt], held: Spans, from: Int, to: Int) -> Int {
-  range_list(from, to).count(second => {
-    not held.has(second)
-      and any attempt in attempts { attempt.is_trusted() and attempt.is_on_screen(second) }
-  })
 }
 
 // Whether `wait` gives each second to the kitchen, the hold or the pickup, and to just one.
@@ -268,18 +260,6 @@ fn charges_for(attempts: [Attempt], held: Spans) -> Charges {
   claim result.held == held and is_charged_for(result, attempts)
 
   Charges(attempts.map(attempt => attempt.on_screen()), held)
-}
-
-// The seconds in which the kitchen is known to have had a plate to cook.
-fn surely_cooking(attempts: [Attempt], held: Spans) -> Spans {
-  claim every from: Int {
-    every to: Int {
-      result.count(from, to) == sure_seconds(attempts, held, from, to)
-    }
-  }
-
-  trusted = attempts.filter(attempt => attempt.doubt() is none)
-  Charges(trusted.map(attempt => attempt.on_screen()), held).kitchen
 }
 
 // Returns none if a plate that the log loses track of may have been cooking after all the rest.
