@@ -112,6 +112,16 @@ pub spec fn Attempt.is_trusted(self) -> Bool {
   @has_known_time() or (@is_scrapped() and not @is_bulk_cleared and not @left_at_stale_age)
 }
 
+// Whether `real` could be what happened to a plate that the log shows as `logged`. A plate whose
+// time is in doubt may have been done at any time until it was marked.
+pub spec fn could_be(logged: Attempt, real: Attempt) -> Bool {
+  if logged.is_trusted() { return real == logged }
+  real.station == logged.station
+    and real.plate == Plate { ..logged.plate, marked: real.plate.marked }
+    and (if real.plate.left_unmarked() { logged.plate.left_unmarked() })
+    and (if logged.plate.marked is some(mark) { real.was_done_by(mark.at) })
+}
+
 // The time that a plate sat on the pass until its pickup or remake, if it's known when it was
 // ready.
 pub spec fn time_on_pass(attempt: Attempt) -> Span? {

@@ -93,7 +93,7 @@ spec fn blame_share(past: History, round: Round, held: Spans, cell: Cell) -> Int
 
   :last(at) = round.verdict else return 0
   last = round.attempts.get(at) else return 0
-  delay = blame.delay_seconds(round.attempts, last, held)
+  delay = last_plate.delay_seconds(round.attempts, last, held)
   if delay == 0 or not is_in_row(past, last, cell) { return 0 }
   if cell.column is :delay {
     delay

@@ -1,8 +1,7 @@
 // Judges a round by its dishes' targets: how late it was, and which stations are to blame.
 part proofs/lateness
 
-import ./attempts { Attempt, surely_cooking, time_on_pass }
-import ./blame
+import ./attempts { Attempt, could_be, surely_cooking, time_on_pass }
 import ./events { Station }
 import ./history { forever }
 import ./spans { Span, Spans, count_in_two, count_within }
@@ -174,7 +173,7 @@ pub proof fn within_target_is_never_blamed(delay: Delay, attempts: [Attempt], he
 pub proof fn never_overstated(logged: [Attempt], real: [Attempt], held: Spans, station: Station) {
   require logged.size == real.size
   require every i, attempt in logged {
-    blame.could_be(attempt, real[i]) and real[i].target == attempt.target
+    could_be(attempt, real[i]) and real[i].target == attempt.target
   }
 
   claim late_seconds(logged, logged, held) <= late_seconds(real, real, held)

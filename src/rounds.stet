@@ -2,12 +2,12 @@
 // that's added or sent back after all the others have left the kitchen starts another.
 part proofs/rounds
 
-import ./attempts { Attempt, as_logged, sure_seconds, surely_cooking, time_on_pass }
-import ./blame { Verdict, is_passed_over }
+import ./attempts { Attempt, as_logged, could_be, sure_seconds, surely_cooking, time_on_pass }
 import ./charges { Charges, Wait }
 import ./clears { Clear, Rule }
 import ./events { Station }
 import ./history { CourseId, History, PlateId, forever }
+import ./last_plate { Verdict, is_passed_over }
 import ./lateness { Lateness }
 import ./spans { Span, Spans }
 import ./targets { Targets }
@@ -88,7 +88,7 @@ pub proof fn others_sat_is_never_overstated(
   blamed: Station,
 ) {
   require logged.attempts.size == real.attempts.size
-  require every i, attempt in logged.attempts { blame.could_be(attempt, real.attempts[i]) }
+  require every i, attempt in logged.attempts { could_be(attempt, real.attempts[i]) }
   claim logged.others_sat(held, blamed) <= real.others_sat(held, blamed)
 }
 
@@ -104,7 +104,7 @@ pub spec fn Round.is_measured(self, held: Spans) -> Bool {
       and last.is_trusted()
       and not is_passed_over(last, held)
       and (every other in @attempts { is_passed_over(other, held) or other.end() <= last.end() })
-      and @delay == blame.delay_seconds(@attempts, last, held)
+      and @delay == last_plate.delay_seconds(@attempts, last, held)
     :unknown(at, _) => @attempts.get(at) is some(doubtful)
       and not doubtful.is_trusted()
       and @delay == 0
@@ -234,7 +234,7 @@ fn measure(course: CourseId, number: Int, span: Span, attempts: [Attempt], held:
   claim result.is_measured(held)
 
   charges = charges_for(attempts, held)
-  verdict = blame.judge(attempts, held)
+  verdict = last_plate.judge(attempts, held)
   Round {
     course,
     number,
@@ -242,7 +242,7 @@ fn measure(course: CourseId, number: Int, span: Span, attempts: [Attempt], held:
     attempts,
     wait: end_of_wait(attempts).map(to => charges.split(Span { from: span.from, to })),
     verdict,
-    delay: if verdict is :last(at) { blame.delay(attempts, attempts[at], held) } else { 0 },
+    delay: if verdict is :last(at) { last_plate.delay(attempts, attempts[at], held) } else { 0 },
     lateness: lateness.judge(attempts, held),
     cooling: cooling(attempts, charges),
   }

@@ -2,10 +2,10 @@
 part cells, proofs/sales
 
 import ./attempts { Attempt, Average, as_logged }
-import ./blame
 import ./clears
 import ./events { Station }
 import ./history { CourseId, Dish, History, PlateId }
+import ./last_plate
 import ./lateness { Delay, Lateness }
 import ./load { Loads, Workload }
 import ./rounds { Round }

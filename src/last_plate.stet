@@ -1,6 +1,6 @@
-// Finds the dish that held a table up, and by how long.
+// Judges a round without targets: which plate was last, and what its station cost the table.
 import ./attempts { Attempt, Doubt, surely_cooking }
-import ./history { Plate, forever }
+import ./history { forever }
 import ./spans { Span, Spans, count_is_full, count_within }
 
 // A plate that's voided this soon after its order was a slip at the till.
@@ -134,18 +134,9 @@ fn start_of_delay(attempts: [Attempt], last: Attempt, held: Spans) -> Int {
   from
 }
 
-// Whether `real` could be what happened to a plate that the log shows as `logged`. A plate whose
-// time is in doubt may have been done at any time until it was marked.
-pub spec fn could_be(logged: Attempt, real: Attempt) -> Bool {
-  if logged.is_trusted() { return real == logged }
-  real.station == logged.station
-    and real.plate == Plate { ..logged.plate, marked: real.plate.marked }
-    and (if real.plate.left_unmarked() { logged.plate.left_unmarked() })
-    and (if logged.plate.marked is some(mark) { real.was_done_by(mark.at) })
-}
-
 // Whenever the doubtful plates were really done, a station is never charged more than it cost.
 pub proof fn never_overstated(logged: [Attempt], real: [Attempt], last: Attempt, held: Spans) {
-  require logged.size == real.size, every i in 0..logged.size { could_be(logged[i], real[i]) }
+  require logged.size == real.size,
+    every i in 0..logged.size { attempts.could_be(logged[i], real[i]) }
   claim delay_seconds(logged, last, held) <= delay_seconds(real, last, held)
 }
