@@ -137,21 +137,15 @@ spec fn logged_share(
   name: Text,
   cell: Cell,
 ) -> Int {
-  // A plate that was bulk-cleared adds nothing to an average, and no remake adds a sale.
-  claim if clears.is_swept(past, rule, id) and cell.column is :timed | :cooking_seconds | :over {
-    result == 0
-  }
-
+  // No remake adds a sale.
   claim if cell.column is :sold and past.plates.get(Int(id))?.is_remake == true { result == 0 }
 
-  // Nor does a stale plate add to an average, whatever the rest of the rule says.
-  claim if clears.is_stale(past, rule, id) and cell.column is :timed | :cooking_seconds | :over {
-    result == 0
-  }
-
-  // Nor does one that left before it was marked, even in the same second.
-  claim if past.plates.get(Int(id))?.left_unmarked() == true
-      and cell.column is :timed | :cooking_seconds | :over {
+  // A plate adds nothing to an average if it was bulk-cleared, if it's stale (whatever the rest of
+  // the rule says), or if it left before it was marked.
+  claim if cell.column is :timed | :cooking_seconds | :over
+      and (clears.is_swept(past, rule, id)
+        or clears.is_stale(past, rule, id)
+        or past.plates.get(Int(id))?.left_unmarked() == true) {
     result == 0
   }
 

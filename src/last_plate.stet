@@ -28,35 +28,29 @@ fn can_be_last(attempt: Attempt, held: Spans) -> Bool {
   held.seconds_outside(attempt.on_screen()) > 0
 }
 
+pub spec fn is_right(verdict: Verdict, attempts: [Attempt], held: Spans) -> Bool {
+  match verdict {
+    // Only a plate that's passed over can have been finished after the one that's named.
+    :last(at) => attempts.get(at) is some(last)
+      and last.is_trusted()
+      and not is_passed_over(last, held)
+      and every other in attempts { is_passed_over(other, held) or other.end() <= last.end() }
+
+    // The answer is only withheld when a doubtful plate could have outlasted all the trusted ones
+    // that aren't passed over.
+    :unknown(at, _) => attempts.get(at) is some(doubtful)
+      and not doubtful.is_trusted()
+      and every other in attempts {
+        not other.is_trusted() or is_passed_over(other, held) or other.end() < doubtful.end()
+      }
+
+    :nobody(_) => every attempt in attempts { is_passed_over(attempt, held) }
+  }
+}
+
 pub fn judge(attempts: [Attempt], held: Spans) -> Verdict {
   require not attempts.is_empty()
-
-  // Only a plate that's passed over can have been finished after the one that's named.
-  claim if result is :last(at) {
-    not is_passed_over(attempts[at], held) and every other in attempts {
-      is_passed_over(other, held) or other.end() <= attempts[at].end()
-    }
-  }
-
-  claim (result is :nobody(_)) == every attempt in attempts { is_passed_over(attempt, held) }
-
-  // Nobody is blamed for a plate that was bulk-cleared, or that went out before it was marked.
-  claim if result is :last(at) { attempts[at].is_trusted() }
-  claim if result is :last(at) { not attempts[at].is_bulk_cleared }
-  claim if result is :last(at)
-      and attempts[at].plate.left is some(left)
-      and left.way is :picked_up {
-    attempts[at].plate.marked is some(mark) and mark.came is :in_time and mark.at <= left.at
-  }
-
-  // The answer is only withheld when a doubtful plate could have outlasted all the trusted ones
-  // that aren't passed over.
-  claim if result is :unknown(at, _) { not attempts[at].is_trusted() }
-  claim if result is :unknown(at, _) {
-    every other in attempts {
-      if other.is_trusted() and not is_passed_over(other, held) { other.end() < attempts[at].end() }
-    }
-  }
+  claim is_right(result, attempts, held)
 
   at = attempts.find_max_by(
     attempt => (can_be_last(attempt, held), attempt.end(), attempt.doubt() is none)

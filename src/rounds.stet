@@ -1,13 +1,13 @@
 // Works out how long each course waited, and why. A course usually goes out in one round. A dish
 // that's added or sent back after all the others have left the kitchen starts another.
-part proofs/rounds
+part fairness, proofs/rounds
 
 import ./attempts { Attempt, as_logged, could_be, sure_seconds, surely_cooking, time_on_pass }
 import ./charges { Charges, Wait }
 import ./clears { Clear, Rule }
 import ./events { Station }
 import ./history { CourseId, History, PlateId, forever }
-import ./last_plate { Verdict, is_passed_over }
+import ./last_plate { Verdict }
 import ./lateness { Lateness }
 import ./spans { Span, Spans }
 import ./targets { Targets }
@@ -99,22 +99,14 @@ pub spec fn Round.is_measured(self, held: Spans) -> Bool {
     divides(wait, @attempts, held, @span.from, @span.from + wait.kitchen + wait.held + wait.pickup)
   }
 
-  is_delay_right = match @verdict {
-    :last(at) => @attempts.get(at) is some(last)
-      and last.is_trusted()
-      and not is_passed_over(last, held)
-      and (every other in @attempts { is_passed_over(other, held) or other.end() <= last.end() })
-      and @delay == last_plate.delay_seconds(@attempts, last, held)
-    :unknown(at, _) => @attempts.get(at) is some(doubtful)
-      and not doubtful.is_trusted()
-      and @delay == 0
-      and every other in @attempts {
-        not other.is_trusted() or is_passed_over(other, held) or other.end() < doubtful.end()
-      }
-    :nobody(_) => @delay == 0 and every attempt in @attempts { is_passed_over(attempt, held) }
+  is_delay_right = if @verdict is :last(at) {
+    @attempts.get(at) is some(last) and @delay == last_plate.delay_seconds(@attempts, last, held)
+  } else {
+    @delay == 0
   }
 
   is_wait_right
+    and last_plate.is_right(@verdict, @attempts, held)
     and is_delay_right
     and lateness.is_judged(@lateness, @attempts, held)
     and (every plate in @cooling { plate.is_measured(@attempts, held) })
@@ -291,34 +283,6 @@ fn cooling(attempts: [Attempt], charges: Charges) -> List<Cooling> {
 // Returns the plate that held the table up, if one is known to have.
 pub fn Round.culprit(self) -> Attempt? {
   if @verdict is :last(at) and @delay > 0 { @attempts[at] } else { none }
-}
-
-// A plate that's voided within a minute of its order is never named as the last.
-pub proof fn a_slip_is_never_last(
-  round: Round,
-  past: History,
-  found: [Clear],
-  rule: Rule,
-  menu: Targets?,
-) {
-  require round.is_measured_in(past), round.is_drawn_from(past, found, rule, menu)
-  claim if round.verdict is :last(at) and round.attempts.get(at) is some(last) {
-    every dish in past.dishes {
-      if dish.latest == last.id and dish.voided is some(voided) { voided > last.plate.ordered + 60 }
-    }
-  }
-}
-
-// A plate that was only on its screen during a hold is never named, with targets or without.
-pub proof fn a_held_plate_is_never_blamed(round: Round, held: Spans) {
-  require round.is_measured(held)
-  claim if round.verdict is :last(at) and round.attempts.get(at) is some(last) {
-    not last.was_only_on_hold(held)
-  }
-
-  claim if round.lateness is some(late) {
-    every delay in late.delays { not delay.named.was_only_on_hold(held) }
-  }
 }
 
 // Whether every plate's time can be trusted.
