@@ -211,18 +211,23 @@ pub spec fn sure_seconds(attempts: [Attempt], held: Spans, from: Int, to: Int) -
   range_list(from, to).count(second => is_surely_cooking(attempts, held, second))
 }
 
+// Whether `cooking` has as many seconds as `sure_seconds` counts, in any stretch of time.
+pub spec fn is_sure_time(cooking: Spans, attempts: [Attempt], held: Spans) -> Bool {
+  every from: Int {
+    every to: Int {
+      cooking.count(from, to) == sure_seconds(attempts, held, from, to)
+    }
+  }
+}
+
 // The seconds in which the kitchen is known to have had one of these plates to cook. Nobody is
-// blamed for any others.
+// blamed for any other second.
 pub fn surely_cooking(attempts: [Attempt], held: Spans) -> Spans {
   claim every second: Int {
     result.has(second) == is_surely_cooking(attempts, held, second)
   }
 
-  claim every from: Int {
-    every to: Int {
-      result.count(from, to) == sure_seconds(attempts, held, from, to)
-    }
-  }
+  claim is_sure_time(result, attempts, held)
 
   var trusted = List<Span>()
   for done, attempt in attempts {

@@ -85,29 +85,10 @@ spec fn delay_share(past: History, delay: Delay, cell: Cell) -> Int {
   }
 }
 
-// What a round adds to a cell by being held up.
-spec fn blame_share(past: History, round: Round, held: Spans, cell: Cell) -> Int {
-  if round.lateness is some(late) {
-    return late.delays.sum(delay => delay_share(past, delay, cell))
-  }
-
-  :last(at) = round.verdict else return 0
-  last = round.attempts.get(at) else return 0
-  delay = last_plate.delay_seconds(round.attempts, last, held)
-  if delay == 0 or not is_in_row(past, last, cell) { return 0 }
-  if cell.column is :delay {
-    delay
-  } else if cell.column is :others_sat {
-    round.others_sat(held, last.station)
-  } else {
-    0
-  }
-}
-
 pub spec fn round_share(past: History, round: Round, cell: Cell) -> Int {
   course = past.courses.get(Int(round.course)) else return 0
   round.attempts.sum(attempt => plate_share(past, attempt, course.held(), cell))
-    + blame_share(past, round, course.held(), cell)
+    + round.blame.delays.sum(delay => delay_share(past, delay, cell))
 }
 
 pub spec fn shares(past: History, rounds: [Round], name: Text, cell: Cell) -> Int {

@@ -1,19 +1,44 @@
 // Judges a round without targets: which plate was last, and what its station cost the table.
-import ./attempts { Attempt, Doubt, surely_cooking }
+import ./attempts { Attempt, could_be, is_sure_time, sure_seconds, surely_cooking }
+import ./blame { Blame, Delay, Verdict, chargeable_time }
+import ./events { Station }
 import ./history { forever }
 import ./spans { Span, Spans, count_is_full, count_within }
 
 // A plate that's voided this soon after its order was a slip at the till.
 const slip_seconds = 60
 
-// Each case holds the position of the attempt that it's about.
-pub type Verdict =
-  | last(Size)            // it's known to have been the last
-  | unknown(Size, Doubt)  // it may have been, but its time can't be trusted
-  | nobody(Size)          // it ended last, but it's passed over, as all the others are
+// Whether the verdict and each figure follow from the round's plates and the course's holds.
+pub spec fn is_judged(judged: Blame, attempts: [Attempt], held: Spans) -> Bool {
+  opaque
+  if not is_right(judged.verdict, attempts, held) { return false }
+  :last(at) = judged.verdict else return judged.delays.is_empty()
+  last = attempts[at]
+  seconds = delay_seconds(attempts, last, held)
+  judged.delays.size == Int(seconds > 0) and every delay in judged.delays {
+    delay.named == last
+      and delay.seconds == seconds
+      and delay.others_sat == sat_seconds(attempts, held, last.station)
+  }
+}
+
+// `cooking` is the time in which any of the plates was surely cooking.
+pub fn judge(attempts: [Attempt], held: Spans, cooking: Spans) -> Blame {
+  proved require is_sure_time(cooking, attempts, held)
+  claim is_judged(result, attempts, held)
+
+  verdict = find_last(attempts, held)
+  :last(at) = verdict else return Blame { verdict, delays: [] }
+  last = attempts[at]
+  seconds = measure_delay(attempts, last, held)
+  if seconds == 0 { return Blame { verdict, delays: [] } }
+
+  others_sat = blame.others_sat(attempts, last.station, during: cooking)
+  Blame { verdict, delays: [Delay { named: last, seconds, others_sat }] }
+}
 
 // Whether the plate can't be taken as the last, and no other station's delay waits for it.
-pub spec fn is_passed_over(attempt: Attempt, held: Spans) -> Bool {
+spec fn is_passed_over(attempt: Attempt, held: Spans) -> Bool {
   is_slip = attempt.voided is some(at) and at <= attempt.plate.ordered + slip_seconds
   attempt.is_trusted() and (is_slip or attempt.was_only_on_hold(held))
 }
@@ -28,7 +53,7 @@ fn can_be_last(attempt: Attempt, held: Spans) -> Bool {
   held.seconds_outside(attempt.on_screen()) > 0
 }
 
-pub spec fn is_right(verdict: Verdict, attempts: [Attempt], held: Spans) -> Bool {
+spec fn is_right(verdict: Verdict, attempts: [Attempt], held: Spans) -> Bool {
   match verdict {
     // Only a plate that's passed over can have been finished after the one that's named.
     :last(at) => attempts.get(at) is some(last)
@@ -45,10 +70,11 @@ pub spec fn is_right(verdict: Verdict, attempts: [Attempt], held: Spans) -> Bool
       }
 
     :nobody(_) => every attempt in attempts { is_passed_over(attempt, held) }
+    :late_by(_) => false
   }
 }
 
-pub fn judge(attempts: [Attempt], held: Spans) -> Verdict {
+fn find_last(attempts: [Attempt], held: Spans) -> Verdict {
   require not attempts.is_empty()
   claim is_right(result, attempts, held)
 
@@ -60,7 +86,7 @@ pub fn judge(attempts: [Attempt], held: Spans) -> Verdict {
 }
 
 // Whether `last`'s station alone kept the table waiting in this second.
-pub spec fn is_holding_up(attempts: [Attempt], last: Attempt, held: Spans, second: Int) -> Bool {
+spec fn is_holding_up(attempts: [Attempt], last: Attempt, held: Spans, second: Int) -> Bool {
   is_cooking = any own in attempts {
     own.station == last.station and own.is_trusted() and own.is_on_screen(second)
   }
@@ -87,12 +113,12 @@ spec fn is_awaited(attempts: [Attempt], last: Attempt, second: Int) -> Bool {
   }
 }
 
-pub spec fn delay_seconds(attempts: [Attempt], last: Attempt, held: Spans) -> Int {
+spec fn delay_seconds(attempts: [Attempt], last: Attempt, held: Spans) -> Int {
   range_list(Int.min_value(), forever).count(second => is_holding_up(attempts, last, held, second))
 }
 
 // Returns the kitchen time in which `last`'s station alone kept the table waiting.
-pub fn delay(attempts: [Attempt], last: Attempt, held: Spans) -> Int {
+fn measure_delay(attempts: [Attempt], last: Attempt, held: Spans) -> Int {
   claim result == delay_seconds(attempts, last, held)
 
   window = Span { from: start_of_delay(attempts, last, held), to: last.end() }
@@ -128,9 +154,19 @@ fn start_of_delay(attempts: [Attempt], last: Attempt, held: Spans) -> Int {
   from
 }
 
+// The time that the round's finished plates are known to have waited on the kitchen, added up.
+spec fn sat_seconds(attempts: [Attempt], held: Spans, blamed: Station) -> Int {
+  attempts.sum(plate => sat_for(blamed, plate, attempts, held))
+}
+
+spec fn sat_for(blamed: Station, plate: Attempt, attempts: [Attempt], held: Spans) -> Int {
+  sat = chargeable_time(plate, blamed) else return 0
+  sure_seconds(attempts, held, sat.from, sat.to)
+}
+
 // Whenever the doubtful plates were really done, a station is never charged more than it cost.
 pub proof fn never_overstated(logged: [Attempt], real: [Attempt], last: Attempt, held: Spans) {
-  require logged.size == real.size,
-    every i in 0..logged.size { attempts.could_be(logged[i], real[i]) }
+  require logged.size == real.size, every i in 0..logged.size { could_be(logged[i], real[i]) }
   claim delay_seconds(logged, last, held) <= delay_seconds(real, last, held)
+  claim sat_seconds(logged, held, last.station) <= sat_seconds(real, held, last.station)
 }

@@ -1,16 +1,11 @@
 // Judges a round by its dishes' targets: how late it was, and which stations are to blame.
 part proofs/lateness
 
-import ./attempts { Attempt, could_be, surely_cooking, time_on_pass }
+import ./attempts { Attempt, could_be, surely_cooking }
+import ./blame { Blame, Delay, chargeable_time }
 import ./events { Station }
 import ./history { forever }
 import ./spans { Span, Spans, count_in_two, count_within }
-
-// Each blamed station has one delay, in the order of the stations. Delays can overlap.
-pub data Lateness { seconds: Int, delays: List<Delay> }
-
-// What the named plate's station cost the table, and how long finished plates sat meanwhile.
-pub data Delay { named: Attempt, seconds: Int, others_sat: Int }
 
 spec fn is_overdue(attempt: Attempt, held: Spans, second: Int) -> Bool {
   attempt.target is some(target) and target.has_passed(held, second)
@@ -53,41 +48,37 @@ spec fn delay_of(station: Station, attempts: [Attempt], held: Spans) -> Int {
 
 // How long a plate sat during the station's delay, unless it's the station's own and was remade.
 spec fn sat_for(station: Station, plate: Attempt, attempts: [Attempt], held: Spans) -> Int {
-  if plate.station == station and plate.plate.left?.way != :picked_up { return 0 }
-  sat = time_on_pass(plate) else return 0
+  sat = chargeable_time(plate, station) else return 0
   late_between(plates_at(station, attempts), attempts, held, sat.from, sat.to)
 }
 
-spec fn Delay.is_measured(self, attempts: [Attempt], held: Spans) -> Bool {
-  station = @named.station
-  attempts.has(@named)
-    and @named.is_trusted()
-    and late_seconds([@named], attempts, held) > 0
-    and @seconds == delay_of(station, attempts, held)
-    and @others_sat == attempts.sum(plate => sat_for(station, plate, attempts, held))
+spec fn is_measured(delay: Delay, attempts: [Attempt], held: Spans) -> Bool {
+  station = delay.named.station
+  attempts.has(delay.named)
+    and delay.named.is_trusted()
+    and late_seconds([delay.named], attempts, held) > 0
+    and delay.seconds == delay_of(station, attempts, held)
+    and delay.others_sat == attempts.sum(plate => sat_for(station, plate, attempts, held))
     and every other in plates_at(station, attempts) {
-      late_seconds([other], attempts, held) <= late_seconds([@named], attempts, held)
+      late_seconds([other], attempts, held) <= late_seconds([delay.named], attempts, held)
     }
 }
 
 // Whether each figure follows from the round's plates and the course's holds.
-pub spec fn is_judged(lateness: Lateness?, attempts: [Attempt], held: Spans) -> Bool {
+pub spec fn is_judged(judged: Blame, attempts: [Attempt], held: Spans) -> Bool {
   opaque
-  late = lateness else return any attempt in attempts { attempt.target is none }
-  (every attempt in attempts { attempt.target is not none })
-    and late.seconds == late_seconds(attempts, attempts, held)
-    and (every delay in late.delays { delay.is_measured(attempts, held) })
+  judged.verdict is :late_by(seconds)
+    and seconds == late_seconds(attempts, attempts, held)
+    and (every delay in judged.delays { is_measured(delay, attempts, held) })
     and every station: Station {
-      late.delays.count(delay => delay.named.station == station)
+      judged.delays.count(delay => delay.named.station == station)
         == Int(delay_of(station, attempts, held) > 0)
     }
 }
 
-// Returns none if the plates have no targets.
-pub fn judge(attempts: [Attempt], held: Spans) -> Lateness? {
+// Every plate has to have a target.
+pub fn judge(attempts: [Attempt], held: Spans) -> Blame {
   claim is_judged(result, attempts, held)
-
-  if attempts.any(attempt => attempt.target is none) { return none }
 
   seconds = late_for(attempts, attempts, held).seconds()
   var delays = List<Delay>()
@@ -95,13 +86,13 @@ pub fn judge(attempts: [Attempt], held: Spans) -> Lateness? {
     if delay_at(station, attempts, held) is some(delay) { delays.push(delay) }
   }
 
-  Lateness { seconds, delays }
+  Blame { verdict: :late_by(seconds), delays }
 }
 
 fn delay_at(station: Station, attempts: [Attempt], held: Spans) -> Delay? {
   claim (result is not none) == (delay_of(station, attempts, held) > 0)
   claim if result is some(delay) {
-    delay.named.station == station and delay.is_measured(attempts, held)
+    delay.named.station == station and is_measured(delay, attempts, held)
   }
 
   own = attempts.filter(attempt => attempt.station == station)
@@ -115,15 +106,7 @@ fn delay_at(station: Station, attempts: [Attempt], held: Spans) -> Delay? {
     else panic("a late second has a trusted plate")
   proof is_latest(named, own, late, attempts, held)
 
-  var others_sat = 0
-  for done, attempt in attempts {
-    invariant others_sat == attempts[..done].sum(plate => sat_for(station, plate, attempts, held))
-
-    sat = attempt.on_pass() else continue
-    if not attempt.was_remade_by(station) { others_sat += late.seconds_in(sat) }
-  }
-
-  Delay { named, seconds, others_sat }
+  Delay { named, seconds, others_sat: blame.others_sat(attempts, station, during: late) }
 }
 
 // Returns the round's late seconds in which a trusted one of `plates` is on a screen.
@@ -155,7 +138,7 @@ fn within_target(attempt: Attempt, held: Spans) -> Span {
 
 // A plate that was its dish's first, and left its screen within its target, is never named.
 pub proof fn within_target_is_never_blamed(delay: Delay, attempts: [Attempt], held: Spans) {
-  require delay.is_measured(attempts, held)
+  require is_measured(delay, attempts, held)
 
   spec ordered = delay.named.plate.ordered
   spec end = delay.named.end()

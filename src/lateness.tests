@@ -7,9 +7,10 @@ import ./targets
 fn judged(steps: Str, cleared: [Int] = []) -> Text {
   menu = targets.parse("targets", "station,dish,target\ngrill,,10s\noven,,5s\ncold,,2s")
   told = rounds_of(steps, cleared, menu).map(round => {
-    late = round.lateness else panic("there are targets")
-    delays = late.delays.map(delay => " {(Int(delay.named.id), delay.seconds, delay.others_sat)}")
-    "{late.seconds}{delays.join("")}"
+    :late_by(seconds) = round.blame.verdict else panic("there are targets")
+    delays =
+      round.blame.delays.map(delay => " {(Int(delay.named.id), delay.seconds, delay.others_sat)}")
+    "{seconds}{delays.join("")}"
   })
 
   told.join("; ")

@@ -130,7 +130,7 @@ fn View.select(self, past: History, all: [Round]) -> List<Round> {
     // A round with no known end has no kitchen time to rank, so it goes after others as late.
     shown.sort_by(
       round => (
-        -(round.lateness?.seconds else 0),
+        if round.blame.verdict is :late_by(seconds) { -seconds } else { 0 },
         round.wait is none,
         -(round.wait?.kitchen else 0),
       )

@@ -2,13 +2,13 @@
 // that's added or sent back after all the others have left the kitchen starts another.
 part fairness, proofs/rounds
 
-import ./attempts { Attempt, as_logged, could_be, sure_seconds, surely_cooking, time_on_pass }
+import ./attempts { Attempt, as_logged, is_sure_time, sure_seconds, surely_cooking, time_on_pass }
+import ./blame { Blame }
 import ./charges { Charges, Wait }
 import ./clears { Clear, Rule }
-import ./events { Station }
 import ./history { CourseId, History, PlateId, forever }
-import ./last_plate { Verdict }
-import ./lateness { Lateness }
+import ./last_plate
+import ./lateness
 import ./spans { Span, Spans }
 import ./targets { Targets }
 
@@ -18,9 +18,7 @@ pub data Round {
   span: Span,  // from the first order until the last plate left, which may be forever
   attempts: List<Attempt>,
   wait: Wait?,  // none if the log doesn't show when it ended
-  verdict: Verdict,
-  delay: Int,  // what the last plate's station cost the table, or 0 if the last isn't known
-  lateness: Lateness?,  // with targets, this is reported in place of `verdict` and `delay`
+  blame: Blame,
   cooling: List<Cooling>,
 }
 
@@ -29,11 +27,6 @@ pub data Round {
 pub data Cooling { attempt: Attempt, wait: Wait, surely_kitchen: Int }
 
 pub fn Cooling.was_remade(self) -> Bool { @attempt.plate.left?.way == :replaced }
-
-// What this adds to the blamed station's Others sat. Its own remade plate isn't one of the others.
-pub fn Cooling.charged_to(self, blamed: Station) -> Int {
-  if @attempt.was_remade_by(blamed) { 0 } else { @surely_kitchen }
-}
 
 // The seconds in which at least one of the plates was on a screen, and the course wasn't on hold.
 spec fn kitchen_seconds(attempts: [Attempt], held: Spans, from: Int, to: Int) -> Int {
@@ -63,35 +56,6 @@ spec fn Cooling.is_measured(self, attempts: [Attempt], held: Spans) -> Bool {
     and @surely_kitchen == sure_seconds(attempts, held, sat.from, sat.to)
 }
 
-// The time that the round's finished plates are known to have waited on the kitchen, added up. It
-// leaves out the blamed station's own plates that sat until they were remade.
-pub spec fn Round.others_sat(self, held: Spans, blamed: Station) -> Int {
-  @attempts.sum(attempt => sat_for_kitchen(attempt, @attempts, held, blamed))
-}
-
-spec fn sat_for_kitchen(
-  attempt: Attempt,
-  attempts: [Attempt],
-  held: Spans,
-  blamed: Station,
-) -> Int {
-  if attempt.station == blamed and attempt.plate.left?.way != :picked_up { return 0 }
-  sat = time_on_pass(attempt) else return 0
-  sure_seconds(attempts, held, sat.from, sat.to)
-}
-
-// Whenever the doubtful plates were really done, the others sat at least as long as is charged.
-pub proof fn others_sat_is_never_overstated(
-  logged: Round,
-  real: Round,
-  held: Spans,
-  blamed: Station,
-) {
-  require logged.attempts.size == real.attempts.size
-  require every i, attempt in logged.attempts { could_be(attempt, real.attempts[i]) }
-  claim logged.others_sat(held, blamed) <= real.others_sat(held, blamed)
-}
-
 // Whether each of the round's figures follows from its plates and the course's holds.
 pub spec fn Round.is_measured(self, held: Spans) -> Bool {
   opaque
@@ -99,21 +63,17 @@ pub spec fn Round.is_measured(self, held: Spans) -> Bool {
     divides(wait, @attempts, held, @span.from, @span.from + wait.kitchen + wait.held + wait.pickup)
   }
 
-  is_delay_right = if @verdict is :last(at) {
-    @attempts.get(at) is some(last) and @delay == last_plate.delay_seconds(@attempts, last, held)
+  has_targets = every attempt in @attempts { attempt.target is not none }
+  is_blame_right = if has_targets {
+    lateness.is_judged(@blame, @attempts, held)
   } else {
-    @delay == 0
+    last_plate.is_judged(@blame, @attempts, held)
   }
 
   is_wait_right
-    and last_plate.is_right(@verdict, @attempts, held)
-    and is_delay_right
-    and lateness.is_judged(@lateness, @attempts, held)
+    and is_blame_right
     and (every plate in @cooling { plate.is_measured(@attempts, held) })
     and lists_all_that_sat(@cooling, @attempts)
-    and every blamed: Station {
-      @cooling.sum(plate => plate.charged_to(blamed)) == @others_sat(held, blamed)
-    }
 }
 
 pub spec fn Round.is_measured_in(self, past: History) -> Bool {
@@ -226,17 +186,20 @@ fn measure(course: CourseId, number: Int, span: Span, attempts: [Attempt], held:
   claim result.is_measured(held)
 
   charges = charges_for(attempts, held)
-  verdict = last_plate.judge(attempts, held)
+  cooking = surely_cooking(attempts, held)
+  has_targets = attempts.all(attempt => attempt.target is not none)
   Round {
     course,
     number,
     span,
     attempts,
     wait: end_of_wait(attempts).map(to => charges.split(Span { from: span.from, to })),
-    verdict,
-    delay: if verdict is :last(at) { last_plate.delay(attempts, attempts[at], held) } else { 0 },
-    lateness: lateness.judge(attempts, held),
-    cooling: cooling(attempts, charges),
+    blame: if has_targets {
+      lateness.judge(attempts, held)
+    } else {
+      last_plate.judge(attempts, held, cooking)
+    },
+    cooling: cooling(attempts, charges, cooking),
   }
 }
 
@@ -261,28 +224,22 @@ fn end_of_wait(attempts: [Attempt]) -> Int? {
 }
 
 // A plate counts if it was picked up or remade, and only if it's known when it was ready.
-fn cooling(attempts: [Attempt], charges: Charges) -> List<Cooling> {
-  proved require is_charged_for(charges, attempts)
+fn cooling(attempts: [Attempt], charges: Charges, cooking: Spans) -> List<Cooling> {
+  proved require is_charged_for(charges, attempts), is_sure_time(cooking, attempts, charges.held)
   claim every plate in result { plate.is_measured(attempts, charges.held) }
   claim lists_all_that_sat(result, attempts)
-  claim every blamed: Station {
-    result.sum(plate => plate.charged_to(blamed))
-      == attempts.sum(attempt => sat_for_kitchen(attempt, attempts, charges.held, blamed))
-  }
 
-  sure = surely_cooking(attempts, charges.held)
   var plates = List<Cooling>()
   for attempt in attempts {
     sat = attempt.on_pass() else continue
-    plates.push(Cooling { attempt, wait: charges.split(sat), surely_kitchen: sure.seconds_in(sat) })
+    plates.push(Cooling {
+      attempt,
+      wait: charges.split(sat),
+      surely_kitchen: cooking.seconds_in(sat),
+    })
   }
 
   plates
-}
-
-// Returns the plate that held the table up, if one is known to have.
-pub fn Round.culprit(self) -> Attempt? {
-  if @verdict is :last(at) and @delay > 0 { @attempts[at] } else { none }
 }
 
 // Whether every plate's time can be trusted.

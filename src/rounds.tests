@@ -7,7 +7,12 @@ fn pair(steps: Str, cleared: [Int] = []) -> Round {
   rounds[0]
 }
 
-fn Round.blames(self, at: Size, delay: Int) -> Bool { @verdict == :last(at) and @delay == delay }
+fn Round.blames(self, at: Size, delay: Int) -> Bool {
+  [only] = @blame.delays else return false
+  @blame.verdict == :last(at) and only.named == @attempts[at] and only.seconds == delay
+}
+
+fn Round.blames_nobody(self) -> Bool { @blame.delays.is_empty() }
 
 fn wait(kitchen: Int, held: Int, pickup: Int) -> Wait { Wait { kitchen, held, pickup } }
 
@@ -27,7 +32,7 @@ test "a hold is left out of the wait, the delay and the cooling that the kitchen
 
 test "nobody holds up a course that's on hold until it goes out" {
   round = pair("0 hold; 6 done b; 30 done a; 40 pickup")
-  expect round.culprit() is none
+  expect round.blames_nobody()
   expect round.wait == wait(0, 40, 0)
 }
 
@@ -38,8 +43,8 @@ test "a hold lasts until it's fired, even if the plates that were ready go out f
 }
 
 test "nobody is blamed for a tie, or for a dish on its own" {
-  expect pair("9 done b; 9 done a; 10 pickup").culprit() is none
-  expect pair("1 void b; 9 done a; 10 pickup").culprit() is none
+  expect pair("9 done b; 9 done a; 10 pickup").blames_nobody()
+  expect pair("1 void b; 9 done a; 10 pickup").blames_nobody()
 }
 
 test "a station's delay isn't hidden by its own second dish" {
@@ -76,7 +81,8 @@ test "a dish that the guests gave up on held the table up until then" {
 }
 
 test "a bulk-cleared plate leaves the answer open only if it could have been last" {
-  expect pair("6 done b; 10 pickup; 40 done a", cleared: [0]).verdict == :unknown(0, :bulk_cleared)
+  expect pair("6 done b; 10 pickup; 40 done a", cleared: [0]).blame.verdict
+    == :unknown(0, :bulk_cleared)
   round = pair("12 done a; 20 done b; 21 pickup", cleared: [0])
   expect round.blames(1, delay: 8) and round.cooling.size == 1
 }
@@ -89,7 +95,7 @@ test "a wait never ends at a bulk clear" {
 
 test "a log may end before the course does" {
   expect pair("6 done b").wait is none
-  expect pair("6 done b").verdict == :unknown(0, :unfinished)
+  expect pair("6 done b").blame.verdict == :unknown(0, :unfinished)
   expect pair("6 done b; 9 done a").wait == wait(9, 0, 0)
 }
 
@@ -112,15 +118,15 @@ test "a dish that's ordered in the second that the rest leave is in their round"
 }
 
 test "a dish that was voided unfinished doesn't become ready by being bulk-cleared" {
-  expect pair("1 void b; 15 done b; 20 done a; 21 pickup", cleared: [1]).culprit() is none
+  expect pair("1 void b; 15 done b; 20 done a; 21 pickup", cleared: [1]).blames_nobody()
 }
 
 test "a dish that was left on its screen too long is in doubt, and never counts as ready" {
   expect pair("5 done a; 7199 void b").blames(1, delay: 7194)
-  expect pair("5 done a; 7200 void b").verdict == :unknown(1, :forgotten)
+  expect pair("5 done a; 7200 void b").blame.verdict == :unknown(1, :forgotten)
   expect pair("7000 remake c of a; 7200 void b; 7300 done c").blames(2, delay: 100)
-  expect rounds_of("0 order a grill; 7000 order b oven; 7200 void a; 7300 done b")[0].culprit()
-    is none
+  expect rounds_of("0 order a grill; 7000 order b oven; 7200 void a; 7300 done b")[0]
+    .blames_nobody()
 }
 
 test "a remake is left too long by its own order, and not by its dish's" {
@@ -143,8 +149,9 @@ test "time on hold counts toward a slip's 60 seconds" {
 
 test "a plate that's in doubt isn't passed over, however soon it's voided" {
   start = "10 done b; 100 done a; 200 order c cold"
-  expect pair("{start}; 203 pickup; 205 void c").verdict == :unknown(2, :unmarked)
-  expect pair("{start}; 205 void c; 300 done c", cleared: [2]).verdict == :unknown(2, :bulk_cleared)
+  expect pair("{start}; 203 pickup; 205 void c").blame.verdict == :unknown(2, :unmarked)
+  expect pair("{start}; 205 void c; 300 done c", cleared: [2]).blame.verdict
+    == :unknown(2, :bulk_cleared)
 }
 
 test "a slip that was marked still counts as ready" {
@@ -156,6 +163,6 @@ test "a plate is passed over unless it had a second on its screen outside a hold
   expect pair("{start}; 130 fire; 130 done c").blames(0, delay: 90)
   expect pair("{start}; 300 void c").blames(0, delay: 90)
   expect pair("{start}; 130 fire; 131 done c").blames(2, delay: 91)
-  expect pair("{start}; 130 pickup").verdict == :unknown(2, :unmarked)
+  expect pair("{start}; 130 pickup").blame.verdict == :unknown(2, :unmarked)
   expect pair("10 done b; 100 done a; 120 order c cold; 120 done c").blames(0, delay: 90)
 }

@@ -1,9 +1,9 @@
 // Tells the story of one round of a course: what happened, and why the table waited.
 import zone { Zone }
 import ./attempts { Attempt }
+import ./blame { Delay }
 import ./charges { Wait }
 import ./history { History, forever }
-import ./lateness { Lateness }
 import ./load { Loads }
 import ./rounds { Round }
 import ./wording { duration }
@@ -114,10 +114,11 @@ fn findings(past: History, loads: Loads, round: Round) -> List<Text> {
     }
   }
 
-  lines.append(match round.lateness {
-    some(late) => explain_lateness(past, loads, round, late)
-    none => explain_verdict(past, loads, round)
-  })
+  lines.append(explain_verdict(past, loads, round))
+  for delay in round.blame.delays.sorted_by(delay => -delay.seconds) {
+    lines.push(explain_delay(past, delay))
+    lines.append(explain_load(past, loads, round, delay.named))
+  }
 
   for plate in round.cooling.sorted_by(plate => -plate.wait.total()) {
     if plate.wait.total() == 0 { continue }
@@ -139,49 +140,40 @@ fn breakdown(wait: Wait, kitchen_words: Str) -> Text {
   if parts.is_empty() { "" } else { ": {parts.join(", ")}" }
 }
 
-fn explain_lateness(past: History, loads: Loads, round: Round, late: Lateness) -> List<Text> {
-  if late.seconds == 0 {
-    return if round.is_exact() {
-      ["The kitchen was on time."]
-    } else {
-      ["The kitchen isn't known to have been late."]
-    }
-  }
-
-  doubt = if round.is_exact() { "" } else { "at least " }
-  var lines: List<Text> = ["The kitchen was {doubt}{duration(late.seconds)} late."]
-  for delay in late.delays.sorted_by(delay => -delay.seconds) {
-    target = delay.named.target else panic("a late plate has a target")
-    dish = "{label(past, delay.named)} (target {duration(target.seconds)})"
-    station = delay.named.station.title
-    lines.push("Held up by {dish}: the {station} cost the table {duration(delay.seconds)}.")
-    lines.append(explain_load(past, loads, round, delay.named))
-  }
-
-  lines
-}
-
+// Without targets, a delay's own line is all the verdict that's needed.
 fn explain_verdict(past: History, loads: Loads, round: Round) -> List<Text> {
-  match round.verdict {
+  match round.blame.verdict {
+    :last(_) if not round.blame.delays.is_empty() => []
+    :last(at) | :nobody(at) =>
+      [explain_no_delay(past, round)] + explain_load(past, loads, round, round.attempts[at])
     :unknown(at, doubt) => [
       "Can't tell which dish was last: {label(past, round.attempts[at])} {doubt.words}.",
     ]
-    :last(at) | :nobody(at) => explain_last(past, loads, round, round.attempts[at])
+    :late_by(seconds) => [explain_lateness(round, seconds)]
   }
 }
 
-fn explain_last(past: History, loads: Loads, round: Round, last: Attempt) -> List<Text> {
-  station = last.station.title
-  lines: List<Text> = if round.delay > 0 {
-    ["Held up by {label(past, last)}: the {station} cost the table {duration(round.delay)}."]
-  } else if round.is_exact()
-      and not round.did_one_sit_for_another(past.courses[round.course].held()) {
-    ["No dish held up the others."]
+fn explain_no_delay(past: History, round: Round) -> Text {
+  if round.is_exact() and not round.did_one_sit_for_another(past.courses[round.course].held()) {
+    "No dish held up the others."
   } else {
-    ["No one station is known to have held the table up."]
+    "No one station is known to have held the table up."
   }
+}
 
-  lines + explain_load(past, loads, round, last)
+fn explain_lateness(round: Round, seconds: Int) -> Text {
+  match (seconds, round.is_exact()) {
+    (0, true) => "The kitchen was on time."
+    (0, false) => "The kitchen isn't known to have been late."
+    (_, true) => "The kitchen was {duration(seconds)} late."
+    (_, false) => "The kitchen was at least {duration(seconds)} late."
+  }
+}
+
+fn explain_delay(past: History, delay: Delay) -> Text {
+  var dish = label(past, delay.named)
+  if delay.named.target is some(target) { dish += " (target {duration(target.seconds)})" }
+  "Held up by {dish}: the {delay.named.station.title} cost the table {duration(delay.seconds)}."
 }
 
 // There's no line for a plate that had no time cooking.

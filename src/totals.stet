@@ -2,11 +2,10 @@
 part cells, proofs/sales
 
 import ./attempts { Attempt, Average, as_logged }
+import ./blame { Delay }
 import ./clears
 import ./events { Station }
 import ./history { CourseId, Dish, History, PlateId }
-import ./last_plate
-import ./lateness { Delay, Lateness }
 import ./load { Loads, Workload }
 import ./rounds { Round }
 import ./spans { Spans }
@@ -42,6 +41,7 @@ fn Branch.count(edit self, dish: Dish, change: fn(edit Tally)) {
 }
 
 pub fn by_branch(past: History, loads: Loads, rounds: [Round]) -> Map<Text, Branch> {
+  // A share takes its round's delays as given, so those have to be right.
   proved require every round in rounds { round.is_measured_in(past) }
   claim every name: Text {
     every cell: Cell {
@@ -65,14 +65,11 @@ pub fn by_branch(past: History, loads: Loads, rounds: [Round]) -> Map<Text, Bran
 }
 
 fn Branch.add_round(edit self, past: History, loads: Loads, round: Round) {
-  proved require round.is_measured_in(past)
   claim every cell: Cell {
     @figure(cell) == (old self).figure(cell) + round_share(past, round, cell)
   }
 
-  @courses.add(round.course)
-  if round.verdict is :unknown(_, _) { @unjudged.add(round.course) }
-
+  @add_course(round)
   held = past.courses[round.course].held()
   for done, attempt in round.attempts {
     invariant every cell: Cell {
@@ -84,9 +81,19 @@ fn Branch.add_round(edit self, past: History, loads: Loads, round: Round) {
     @add_plate(past, attempt, held)
   }
 
-  match round.lateness {
-    some(late) => @add_lateness(past, loads, round, late)
-    none => @add_blame(past, loads, round, proof_only(held))
+  for delay in round.blame.delays { @add_delay(past, loads, round.course, delay) }
+}
+
+// Counts the round's course in the branch's heading.
+fn Branch.add_course(edit self, round: Round) {
+  @courses.add(round.course)
+  match round.blame.verdict {
+    :last(_) | :nobody(_) => {}
+    :unknown(_, _) => @unjudged.add(round.course)
+    :late_by(seconds) => {
+      if seconds > 0 { @late.add(round.course) }
+      if not round.is_exact() { @doubtful.add(round.course) }
+    }
   }
 }
 
@@ -103,28 +110,6 @@ fn Branch.add_plate(edit self, past: History, attempt: Attempt, held: Spans) {
     if attempt.is_over_target(held) { tally.over += 1 }
     tally.cooking.add(attempt, held)
   })
-}
-
-fn Branch.add_blame(edit self, past: History, loads: Loads, round: Round, held: ProofOnly<Spans>) {
-  proved require round.is_measured(held), round.lateness is none
-  claim every cell: Cell {
-    @figure(cell) == (old self).figure(cell) + blame_share(past, round, held, cell)
-  }
-
-  culprit = round.culprit() else return
-  others_sat = round.cooling.sum(plate => plate.charged_to(culprit.station))
-  @add_delay(past, loads, round.course, Delay { named: culprit, seconds: round.delay, others_sat })
-}
-
-fn Branch.add_lateness(edit self, past: History, loads: Loads, round: Round, late: Lateness) {
-  claim every cell: Cell {
-    @figure(cell)
-      == (old self).figure(cell) + late.delays.sum(delay => delay_share(past, delay, cell))
-  }
-
-  if late.seconds > 0 { @late.add(round.course) }
-  if not round.is_exact() { @doubtful.add(round.course) }
-  for delay in late.delays { @add_delay(past, loads, round.course, delay) }
 }
 
 fn Branch.add_delay(edit self, past: History, loads: Loads, course: CourseId, delay: Delay) {

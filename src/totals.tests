@@ -44,6 +44,6 @@ test "a log with lost, repeated and mistimed rows still gets a report" (seed: u3
   expect not report_on(log, rule).is_empty()
   (past, _) = history.rebuild(log)
   for round in rounds.analyze(past, clears.find(past, rule), rule) {
-    expect 0 <= round.delay <= (round.wait?.kitchen else 0)
+    for delay in round.blame.delays { expect 0 < delay.seconds <= (round.wait?.kitchen else 0) }
   }
 }
