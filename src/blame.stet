@@ -15,8 +15,9 @@ pub type Verdict =
   | nobody(Size)           // it ended last, but it's passed over, as all the others are
   | late_by(seconds: Int)  // with targets; 0 if the round isn't known to have been late
 
-// What the named plate's station cost the table, and what's added to its Others sat.
-pub data Delay { named: Attempt, seconds: Int, others_sat: Int }
+// What a station cost the table, and what's added to its Others sat. `named` is the position of the
+// attempt that's named for it.
+pub data Delay { station: Station, named: Size, seconds: Int, others_sat: Int }
 
 // A plate's time on the pass, unless it's the blamed station's own and sat until it was remade.
 pub spec fn chargeable_time(plate: Attempt, blamed: Station) -> Span? {

@@ -76,8 +76,9 @@ pub spec fn plate_share(past: History, attempt: Attempt, held: Spans, cell: Cell
   }
 }
 
-spec fn delay_share(past: History, delay: Delay, cell: Cell) -> Int {
-  if not is_in_row(past, delay.named, cell) { return 0 }
+spec fn delay_share(past: History, round: Round, delay: Delay, cell: Cell) -> Int {
+  named = round.attempts.get(delay.named) else return 0
+  if not is_in_row(past, named, cell) { return 0 }
   match cell.column {
     :delay => delay.seconds
     :others_sat => delay.others_sat
@@ -88,7 +89,7 @@ spec fn delay_share(past: History, delay: Delay, cell: Cell) -> Int {
 pub spec fn round_share(past: History, round: Round, cell: Cell) -> Int {
   course = past.courses.get(Int(round.course)) else return 0
   round.attempts.sum(attempt => plate_share(past, attempt, course.held(), cell))
-    + round.blame.delays.sum(delay => delay_share(past, delay, cell))
+    + round.blame.delays.sum(delay => delay_share(past, round, delay, cell))
 }
 
 pub spec fn shares(past: History, rounds: [Round], name: Text, cell: Cell) -> Int {

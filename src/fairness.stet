@@ -36,5 +36,7 @@ pub proof fn a_held_plate_is_never_blamed(round: Round, held: Spans) {
     not last.was_only_on_hold(held)
   }
 
-  claim every delay in round.blame.delays { not delay.named.was_only_on_hold(held) }
+  claim every delay in round.blame.delays {
+    round.attempts.get(delay.named) is some(named) and not named.was_only_on_hold(held)
+  }
 }

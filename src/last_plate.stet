@@ -16,7 +16,8 @@ pub spec fn is_judged(judged: Blame, attempts: [Attempt], held: Spans) -> Bool {
   last = attempts[at]
   seconds = delay_seconds(attempts, last, held)
   judged.delays.size == Int(seconds > 0) and every delay in judged.delays {
-    delay.named == last
+    delay.station == last.station
+      and delay.named == at
       and delay.seconds == seconds
       and delay.others_sat == sat_seconds(attempts, held, last.station)
   }
@@ -34,7 +35,7 @@ pub fn judge(attempts: [Attempt], held: Spans, cooking: Spans) -> Blame {
   if seconds == 0 { return Blame { verdict, delays: [] } }
 
   others_sat = blame.others_sat(attempts, last.station, during: cooking)
-  Blame { verdict, delays: [Delay { named: last, seconds, others_sat }] }
+  Blame { verdict, delays: [Delay { station: last.station, named: at, seconds, others_sat }] }
 }
 
 // Whether the plate can't be taken as the last, and no other station's delay waits for it.

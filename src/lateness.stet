@@ -53,14 +53,15 @@ spec fn sat_for(station: Station, plate: Attempt, attempts: [Attempt], held: Spa
 }
 
 spec fn is_measured(delay: Delay, attempts: [Attempt], held: Spans) -> Bool {
-  station = delay.named.station
-  attempts.has(delay.named)
-    and delay.named.is_trusted()
-    and late_seconds([delay.named], attempts, held) > 0
+  station = delay.station
+  named = attempts.get(delay.named) else return false
+  named.station == station
+    and named.is_trusted()
+    and late_seconds([named], attempts, held) > 0
     and delay.seconds == delay_of(station, attempts, held)
     and delay.others_sat == attempts.sum(plate => sat_for(station, plate, attempts, held))
     and every other in plates_at(station, attempts) {
-      late_seconds([other], attempts, held) <= late_seconds([delay.named], attempts, held)
+      late_seconds([other], attempts, held) <= late_seconds([named], attempts, held)
     }
 }
 
@@ -71,7 +72,7 @@ pub spec fn is_judged(judged: Blame, attempts: [Attempt], held: Spans) -> Bool {
     and seconds == late_seconds(attempts, attempts, held)
     and (every delay in judged.delays { is_measured(delay, attempts, held) })
     and every station: Station {
-      judged.delays.count(delay => delay.named.station == station)
+      judged.delays.count(delay => delay.station == station)
         == Int(delay_of(station, attempts, held) > 0)
     }
 }
@@ -92,7 +93,7 @@ pub fn judge(attempts: [Attempt], held: Spans) -> Blame {
 fn delay_at(station: Station, attempts: [Attempt], held: Spans) -> Delay? {
   claim (result is not none) == (delay_of(station, attempts, held) > 0)
   claim if result is some(delay) {
-    delay.named.station == station and is_measured(delay, attempts, held)
+    delay.station == station and is_measured(delay, attempts, held)
   }
 
   own = attempts.filter(attempt => attempt.station == station)
@@ -100,13 +101,14 @@ fn delay_at(station: Station, attempts: [Attempt], held: Spans) -> Delay? {
   seconds = late.seconds()
   if seconds == 0 { return none }
 
-  named = own
-      .filter(attempt => attempt.doubt() is none)
-      .max_by(attempt => late.seconds_in(attempt.on_screen()))
-    else panic("a late second has a trusted plate")
-  proof is_latest(named, own, late, attempts, held)
+  named = attempts.find_max_by(attempt => {
+    can_be_named = attempt.station == station and attempt.doubt() is none
+    (can_be_named, if can_be_named { late.seconds_in(attempt.on_screen()) } else { 0 })
+  }) else panic("a late second has a plate")
 
-  Delay { named, seconds, others_sat: blame.others_sat(attempts, station, during: late) }
+  proof is_latest(attempts[named], own, late, attempts, held)
+
+  Delay { station, named, seconds, others_sat: blame.others_sat(attempts, station, during: late) }
 }
 
 // Returns the round's late seconds in which a trusted one of `plates` is on a screen.
@@ -137,18 +139,23 @@ fn within_target(attempt: Attempt, held: Spans) -> Span {
 }
 
 // A plate that was its dish's first, and left its screen within its target, is never named.
-pub proof fn within_target_is_never_blamed(delay: Delay, attempts: [Attempt], held: Spans) {
-  require is_measured(delay, attempts, held)
+pub proof fn within_target_is_never_blamed(
+  delay: Delay,
+  named: Attempt,
+  attempts: [Attempt],
+  held: Spans,
+) {
+  require is_measured(delay, attempts, held), attempts.get(delay.named) == named
 
-  spec ordered = delay.named.plate.ordered
-  spec end = delay.named.end()
-  claim if delay.named.target is some(target) and target.since == ordered {
+  spec ordered = named.plate.ordered
+  spec end = named.end()
+  claim if named.target is some(target) and target.since == ordered {
     end - ordered - held.count(ordered, end) > target.seconds
   }
 
   // Its target had passed before one of its late seconds, and it cooked through that second too.
-  second = a_late_second([delay.named], attempts, held)
-  prove is_overdue(delay.named, held, second)
+  second = a_late_second([named], attempts, held)
+  prove is_overdue(named, held, second)
   count_in_two(held, ordered, second + 1, end)
 }
 

@@ -8,8 +8,9 @@ fn judged(steps: Str, cleared: [Int] = []) -> Text {
   menu = targets.parse("targets", "station,dish,target\ngrill,,10s\noven,,5s\ncold,,2s")
   told = rounds_of(steps, cleared, menu).map(round => {
     :late_by(seconds) = round.blame.verdict else panic("there are targets")
-    delays =
-      round.blame.delays.map(delay => " {(Int(delay.named.id), delay.seconds, delay.others_sat)}")
+    delays = round.blame.delays.map(
+      delay => " {(Int(round.attempts[delay.named].id), delay.seconds, delay.others_sat)}"
+    )
     "{seconds}{delays.join("")}"
   })
 

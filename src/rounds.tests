@@ -9,7 +9,7 @@ fn pair(steps: Str, cleared: [Int] = []) -> Round {
 
 fn Round.blames(self, at: Size, delay: Int) -> Bool {
   [only] = @blame.delays else return false
-  @blame.verdict == :last(at) and only.named == @attempts[at] and only.seconds == delay
+  @blame.verdict == :last(at) and only.named == at and only.seconds == delay
 }
 
 fn Round.blames_nobody(self) -> Bool { @blame.delays.is_empty() }

@@ -116,8 +116,9 @@ fn findings(past: History, loads: Loads, round: Round) -> List<Text> {
 
   lines.append(explain_verdict(past, loads, round))
   for delay in round.blame.delays.sorted_by(delay => -delay.seconds) {
-    lines.push(explain_delay(past, delay))
-    lines.append(explain_load(past, loads, round, delay.named))
+    named = round.attempts[delay.named]
+    lines.push(explain_delay(past, named, delay.seconds))
+    lines.append(explain_load(past, loads, round, named))
   }
 
   for plate in round.cooling.sorted_by(plate => -plate.wait.total()) {
@@ -170,10 +171,10 @@ fn explain_lateness(round: Round, seconds: Int) -> Text {
   }
 }
 
-fn explain_delay(past: History, delay: Delay) -> Text {
-  var dish = label(past, delay.named)
-  if delay.named.target is some(target) { dish += " (target {duration(target.seconds)})" }
-  "Held up by {dish}: the {delay.named.station.title} cost the table {duration(delay.seconds)}."
+fn explain_delay(past: History, named: Attempt, seconds: Int) -> Text {
+  var dish = label(past, named)
+  if named.target is some(target) { dish += " (target {duration(target.seconds)})" }
+  "Held up by {dish}: the {named.station.title} cost the table {duration(seconds)}."
 }
 
 // There's no line for a plate that had no time cooking.

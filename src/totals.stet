@@ -81,7 +81,7 @@ fn Branch.add_round(edit self, past: History, loads: Loads, round: Round) {
     @add_plate(past, attempt, held)
   }
 
-  for delay in round.blame.delays { @add_delay(past, loads, round.course, delay) }
+  for delay in round.blame.delays { @add_delay(past, loads, round, delay) }
 }
 
 // Counts the round's course in the branch's heading.
@@ -112,15 +112,16 @@ fn Branch.add_plate(edit self, past: History, attempt: Attempt, held: Spans) {
   })
 }
 
-fn Branch.add_delay(edit self, past: History, loads: Loads, course: CourseId, delay: Delay) {
+fn Branch.add_delay(edit self, past: History, loads: Loads, round: Round, delay: Delay) {
   claim every cell: Cell {
-    @figure(cell) == (old self).figure(cell) + delay_share(past, delay, cell)
+    @figure(cell) == (old self).figure(cell) + delay_share(past, round, delay, cell)
   }
 
-  @count(past.dishes[delay.named.plate.dish], tally => {
-    tally.held_up.add(course)
+  named = round.attempts[delay.named]
+  @count(past.dishes[named.plate.dish], tally => {
+    tally.held_up.add(round.course)
     tally.delay += delay.seconds
     tally.others_sat += delay.others_sat
-    tally.load.add(loads.during(past, course, delay.named))
+    tally.load.add(loads.during(past, round.course, named))
   })
 }
