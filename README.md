@@ -127,15 +127,38 @@ The exit code is 0 for a clean report, and 1 if events that didn't fit were skip
 
 ## Limits
 
-The log can't always tell two parties apart, and it only shows what was marked:
+The log can't always tell two parties apart, because tills use a check's number again.
 
-- A number that's reused within 8 hours, or while an abandoned order is still on hold, can join two parties.
-- A hold with no unmarked plate doesn't keep a number past 8 hours.
-- A late mark goes to its number's latest party.
-- A missed pickup can join two rounds.
-- A clear that's smaller or slower than the options say, and has no stale plate, isn't detected.
+- A number that's reused within 8 hours joins two parties. If their item ids repeat, the second party's orders are skipped, and its marks and voids go to the first party's dishes.
+- An abandoned order that's still on hold can join the next day's party to its own, and then all of that party's cooking counts as time on hold.
+- A late mark goes to its number's latest party, so yesterday's ticket can give today's dish a short time.
+- A hold with no unmarked plate doesn't keep a number past 8 hours. So one that comes 8 hours or more before the party's first order is skipped, along with its fire, and the kitchen is charged for the time on hold.
+- A hold on a misspelled course is skipped but still keeps its number, so a later party can be joined to the earlier one, or have all of its rows skipped.
+- If a held course goes out unfired, a stray fire on that number, even the next day, stretches the hold until then and hides any cooking in between.
+- If such a course then gets a plate that's never marked, a later party's fire can join two earlier parties, even though that fire is skipped.
+
+The log only shows what was marked, which isn't always what happened.
+
+- A missed pickup can join two rounds, or even lunch to dinner if the number is reused.
+- Cooking during a hold shrinks the average, so a dish that's held from its order and marked 5s after the fire counts as taking 5s.
+- A void doesn't end a hold, so if a held course's only dish is voided, one that's ordered for it later is on hold too, however long it takes.
 - An unmarked plate that's voided or replaced sooner than `--clear-stale` is believed to have been cooking until then.
+- Unmarked plates that are only picked up at closing time raise their station's load for the whole evening.
 - Without targets, a dish that's added late can take the blame, unless it's passed over.
+
+Finding bulk clears is a guess.
+
+- A clear that's smaller or slower than the options say, and has no stale plate, isn't detected, so its times are averaged.
+- A slow batch that really was finished together, such as four tables' pides, looks like a bulk clear, so it's in doubt and isn't counted as late.
+- With targets, `--worst` can miss the worst wait, since a plate that really took 2 hours is stale and adds no lateness.
+- One day's log hides a clear of last night's tickets, whose marks are skipped for lack of orders, so a fresh plate that's cleared with them is averaged.
+
+There are also limits on targets and on size.
+
+- If a dish is misspelled in the targets, and its station has a row with no dish, it gets that row's target with no warning.
+- A target's digits below a nanosecond are dropped, so `1.0000000001s` is taken as 1s, though `--clear-age` refuses it.
+- The log is held in memory, and 4.7 million events took about 10 seconds and a little over 2 GB.
+- The time grows with the square of one course's holds, and 16,000 of them took 14 seconds.
 
 ## What's proved, and what's tested
 
