@@ -1,16 +1,66 @@
 # Why the Table Waited
 
-`waited` rebuilds restaurant courses from kitchen screen events. It shows which dish and station held each table up, how busy that station was, and how long the other plates sat cooling. It also spots cooks clearing a screenful of old tickets, and keeps those times out of the averages.
+`waited` is a command for kitchen managers. It reads a log of a restaurant's kitchen screen events, and tells which dish and station held each table up, how busy that station was, and how long the other plates sat cooling.
 
-## Running it
+Here is a short log, examples/one-table.csv:
+
+    time,branch,check,event,course,table,item,dish,station
+    2027-01-06 19:00:00,Moda,41,order,mains,12,1,Adana kebap,grill
+    2027-01-06 19:00:00,Moda,41,order,mains,12,2,Lahmacun,oven
+    2027-01-06 19:06:00,Moda,41,done,,,2,,
+    2027-01-06 19:15:00,Moda,41,done,,,1,,
+    2027-01-06 19:16:00,Moda,41,pickup,mains,,,,
+
+Build the command, and ask it about table 12:
 
     stet build -o tmp/waited
+    tmp/waited examples/one-table.csv --table 12
+
+It tells this story:
+
+    Moda, table 12, mains (check 41, 2027-01-06)
+      19:00:00  ordered       Adana kebap (grill), Lahmacun (oven)
+      19:06:00  done          Lahmacun
+      19:15:00  done          Adana kebap
+      19:16:00  picked up     Adana kebap, Lahmacun
+      The table waited 16m: 15m in the kitchen, 1m for pickup.
+      Held up by Adana kebap: the grill cost the table 9m.
+      The grill had 1.0 plates on at once, and usually has 1.0.
+      Lahmacun sat 10m: 9m for other dishes, 1m for pickup.
+      Adana kebap sat 1m: 1m for pickup.
+
+## The log
+
+Give the command one or more UTF-8 CSV files, or standard input. Columns are found by name, and rows may be in any order, except that those of the same second have to be in the order that they happened. Every row has a `time`, `branch`, `check` (the party's bill) and `event`. A time looks like `2027-01-06 19:00:00`, and is in Istanbul unless it has a UTC offset or you give `--zone`. The command reads no other form, so a kitchen screen's own export has to be converted.
+
+| Event | Its other columns | Meaning |
+|-|-|-|
+| `order` | `course`, `table`, `item`, `dish`, `station` | One plate for the `grill`, `oven` or `cold` station. `item` is its id within the check |
+| `hold`, `fire` | `course` | The server holds or releases the course |
+| `done` | `item` | The station marks the plate finished |
+| `remake` | `item`, `replaces` | A new plate, with a new id, in place of an earlier item |
+| `void` | `item` | The dish is canceled |
+| `move` | `table` | The party changes tables, unless it's there already |
+| `pickup` | `item`, or else `course` | That dish leaves the kitchen, or all that's left of the course does |
+
+## Words that this page uses
+
+- A *dish* is what a guest ordered, and a *plate* is one attempt at it. A remake is another plate of the same dish.
+- A plate is *on its screen* from its order until it's marked done, picked up, replaced or voided. Once it's done, it sits on *the pass* until it leaves.
+- A *round* is the plates of a course that are in the kitchen together, and each round has its own story. Most courses have one. A dish that's added or sent back after all the rest have left starts another.
+- A *ticket* is one course's plates at one station. In a *bulk clear*, a cook marks a screenful of old tickets at once, so the marks don't say when the food was ready.
+- A plate's time is *in doubt* if it was bulk-cleared, was picked up before it was marked done, was left on its screen too long (2 hours, unless you change that), or is still on its screen when the log ends. Any other plate's time is *trusted*, and only such a plate can be blamed.
+
+## The report
+
+With no options, the report tells every round's story, and then gives each branch's totals. These commands choose from it, using a longer log:
+
     tmp/waited examples/evening.csv                              # every story, then the totals
     tmp/waited examples/evening.csv --branch Kadıköy --worst 2   # the most kitchen time
-    tmp/waited examples/evening.csv --totals
-    tmp/waited examples/evening.csv --table 12
+    tmp/waited examples/evening.csv --totals                     # no stories
+    tmp/waited examples/evening.csv --table 12                   # no totals
 
-The last of those prints:
+The last of those finds a party that had a hold, a move and a remake:
 
     Kadıköy, table 7, mains (check 41, 2027-01-06)
       19:00:00  ordered       Adana kebap (grill), Kıymalı pide (oven), Çoban salata (cold)
@@ -29,7 +79,9 @@ The last of those prints:
       Kıymalı pide sat 14m: 13m for other dishes, 1m for pickup.
       Adana kebap remake sat 1m: 1m for pickup.
 
-Each branch's totals are by station and by dish. Without target times, the station that was last is blamed:
+Unless you give target times, the blame goes to the station whose plate was last, or to nobody if one that's in doubt could have been. A trusted plate is *passed over* if it's voided 60 seconds or less after its own order, or if it spent no time on its screen outside a hold. It isn't taken as the last, and no other station's delay waits for it.
+
+Each branch's totals have a row for each station and each dish, with these columns:
 
 | Column | Meaning |
 |-|-|
@@ -41,13 +93,15 @@ Each branch's totals are by station and by dish. Without target times, the stati
 | Bulk-cleared | Plates marked done in a bulk clear |
 | Timed, Average | Plates whose cooking time is known, and its average |
 
+The exit code is 0 for a clean report, and 1 if events that didn't fit were skipped, which are listed on standard error. It's 2, with no report, for a bad option, a file or row that can't be read, or a target that's missing or repeated, and 3 if the report couldn't be written.
+
+## Bulk clears
+
 A bulk clear is one station marking 4 tickets done within 10 seconds, each at least 10 minutes old. Change that with `--clear-tickets`, `--clear-within` and `--clear-age`.
 
 One stale plate also makes a bulk clear, which takes in all that its station marked within `--clear-within` before or after it. A plate is stale if it's marked 2 hours or more after it was ordered, not counting time on hold. Change that with `--clear-stale`. Clears that share a plate are joined.
 
 A plate that's voided or replaced before it's marked, `--clear-stale` or more after its own order, not counting time on hold, was *left on its screen too long*. Its time is in doubt, so nobody is blamed for it, but only a mark makes a bulk clear.
-
-Without targets, a plate with a trusted time is *passed over* if it's voided 60 seconds or less after its own order, or if it spent no time on its screen outside a hold. It isn't taken as the last, and no other station's delay waits for it.
 
 ## One service
 
@@ -72,7 +126,7 @@ That prints:
 
 A round is in the period if its first plate was ordered at or after `--from`, and before `--to`. It then counts in full, even if it ends later. The stories and the totals cover only those rounds, and `--branch`, `--table` and `--worst` choose among them. A bulk clear is listed only if it marked one of their plates. If the log has orders but the period has no round, the report is "No course matches."
 
-Loads still take in every plate, and Usual load is the whole log's, so the period can be compared with it.
+Load then is taken beside the period's late dishes, and counts every plate that was cooking with them. Usual load is the whole log's, so the period can be compared with it.
 
 ## Target times
 
@@ -85,11 +139,11 @@ With `--targets FILE`, a station is blamed for being late, and not for being las
     oven,Lahmacun,7m
     cold,,4m
 
-A target is written as for `--clear-age`, and is at least 1s. A row with no dish covers its station's other dishes. Every accepted order needs a target, even if it's voided or filtered out, and no station and dish may have two rows.
+A target is written as for `--clear-age`, and is at least 1s. A row with no dish covers its station's other dishes. Every accepted order needs a target, even if it's voided, filtered out or outside the period, and no station and dish may have two rows.
 
     tmp/waited examples/evening.csv --targets examples/targets.csv --table 12
 
-The story above then has this verdict:
+The story from Kadıköy above then has this verdict:
 
       The kitchen was 11m late.
       Held up by Adana kebap remake (target 12m): the grill cost the table 11m.
@@ -108,22 +162,6 @@ A branch's heading counts the courses that had a late round, and as "in doubt" t
 | Others sat | Time that finished plates sat during those delays, apart from its own that sat until they were remade |
 | Target | The dish's target |
 | Over | Timed plates whose own cooking time was more than the target |
-
-## The log
-
-Give it one or more UTF-8 CSV files, or standard input. Columns are found by name, and rows may be in any order, except that those of the same second have to be in the order that they happened. Every row has a `time`, `branch`, `check` (the party's bill) and `event`. A time looks like `2027-01-06 19:00:00`, and is in Istanbul unless it has a UTC offset or you give `--zone`.
-
-| Event | Its other columns | Meaning |
-|-|-|-|
-| `order` | `course`, `table`, `item`, `dish`, `station` | One plate for the `grill`, `oven` or `cold` station. `item` is its id within the check |
-| `hold`, `fire` | `course` | The server holds or releases the course |
-| `done` | `item` | The station marks the plate finished |
-| `remake` | `item`, `replaces` | A new plate, with a new id, in place of an earlier item |
-| `void` | `item` | The dish is canceled |
-| `move` | `table` | The party changes tables, unless it's there already |
-| `pickup` | `item`, or else `course` | That dish leaves the pass, or all that's left of the course does |
-
-The exit code is 0 for a clean report, and 1 if events that didn't fit were skipped, which are listed on standard error. It's 2, with no report, for a bad option, a file or row that can't be read, or a target that's missing or repeated, and 3 if the report couldn't be written. The log is held in memory: 4.7 million events took about 10 seconds and a little over 2 GB.
 
 ## Limits
 
@@ -160,9 +198,80 @@ There are also limits on targets and on size.
 - The log is held in memory, and 4.7 million events took about 10 seconds and a little over 2 GB.
 - The time grows with the square of one course's holds, and 16,000 of them took 14 seconds.
 
-## What's proved, and what's tested
+## What's proved, and what's only tested
 
-The proofs cover any input that the code gives an answer for. They begin at the events that were read, and end at the numbers that are handed over to be printed. Every rule below also relies on these jobs, which are only tested:
+A proof covers every input that the code gives an answer for, and a test only covers those that it tries. The proofs here begin at the events that were read, and end at the numbers that are handed over to be printed. `stet prove --thorough` checks them, and `stet test --thorough --scripts` runs the tests.
+
+### Proved
+
+Where a part of a rule is only tested, its last line says so.
+
+**A remake is never another sale.**
+
+- Only an order adds a dish, and only a void takes its sale away.
+- A remake belongs to the same dish as the plate that it replaces.
+- Sold counts each dish that wasn't voided once, in the round of its original plate. Remakes counts the extra plates.
+
+**Time on hold is never charged to the kitchen.**
+
+- No second on hold is in a table's kitchen time, a plate's wait for other dishes, a delay, Others sat or a cooking time.
+- A plate that was only on its screen during a hold is never blamed.
+- A hold that's accepted begins at once. Only its course's fire can end it, or a pickup that leaves none of the course behind.
+- If a hold is fired before the course is held again, it lasts until that fire, even if the course went out meanwhile.
+- It's only tested that a pickup does end a hold that's never fired.
+
+**Bulk-cleared plates are left out of the averages.**
+
+- A plate counts as bulk-cleared exactly when its station marked it in the same burst as enough old tickets, or within `--clear-within` of a stale plate. So every stale plate does.
+- The Bulk-cleared column counts these plates, and they add nothing to Timed or to the seconds behind Average. Nor does a plate that left before it was marked, even within one second.
+- Any other plate that was marked before it left, and not during a hold, adds its time once.
+- Dividing for the average, and which clears join, are only tested.
+
+**Without targets, the last plate takes the blame.**
+
+- The plate that's named as last is trusted and isn't passed over, and any in its round that ended later is passed over.
+- The last plate is only called unknown if one that's in doubt could have outlasted all the trusted ones that aren't passed over. Otherwise a round only has no last plate if all of its plates are passed over.
+- The delay is exactly the seconds in which the last plate's station alone kept the table waiting, by the rule in NOTES.md.
+- Delay and Others sat add up the rounds that the station held up, and Others sat leaves out its own plates that sat until they were remade.
+- No round adds more to either than it would if every plate's real time were known.
+- When a story says "No dish held up the others" is only tested.
+
+**With targets, only a late plate takes the blame.**
+
+- A round's lateness and each station's delay are exactly the seconds that "Target times" describes. Each station with a delay is blamed once, and no other is.
+- The plate that's named is trusted and was late, and no other at its station was late for longer.
+- A dish that's made once and within its target is never named.
+- No lateness or delay is more than it would be if every plate's real time were known.
+- Delay adds up a station's delays. Others sat adds up the time that plates sat during them, apart from its own that sat until they were remade. Over counts the Timed plates that took more than their target.
+- Which row of the file gives a dish its target, refusing an order that has none, and the Target column are only tested.
+
+**Every second of a wait is counted once.**
+
+- Each second of a table's or a plate's wait goes to just one of kitchen, hold and pickup, and each plate is in just one round.
+- The plates that count as having sat are just those that were marked done at a trusted time, and then picked up or remade.
+- When a table's wait ends, and whether it's known at all, are only tested.
+
+**A period has its own rounds, and no others.**
+
+- A round is in a period exactly when its first plate was ordered in it, and no story is told of a round outside it.
+- When one period ends where the next begins, no round is in both, and none falls between them.
+- Sold, Remakes, Bulk-cleared, Timed, the seconds behind Average, Over, Delay and Others sat add up all of the period's rounds and no others. Without a period, they cover the whole log.
+- It's only tested that a round's first plate is its earliest, and that each of the period's rounds gets its story.
+
+**A move changes no course, dish or plate.**
+
+- A known party's move is always accepted and leaves it at that table, and one to its present table changes nothing.
+- It's only tested that an order moves its party.
+
+**No event is dropped in silence.**
+
+- Each event is either recorded for a party with its branch and check number, or listed as skipped.
+- No event overwrites an earlier one, and refusing an event changes nothing that's been recorded so far. But a report isn't always the same without its skipped rows, as "Limits" shows.
+- Which events are refused is only tested, and so is listing the holds and fires of a course that's never ordered.
+
+### Only tested
+
+Every rule above also relies on these jobs, which are only tested:
 
 - Reading the log, the targets and the options, and putting the events in order of time.
 - Deciding which party an event belongs to, when a check's number is reused.
@@ -171,22 +280,16 @@ The proofs cover any input that the code gives an answer for. They begin at the 
 - Breaking ties, and working out loads, the Held up column and the counts of courses.
 - Choosing which stories, rows and bulk clears to show, and all wording and layout.
 
-A plate's time is *in doubt* if it was bulk-cleared, was picked up before it was marked done, was left on its screen too long, or is still on its screen when the log ends. Any other plate's time is *trusted*. If a plate is marked in the second that it leaves, the order of the rows says which came first.
-
-| Rule | Proved | Only tested |
-|-|-|-|
-| Remakes | Only an order adds a dish, and only a void takes its sale away. A remake belongs to the same dish as the plate that it replaces. Sold counts each dish that wasn't voided once, in the round of its original plate. Remakes counts the extra plates. | |
-| Holds | No second on hold is in a table's kitchen time, a plate's wait for other dishes, a delay, Others sat or a cooking time. A plate that was only on its screen during a hold is never blamed. A hold that's accepted begins at once. Only its course's fire can end it, or a pickup that leaves none of the course behind. If it's fired before the course is held again, it lasts until that fire, even if the course went out meanwhile. | That such a pickup does end a hold that's never fired |
-| Bulk clears | A plate counts as bulk-cleared exactly when its station marked it in the same burst as enough old tickets, or within `--clear-within` of a stale plate. So every stale plate does. The Bulk-cleared column counts these plates, and they add nothing to Timed or to the seconds behind Average. Nor does a plate that left before it was marked, even within one second. Any other plate that was marked before it left, and not during a hold, adds its time once. | Dividing for the average, and which clears join |
-| Blame without targets | The plate that's named as last has a trusted time and isn't passed over, and any in its round that ended later is passed over. The last plate is only called unknown if one that's in doubt could have outlasted all the trusted ones that aren't passed over. Otherwise a round only has no last plate if all of its plates are passed over. The delay is exactly the seconds in which the last plate's station alone kept the table waiting, by the rule in NOTES.md. Delay and Others sat add up the rounds that the station held up, and Others sat leaves out its own plates that sat until they were remade. No round adds more to either than it would if every plate's real time were known. | When a story says "No dish held up the others" |
-| Blame with targets | A round's lateness and each station's delay are exactly the seconds that "Target times" describes. Each station with a delay is blamed once, and no other is. The plate that's named has a trusted time and was late, and no other at its station was late for longer. A dish that's made once and within its target is never named. No lateness or delay is more than it would be if every plate's real time were known. Delay adds up a station's delays. Others sat adds up the time that plates sat during them, apart from its own that sat until they were remade. Over counts the Timed plates that took more than their target. | Which row of the file gives a dish its target, refusing an order that has none, and the Target column |
-| Waits | Each second of a table's or a plate's wait goes to just one of kitchen, hold and pickup. Each plate is in just one round. The plates that count as having sat are just those that were marked done at a trusted time, and then picked up or remade. | When a table's wait ends, and whether it's known at all |
-| Periods | A round is in a period exactly when its first plate was ordered in it. When one period ends where the next begins, no round is in both, and none falls between them. No story is told of a round outside the period. Sold, Remakes, Bulk-cleared, Timed, the seconds behind Average, Over, Delay and Others sat add up all of the period's rounds and no others. Without a period, they cover the whole log. | That a round's first plate is its earliest, and that each of the period's rounds gets its story |
-| Moves | A move changes no course, dish or plate. A known party's move is always accepted and leaves it at that table, and one to its present table changes nothing. | That an order moves its party |
-| No silent drops | Each event is either recorded for a party with its branch and check number, or listed as skipped. No event overwrites an earlier one. Refusing an event changes nothing that's been recorded so far. | Which events are refused, and that the holds and fires of a course that's never ordered are listed as skipped |
-
-It isn't proved that a report would be the same without its skipped rows. A skipped hold or fire can still decide whether two parties with the same number are joined.
-
-Random logs, with repeated names, rows that don't fit and many events in one second, are also run through two slow models that share no logic with the program. src/ledger.tests says what each event should do. src/stopwatch.tests works out each figure a second at a time, and is compared with every line of the printed stories and every cell of the tables, with targets and without. It also checks the stories of short courses that are full of voids, remakes and holds, and the tables of random periods, and periods that meet have to give the whole log's stories, counts of plates and bulk clears between them.
-
 Indexes, overflow and a few internal lookups are checked at run time.
+
+### Where the tests are
+
+Each module's tests are beside it in src/. Those that run the whole command are in src/main.tests and in src/cases/, which has a file for each subject and one for this page's examples. src/samples.tests and src/setup.tests have the helpers that tests share. The scripts in test/ run the built program.
+
+Random logs are also compared with three slow models in src/models/, which share no logic with the program.
+
+- The *ledger* says what each event should do, in logs with repeated names, rows that don't fit and many events in one second.
+- The *stopwatch* works out each figure from the ledger, a second at a time. It's compared with every line of the printed stories and every cell of the tables, with targets and without. It also checks the stories of short courses that are full of voids, remakes and holds, and the tables of random periods.
+- The *service* acts out a random evening, writes its log and keeps its own count of sales, cooking times and waits. The program has to get the same figures from that log's rows, shuffled.
+
+Periods that meet also have to give a random log's stories, counts of plates and bulk clears between them.
