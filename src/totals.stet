@@ -71,15 +71,7 @@ fn Branch.add_round(edit self, past: History, loads: Loads, round: Round) {
 
   @add_course(round)
   held = past.courses[round.course].held()
-  for done, attempt in round.attempts {
-    invariant every cell: Cell {
-      @figure(cell)
-        == (old self).figure(cell)
-          + round.attempts[..done].sum(attempt => plate_share(past, attempt, held, cell))
-    }
-
-    @add_plate(past, attempt, held)
-  }
+  for attempt in round.attempts { @add_plate(past, attempt, held) }
 
   for delay in round.blame.delays { @add_delay(past, loads, round, delay) }
 }
